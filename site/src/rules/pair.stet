@@ -1,0 +1,69 @@
+// A goat, her jockey and the rope between them.
+import ./course { Lane, finish_line, leeway, middle_of }
+import ./goat { Goat, Lure, nose_to_collar }
+import ./jockey { Jockey, clearance, solo_speed }
+import ./rope { Rope, starting_tail, whole_rope }
+import ./units { Spot, centimeter, distance, second }
+
+// What the judge has seen. A goat who crosses the line without her jockey is `alone`.
+pub type Verdict = running | finished(milliseconds: Int) | alone
+
+pub type Pair {
+  pub readonly lane: Lane,
+  pub readonly goat: Goat,
+  pub readonly jockey: Jockey,
+  pub readonly rope: Rope,
+  pub readonly verdict: Verdict,
+}
+  // A rope that's held runs from this fist to this collar.
+  claim if @rope.is_held() { @rope.span == distance(@jockey.fist, @goat.collar()) }
+  // She keeps to her own lane, and he never runs into her.
+  claim (@goat.nose.across - middle_of(@lane)).abs() <= leeway
+  claim @jockey.fist.along + clearance <= @goat.collar().along
+  claim (@verdict == :running) == (@goat.nose.along < finish_line)
+
+// A pair on their marks, with her nose on the line and a little slack in the rope.
+pub fn Pair.new(lane: Lane) -> Pair {
+  goat = Goat { nose: Spot { along: 0, across: middle_of(lane) } }
+  span = whole_rope - starting_tail - 6 * centimeter
+  jockey = Jockey { fist: Spot { ..goat.nose, along: -nose_to_collar - span } }
+  Pair { lane, goat, jockey, rope: Rope(distance(jockey.fist, goat.collar())), verdict: :running }
+}
+
+// Whether they can still finish.
+pub fn Pair.is_racing(self) -> Bool { @verdict == :running and @rope.is_held() }
+
+// The pair at the end of the tick that starts at `tick`.
+pub fn Pair.next(self, lure: Lure, tick: Int) -> Pair {
+  spec crosses = @goat.nose.along < finish_line <= result.goat.nose.along
+
+  // A finish counts only if he holds the rope as she crosses, and a verdict is never changed.
+  claim if crosses { (result.verdict is :finished(_)) == result.rope.is_held() }
+  claim if not crosses { result.verdict == @verdict }
+  claim result.lane == @lane and result.rope.tail <= @rope.tail
+
+  // Only the rope's pull can take him past his own top speed.
+  claim result.jockey.speed <= max(@jockey.speed, solo_speed) + @rope.pull
+
+  // Past the line, she has nothing more to chase.
+  chased = if @verdict == :running { lure } else { Lure {} }
+  goat = @goat.chase(chased, @load(), middle_of(@lane))
+  jockey = @jockey.follow(goat, @rope)
+  rope = @rope.drawn_to(distance(jockey.fist, goat.collar()))
+  Pair { lane: @lane, goat, jockey, rope, verdict: @judge(goat, rope, tick) }
+}
+
+// She feels the rope's pull, and checks her stride when she feels that she's leaving him.
+fn Pair.load(self) -> Int {
+  if @rope.pull == 0 { return 0 }
+  @rope.pull + max(@goat.speed - @jockey.speed, 0) * 14 / second
+}
+
+fn Pair.judge(self, goat: Goat, rope: Rope, tick: Int) -> Verdict {
+  if @verdict != :running or goat.nose.along < finish_line { return @verdict }
+  if not rope.is_held() { return :alone }
+
+  // A photo finish needs more than whole ticks, so this works out when in the tick she crossed.
+  part = 10 * (finish_line - @goat.nose.along) / (goat.nose.along - @goat.nose.along)
+  :finished(10 * tick + part)
+}

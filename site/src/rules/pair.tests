@@ -1,0 +1,52 @@
+import ./units { full, inch, meter, meter_per_second }
+
+// Runs a pair for some ticks, with the lure as many centimeters ahead as `lead` gives for each.
+fn run(ticks: Int, lead: fn(Int) -> Int) -> Pair {
+  var pair = Pair(0)
+  for tick in 0..ticks {
+    pair = pair.next(Lure { lead: lead(tick) * centimeter }, tick)
+  }
+
+  pair
+}
+
+fn smoothly(tick: Int) -> Int { min(60 + tick * 2 / 3, min(260 + tick / 8, 410)) }
+
+test "drawn ahead smoothly, he opens his stride and goes far faster than he could alone" {
+  pair = run(15 * second, smoothly)
+  expect pair.rope.tail == 36 * inch and pair.jockey.stride == full
+  expect pair.jockey.speed > 13 * meter_per_second
+}
+
+test "a snatch costs rope and closes his stride" {
+  calm = run(750, smoothly)
+  snatched = run(750, tick => smoothly(tick) + (if tick > 700 { 150 } else { 0 }))
+  expect snatched.rope.is_sliding() and snatched.rope.tail < 30 * inch
+  expect snatched.jockey.stride < calm.jockey.stride
+}
+
+test "with nothing to chase she stops and looks at the camera, until there is again" {
+  idle = run(6 * second, tick => if tick < 3 * second { 150 } else { -200 })
+  expect idle.goat.is_staring() and idle.goat.speed == 0 and idle.jockey.speed == 0
+  expect run(2 * second, tick => if tick < second { 0 } else { 100 }).goat.stare == 0
+}
+
+test "she veers after a lure that's raised, and he follows her" {
+  var pair = Pair(0)
+  for tick in 0..4 * second {
+    pair = pair.next(Lure { lead: meter, height: 9 * meter }, tick)
+  }
+
+  expect (pair.goat.nose.across - 180 * centimeter).abs() < centimeter
+  expect (pair.jockey.fist.across - 180 * centimeter).abs() < centimeter
+}
+
+test "a finish is timed within the tick in which her nose crosses" {
+  expect run(1850, smoothly).verdict == :running
+  expect run(1851, smoothly).verdict == :finished(18_506)
+}
+
+test "a goat who has lost her jockey crosses the line without a finish, and pulls up" {
+  pair = run(20 * second, _ => 550)
+  expect pair.verdict == :alone and pair.goat.speed == 0 and pair.jockey.speed == 0
+}
