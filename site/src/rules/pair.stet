@@ -1,8 +1,10 @@
 // A goat, her jockey and the rope between them.
 import ./course { Lane, finish_line, leeway, middle_of }
+import ./gait { Gait, keeps_grip }
 import ./goat { Goat, Lure, nose_to_collar }
 import ./jockey { Jockey, clearance, solo_speed }
 import ./rope { Rope, starting_tail, whole_rope }
+import ./styles
 import ./units { Spot, centimeter, distance, second }
 
 // What the judge has seen. A goat who crosses the line without her jockey is `alone`.
@@ -12,6 +14,8 @@ pub type Pair {
   pub readonly lane: Lane,
   pub readonly goat: Goat,
   pub readonly jockey: Jockey,
+  pub readonly hooves: Gait,
+  pub readonly feet: Gait,
   pub readonly rope: Rope,
   pub readonly verdict: Verdict,
 }
@@ -27,7 +31,10 @@ pub fn Pair.new(lane: Lane) -> Pair {
   goat = Goat { nose: Spot { along: 0, across: middle_of(lane) } }
   span = whole_rope - starting_tail - 6 * centimeter
   jockey = Jockey { fist: Spot { ..goat.nose, along: -nose_to_collar - span } }
-  Pair { lane, goat, jockey, rope: Rope(distance(jockey.fist, goat.collar())), verdict: :running }
+  hooves = Gait.standing(goat.nose, styles.of_goat(goat))
+  feet = Gait.standing(jockey.fist, styles.of_jockey(jockey))
+  rope = Rope(distance(jockey.fist, goat.collar()))
+  Pair { lane, goat, jockey, hooves, feet, rope, verdict: :running }
 }
 
 // Whether they can still finish.
@@ -44,13 +51,16 @@ pub fn Pair.next(self, lure: Lure, tick: Int) -> Pair {
 
   // Only the rope's pull can take him past his own top speed.
   claim result.jockey.speed <= max(@jockey.speed, solo_speed) + @rope.pull
+  claim keeps_grip(@hooves, result.hooves) and keeps_grip(@feet, result.feet)
 
   // Past the line, she has nothing more to chase.
   chased = if @verdict == :running { lure } else { Lure {} }
   goat = @goat.chase(chased, @load(), middle_of(@lane))
   jockey = @jockey.follow(goat, @rope)
   rope = @rope.drawn_to(distance(jockey.fist, goat.collar()))
-  Pair { lane: @lane, goat, jockey, rope, verdict: @judge(goat, rope, tick) }
+  hooves = @hooves.next(goat.nose, goat.speed, styles.of_goat(goat))
+  feet = @feet.next(jockey.fist, jockey.speed, styles.of_jockey(jockey))
+  Pair { lane: @lane, goat, jockey, hooves, feet, rope, verdict: @judge(goat, rope, tick) }
 }
 
 // She feels the rope's pull, and checks her stride when she feels that she's leaving him.

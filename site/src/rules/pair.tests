@@ -50,3 +50,28 @@ test "a goat who has lost her jockey crosses the line without a finish, and pull
   pair = run(20 * second, _ => 550)
   expect pair.verdict == :alone and pair.goat.speed == 0 and pair.jockey.speed == 0
 }
+
+// For how many ticks of the next two seconds he has a foot down, and she has a hoof down.
+fn ticks_on_the_grass(take pair: Pair, lead: Int) -> (Int, Int) {
+  var his = 0, hers = 0
+  for tick in 0..2 * second {
+    pair = pair.next(Lure { lead: lead * centimeter }, tick)
+    if pair.feet.feet.any(foot => foot.is_down()) { his += 1 }
+    if pair.hooves.feet.any(hoof => hoof.is_down()) { hers += 1 }
+  }
+
+  (his, hers)
+}
+
+test "they always touch the grass at a walk, and at full stride he barely does" {
+  expect ticks_on_the_grass(run(second, _ => 20), 20) == (200, 200)
+  (his, hers) = ticks_on_the_grass(run(14 * second, smoothly), 410)
+  expect 20 <= his <= 32 and 70 <= hers <= 90
+}
+
+test "whenever they stop, every foot comes down and stays there" (ticks: u8) {
+  stopped = run(8 * second, tick => if tick < ticks { 150 } else { 0 })
+  expect (stopped.feet.feet + stopped.hooves.feet).all(foot => foot.is_down())
+  later = stopped.next(Lure {}, 8 * second)
+  expect later.hooves.feet.map(hoof => hoof.spot) == stopped.hooves.feet.map(hoof => hoof.spot)
+}

@@ -16,6 +16,8 @@ pub const meter_per_second_squared = meter_per_second / second
 pub const full = 10_000
 pub type Share = Int where 0 <= it <= full
 
+pub fn as_fraction(share: Share) -> F64 { F64(share) / F64(full) }
+
 // A place on the grass, measured from the starting line and from the rail nearest the camera.
 pub data Spot { along: Int, across: Int }
 

@@ -1,0 +1,87 @@
+// Where a runner's feet are. They're part of the race itself, and the pictures bend the legs to
+// meet them, so a foot that's down can't skate.
+import math { pi, tau }
+import ./units { Spot, from_meters, in_meters }
+
+// `push_off` is how many meters ahead of its hip the foot was when it was last on the grass.
+pub data Foot { spot: Spot, height: Size, push_off: F64 }
+
+pub fn Foot.is_down(self) -> Bool { @height == 0 }
+
+// Where a leg's hip is, in meters from the runner's own spot, and by what part of a stride the leg
+// follows the first one.
+pub data Leg { along: F64, across: F64, lag: F64 }
+
+// How a runner is moving just now. The lengths are in meters.
+pub data Style {
+  legs: List<Leg>,
+  // The ground that's covered between one landing of a foot and its next.
+  stride: F64,
+  // The ground that's covered while a foot is down.
+  contact: F64,
+  // How high a foot is carried, and how far it's flung behind and in front.
+  lift: F64,
+  flare: F64,
+}
+
+// `phase` goes from 0 to 1 in each stride.
+pub data Gait { phase: F64, feet: List<Foot> }
+
+// A runner who stops in mid-stride finishes the step at this rate, and isn't left on one leg.
+const settling_rate = 0.012
+
+pub spec fn keeps_grip(before: Gait, after: Gait) -> Bool {
+  after.feet.size == before.feet.size and every i in 0..before.feet.size {
+    if before.feet[i].height == 0 and after.feet[i].height == 0 {
+      after.feet[i].spot == before.feet[i].spot
+    }
+  }
+}
+
+pub fn Gait.standing(body: Spot, style: Style) -> Gait {
+  phase = 0.05
+  Gait { phase, feet: style.legs.map(leg => style.place(leg, body, phase, 0.0)) }
+}
+
+// The gait once its runner has gone `moved` further, to `body`.
+pub fn Gait.next(self, body: Spot, moved: Int, style: Style) -> Gait {
+  claim keeps_grip(self, result)
+
+  least = if @feet.all(foot => foot.is_down()) { 0.0 } else { settling_rate }
+  phase = (@phase + max(in_meters(moved) / style.stride, least)).floor_mod(1.0)
+  feet = List.filled_by(@feet.size, i => {
+    @feet[i].toward(style.place(style.legs[i], body, phase, @feet[i].push_off), style.legs[i], body)
+  })
+
+  Gait { phase, feet }
+}
+
+fn Foot.toward(self, wanted: Foot, leg: Leg, body: Spot) -> Foot {
+  if not (@is_down() and wanted.is_down()) { return wanted }
+  Foot { ..self, push_off: in_meters(@spot.along - body.along) - leg.along }
+}
+
+// Where a leg's foot would be at this phase, if it were free to move.
+fn Style.place(self, leg: Leg, body: Spot, phase: F64, push_off: F64) -> Foot {
+  own_phase = (phase - leg.lag).floor_mod(1.0)
+  stance = @contact / @stride
+  if own_phase < stance {
+    ahead = @contact * (0.5 - own_phase / stance)
+    return Foot { spot: leg.spot(body, ahead), height: 0, push_off: ahead }
+  }
+
+  swing = (own_phase - stance) / (1.0 - stance)
+  eased = (1.0 - (pi * swing).cos()) / 2.0
+  ahead = push_off + (@contact / 2.0 - push_off) * eased - @flare * (tau * swing).sin()
+
+  // The heel kicks up early in the swing, and the foot reaches out low at the end.
+  height = @lift * (pi * swing).sin() * (1.0 + 0.35 * (pi * swing).cos())
+  Foot { spot: leg.spot(body, ahead), height: max(from_meters(height), 1), push_off }
+}
+
+fn Leg.spot(self, body: Spot, ahead: F64) -> Spot {
+  Spot {
+    along: body.along + from_meters(@along + ahead),
+    across: body.across + from_meters(@across),
+  }
+}
