@@ -42,7 +42,7 @@ fn Jockey.wanted_push(self, goat: Goat, rope: Rope) -> Int {
 
 // His legs give less the faster he goes. Past his own top speed they hold him back, and less so
 // the further his stride has opened.
-fn Jockey.best_push(self) -> Int {
+pub fn Jockey.best_push(self) -> Int {
   claim @speed + result <= max(@speed, solo_speed)
 
   if @speed <= solo_speed { return (solo_speed - @speed) / 220 }

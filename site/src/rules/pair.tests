@@ -1,3 +1,4 @@
+import ./helpers { smoothly }
 import ./units { full, inch, meter, meter_per_second }
 
 // Runs a pair for some ticks, with the lure as many centimeters ahead as `lead` gives for each.
@@ -9,8 +10,6 @@ fn run(ticks: Int, lead: fn(Int) -> Int) -> Pair {
 
   pair
 }
-
-fn smoothly(tick: Int) -> Int { min(60 + tick * 2 / 3, min(260 + tick / 8, 410)) }
 
 test "drawn ahead smoothly, he opens his stride and goes far faster than he could alone" {
   pair = run(15 * second, smoothly)

@@ -1,0 +1,69 @@
+// All four pairs at one tick of the race.
+import ./course { Lane, lane_count }
+import ./gait { keeps_grip }
+import ./goat { Lure }
+import ./pair { Pair }
+import ./tactics { Tactic }
+import ./units { centimeter, second }
+
+// The stewards won't wait any longer than this.
+pub const time_limit = 45 * second
+
+// The cameras stay on the player for this long once their race is decided.
+const run_out = 3 * second
+
+pub const player_lane = 0
+
+pub type Race {
+  pub readonly tick: Int,
+  pub readonly pairs: List<Pair>,
+  // Where the player's pointer was during the latest tick.
+  pub readonly pointer: Lure,
+  // The tick at which the coverage ends.
+  last_tick: Int,
+}
+  claim @pairs.size == lane_count and every lane in 0..lane_count { @pairs[lane].lane == lane }
+
+pub fn Race.new(pointer: Lure) -> Race {
+  Race { tick: 0, pairs: [Pair(0), Pair(1), Pair(2), Pair(3)], pointer, last_tick: time_limit }
+}
+
+pub fn Race.player(self) -> read Pair { @pairs[player_lane] }
+
+pub fn Race.is_over(self) -> Bool { @tick >= @last_tick }
+
+// The race one tick later. The rival in lane 1 has the first tactic, and so on.
+pub fn Race.next(self, pointer: Lure, tactics: [Tactic]) -> Race {
+  claim result.tick == @tick + 1 and result.pointer == pointer
+  claim identical(result.player(), @player().next(pointer, @tick))
+  claim every lane in 0..lane_count {
+    keeps_grip(@pairs[lane].feet, result.pairs[lane].feet)
+      and keeps_grip(@pairs[lane].hooves, result.pairs[lane].hooves)
+  }
+
+  pairs = @pairs.map(pair => pair.next(@lure_for(pair, pointer, tactics), @tick))
+  is_decided = @player().is_racing() and not pairs[player_lane].is_racing()
+  last_tick = if is_decided { @tick + 1 + run_out } else { @last_tick }
+  Race { tick: @tick + 1, pairs, pointer, last_tick }
+}
+
+fn Race.lure_for(self, pair: Pair, pointer: Lure, tactics: [Tactic]) -> Lure {
+  if pair.lane == player_lane { pointer } else { tactics[pair.lane - 1].lure(pair, @player()) }
+}
+
+// Rivals may still be running when the coverage ends, and this lets them finish.
+pub fn Race.played_out(self, tactics: [Tactic]) -> Race {
+  var race = copy self
+  while race.tick < time_limit and race.pairs.any(pair => pair.is_racing()) {
+    race = race.next(race.pointer, tactics)
+  }
+
+  race
+}
+
+// No two goats ever come within 120 centimeters of each other.
+pub proof fn goats_never_collide(race: Race, one: Lane, other: Lane) {
+  require one != other
+  claim (race.pairs[one].goat.nose.across - race.pairs[other].goat.nose.across).abs()
+    >= 120 * centimeter
+}

@@ -1,0 +1,38 @@
+import ./helpers { smoothly }
+import ./standings { place, running_order, time_of }
+
+fn run(seed: Int, lead: fn(Int) -> Int) -> Race {
+  rivals = tactics.draw(seed)
+  var race = Race(Lure {})
+  while not race.is_over() {
+    race = race.next(Lure { lead: lead(race.tick) * centimeter }, rivals)
+  }
+
+  race
+}
+
+test "a smooth and brave race wins, but not by much" {
+  race = run(each(0..6), smoothly)
+  expect place(race, 0) == 1 and race.tick == 1851 + 300
+  runner_up = running_order(race)[1]
+  expect place(race, runner_up) == 2 and (time_of(race.pairs[runner_up]) else 0) < 19_500
+}
+
+test "a timid race comes last" {
+  race = run(each(0..6), tick => min(smoothly(tick), 260))
+  expect place(race, 0) == 4 and running_order(race)[3] == 0
+}
+
+test "a dropped rope ends the coverage, and is unplaced though the goat is first to the line" {
+  race = run(1, _ => 550)
+  expect race.tick < 6 * second and running_order(race)[3] == 0
+  expect race.pairs[1..].all(rival => rival.goat.nose.along < race.player().goat.nose.along)
+  final = race.played_out(tactics.draw(1))
+  expect final.player().verdict == :alone
+  expect running_order(final).map(lane => place(final, lane) else 0) == [1, 2, 3, 0]
+}
+
+test "the stewards give up on a goat who never starts" {
+  race = run(1, _ => 0)
+  expect race.tick == 45 * second and place(race, 0) is none
+}
