@@ -13,7 +13,7 @@ const hardest_stop = 5 * meter_per_second_squared
 // A lure that's closer than this isn't worth running for.
 const dull_lead = 45 * centimeter
 
-// What a goat chases: how far it is ahead of her nose, and above the middle of her lane. The
+// What a goat chases: how far it is ahead of her nose, and above the level of her nose. The
 // player's lure is the pointer.
 pub data Lure { lead: Int = 0, height: Int = 0 }
 

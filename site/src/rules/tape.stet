@@ -1,0 +1,32 @@
+// Every tick of a race, as it happened. The live picture and the replay are both drawn from it.
+import ./goat { Lure }
+import ./race { Race }
+import ./tactics { Tactic }
+
+pub type Tape { pub readonly frames: List<Race>, tactics: List<Tactic> }
+  claim @frames.size > 0 and every tick, frame in @frames { frame.tick == tick }
+  // Each frame is what the rules make of the one before it, and of the pointer that it shows.
+  claim every tick in 1..@frames.size {
+    identical(@frames[tick], @frames[tick - 1].next(@frames[tick].pointer, @tactics))
+  }
+
+pub fn Tape.new(seed: Int, pointer: Lure) -> Tape {
+  Tape { frames: [Race(pointer)], tactics: tactics.draw(seed) }
+}
+
+pub fn Tape.latest(self) -> read Race { @frames[@frames.size - 1] }
+
+// Runs the race for one more tick, unless it's over.
+pub fn Tape.record(edit self, pointer: Lure) {
+  claim @frames.size == old @frames.size + (if old @latest().is_over() { 0 } else { 1 })
+  claim old @latest().is_over() or @latest().pointer == pointer
+
+  // Nothing that's on the tape is ever changed.
+  claim every tick in 0..old @frames.size { identical(@frames[tick], (old @frames)[tick]) }
+
+  if @latest().is_over() { return }
+  @frames.push(@latest().next(pointer, @tactics))
+}
+
+// How the race ends for everyone, including rivals who finish after the tape does.
+pub fn Tape.outcome(self) -> Race { @latest().played_out(@tactics) }
