@@ -1,0 +1,51 @@
+// A camera that runs on a rail beside the track.
+import ../rules/course { lane_count, lane_width, middle_of }
+import ../rules/race { player_lane }
+import ../rules/units { in_meters }
+import ./plane { Point, xy }
+
+pub const far_rail = in_meters(lane_count * lane_width)
+
+// The camera is focused on the middle of the player's lane, from this many meters away.
+const focus = in_meters(middle_of(player_lane))
+const range = 13.0
+
+// A point of the course or above it, in meters.
+pub data Place { along: F64, across: F64, height: F64 = 0.0 }
+pub Place is vector
+
+pub data Camera {
+  size: Point,
+  // The part of the track that's in the middle of the picture.
+  along: F64,
+  // The pixels in a meter, and the y of the grass, at the middle of the player's lane.
+  scale: F64,
+  ground: F64,
+  // How high the camera is, in meters.
+  elevation: F64,
+}
+
+// The live camera keeps the player's goat at one point of the picture, and never cuts away, so a
+// pointer that's held still is always the same distance ahead of her.
+pub fn Camera.tracking(size: Point, nose: F64) -> Camera {
+  scale = min(size.x / 11.0, size.y / 6.2)
+  elevation = min(0.66 * size.y / scale, 11.0)
+  Camera { size, along: nose + 0.1, scale, ground: 0.76 * size.y, elevation }
+}
+
+pub fn Camera.scale_at(self, across: F64) -> F64 { @scale * range / (range + across - focus) }
+
+pub fn Camera.project(self, place: Place) -> Point {
+  scale = @scale_at(place.across)
+  horizon = @ground - @elevation * @scale
+  xy(@size.x / 2.0 + (place.along - @along) * scale, horizon + (@elevation - place.height) * scale)
+}
+
+pub fn Camera.on_grass(self, along: F64, across: F64) -> Point { @project(Place { along, across }) }
+
+// Of things that stand every `spacing` meters beside the track, the numbers of those in view.
+pub fn Camera.in_view(self, spacing: F64, across: F64) -> List<Int> {
+  reach = @size.x / 2.0 / @scale_at(across)
+  first = ((@along - reach) / spacing).floor().to_int_clamped() - 1
+  List.filled_by((2.0 * reach / spacing).to_int_clamped(0, 400) + 4, i => first + i)
+}
