@@ -1,18 +1,18 @@
 import browser
 import ./draw/camera { Camera }
-import ./draw/crowd
-import ./draw/island
 import ./draw/paint
-import ./draw/track
+import ./draw/scene
+import ./rules/goat { Lure }
+import ./rules/tape { Tape }
+
+var tape = Tape(1, Lure {})
 
 fn film(canvas: HTMLCanvasElement) {
   pen = canvas.get_context("2d") else return
   loop {
     seconds = await Window.next_frame() / 1000.0
     camera = Camera.tracking(paint.fit(pen), 0.0)
-    island.draw(pen, camera, seconds)
-    crowd.draw(pen, camera, seconds, 0.0)
-    track.draw(pen, camera)
+    scene.draw(pen, camera, @tape, 0.0, seconds)
   }
 }
 

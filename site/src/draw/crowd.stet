@@ -21,12 +21,11 @@ table Hoarding | words: Str                    | ground: Str | ink: Str {
 
 const hoarding_width = 4.4
 
-// `excitement` goes from 0, when they're only watching, to 1, when they're all jumping.
-pub fn draw(pen: Pen, camera: Camera, seconds: F64, excitement: F64) {
+pub fn draw(pen: Pen, camera: Camera, seconds: F64) {
   row(pen, camera, 1.6, hoarding_width, _ => bunting(pen, seconds))
   for tier in reverse 0..3 {
     row(pen, camera, 0.2 + 0.5 * F64(tier), 0.62, i => {
-      spectator(pen, 3 * i + tier, 0.1 * F64(tier), seconds, excitement)
+      spectator(pen, 3 * i + tier, 0.1 * F64(tier), seconds)
     })
   }
 
@@ -47,8 +46,9 @@ fn row(pen: Pen, camera: Camera, behind_rail: F64, spacing: F64, draw_one: fn(In
   }
 }
 
-fn spectator(pen: Pen, i: Int, step: F64, seconds: F64, excitement: F64) {
-  is_cheering = scatter(i, 1) < 0.1 + 0.8 * excitement
+fn spectator(pen: Pen, i: Int, step: F64, seconds: F64) {
+  // About a thousand of them line the course, and the nearer the finish, the more are cheering.
+  is_cheering = scatter(i, 1) < 0.12 + F64(i) / 1300.0
   beat = wave(seconds * (1.6 + scatter(i, 2)) + scatter(i, 3))
   bounce = beat * (if is_cheering { 0.05 } else { 0.006 })
   chest = xy(0.35 * scatter(i, 4), 0.84 + step + 0.22 * scatter(i, 5) + bounce)

@@ -33,3 +33,13 @@ pub fn scatter(index: Int, salt: Int) -> F64 {
 pub fn pick(choices: [Text], index: Int, salt: Int) -> Str {
   choices[(scatter(index, salt) * F64(choices.size)).floor().to_int_clamped(0, choices.size - 1)]
 }
+
+// The knee or elbow between two bones of one length. `side` is 1 to bend it counterclockwise from
+// the straight line, and -1 for the other way.
+pub fn joint(from: Point, to: Point, bone: F64, side: F64) -> Point {
+  half = (to - from).length() / 2.0
+  bend = max(bone * bone - half * half, 0.0).sqrt()
+  from.toward(to, 0.5) + polar(side * bend, (to - from).angle() + tau / 4.0)
+}
+
+expect (joint(xy(0.0, 8.0), xy(0.0, 0.0), 5.0, 1.0) - xy(3.0, 4.0)).length() < 1e-9

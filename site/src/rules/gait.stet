@@ -30,6 +30,9 @@ pub data Gait { phase: F64, feet: List<Foot> }
 // A runner who stops in mid-stride finishes the step at this rate, and isn't left on one leg.
 const settling_rate = 0.012
 
+// One whose foot is being left behind, as happens in a hard stop, takes a quick step.
+const catching_rate = 0.05
+
 pub spec fn keeps_grip(before: Gait, after: Gait) -> Bool {
   after.feet.size == before.feet.size and every i in 0..before.feet.size {
     if before.feet[i].height == 0 and after.feet[i].height == 0 {
@@ -47,13 +50,20 @@ pub fn Gait.standing(body: Spot, style: Style) -> Gait {
 pub fn Gait.next(self, body: Spot, moved: Int, style: Style) -> Gait {
   claim keeps_grip(self, result)
 
-  least = if @feet.all(foot => foot.is_down()) { 0.0 } else { settling_rate }
-  phase = (@phase + max(in_meters(moved) / style.stride, least)).floor_mod(1.0)
+  phase = (@phase + max(in_meters(moved) / style.stride, @least_rate(style))).floor_mod(1.0)
   feet = List.filled_by(@feet.size, i => {
     @feet[i].toward(style.place(style.legs[i], body, phase, @feet[i].push_off), style.legs[i], body)
   })
 
   Gait { phase, feet }
+}
+
+fn Gait.least_rate(self, style: Style) -> F64 {
+  if @feet.any(foot => foot.is_down() and foot.push_off < -0.55 * style.contact) {
+    return catching_rate
+  }
+
+  if @feet.all(foot => foot.is_down()) { 0.0 } else { settling_rate }
 }
 
 fn Foot.toward(self, wanted: Foot, leg: Leg, body: Spot) -> Foot {

@@ -14,3 +14,16 @@ pub fn record(lead: fn(Int) -> Int) -> Tape {
 
 // This finishes in 18.506 seconds with the whole tail.
 pub fn smoothly(tick: Int) -> Int { min(60 + tick * 2 / 3, min(260 + tick / 8, 410)) }
+
+// The pointer jumps to a place, given in centimeters from her nose, and stays there for some ticks.
+pub data Move { lead: Int where -300 <= it <= 700, height: Int where -300 <= it <= 500, ticks: u8 }
+
+pub fn record_moves(moves: [Move]) -> Tape {
+  var tape = Tape(1, Lure {})
+  for move in moves {
+    pointer = Lure { lead: move.lead * centimeter, height: move.height * centimeter }
+    for _ in 0..Int(move.ticks) { tape.record(pointer) }
+  }
+
+  tape
+}

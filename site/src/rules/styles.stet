@@ -25,7 +25,7 @@ pub fn of_goat(goat: Goat) -> Style {
     stride,
     contact: min(0.6 * stride, 0.4),
     lift: 0.07 + 0.19 * gallop,
-    flare: 0.22 * gallop,
+    flare: 0.19 * gallop,
   }
 }
 

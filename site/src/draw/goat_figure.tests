@@ -1,0 +1,19 @@
+import ../rules/helpers { Move, record, record_moves, smoothly }
+import ../rules/tape { Tape }
+
+// The top of a leg is hidden in her body, which leaves it a few centimeters of play.
+fn expect_legs_reach(tape: Tape) {
+  for tick in 0..tape.frames.size {
+    pose = Pose.at(tape, 0, F64(tick))
+    for i, hoof in pose.goat.feet {
+      top = if i % 2 == 0 { haunch(pose) } else { shoulder(pose) }
+      expect (xy(hoof.along - pose.goat.spot.along, hoof.height) - top).length() < 2.0 * bone + 0.07
+    }
+  }
+}
+
+test "her legs reach her hooves through a whole race" { expect_legs_reach(record(smoothly)) }
+
+test "they do however the pointer moves" (moves: List<Move>) {
+  expect_legs_reach(record_moves(moves))
+}

@@ -1,0 +1,32 @@
+import ../rules/helpers { Move, record, record_moves, smoothly }
+
+fn expect_no_skating(tape: Tape) {
+  var before = Pose.at(tape, 0, 0.0)
+  for third in 1..3 * tape.frames.size {
+    after = Pose.at(tape, 0, F64(third) / 3.0)
+    were = before.goat.feet + before.jockey.feet
+    for i, foot in after.goat.feet + after.jockey.feet {
+      expect foot.height >= 0.0
+      if foot.height == 0.0 and were[i].height == 0.0 { expect foot == were[i] }
+    }
+
+    before = after
+  }
+}
+
+test "in slow motion, a foot moves only while it's off the grass" {
+  expect_no_skating(record(smoothly))
+}
+
+test "that's so however the pointer moves" (moves: List<Move>) {
+  expect_no_skating(record_moves(moves))
+}
+
+test "a figure's feet are drawn on their own points of the grass" {
+  goat = Pose.at(record(smoothly), each(0..4), 700.5).goat
+  camera = Camera.tracking(xy(1280.0, 800.0), 52.0)
+  (origin, scale) = (camera.project(goat.spot), camera.scale_at(goat.spot.across))
+  for i, hoof in goat.feet_seen_by(camera) {
+    expect (origin + xy(hoof.x, -hoof.y) * scale - camera.project(goat.feet[i])).length() < 1e-6
+  }
+}

@@ -1,0 +1,21 @@
+// The whole picture at one instant of a tape, whether that's live or in the replay.
+import ../rules/course { lane_count }
+import ../rules/tape { Tape }
+import ./camera { Camera }
+import ./crowd
+import ./goat_figure
+import ./island
+import ./paint { Pen }
+import ./pose { Pose }
+import ./track
+
+// `time` is in ticks of the tape. `seconds` moves only what's no part of the race, such as the sea.
+pub fn draw(pen: Pen, camera: Camera, tape: Tape, time: F64, seconds: F64) {
+  island.draw(pen, camera, seconds)
+  crowd.draw(pen, camera, seconds)
+  track.draw(pen, camera)
+  for lane in reverse 0..lane_count {
+    pose = Pose.at(tape, lane, time)
+    goat_figure.draw(pen, camera, pose, 0.0, seconds)
+  }
+}
