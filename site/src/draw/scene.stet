@@ -7,6 +7,9 @@ import ./goat_figure
 import ./island
 import ./paint { Pen }
 import ./pose { Pose }
+import ./jockey_figure
+import ./rope_figure
+import ./sprinter { Sprinter }
 import ./track
 
 // `time` is in ticks of the tape. `seconds` moves only what's no part of the race, such as the sea.
@@ -16,6 +19,10 @@ pub fn draw(pen: Pen, camera: Camera, tape: Tape, time: F64, seconds: F64) {
   track.draw(pen, camera)
   for lane in reverse 0..lane_count {
     pose = Pose.at(tape, lane, time)
+    body = Sprinter(pose, pose.jockey.feet_seen_by(camera))
+    jockey_figure.draw(pen, camera, pose, body)
     goat_figure.draw(pen, camera, pose, 0.0, seconds)
+    rope_figure.draw(pen, camera, pose, body.rope_arm.hand)
+    jockey_figure.draw_fist(pen, camera, pose, body)
   }
 }

@@ -17,6 +17,8 @@ pub type Rope {
   pub readonly pull: Int,
   // How much slid in the latest tick.
   pub readonly slip: Int,
+  // How many ticks ago it was dropped.
+  pub readonly loose_for: Int = 0,
 }
   claim 0 <= @tail <= starting_tail and @slip >= 0
   // The rope pulls only when it's held and taut.
@@ -45,7 +47,7 @@ pub fn Rope.drawn_to(self, span: Int) -> Rope {
   claim if result.is_held() { result.span == span }
   claim if result.is_held() and span > whole_rope - @tail { result.pull > 0 }
 
-  if not @is_held() { return Rope { ..self, slip: 0 } }
+  if not @is_held() { return Rope { ..self, slip: 0, loose_for: @loose_for + 1 } }
   stretch = span - (whole_rope - @tail)
   slip = (stretch - give).clamp(0, @tail)
   pull = if slip == @tail { 0 } else { (stretch.clamp(0, give) * grip).ceil_div(give) }

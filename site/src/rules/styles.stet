@@ -7,7 +7,7 @@ import ./units { as_fraction, in_meters, second }
 // In meters from her nose, and from his fist.
 pub const goat_shoulder = -0.56
 pub const goat_haunch = -1.14
-pub const jockey_hip = -0.72
+pub const jockey_hip = -0.64
 
 // Her legs are the far hind, the far fore, the near hind and the near fore. She trots on diagonal
 // pairs, and breaks into a gallop as she speeds up.
