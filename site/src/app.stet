@@ -1,28 +1,96 @@
-import browser
-import ./draw/camera { Camera }
-import ./draw/paint
-import ./draw/scene
-import ./rules/goat { Lure }
-import ./rules/tape { Tape }
+import icons { Icon }
+import widgets/dialog
+import widgets/shortcuts { Command }
+import widgets/tooltips
+import ./broadcast
+import ./picture { Picture }
 
-var tape = Tape(1, Lure {})
+type Shortcut = restart | pause
 
-fn film(canvas: HTMLCanvasElement) {
-  pen = canvas.get_context("2d") else return
-  loop {
-    seconds = await Window.next_frame() / 1000.0
-    camera = Camera.tracking(paint.fit(pen), 0.0)
-    scene.draw(pen, camera, @tape, 0.0, seconds)
+const commands: List<Command<Shortcut>> = [
+  Command { id: :restart, label: "Restart", keys: "r" },
+  Command { id: :pause, label: "Pause", keys: "p" },
+]
+
+fn run(shortcut: Shortcut) {
+  match shortcut {
+    :restart => broadcast.go_to_the_start()
+    :pause => broadcast.pause()
   }
 }
 
 view Page() {
-  <main>
-    <canvas
-      class="picture"
-      role="img"
-      aria-label="The race"
-      on.mount={await film(element)}
-    ></canvas>
+  var listener = shortcuts.Listener()
+
+  <main
+    class="dark phase-{broadcast.phase.name}"
+    on.keydown={
+      if @listener.press(event, commands) is some(shortcut) { run(shortcut) }
+      broadcast.hold_key(event)
+    }
+    on.keyup={broadcast.release_key(event)}
+  >
+    <Picture/>
+    match broadcast.phase {
+      :preview => <TitleCard/>
+      :countdown => <p class="banner count" key={broadcast.beats_to_start}>
+        "{broadcast.beats_to_start}"
+      </p>
+      :paused => <Paused/>
+      else => {}
+    }
+    <Controls/>
+    <tooltips.Tooltips/>
   </main>
+}
+
+view TitleCard() {
+  <section class="title-card panel">
+    <p class="eyebrow">"Live from Buccoo, Tobago · The Final"</p>
+    <h1>"Keep Up With " <em>"the Goat"</em></h1>
+    <p>
+      "The goat follows your pointer. The jockey follows the goat, with 36 inches of rope to spare. Get them both home first."
+    </p>
+    <ul>
+      <li><strong>"Draw ahead smoothly"</strong> " and his stride opens."</li>
+      <li><strong>"Snatch"</strong> " and the rope slides through his fist."</li>
+      <li><strong>"Dawdle"</strong> " and she finds the camera."</li>
+    </ul>
+    <button class="go" autofocus on.click={broadcast.go_to_the_start()}>"Go to the start"</button>
+    <small>"Use a mouse, a finger or the arrow keys."</small>
+  </section>
+}
+
+view Paused() {
+  <dialog.Dialog aria-label="Paused" class="paused" on.close={broadcast.take_marks()}>
+    <h2>"We’ll be right back"</h2>
+    <p>"The race will wait until your pointer is back where you left it."</p>
+    <button class="go" on.click={broadcast.take_marks()}>"Resume"</button>
+  </dialog.Dialog>
+}
+
+view Controls() {
+  <div class="controls">
+    if broadcast.phase is :marks | :countdown | :racing {
+      <button
+        class="icon"
+        aria-label="Pause"
+        data-tip="Pause"
+        data-tip-keys="P"
+        disabled={broadcast.phase == :marks}
+        on.click={run(:pause)}
+      >
+        <Icon name={icons.pause}/>
+      </button>
+      <button
+        class="icon"
+        aria-label="Restart"
+        data-tip="Restart"
+        data-tip-keys="R"
+        on.click={run(:restart)}
+      >
+        <Icon name={icons.rotate_ccw}/>
+      </button>
+    }
+  </div>
 }

@@ -7,7 +7,7 @@ import ./plane { Point, xy }
 pub const far_rail = in_meters(lane_count * lane_width)
 
 // The camera is focused on the middle of the player's lane, from this many meters away.
-const focus = in_meters(middle_of(player_lane))
+pub const focus = in_meters(middle_of(player_lane))
 const range = 13.0
 
 // A point of the course or above it, in meters.
@@ -31,6 +31,21 @@ pub fn Camera.tracking(size: Point, nose: F64) -> Camera {
   scale = min(size.x / 11.0, size.y / 6.2)
   elevation = min(0.66 * size.y / scale, 11.0)
   Camera { size, along: nose + 0.1, scale, ground: 0.76 * size.y, elevation }
+}
+
+// The finalists on their marks, beside the title card, or below it in a tall window.
+pub fn Camera.line_up(size: Point) -> Camera {
+  if size.x < size.y {
+    return Camera { size, along: -1.8, scale: size.x / 4.8, ground: 0.93 * size.y, elevation: 4.0 }
+  }
+
+  Camera {
+    size,
+    along: 0.05,
+    scale: min(size.x / 8.6, size.y / 4.6),
+    ground: 0.86 * size.y,
+    elevation: 4.6,
+  }
 }
 
 pub fn Camera.scale_at(self, across: F64) -> F64 { @scale * range / (range + across - focus) }

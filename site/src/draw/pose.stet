@@ -14,10 +14,8 @@ pub data Pose { pair: Pair, goat: Runner, jockey: Runner }
 
 // `time` is in ticks from the start.
 pub fn Pose.at(tape: Tape, lane: Lane, time: F64) -> Pose {
-  last = tape.frames.size - 1
-  tick = time.floor().to_int_clamped(0, last)
-  before = tape.frames[tick].pairs[lane]
-  after = tape.frames[min(tick + 1, last)].pairs[lane]
+  before = tape.frame_at(time).pairs[lane]
+  after = tape.frame_at(time.floor() + 1.0).pairs[lane]
   part = time - time.floor()
   goat = runner(before.goat.nose, before.hooves).toward(runner(after.goat.nose, after.hooves), part)
   jockey =

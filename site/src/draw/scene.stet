@@ -1,6 +1,8 @@
 // The whole picture at one instant of a tape, whether that's live or in the replay.
 import ../rules/course { lane_count }
 import ../rules/tape { Tape }
+import ../rules/race { player_lane }
+import ../rules/units { meter }
 import ./camera { Camera }
 import ./crowd
 import ./goat_figure
@@ -21,8 +23,15 @@ pub fn draw(pen: Pen, camera: Camera, tape: Tape, time: F64, seconds: F64) {
     pose = Pose.at(tape, lane, time)
     body = Sprinter(pose, pose.jockey.feet_seen_by(camera))
     jockey_figure.draw(pen, camera, pose, body)
-    goat_figure.draw(pen, camera, pose, 0.0, seconds)
+    goat_figure.draw(pen, camera, pose, gaze(tape, pose, time), seconds)
     rope_figure.draw(pen, camera, pose, body.rope_arm.hand)
     jockey_figure.draw_fist(pen, camera, pose, body)
   }
+}
+
+// The player's goat keeps her eye on the pointer.
+fn gaze(tape: Tape, pose: Pose, time: F64) -> F64 {
+  if pose.pair.lane != player_lane or pose.pair.verdict != :running { return 0.0 }
+  pointer = tape.frame_at(time).pointer
+  F64(pointer.height).atan2(F64(max(pointer.lead, meter))).clamp(-0.5, 0.5)
 }

@@ -16,6 +16,11 @@ pub fn Tape.new(seed: Int, pointer: Lure) -> Tape {
 
 pub fn Tape.latest(self) -> read Race { @frames[@frames.size - 1] }
 
+// The frame that's showing `time` ticks from the start.
+pub fn Tape.frame_at(self, time: F64) -> read Race {
+  @frames[time.floor().to_int_clamped(0, @frames.size - 1)]
+}
+
 // Runs the race for one more tick, unless it's over.
 pub fn Tape.record(edit self, pointer: Lure) {
   claim @frames.size == old @frames.size + (if old @latest().is_over() { 0 } else { 1 })

@@ -1,0 +1,112 @@
+// What's on the air, and where the player is pointing.
+import ./draw/camera { Camera }
+import ./draw/lure_figure
+import ./draw/plane { xy }
+import ./rules/goat { Lure }
+import ./rules/tape { Tape }
+import ./rules/units { centimeter, from_meters, second }
+
+// On the `marks`, the race waits for the pointer to be brought to where the goat last saw it. That
+// way neither a start nor the end of a pause is a snatch.
+pub type Phase = preview | marks | countdown | racing | paused | replay
+
+const starting_mark = Lure { lead: 70 * centimeter }
+const seconds_a_beat = 0.7
+const arrows: List<Text> = ["ArrowLeft", "ArrowRight", "ArrowUp", "ArrowDown"]
+
+pub var phase = Phase.preview
+pub var tape = Tape(0, starting_mark)
+pub var pointer = starting_mark
+
+// The instant of the tape that's on the screen, in ticks.
+pub var time = 0.0
+
+var seconds_to_start = 0.0
+var held_arrows = Set<Text>()
+
+pub live shown = @tape.frame_at(@time)
+pub live beats_to_start = (@seconds_to_start / seconds_a_beat).ceil().to_int_clamped(1, 3)
+
+pub fn go_to_the_start() {
+  @tape = Tape(Random.below(1_000_000), starting_mark)
+  @time = 0.0
+  take_marks()
+}
+
+pub fn take_marks() {
+  @pointer = @tape.latest().pointer
+  @phase = :marks
+}
+
+pub fn pause() {
+  if @phase == :racing { @phase = :paused }
+  if @phase == :countdown { take_marks() }
+}
+
+fn count_down() {
+  @seconds_to_start = 3.0 * seconds_a_beat
+  @phase = :countdown
+}
+
+pub fn point(event: PointerEvent) {
+  camera = Camera.tracking(xy(event.width, event.height), 0.0)
+  at = xy(event.x, event.y)
+  @pointer = lure_figure.lure_at(camera, 0.0, at)
+  if @phase == :marks and lure_figure.is_on_mark(camera, 0.0, @tape.latest().pointer, at) {
+    count_down()
+  }
+}
+
+pub fn hold_key(event: KeyEvent) {
+  is_leading = @phase is :marks | :countdown | :racing
+  if not is_leading or not arrows.has(event.key) or event.alt or event.meta { return }
+  event.prevent_default()
+  @held_arrows.add(event.key)
+  if @phase == :marks {
+    @pointer = @tape.latest().pointer
+    count_down()
+  }
+}
+
+pub fn release_key(event: KeyEvent) { @held_arrows.swap_remove(event.key) }
+
+// Nobody should lose a race while they're in another window, where a key's release isn't heard.
+task pause_when_away {
+  loop {
+    await Window.wait_for(["blur", "visibilitychange"])
+    @held_arrows = Set<Text>()
+    pause()
+  }
+}
+
+pub fn advance(seconds: F64) {
+  match @phase {
+    :countdown => {
+      @seconds_to_start -= seconds
+      if @seconds_to_start <= 0.0 { @phase = :racing }
+    }
+    :racing => run_race(seconds)
+    else => return
+  }
+}
+
+fn run_race(seconds: F64) {
+  steer_by_keys(seconds)
+  @time += seconds * F64(second)
+  while F64(@tape.latest().tick) < @time and not @tape.latest().is_over() { @tape.record(@pointer) }
+  if @tape.latest().is_over() { @phase = :replay }
+}
+
+// The right arrow draws ahead at about the rate that he can follow, and the left backs off faster.
+fn steer_by_keys(seconds: F64) {
+  ahead = 0.7 * held("ArrowRight") - 1.4 * held("ArrowLeft")
+  up = 1.5 * (held("ArrowUp") - held("ArrowDown"))
+  @pointer = lure_figure.kept_in_view(Lure {
+    lead: @pointer.lead + from_meters(ahead * seconds),
+    height: @pointer.height + from_meters(up * seconds),
+  })
+}
+
+fn held(arrow: Str) -> F64 {
+  if @held_arrows.has(arrow) { 1.0 } else { 0.0 }
+}

@@ -1,0 +1,6 @@
+test "the lure is drawn under the pointer, in a window of any shape and all down the track" {
+  size = each(xy(1280.0, 800.0), xy(844.0, 390.0), xy(390.0, 800.0))
+  point = xy(0.8 * size.x, 0.7 * size.y)
+  lure = lure_at(Camera.tracking(size, 0.0), 0.0, point)
+  expect (point_of(Camera.tracking(size, 150.0), 150.0, lure) - point).length() < 0.01
+}
