@@ -117,3 +117,52 @@ button.go:hover { background: #ffe070; }
 dialog { border-top: 0.4em solid var(--red); background: var(--navy); color: white; font-size: 1rem; }
 dialog[open] { display: grid; gap: 0.9em; }
 dialog h2 { font: italic bold 1.9em var(--font-heading); text-transform: uppercase; }
+
+/* The graphics over the race. The pointer passes through them to the picture. */
+
+.graphics {
+  position: absolute;
+  inset: 1em 1em auto;
+  display: grid;
+  grid-template-columns: 1fr auto 1fr;
+  gap: 0.6em;
+  align-items: start;
+  font-family: var(--font-heading);
+  font-variant-numeric: tabular-nums;
+  font-weight: bold;
+  white-space: nowrap;
+  pointer-events: none;
+}
+
+.order { width: 15.5em; }
+.order header { display: flex; gap: 0.6em; align-items: center; text-transform: uppercase; }
+.order h2 { font: inherit; letter-spacing: 0.03em; }
+.order li { display: flex; gap: 0.5em; align-items: center; padding: 0.22em 0.6em; }
+.order .player { background: white; color: var(--navy); }
+.gap { margin-left: auto; font-weight: normal; }
+
+.bug { padding: 0.35em 0.6em; background: var(--red); letter-spacing: 0.06em; }
+.phase-replay .bug { background: var(--gold); color: var(--navy); }
+
+.cloth { display: inline-block; flex: none; width: 1.3em; border-radius: 0.15em; font-weight: bold; text-align: center; }
+
+.clock { width: 11em; padding: 0.3em 0.8em 0.6em; text-align: center; }
+.clock [role="timer"] { font-size: 2.2em; font-style: italic; line-height: 1.1; }
+.to-go { color: var(--mist); }
+
+.course-map { display: grid; gap: 0.1em; margin-top: 0.3em; border-right: 0.2em dotted white; background: #ffffff14; }
+.course-map span { min-width: 0.2em; height: 0.2em; }
+
+.close-up { position: relative; justify-self: end; width: 21em; border: 0.2em solid white; }
+.close-up canvas { display: block; width: 100%; height: 9.5em; }
+.close-up dl { display: grid; grid-template-columns: 1fr 1.25fr 1.2fr; padding: 0.2em 0.7em 0.4em; }
+.close-up dt { color: var(--mist); font-size: 0.85em; font-weight: normal; }
+.close-up dd { font-size: 1.3em; }
+.flying dd { color: var(--gold); }
+
+.inches { position: absolute; top: 0; left: 0; padding: 0 0.6em; border-bottom-right-radius: 0.4em; background: var(--navy); }
+.inches strong { font-size: 2em; font-style: italic; line-height: 1.15; }
+
+.sliding { border-color: #ff4b3e; box-shadow: 0 0 2em #ff4b3e; }
+.sliding .inches { background: var(--red); }
+.sliding .rope-state { color: #ff8078; }

@@ -3,6 +3,7 @@ import widgets/dialog
 import widgets/shortcuts { Command }
 import widgets/tooltips
 import ./broadcast
+import ./graphics { Graphics }
 import ./picture { Picture }
 
 type Shortcut = restart | pause
@@ -31,6 +32,7 @@ view Page() {
     on.keyup={broadcast.release_key(event)}
   >
     <Picture/>
+    if broadcast.phase != :preview { <Graphics race={broadcast.shown}/> }
     match broadcast.phase {
       :preview => <TitleCard/>
       :countdown => <p class="banner count" key={broadcast.beats_to_start}>

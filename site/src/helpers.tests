@@ -28,3 +28,18 @@ pub fn ring_color(tab: BrowserTab, centimeters: Int) -> (Int, Int, Int) {
   color = tab.color_at(picture, 541.0 + F64(centimeters), 420.0)
   (color.r, color.g, color.b)
 }
+
+pub fn text_of(tab: BrowserTab, selector: Str) -> Text { tab.texts(css(selector)).join(" | ") }
+
+// Draws the pointer ahead in small steps from the start of a race, for at least four seconds.
+pub fn lead_smoothly(tab: BrowserTab, seconds: Int) {
+  for half in 0..8 {
+    lead(tab, 70 + 28 * half)
+    wait(500ms)
+  }
+
+  for second in 4..seconds {
+    lead(tab, min(248 + 12 * second, 410))
+    wait(1s)
+  }
+}

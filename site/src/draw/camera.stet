@@ -29,7 +29,7 @@ pub data Camera {
 // pointer that's held still is always the same distance ahead of her.
 pub fn Camera.tracking(size: Point, nose: F64) -> Camera {
   scale = min(size.x / 11.0, size.y / 6.2)
-  elevation = min(0.66 * size.y / scale, 11.0)
+  elevation = min(0.74 * size.y / scale, 11.0)
   Camera { size, along: nose + 0.1, scale, ground: 0.76 * size.y, elevation }
 }
 
@@ -43,8 +43,8 @@ pub fn Camera.line_up(size: Point) -> Camera {
     size,
     along: 0.05,
     scale: min(size.x / 8.6, size.y / 4.6),
-    ground: 0.86 * size.y,
-    elevation: 4.6,
+    ground: 0.88 * size.y,
+    elevation: 5.8,
   }
 }
 

@@ -1,0 +1,104 @@
+// The figures that are laid over the picture. They read the frame that's on the screen, so they're
+// as true in the replay as they were live.
+import browser
+import ./broadcast
+import ./draw/close_up
+import ./draw/paint
+import ./draw/pose { Pose }
+import ./rules/course { finish_line }
+import ./rules/figures
+import ./rules/jockey { solo_speed }
+import ./rules/pair { Pair }
+import ./rules/race { Race, player_lane }
+import ./rules/rope { Rope }
+import ./rules/roster
+import ./rules/standings
+import ./rules/units { full }
+
+pub view Graphics(race: Race) {
+  <div class="graphics">
+    <RunningOrder race={race}/>
+    <RaceClock race={race}/>
+    <CloseUp pair={race.player()}/>
+  </div>
+}
+
+view RunningOrder(race: Race) {
+  <section class="order panel" aria-label="Running order">
+    <header>
+      <span class="bug">
+        if broadcast.phase == :replay { "Replay" } else { "Live" }
+      </span>
+      <h2>"Buccoo · The Final"</h2>
+    </header>
+    <ol>
+      for lane in standings.running_order(race) {
+        <li class.player={lane == player_lane}>
+          <NumberCloth entry={roster.in_lane(lane)}/>
+          <span>{roster.in_lane(lane).goat}</span>
+          <span class="gap">{figures.standing(race, race.pairs[lane])}</span>
+        </li>
+      }
+    </ol>
+  </section>
+}
+
+pub view NumberCloth(entry: roster.Entry) {
+  <span class="cloth" style.background-color={entry.silk} style.color={entry.trim}>
+    "{entry.number()}"
+  </span>
+}
+
+view RaceClock(race: Race) {
+  <section class="clock panel" aria-label="Clock">
+    <p role="timer">{figures.race_clock(race)}</p>
+    <p class="to-go">"{figures.yards_to_go(race.player()).with_noun("yard", "yards")} to go"</p>
+    <div class="course-map" aria-hidden="true">
+      for pair in reverse race.pairs key pair.lane {
+        <span
+          style.width="{F64(min(1000 * pair.goat.nose.along / finish_line, 1000)) / 10.0}%"
+          style.background-color={roster.in_lane(pair.lane).silk}
+        ></span>
+      }
+    </div>
+  </section>
+}
+
+view CloseUp(pair: Pair) {
+  inches = figures.inches_left(pair.rope)
+
+  <section class="close-up panel" class.sliding={pair.rope.is_sliding()} aria-label="Rope cam">
+    <canvas
+      role="img"
+      aria-label="The end of the rope in his fist"
+      on.mount={await film_fist(element)}
+    ></canvas>
+    <p class="inches">
+      <strong>"{inches}"</strong> if inches == 1 { " inch left" } else { " inches left" }
+    </p>
+    <dl>
+      <div><dt>"Rope"</dt><dd class="rope-state">{describe(pair.rope)}</dd></div>
+      <div>
+        <dt>"Stride"</dt>
+        <dd class="stride">"{100 * pair.jockey.stride / full}% open"</dd>
+      </div>
+      <div class.flying={pair.jockey.speed > solo_speed}>
+        <dt>"Solo best {figures.mph(solo_speed)}"</dt>
+        <dd class="speed">"{figures.mph(pair.jockey.speed)} mph"</dd>
+      </div>
+    </dl>
+  </section>
+}
+
+fn describe(rope: Rope) -> Text {
+  if not rope.is_held() { return "Gone" }
+  if rope.is_sliding() { "Sliding!" } else if rope.pull > 0 { "Taut" } else { "Slack" }
+}
+
+fn film_fist(canvas: HTMLCanvasElement) {
+  pen = canvas.get_context("2d") else return
+  loop {
+    _ = await Window.next_frame()
+    close_up.draw(pen, paint.fit(pen), Pose.at(broadcast.tape, player_lane, broadcast.time))
+  }
+}

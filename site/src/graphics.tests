@@ -1,0 +1,61 @@
+import test_tabs { BrowserTab, css, wait }
+import ./helpers { lead, lead_smoothly, open_page, start_race, text_of }
+
+with test_tabs
+
+test "on the marks, the graphics show a whole rope and a whole furlong" {
+  tab = open_page()
+  tab.click("Go to the start")
+  expect tab.texts(css(".order li")) == [
+    "1 Madam Speaker Ready",
+    "2 Just Now Ready",
+    "3 No Behaviour Ready",
+    "4 Ate the Evidence Ready",
+  ]
+  expect text_of(tab, ".clock p") == "0.00 | 220 yards to go"
+  expect text_of(tab, ".inches, .close-up dd") == "36 inches left | Slack | 0% open | 0.0 mph"
+}
+
+test "a lead of one meter settles at 3.5 meters a second, and falls behind" {
+  tab = start_race()
+  wait(1s)
+  lead(tab, 100)
+  wait(9s)
+  expect text_of(tab, ".speed") == "7.8 mph" and text_of(tab, ".order li:last-child .cloth") == "1"
+}
+
+test "drawing ahead smoothly opens his stride and keeps every inch" {
+  set_time_limit(2m)
+  tab = start_race()
+  lead_smoothly(tab, 17)
+  expect text_of(tab, ".inches, .rope-state, .stride") == "36 inches left | Taut | 100% open"
+  expect text_of(tab, ".flying .speed") == "30.2 mph"
+}
+
+// The inches of rope that the close-up draws, by the bar along its ruler.
+fn inches_drawn(tab: BrowserTab) -> F64 {
+  canvas = css(".close-up canvas")
+  size = tab.bounding_box(canvas)
+  var outside = 0.0, inside = 0.75
+  for _ in 0..9 {
+    middle = (outside + inside) / 2.0
+    is_bar = tab.color_at(canvas, middle * size.width, 0.755 * size.height).r > 200
+    if is_bar { inside = middle } else { outside = middle }
+  }
+
+  // The picture spans 11 inches behind his fist, and 0.76 more for each one that's left.
+  filled = 1.0 - inside / 0.76
+  11.0 * filled / (1.0 - 0.76 * filled)
+}
+
+test "a snatch slides the rope out of his fist, and the close-up draws what it says is left" {
+  tab = start_race()
+  expect inches_drawn(tab).is_near(36.0, 1.0)
+  lead(tab, 550)
+  wait(1.5s)
+  inches = text_of(tab, ".inches strong").to_float() else panic("it's a number")
+  expect text_of(tab, ".rope-state") == "Sliding!" and 10.0 < inches < 25.0
+  expect inches_drawn(tab).is_near(inches - 0.5, 1.0)
+  wait(1.5s)
+  expect text_of(tab, ".player .gap, .inches, .rope-state") == "Loose | 0 inches left | Gone"
+}

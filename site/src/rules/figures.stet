@@ -1,0 +1,53 @@
+// The race's numbers, in the units that the broadcast gives them in.
+import ./course { finish_line }
+import ./pair { Pair }
+import ./race { Race }
+import ./rope { Rope }
+import ./units { inch, second, yard }
+
+// This rounds up, so it never says that there's none left while he's still holding on.
+pub fn inches_left(rope: Rope) -> Int {
+  claim (result == 0) == not rope.is_held()
+  claim (result - 1) * inch < rope.tail <= result * inch
+
+  rope.tail.ceil_div(inch)
+}
+
+pub fn yards_to_go(pair: Pair) -> Int { max(finish_line - pair.goat.nose.along, 0).ceil_div(yard) }
+
+pub fn mph(speed: Int) -> Text { (F64(speed * second * 3600) / F64(1760 * yard)).to_fixed(1) }
+
+pub fn clock(tick: Int) -> Text { "{tick / second}.{(tick % second).zero_pad(2)}" }
+
+pub fn finish_time(milliseconds: Int) -> Text {
+  "{milliseconds / 1000}.{(milliseconds % 1000).zero_pad(3)}"
+}
+
+// The clock stops when the player finishes.
+pub fn race_clock(race: Race) -> Text {
+  if race.player().verdict is :finished(time) { finish_time(time) } else { clock(race.tick) }
+}
+
+// What the running order says of a pair. A gap is to the first of those still in the race, or to
+// the line once anyone has finished.
+pub fn standing(race: Race, pair: Pair) -> Text {
+  if pair.verdict is :finished(time) { return finish_time(time) }
+  if not pair.is_racing() { return "Loose" }
+  contenders = race.pairs.filter(other => other.is_racing() or other.verdict is :finished(_))
+  front = contenders.map(other => other.goat.nose.along).max() else panic("this pair is racing")
+  gap = min(front, finish_line) - pair.goat.nose.along
+  if gap > 0 {
+    "+{(F64(gap) / F64(yard)).to_fixed(1)} yd"
+  } else if front > 0 {
+    "Leads"
+  } else {
+    "Ready"
+  }
+}
+
+pub table ordinal(place: Int) -> Str {
+  1    => "First"
+  2    => "Second"
+  3    => "Third"
+  else => "Fourth"
+}

@@ -1,0 +1,21 @@
+import ./helpers { record, smoothly }
+import ./units { meter_per_second }
+
+expect mph(9 * meter_per_second) == "20.1"
+expect clock(1805) == "18.05" and finish_time(19_007) == "19.007"
+
+test "a loose goat doesn't lead, however far in front she is" {
+  race = record(_ => 550).latest()
+  shown = race.pairs.map(pair => standing(race, pair))
+  expect shown[0] == "Loose" and shown.count(text => text == "Leads") == 1
+}
+
+test "a goat who never starts ends up the whole course behind" {
+  race = record(_ => 0).latest()
+  expect standing(race, race.player()) == "+220.0 yd" and yards_to_go(race.player()) == 220
+}
+
+test "the clock stops at the player's time" {
+  tape = record(smoothly)
+  expect race_clock(tape.frames[1850]) == "18.50" and race_clock(tape.latest()) == "18.506"
+}
