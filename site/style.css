@@ -166,3 +166,16 @@ dialog h2 { font: italic bold 1.9em var(--font-heading); text-transform: upperca
 .sliding { border-color: #ff4b3e; box-shadow: 0 0 2em #ff4b3e; }
 .sliding .inches { background: var(--red); }
 .sliding .rope-state { color: #ff8078; }
+
+.caption {
+  position: absolute;
+  bottom: 1.4em;
+  left: 50%;
+  width: max-content;
+  max-width: calc(100% - 18rem);
+  padding: 0.55em 1em;
+  border-left: 0.35em solid var(--gold);
+  font: bold 1.35em var(--font-heading);
+  translate: -50% 0;
+  pointer-events: none;
+}

@@ -3,7 +3,7 @@ import widgets/dialog
 import widgets/shortcuts { Command }
 import widgets/tooltips
 import ./broadcast
-import ./graphics { Graphics }
+import ./graphics { Graphics, LiveCaption, Verdict }
 import ./picture { Picture }
 
 type Shortcut = restart | pause
@@ -38,9 +38,11 @@ view Page() {
       :countdown => <p class="banner count" key={broadcast.beats_to_start}>
         "{broadcast.beats_to_start}"
       </p>
+      :racing => <Verdict race={broadcast.shown}/>
       :paused => <Paused/>
       else => {}
     }
+    if broadcast.is_leading { <LiveCaption/> }
     <Controls/>
     <tooltips.Tooltips/>
   </main>
@@ -73,7 +75,7 @@ view Paused() {
 
 view Controls() {
   <div class="controls">
-    if broadcast.phase is :marks | :countdown | :racing {
+    if broadcast.is_leading {
       <button
         class="icon"
         aria-label="Pause"

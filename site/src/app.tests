@@ -1,5 +1,5 @@
 import test_tabs { css, wait }
-import ./helpers { lead, open_page, picture, ring_color }
+import ./helpers { lead, open_page, picture, ring_color, start_race, text_of }
 
 with test_tabs
 
@@ -26,7 +26,7 @@ test "the countdown waits for the pointer to reach its mark" {
 }
 
 test "the ring round the pointer is gold under strain, white at ease, and red once the rope slides" {
-  tab = helpers.start_race()
+  tab = start_race()
   lead(tab, 100)
   wait(500ms)
   expect ring_color(tab, 100) == (255, 207, 31)
@@ -35,4 +35,69 @@ test "the ring round the pointer is gold under strain, white at ease, and red on
   lead(tab, 500)
   wait(500ms)
   expect ring_color(tab, 500) == (255, 75, 62)
+}
+
+test "a pause holds the race until the pointer is back where it was" {
+  tab = start_race()
+  lead(tab, 150)
+  wait(1s)
+  tab.press("p")
+  clock = text_of(tab, "[role=timer]")
+  wait(2s)
+  tab.click("Resume")
+  lead(tab, 70)
+  wait(3s)
+  expect text_of(tab, "[role=timer]") == clock
+  lead(tab, 150)
+  wait(3.25s)
+  expect (clock, text_of(tab, "[role=timer]")) == ("1.00", "2.00")
+}
+
+test "leaving the tab pauses the race, and lets go of the keys" {
+  tab = start_race()
+  tab.key_down("right")
+  wait(1s)
+  tab.hide()
+  tab.show()
+  tab.click("Resume")
+  lead(tab, 140)
+  wait(8s)
+  expect text_of(tab, ".speed") == "10.9 mph"
+}
+
+test "the arrow keys start the race and lead the goat" {
+  tab = open_page()
+  tab.press("enter")
+  tab.key_down("right")
+  wait(4.5s)
+  tab.key_up("right")
+  expect text_of(tab, ".inches, .rope-state") == "36 inches left | Taut"
+  expect text_of(tab, ".to-go") == "211 yards to go"
+  tab.key_down("left")
+  wait(4s)
+  expect text_of(tab, ".speed") == "0.0 mph"
+}
+
+test "a finger leads her too, and she keeps her pace if the touch is interrupted" {
+  tab = open_page()
+  tab.tap("Go to the start")
+  tab.finger_down(picture, 610.0, 442.0)
+  wait(3s)
+  tab.finger_move(picture, 640.0, 442.0)
+  tab.cancel_touch()
+  wait(9s)
+  expect text_of(tab, ".speed") == "7.8 mph"
+}
+
+test "a restart after a lost rope begins afresh" {
+  tab = start_race()
+  lead(tab, 550)
+  wait(3s)
+  expect tab.is_visible("Loose goat!")
+  tab.click("Restart")
+  tab.press("r")
+  lead(tab, 70)
+  wait(2.5s)
+  expect not tab.is_visible("Loose goat!") and tab.has_text(css(".caption"), "And they’re off!")
+  expect text_of(tab, "[role=timer], .inches") == "0.25 | 36 inches left"
 }

@@ -2,6 +2,7 @@
 import ./draw/camera { Camera }
 import ./draw/lure_figure
 import ./draw/plane { xy }
+import ./rules/commentary { Commentary }
 import ./rules/goat { Lure }
 import ./rules/tape { Tape }
 import ./rules/units { centimeter, from_meters, second }
@@ -17,6 +18,7 @@ const arrows: List<Text> = ["ArrowLeft", "ArrowRight", "ArrowUp", "ArrowDown"]
 pub var phase = Phase.preview
 pub var tape = Tape(0, starting_mark)
 pub var pointer = starting_mark
+pub var commentary = Commentary {}
 
 // The instant of the tape that's on the screen, in ticks.
 pub var time = 0.0
@@ -24,12 +26,14 @@ pub var time = 0.0
 var seconds_to_start = 0.0
 var held_arrows = Set<Text>()
 
+pub live is_leading = @phase is :marks | :countdown | :racing
 pub live shown = @tape.frame_at(@time)
 pub live beats_to_start = (@seconds_to_start / seconds_a_beat).ceil().to_int_clamped(1, 3)
 
 pub fn go_to_the_start() {
   @tape = Tape(Random.below(1_000_000), starting_mark)
   @time = 0.0
+  @commentary = Commentary {}
   take_marks()
 }
 
@@ -58,8 +62,7 @@ pub fn point(event: PointerEvent) {
 }
 
 pub fn hold_key(event: KeyEvent) {
-  is_leading = @phase is :marks | :countdown | :racing
-  if not is_leading or not arrows.has(event.key) or event.alt or event.meta { return }
+  if not @is_leading or not arrows.has(event.key) or event.alt or event.meta { return }
   event.prevent_default()
   @held_arrows.add(event.key)
   if @phase == :marks {
@@ -93,7 +96,11 @@ pub fn advance(seconds: F64) {
 fn run_race(seconds: F64) {
   steer_by_keys(seconds)
   @time += seconds * F64(second)
-  while F64(@tape.latest().tick) < @time and not @tape.latest().is_over() { @tape.record(@pointer) }
+  while F64(@tape.latest().tick) < @time and not @tape.latest().is_over() {
+    @tape.record(@pointer)
+    @commentary.watch(@tape.latest())
+  }
+
   if @tape.latest().is_over() { @phase = :replay }
 }
 

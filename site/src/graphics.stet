@@ -102,3 +102,26 @@ fn film_fist(canvas: HTMLCanvasElement) {
     close_up.draw(pen, paint.fit(pen), Pose.at(broadcast.tape, player_lane, broadcast.time))
   }
 }
+
+pub view LiveCaption() {
+  entry = roster.in_lane(player_lane)
+
+  <p class="caption panel" role="status">
+    match broadcast.phase {
+      :marks => "You’re leading {entry.goat}, with {entry.jockey} on the rope. Point at the ring, or press an arrow key."
+      :countdown => "Under starter’s orders. Hold still, and then draw away gently."
+      else => "{broadcast.commentary.topic.line()}"
+    }
+  </p>
+}
+
+// The player's result, from the moment that it's decided.
+pub view Verdict(race: Race) {
+  if standings.place(race, player_lane) is some(place) {
+    <p class="banner">
+      if place == 1 { "Champions!" } else { "{figures.ordinal(place)} place" }
+    </p>
+  } else if not race.player().is_racing() {
+    <p class="banner">"Loose goat!"</p>
+  }
+}

@@ -1,5 +1,5 @@
-import test_tabs { BrowserTab, css, wait }
-import ./helpers { lead, lead_smoothly, open_page, start_race, text_of }
+import test_tabs { BrowserTab, TestColor, css, wait }
+import ./helpers { lead, lead_smoothly, open_page, picture, start_race, text_of }
 
 with test_tabs
 
@@ -58,4 +58,17 @@ test "a snatch slides the rope out of his fist, and the close-up draws what it s
   expect inches_drawn(tab).is_near(inches - 0.5, 1.0)
   wait(1.5s)
   expect text_of(tab, ".player .gap, .inches, .rope-state") == "Loose | 0 inches left | Gone"
+}
+
+test "a dawdle gets her a camera of her own, until she has something to chase" {
+  tab = start_race()
+  lead(tab, -100)
+  wait(1s)
+  expect text_of(tab, ".caption")
+    == "Madam Speaker has found the camera. Give her something to chase."
+  backdrop = TestColor { r: 23, g: 160, b: 196, a: 255 }
+  expect tab.color_at(picture, 620.0, 280.0) == backdrop
+  lead(tab, 90)
+  wait(1s)
+  expect tab.color_at(picture, 620.0, 280.0) != backdrop
 }

@@ -2,6 +2,7 @@
 import browser
 import ./broadcast
 import ./draw/camera { Camera }
+import ./draw/goat_cam
 import ./draw/lure_figure
 import ./draw/paint { Pen }
 import ./draw/pose { Pose }
@@ -43,11 +44,13 @@ fn draw_live(pen: Pen, seconds: F64) {
   }
 
   scene.draw(pen, camera, broadcast.tape, broadcast.time, seconds)
+  player = broadcast.shown.player()
+  if player.is_racing() and player.goat.stare > 0 { goat_cam.draw(pen, size, player, seconds) }
   if broadcast.phase == :marks {
     mark = lure_figure.point_of(camera, nose, broadcast.tape.latest().pointer)
     lure_figure.draw_mark(pen, camera, mark, seconds)
   } else if broadcast.phase is :countdown | :racing {
     center = lure_figure.point_of(camera, nose, broadcast.pointer)
-    lure_figure.draw(pen, camera, center, broadcast.shown.player().rope)
+    lure_figure.draw(pen, camera, center, player.rope)
   }
 }

@@ -56,7 +56,7 @@ fn Head.jaw(self, pen: Pen) {
   chew = xy(0.012 * wave(@seconds * 1.4), 0.005 * wave(@seconds * 1.4 + 0.25)) * @turn
   chin = @at(0.14, -0.122, 0.0) + chew
   tip = chin + xy(-0.12 * @wind, -0.19 + 0.05 * @wind)
-  blob(pen, @coat.shade, [chin + xy(-0.04, 0.0), chin + xy(0.04, 0.0), tip])
+  blob(pen, @coat.patch, [chin + xy(-0.04, 0.0), chin + xy(0.04, 0.0), tip])
   limb(pen, @coat.shade, @at(0.02, -0.06, 0.0), 0.045, chin, 0.032)
 }
 
