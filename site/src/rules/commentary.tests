@@ -13,7 +13,7 @@ fn topics(tape: Tape) -> List<Topic> {
 
 test "a smooth win is called without any alarm" {
   expect topics(record(smoothly))
-    is [:off, :building, :flying, :level(_), :floating, :level(_), :floating, :closing, :won]
+    is [:off, :building, :flying, :level(_), :floating, :closing, :won]
 }
 
 test "trouble with the rope doesn't wait its turn" {

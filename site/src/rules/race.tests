@@ -36,3 +36,9 @@ test "the stewards give up on a goat who never starts" {
   race = run(1, _ => 0)
   expect race.tick == 45 * second and place(race, 0) is none
 }
+
+test "a slow starter gets back to the rivals" {
+  race = run(each(0..6), tick => if tick < 300 { 80 } else { smoothly(tick - 300) })
+  winner = race.pairs[running_order(race)[0]]
+  expect (time_of(race.player()) else 99_000) < (time_of(winner) else 0) + 500
+}

@@ -25,8 +25,11 @@ pub fn draw(seed: Int) -> List<Tactic> {
 pub fn Tactic.lure(self, pair: Pair, player: Pair) -> Lure {
   along = pair.goat.nose.along
   planned = @early + (@late - @early) * along / finish_line
-  urgency = (7 * (player.goat.nose.along - along) / meter).clamp(-30, 22)
-  pull = grip * (planned + urgency).clamp(8, 106) / 100
+  urgency = min(7 * (player.goat.nose.along - along) / meter, 22)
+
+  // A clear leader coasts early on, which gives a slow starter someone to catch.
+  least = -14 + 36 * along / finish_line
+  pull = grip * min(max(planned + urgency, least), 106) / 100
 
   // She has to want enough speed to carry the rope's load, and to gain on top of that as he does.
   gain = pair.jockey.best_push() + pull
