@@ -1,0 +1,30 @@
+import ./helpers { record, smoothly }
+
+test "a clean race has no look and no snatch" {
+  found = find(record(smoothly))
+  expect found.map(highlight => highlight.kind) == [:start, :towed, :flight, :finish]
+  expect found[0].analysis.contains("2.7 feet ahead of")
+  expect found[2].analysis.starts_with("29.3 mph")
+  expect found[3].tick == 1851 and found[3].analysis.contains("36 inches in hand")
+}
+
+test "of two snatches, the analyst picks the costlier and counts only its inches" {
+  tape = record(tick => if 400 < tick < 430 or 800 < tick < 900 { 550 } else { 80 })
+  snatch = find(tape).first_where(highlight => highlight.kind == :snatch) else panic("none found")
+  lost = tape.frames[800].player().rope.tail - tape.frames[1000].player().rope.tail
+  expect 840 < snatch.tick < 870 and snatch.analysis.contains("Baptiste {lost / inch} inches")
+}
+
+test "a look before the finish is counted, from when she has turned her head" {
+  found = find(record(tick => if tick < 200 { -100 } else { smoothly(tick - 200) }))
+  expect found[0].analysis.contains("3.3 feet behind")
+  expect found[1].tick == 50 and found[1].analysis.contains("for 1.51 seconds")
+}
+
+test "nothing after a dropped rope is a highlight" {
+  tape = record(_ => 550)
+  last = find(tape).last() else panic("none found")
+  expect last.kind == :drop and tape.frames[last.tick - 1].player().rope.is_held()
+}
+
+expect find(record(_ => 0)).map(highlight => highlight.kind) == [:start, :stare]
