@@ -179,3 +179,26 @@ dialog h2 { font: italic bold 1.9em var(--font-heading); text-transform: upperca
   translate: -50% 0;
   pointer-events: none;
 }
+
+/* The analyst's desk */
+
+.desk {
+  position: absolute;
+  inset: auto 1em 1em;
+  display: grid;
+  grid-template-columns: minmax(0, 1fr) auto;
+  gap: 0.5em 1.2em;
+  align-items: center;
+  padding: 0.7em 1em;
+  border-left: 0.45em solid var(--gold);
+}
+
+.analysis { font: bold 1.3em var(--font-heading); }
+.transport { display: flex; grid-row: 2; gap: 0.7em; align-items: center; }
+.transport input { flex: 1 0 5em; min-width: 0; accent-color: var(--gold); }
+.transport .icon { flex: none; }
+.next { display: grid; grid-area: 1 / 2 / 3; gap: 0.4em; }
+
+.highlights { display: flex; gap: 0.3em; padding: 0.25em; overflow-x: auto; scrollbar-width: thin; }
+.highlights button { flex: none; padding: 0 0.6em; font: bold 0.95em var(--font-heading); }
+.highlights [aria-pressed="true"] { background: white; color: var(--navy); }

@@ -3,6 +3,8 @@ import widgets/dialog
 import widgets/shortcuts { Command }
 import widgets/tooltips
 import ./broadcast
+import ./desk { Desk }
+import ./replay
 import ./graphics { Graphics, LiveCaption, Verdict }
 import ./picture { Picture }
 
@@ -16,6 +18,7 @@ const commands: List<Command<Shortcut>> = [
 fn run(shortcut: Shortcut) {
   match shortcut {
     :restart => broadcast.go_to_the_start()
+    :pause if broadcast.phase == :replay => replay.play_or_pause()
     :pause => broadcast.pause()
   }
 }
@@ -40,7 +43,8 @@ view Page() {
       </p>
       :racing => <Verdict race={broadcast.shown}/>
       :paused => <Paused/>
-      else => {}
+      :replay => <Desk/>
+      :marks => {}
     }
     if broadcast.is_leading { <LiveCaption/> }
     <Controls/>

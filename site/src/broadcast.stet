@@ -2,6 +2,7 @@
 import ./draw/camera { Camera }
 import ./draw/lure_figure
 import ./draw/plane { xy }
+import ./replay
 import ./rules/commentary { Commentary }
 import ./rules/goat { Lure }
 import ./rules/tape { Tape }
@@ -89,6 +90,7 @@ pub fn advance(seconds: F64) {
       if @seconds_to_start <= 0.0 { @phase = :racing }
     }
     :racing => run_race(seconds)
+    :replay => replay.advance(seconds)
     else => return
   }
 }
@@ -101,7 +103,15 @@ fn run_race(seconds: F64) {
     @commentary.watch(@tape.latest())
   }
 
-  if @tape.latest().is_over() { @phase = :replay }
+  if @tape.latest().is_over() {
+    @phase = :replay
+    replay.begin()
+  }
+}
+
+// Only the replay can be wound. A live race goes at its own pace.
+pub fn wind_to(time: F64) {
+  if @phase == :replay { @time = time.clamp(0.0, F64(@tape.latest().tick)) }
 }
 
 // The right arrow draws ahead at about the rate that he can follow, and the left backs off faster.

@@ -43,3 +43,10 @@ pub fn lead_smoothly(tab: BrowserTab, seconds: Int) {
     wait(1s)
   }
 }
+
+// Loses the rope straight from the start, and waits for the replay to begin.
+pub fn lose_the_rope(tab: BrowserTab) {
+  lead(tab, 550)
+  wait(6s)
+  expect tab.is_visible("Race again")
+}

@@ -2,6 +2,10 @@
 import browser
 import ./broadcast
 import ./draw/camera { Camera }
+import ./draw/director
+import ./draw/plane { Point }
+import ./replay
+import ./rules/units { second }
 import ./draw/goat_cam
 import ./draw/lure_figure
 import ./draw/paint { Pen }
@@ -30,27 +34,41 @@ fn film(canvas: HTMLCanvasElement) {
     now = await Window.next_frame()
     broadcast.advance(min(now - last_frame, longest_frame_ms) / 1000.0)
     last_frame = now
-    draw_live(pen, now / 1000.0)
+    size = paint.fit(pen)
+    match broadcast.phase {
+      :preview => draw_scene(pen, Camera.line_up(size), now / 1000.0)
+      :marks | :countdown => draw_live(pen, size, now / 1000.0)
+      :racing | :paused => draw_live(pen, size, race_seconds())
+      :replay => draw_replay(pen, size)
+    }
   }
 }
 
-fn draw_live(pen: Pen, seconds: F64) {
-  size = paint.fit(pen)
-  nose = Pose.at(broadcast.tape, player_lane, broadcast.time).goat.spot.along
-  camera = if broadcast.phase == :preview {
-    Camera.line_up(size)
-  } else {
-    Camera.tracking(size, nose)
-  }
+// During the race even the crowd moves by the tape's clock, so that the replay matches in full.
+fn race_seconds() -> F64 { broadcast.time / F64(second) }
 
+fn player_pose() -> Pose { Pose.at(broadcast.tape, player_lane, broadcast.time) }
+
+fn draw_scene(pen: Pen, camera: Camera, seconds: F64) {
   scene.draw(pen, camera, broadcast.tape, broadcast.time, seconds)
-  player = broadcast.shown.player()
+}
+
+fn draw_live(pen: Pen, size: Point, seconds: F64) {
+  (player, nose) = (broadcast.shown.player(), player_pose().goat.spot.along)
+  camera = Camera.tracking(size, nose)
+  draw_scene(pen, camera, seconds)
   if player.is_racing() and player.goat.stare > 0 { goat_cam.draw(pen, size, player, seconds) }
+
   if broadcast.phase == :marks {
     mark = lure_figure.point_of(camera, nose, broadcast.tape.latest().pointer)
     lure_figure.draw_mark(pen, camera, mark, seconds)
-  } else if broadcast.phase is :countdown | :racing {
+  } else if player.verdict == :running {
     center = lure_figure.point_of(camera, nose, broadcast.pointer)
     lure_figure.draw(pen, camera, center, player.rope)
   }
+}
+
+fn draw_replay(pen: Pen, size: Point) {
+  camera = director.shot(replay.featured, size, player_pose().goat.spot.along)
+  draw_scene(pen, camera, race_seconds())
 }

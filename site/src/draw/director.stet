@@ -1,0 +1,52 @@
+// The replay's director, who slows the tape for each highlight and cuts to the best camera for it.
+import ../rules/course { finish_line }
+import ../rules/highlights { Highlight, Kind }
+import ../rules/units { in_meters }
+import ./camera { Camera }
+import ./plane { Point }
+
+// A highlight takes up this many ticks on each side of its own.
+pub const lead_in = 50
+
+// The highlight that's playing out at `time`, if there is one.
+pub fn featured(highlights: [Highlight], time: F64) -> Highlight? {
+  nearest =
+    try highlights.min_by(highlight => (highlight.tick - time.round().to_int_clamped()).abs())
+  if (F64(nearest.tick) - time).abs() <= F64(lead_in) { nearest } else { none }
+}
+
+// The analyst goes on about one highlight until the next begins.
+pub fn discussed(highlights: [Highlight], time: F64) -> Highlight? {
+  if featured(highlights, time) is some(highlight) { return highlight }
+  highlights.last_where(highlight => F64(highlight.tick) <= time)
+}
+
+// The first tick at which a highlight is featured, which is later if another is close before it.
+pub fn cue(highlights: [Highlight], wanted: Highlight) -> Int {
+  for tick in max(wanted.tick - lead_in, 0)..wanted.tick {
+    if featured(highlights, F64(tick)) == wanted { return tick }
+  }
+
+  wanted.tick
+}
+
+pub fn speed(kind: Kind?) -> F64 {
+  if kind is none { 0.5 } else { 0.25 }
+}
+
+// Between highlights this is the live camera, so the chalk lies just where the pointer did.
+pub fn shot(kind: Kind?, size: Point, nose: F64) -> Camera {
+  wide = Camera.tracking(size, nose)
+  match kind else return wide {
+    :start => closer(wide, nose - 0.9, 1.4, 3.0)
+    :stare => closer(wide, nose - 0.1, 2.4, 2.2)
+    :flight => closer(wide, nose, 1.1, 0.7)
+    :drop => closer(wide, nose - 0.6, 0.85, wide.elevation)
+    :finish => closer(wide, nose + 0.3 * (in_meters(finish_line) - nose), 0.9, 1.3 * wide.elevation)
+    :snatch | :towed => wide
+  }
+}
+
+fn closer(wide: Camera, along: F64, zoom: F64, elevation: F64) -> Camera {
+  Camera { ..wide, along, scale: zoom * wide.scale, elevation }
+}
