@@ -48,10 +48,12 @@ main :is(ol, ul) { padding: 0; list-style: none; }
   text-transform: uppercase;
 }
 
+main button { border: 0; background: #24405c; color: white; }
+main button:hover { background: #35587c; }
+
 button.go {
   height: auto;
   padding: 0.55em 1.1em;
-  border: 0;
   background: var(--gold);
   color: var(--navy);
   font: italic bold 1.25em var(--font-heading);
@@ -67,8 +69,6 @@ button.go:hover { background: #ffe070; }
   display: flex;
   gap: 0.4em;
 }
-
-.controls button { border: 0; background: var(--navy); color: white; }
 
 /* The title card */
 
@@ -197,8 +197,22 @@ dialog h2 { font: italic bold 1.9em var(--font-heading); text-transform: upperca
 .transport { display: flex; grid-row: 2; gap: 0.7em; align-items: center; }
 .transport input { flex: 1 0 5em; min-width: 0; accent-color: var(--gold); }
 .transport .icon { flex: none; }
-.next { display: grid; grid-area: 1 / 2 / 3; gap: 0.4em; }
+.next { display: flex; grid-area: 1 / 2 / 3; gap: 0.5em; align-items: center; }
 
 .highlights { display: flex; gap: 0.3em; padding: 0.25em; overflow-x: auto; scrollbar-width: thin; }
 .highlights button { flex: none; padding: 0 0.6em; font: bold 0.95em var(--font-heading); }
+
+/* These numbers match the ones that are chalked along the trail. */
+.highlights { counter-reset: highlight; }
+.highlights button::before { content: counter(highlight); counter-increment: highlight; opacity: 0.7; }
 .highlights [aria-pressed="true"] { background: white; color: var(--navy); }
+
+/* The result */
+
+dialog.result { width: 36rem; }
+.result :is(th, td) { padding: 0.55em 0.4em; border-color: #ffffff24; background: var(--navy); }
+.result > p { color: var(--mist); }
+.result footer { display: flex; flex-wrap: wrap; gap: 0.6em; align-items: center; justify-content: end; }
+.finalists { display: flex; flex-wrap: wrap; gap: 0 0.5em; align-items: center; }
+.finalists > :last-child { color: var(--mist); }
+.best { display: inline-block; color: var(--gold); }

@@ -5,6 +5,7 @@ import widgets/tooltips
 import ./broadcast
 import ./desk { Desk }
 import ./replay
+import ./result_card { BestTime }
 import ./graphics { Graphics, LiveCaption, Verdict }
 import ./picture { Picture }
 
@@ -65,7 +66,7 @@ view TitleCard() {
       <li><strong>"Dawdle"</strong> " and she finds the camera."</li>
     </ul>
     <button class="go" autofocus on.click={broadcast.go_to_the_start()}>"Go to the start"</button>
-    <small>"Use a mouse, a finger or the arrow keys."</small>
+    <small>"Use a mouse, a finger or the arrow keys. " <BestTime/></small>
   </section>
 }
 

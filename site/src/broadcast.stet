@@ -2,6 +2,7 @@
 import ./draw/camera { Camera }
 import ./draw/lure_figure
 import ./draw/plane { xy }
+import ./record_book
 import ./replay
 import ./rules/commentary { Commentary }
 import ./rules/goat { Lure }
@@ -103,6 +104,7 @@ fn run_race(seconds: F64) {
     @commentary.watch(@tape.latest())
   }
 
+  record_book.enter(@tape.latest())
   if @tape.latest().is_over() {
     @phase = :replay
     replay.begin()

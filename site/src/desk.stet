@@ -2,6 +2,7 @@
 import icons { Icon }
 import ./broadcast
 import ./replay
+import ./result_card { ResultCard }
 
 pub view Desk() {
   <section class="desk panel" aria-label="Replay">
@@ -32,7 +33,11 @@ pub view Desk() {
       </div>
     </div>
     <div class="next">
+      <button on.click={replay.show_result()}>"Result"</button>
       <button class="go" on.click={broadcast.go_to_the_start()}>"Race again"</button>
     </div>
   </section>
+  if replay.shows_result {
+    <ResultCard race={broadcast.tape.outcome()} on.close={replay.hide_result()}/>
+  }
 }

@@ -3,12 +3,11 @@ import ./helpers { lead, lose_the_rope, picture, start_race, text_of }
 
 with test_tabs
 
-// A row of pixels through the jockey's legs and the goat's, and one through the crowd.
+// A row of pixels through the jockey's legs and the goat's, and one through the crowd. Both are
+// clear of the chalk.
 fn sample(tab: BrowserTab) -> List<TestColor> {
-  List.filled_by(
-    40,
-    i => tab.color_at(picture, 110.0 + 10.0 * F64(i), if i % 4 == 0 { 260.0 } else { 490.0 }),
-  )
+  legs = List.filled_by(30, i => tab.color_at(picture, 110.0 + 13.0 * F64(i), 490.0))
+  legs + List.filled_by(10, i => tab.color_at(picture, 30.0 * F64(i), 260.0))
 }
 
 test "the replay shows the same figures and the same picture as were live" {
@@ -54,4 +53,26 @@ test "each highlight can be called up, and the next race has its own" {
   wait(2.25s)
   lose_the_rope(tab)
   expect text_of(tab, ".highlights button") == "The break | The snatch | The tow | The parting"
+}
+
+fn is_chalked(tab: BrowserTab, x: F64, y: F64) -> Bool {
+  tab.color_at(picture, x, y) == TestColor { r: 255, g: 242, b: 122, a: 255 }
+}
+
+test "the chalk goes where the pointer went, and no further than it had gone by then" {
+  tab = start_race()
+  for (x, y) in [(800.0, 600.0), (1000.0, 600.0), (1000.0, 200.0)] {
+    tab.point_at(picture, x, y)
+    wait(500ms)
+  }
+
+  expect not is_chalked(tab, 900.0, 600.0)
+  lose_the_rope(tab)
+  tab.type("Time", "95")
+  wait(250ms)
+  expect is_chalked(tab, 900.0, 600.0) and not is_chalked(tab, 1000.0, 400.0)
+  tab.type("Time", "125")
+  wait(250ms)
+  expect is_chalked(tab, 900.0, 600.0) and is_chalked(tab, 1000.0, 400.0)
+  expect not is_chalked(tab, 900.0, 590.0)
 }

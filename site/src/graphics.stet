@@ -10,6 +10,7 @@ import ./rules/figures
 import ./rules/jockey { solo_speed }
 import ./rules/pair { Pair }
 import ./rules/race { Race, player_lane }
+import ./rules/result
 import ./rules/rope { Rope }
 import ./rules/roster
 import ./rules/standings
@@ -117,11 +118,5 @@ pub view LiveCaption() {
 
 // The player's result, from the moment that it's decided.
 pub view Verdict(race: Race) {
-  if standings.place(race, player_lane) is some(place) {
-    <p class="banner">
-      if place == 1 { "Champions!" } else { "{figures.ordinal(place)} place" }
-    </p>
-  } else if not race.player().is_racing() {
-    <p class="banner">"Loose goat!"</p>
-  }
+  if not race.player().is_racing() { <p class="banner">{result.headline(race)}</p> }
 }

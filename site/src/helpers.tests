@@ -31,16 +31,19 @@ pub fn ring_color(tab: BrowserTab, centimeters: Int) -> (Int, Int, Int) {
 
 pub fn text_of(tab: BrowserTab, selector: Str) -> Text { tab.texts(css(selector)).join(" | ") }
 
-// Draws the pointer ahead in small steps from the start of a race, for at least four seconds.
-pub fn lead_smoothly(tab: BrowserTab, seconds: Int) {
-  for half in 0..8 {
-    lead(tab, 70 + 28 * half)
-    wait(500ms)
-  }
+// The lead that `lead_smoothly` gives at each tick.
+pub fn in_small_steps(tick: Int) -> Int {
+  if tick < 400 { 70 + 28 * (tick / 50) } else { min(248 + 12 * (tick / 100), 410) }
+}
 
-  for second in 4..seconds {
-    lead(tab, min(248 + 12 * second, 410))
-    wait(1s)
+// Draws the pointer ahead from the start of a race.
+pub fn lead_smoothly(tab: BrowserTab, seconds: Int) {
+  var tick = 0
+  while tick < 100 * seconds {
+    ticks = if tick < 400 { 50 } else { 100 }
+    lead(tab, in_small_steps(tick))
+    wait(10ms * ticks)
+    tick += ticks
   }
 }
 

@@ -2,6 +2,7 @@
 import browser
 import ./broadcast
 import ./draw/camera { Camera }
+import ./draw/chalk
 import ./draw/director
 import ./draw/plane { Point }
 import ./replay
@@ -71,4 +72,5 @@ fn draw_live(pen: Pen, size: Point, seconds: F64) {
 fn draw_replay(pen: Pen, size: Point) {
   camera = director.shot(replay.featured, size, player_pose().goat.spot.along)
   draw_scene(pen, camera, race_seconds())
+  chalk.draw(pen, camera, broadcast.tape, replay.reel, broadcast.time)
 }

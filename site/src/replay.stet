@@ -6,6 +6,7 @@ import ./rules/units { second }
 
 pub var reel = List<Highlight>()
 pub var is_playing = false
+pub var shows_result = false
 
 pub live featured = director.featured(@reel, broadcast.time)?.kind
 pub live discussed = director.discussed(@reel, broadcast.time)
@@ -13,6 +14,7 @@ pub live last_tick = broadcast.tape.latest().tick
 
 pub fn begin() {
   @reel = highlights.find(broadcast.tape)
+  @shows_result = false
   play_from(0)
 }
 
@@ -35,5 +37,12 @@ pub fn play_or_pause() {
 pub fn advance(seconds: F64) {
   if not @is_playing { return }
   broadcast.wind_to(broadcast.time + seconds * F64(second) * director.speed(@featured))
-  if broadcast.time >= F64(@last_tick) { @is_playing = false }
+  if broadcast.time >= F64(@last_tick) { show_result() }
 }
+
+pub fn show_result() {
+  @is_playing = false
+  @shows_result = true
+}
+
+pub fn hide_result() { @shows_result = false }

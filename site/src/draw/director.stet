@@ -38,9 +38,9 @@ pub fn speed(kind: Kind?) -> F64 {
 pub fn shot(kind: Kind?, size: Point, nose: F64) -> Camera {
   wide = Camera.tracking(size, nose)
   match kind else return wide {
-    :start => closer(wide, nose - 0.9, 1.4, 3.0)
-    :stare => closer(wide, nose - 0.1, 2.4, 2.2)
-    :flight => closer(wide, nose, 1.1, 0.7)
+    :start => closer(wide, nose - 0.9, 1.4, 5.0)
+    :stare => closer(wide, nose - 0.1, 2.2, 4.5)
+    :flight => closer(wide, nose - 1.2, 1.55, 6.5)
     :drop => closer(wide, nose - 0.6, 0.85, wide.elevation)
     :finish => closer(wide, nose + 0.3 * (in_meters(finish_line) - nose), 0.9, 1.3 * wide.elevation)
     :snatch | :towed => wide

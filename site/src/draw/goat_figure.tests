@@ -1,4 +1,4 @@
-import ../rules/helpers { Move, record, record_moves, smoothly }
+import ../rules/pointers { Move, record, record_moves, smoothly }
 import ../rules/tape { Tape }
 
 // The top of a leg is hidden in her body, which leaves it a few centimeters of play.

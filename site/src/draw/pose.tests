@@ -1,4 +1,4 @@
-import ../rules/helpers { Move, record, record_moves, smoothly }
+import ../rules/pointers { Move, record, record_moves, smoothly }
 
 fn expect_no_skating(tape: Tape) {
   var before = Pose.at(tape, 0, 0.0)

@@ -3,7 +3,7 @@ import ../rules/course { lane_count }
 import ../rules/tape { Tape }
 import ../rules/race { player_lane }
 import ../rules/units { meter }
-import ./camera { Camera }
+import ./camera { Camera, far_rail }
 import ./crowd
 import ./goat_figure
 import ./island
@@ -18,6 +18,9 @@ import ./track
 pub fn draw(pen: Pen, camera: Camera, tape: Tape, time: F64, seconds: F64) {
   island.draw(pen, camera, seconds)
   crowd.draw(pen, camera, seconds)
+
+  // A little sea haze sets the runners off from the crowd.
+  paint.box(pen, "#dff3ff24", 0.0, 0.0, camera.size.x, camera.on_grass(0.0, far_rail).y)
   track.draw(pen, camera)
   for lane in reverse 0..lane_count {
     pose = Pose.at(tape, lane, time)

@@ -1,4 +1,4 @@
-import ../rules/helpers { Move, record, record_moves, smoothly }
+import ../rules/pointers { Move, record, record_moves, smoothly }
 import ../rules/tape { Tape }
 import ./camera { Camera }
 

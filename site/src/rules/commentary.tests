@@ -1,4 +1,4 @@
-import ./helpers { record, smoothly }
+import ./pointers { record, smoothly }
 import ./tape { Tape }
 
 fn topics(tape: Tape) -> List<Topic> {

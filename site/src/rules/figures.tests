@@ -1,4 +1,4 @@
-import ./helpers { record, smoothly }
+import ./pointers { record, smoothly }
 import ./units { meter_per_second }
 
 expect mph(9 * meter_per_second) == "20.1"

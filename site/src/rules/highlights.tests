@@ -1,4 +1,4 @@
-import ./helpers { record, smoothly }
+import ./pointers { record, smoothly }
 
 test "a clean race has no look and no snatch" {
   found = find(record(smoothly))

@@ -1,4 +1,4 @@
-import ./helpers { smoothly }
+import ./pointers { smoothly }
 import ./standings { place, running_order, time_of }
 
 fn run(seed: Int, lead: fn(Int) -> Int) -> Race {

@@ -1,4 +1,4 @@
-import ./helpers { record, smoothly }
+import ./pointers { record, smoothly }
 
 test "the tape has each tick with its pointer, and stops when the coverage does" {
   var tape = record(smoothly)

@@ -1,0 +1,149 @@
+// The analyst's chalk: the player's own pointer trail, presented as the goat's line of thought.
+import browser
+import math { tau }
+import ../rules/highlights { Highlight, Kind }
+import ../rules/race { player_lane }
+import ../rules/styles { jockey_hip }
+import ../rules/tape { Tape }
+import ./camera { Camera, Place, far_rail }
+import ./director
+import ./lure_figure { point_of }
+import ./paint { Pen, disc, line, oval }
+import ./plane { Point, polar, wave, xy }
+import ./pose { Pose }
+
+const yellow = "#fff27a"
+const white = "#ffffff"
+const slate = "#14312ae6"
+
+const handwriting =
+  "'Chalkboard SE', 'Segoe Print', 'Comic Sans MS', 'Comic Neue', casual, sans-serif"
+
+// `width` is that of its line, in pixels.
+type Chalk { pen: Pen, width: F64 }
+
+pub fn draw(pen: Pen, camera: Camera, tape: Tape, reel: [Highlight], time: F64) {
+  chalk = Chalk { pen, width: max(min(camera.size.x / 220.0, camera.size.y / 130.0), 2.8) }
+  pose = Pose.at(tape, player_lane, time)
+  points = trail(camera, tape, time)
+  chalk.stroke(yellow, points)
+  for i, highlight in reel {
+    if points.get(highlight.tick) is some(point) { chalk.footnote(point, i + 1) }
+  }
+
+  head = camera.project(pose.goat.spot + Place { along: -0.15, across: 0.0, height: 1.0 })
+  pointer = points[points.size - 1]
+  chalk.line_of_sight(head, pointer, camera.scale)
+  chalk.circle(yellow, pointer, xy(3.5, 3.5) * chalk.width)
+  if director.featured(reel, time) is some(highlight) {
+    chalk.single_out(camera, pose, highlight.kind)
+  }
+
+  if director.discussed(reel, time) is some(highlight) {
+    gallery = camera.project(Place { along: 0.0, across: far_rail, height: 1.1 }).y
+    chalk.thought(
+      head - xy(0.0, 0.2 * camera.scale),
+      max(gallery, 0.3 * camera.size.y),
+      highlight.kind.thought,
+    )
+  }
+}
+
+// The pointer at each tick so far. It's measured from the goat, as it was on the live screen, and
+// it ends at the line, where she stopped following it.
+fn trail(camera: Camera, tape: Tape, time: F64) -> List<Point> {
+  nose = Pose.at(tape, player_lane, time).goat.spot.along
+  var points = List<Point>()
+  for frame in tape.frames[..tape.frame_at(time).tick + 1] {
+    points.push(point_of(camera, nose, frame.pointer))
+    if frame.player().verdict != :running { break }
+  }
+
+  points
+}
+
+// A firm line with a broken edge, and a shadow to lift it off the crowd.
+fn Chalk.stroke(self, color: Str, points: [Point]) {
+  line(@pen, "#0b1f3350", 1.7 * @width, points)
+  @pen.stroke_style = color
+  @pen.line_width = 0.7 * @width
+  @pen.stroke()
+  @pen.save()
+  @pen.line_cap = :butt
+  @pen.set_line_dash([3.0, 2.0, 1.0, 1.0, 6.0, 2.0, 2.0])
+  @pen.global_alpha = 0.55
+  @pen.line_width = 1.2 * @width
+  @pen.stroke()
+  @pen.restore()
+}
+
+// It's drawn by hand, so it wobbles and goes a little more than once round.
+fn Chalk.circle(self, color: Str, center: Point, radius: Point) {
+  @stroke(color, List.filled_by(36, i => {
+    turns = F64(i) / 32.0
+    out = polar(0.96 + 0.08 * turns + 0.015 * wave(3.0 * turns), tau * turns - 2.0)
+    center + xy(out.x * radius.x, out.y * radius.y)
+  }))
+}
+
+fn Chalk.choose_font(self) { @pen.font = "bold {(4.2 * @width).round()}px {handwriting}" }
+
+fn Chalk.write(self, color: Str, words: Str, center: Point) {
+  @choose_font()
+  @pen.fill_style = color
+  @pen.fill_text(words, center.x, center.y)
+}
+
+// The numbers fan out, so that they can all be read where the pointer stood still.
+fn Chalk.footnote(self, point: Point, number: Int) {
+  label = point + polar(16.0 * @width, 0.4 + 0.36 * F64(number))
+  line(@pen, white, 0.35 * @width, [point, label])
+  disc(@pen, white, point, 0.8 * @width)
+  disc(@pen, slate, label, 2.9 * @width)
+  @write(white, "{number}", label)
+}
+
+fn Chalk.line_of_sight(self, head: Point, pointer: Point, scale: F64) {
+  length = (pointer - head).length()
+  if length < 1.2 * scale { return }
+  (from, to) =
+    (head.toward(pointer, 0.3 * scale / length), pointer.toward(head, 5.0 * @width / length))
+  arc = List.filled_by(17, i => {
+    from.toward(to, F64(i) / 16.0) - xy(0.0, 2.0 * @width + 0.12 * length * wave(F64(i) / 32.0))
+  })
+
+  (tip, back) = (arc[16], (arc[15] - arc[16]).angle())
+  @stroke(white, arc)
+  @stroke(white, [
+    tip + polar(3.5 * @width, back - 0.5),
+    tip,
+    tip + polar(3.5 * @width, back + 0.5),
+  ])
+}
+
+// Circles his fist or his stride, when that's what the analyst is talking about.
+fn Chalk.single_out(self, camera: Camera, pose: Pose, kind: Kind) {
+  (along, height, radius) = match kind {
+    :snatch | :drop | :finish => (0.0, 1.25, xy(0.3, 0.27))
+    :towed | :flight => (jockey_hip - 0.1, 0.42, xy(1.15, 0.6))
+    :start | :stare => return
+  }
+
+  center = camera.project(pose.jockey.spot + Place { along, across: 0.0, height })
+  @circle(white, center, radius * camera.scale)
+}
+
+// The bubble floats at least as high as `gallery`, so that it covers the crowd and not the rivals.
+fn Chalk.thought(self, horns: Point, gallery: F64, words: Str) {
+  @choose_font()
+  radius = xy(0.55 * @pen.measure_text(words).width + 4.0 * @width, 6.5 * @width)
+  center = xy(horns.x + 0.3 * radius.x, min(horns.y - 16.0 * @width, gallery))
+  for i in 1..=3 {
+    dot = horns.toward(center + xy(0.0, radius.y), F64(i) / 4.0)
+    disc(@pen, white, dot, (0.4 + 0.3 * F64(i)) * @width)
+  }
+
+  oval(@pen, slate, center, radius.x, radius.y)
+  @circle(white, center, radius)
+  @write(white, words, center)
+}

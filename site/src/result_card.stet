@@ -1,0 +1,54 @@
+import extra/data_table { column }
+import widgets/dialog
+import ./broadcast
+import ./graphics { NumberCloth }
+import ./record_book
+import ./rules/figures
+import ./rules/race { Race }
+import ./rules/result
+import ./rules/roster
+
+pub view ResultCard(race: Race, on.close) {
+  live columns = [
+    column("place", "Place", sortable: false),
+    column("lane", "Goat and jockey", sortable: false),
+    column("time", "Time", sortable: false, numeric: true),
+    column("rope", "Rope", sortable: false, numeric: true),
+  ]
+  live table = data_table.table(result.lines(race), line => "{line.lane}", @columns)
+
+  <dialog.Dialog aria-label="Official result" class="result" on.close={on.close()}>
+    <hgroup>
+      <p class="eyebrow">"Official result · One furlong"</p>
+      <h2>{result.headline(race)}</h2>
+    </hgroup>
+    <data_table.Table table={@table} label="Placings" cards={false}>
+      view cell(line, field) {
+        if field == "lane" {
+          <Finalists entry={roster.in_lane(line.lane)}/>
+        } else {
+          "{@table.cell_text(line, field)}"
+        }
+      }
+    </data_table.Table>
+    <p>"The vet reports four goats in excellent spirits. " <BestTime/></p>
+    <footer>
+      <button on.click={on.close()}>"Back to the replay"</button>
+      <button class="go" autofocus on.click={broadcast.go_to_the_start()}>"Race again"</button>
+    </footer>
+  </dialog.Dialog>
+}
+
+view Finalists(entry: roster.Entry) {
+  <span class="finalists">
+    <NumberCloth entry={entry}/>
+    <strong>{entry.goat}</strong>
+    <span>{entry.jockey}</span>
+  </span>
+}
+
+pub view BestTime() {
+  if record_book.best is some(best) {
+    <span class="best">"Your best is {figures.finish_time(best)} seconds."</span>
+  }
+}

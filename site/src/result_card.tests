@@ -1,0 +1,51 @@
+import test_tabs { css, wait }
+import ./rules/pointers { record }
+import ./helpers { in_small_steps, lead, lead_smoothly, lose_the_rope, start_race, text_of }
+
+with test_tabs
+
+test "a win is announced, placed first, and kept as a best time only if it is one" {
+  set_time_limit(3m)
+  old_best = each(17_001, 25_000)
+  tab = start_race()
+  tab.store(:local, "record-book", "\{\"best_milliseconds\":{old_best}}")
+  lead_smoothly(tab, 20)
+  time = text_of(tab, "[role=timer]")
+  expect tab.is_visible("Champions!")
+  expect time == figures.race_clock(record(in_small_steps).latest())
+  wait(2s)
+  tab.click("Result")
+  expect text_of(tab, "tbody tr:first-child") == "1 1 Madam Speaker Kerwin Baptiste {time} 36 in"
+  tab.reload()
+  best = if old_best == 17_001 { "17.001" } else { time }
+  expect text_of(tab, ".best") == "Your best is {best} seconds."
+}
+
+test "a lost rope has no place and no best time, and the result follows the replay" {
+  tab = start_race()
+  lose_the_rope(tab)
+  tab.type("Time", "500")
+  tab.click("Play")
+  wait(2s)
+  expect text_of(tab, "dialog h2") == "Loose goat!" and tab.count(css(".best")) == 0
+  expect text_of(tab, "tbody td:first-child") == "1 | 2 | 3 | –"
+  expect text_of(tab, "tbody tr:last-child") == "– 1 Madam Speaker Kerwin Baptiste Loose 0 in"
+  tab.click("Back to the replay")
+  tab.click("Play")
+  wait(1s)
+  tab.click("Result")
+  wait(1s)
+  tab.press("escape")
+  expect text_of(tab, "[role=timer]") == "0.25"
+}
+
+test "racing again from the result doesn't bring it back over the next replay" {
+  tab = start_race()
+  lose_the_rope(tab)
+  tab.click("Result")
+  tab.click(css("dialog .go"))
+  lead(tab, 70)
+  wait(2.25s)
+  lose_the_rope(tab)
+  expect tab.count(css("dialog")) == 0
+}
