@@ -13,6 +13,7 @@ import ./jockey_figure
 import ./rope_figure
 import ./sprinter { Sprinter }
 import ./track
+import ./turf
 
 // `time` is in ticks of the tape. `seconds` moves only what's no part of the race, such as the sea.
 pub fn draw(pen: Pen, camera: Camera, tape: Tape, time: F64, seconds: F64) {
@@ -23,6 +24,7 @@ pub fn draw(pen: Pen, camera: Camera, tape: Tape, time: F64, seconds: F64) {
   paint.box(pen, "#dff3ff24", 0.0, 0.0, camera.size.x, camera.on_grass(0.0, far_rail).y)
   track.draw(pen, camera)
   for lane in reverse 0..lane_count {
+    turf.draw(pen, camera, tape, lane, time)
     pose = Pose.at(tape, lane, time)
     body = Sprinter(pose, pose.jockey.feet_seen_by(camera))
     jockey_figure.draw(pen, camera, pose, body)
