@@ -62,9 +62,10 @@ button.go {
 
 button.go:hover { background: #ffe070; }
 
+/* These are behind the goat, so that reaching for one isn't a snatch. */
 .controls {
   position: absolute;
-  right: 1em;
+  left: 1em;
   bottom: 1em;
   display: flex;
   gap: 0.4em;

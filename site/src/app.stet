@@ -6,14 +6,16 @@ import ./broadcast
 import ./desk { Desk }
 import ./replay
 import ./result_card { BestTime }
+import ./sound
 import ./graphics { Graphics, LiveCaption, Verdict }
 import ./picture { Picture }
 
-type Shortcut = restart | pause
+type Shortcut = restart | pause | sound
 
 const commands: List<Command<Shortcut>> = [
   Command { id: :restart, label: "Restart", keys: "r" },
   Command { id: :pause, label: "Pause", keys: "p" },
+  Command { id: :sound, label: "Sound", keys: "m" },
 ]
 
 fn run(shortcut: Shortcut) {
@@ -21,6 +23,7 @@ fn run(shortcut: Shortcut) {
     :restart => broadcast.go_to_the_start()
     :pause if broadcast.phase == :replay => replay.play_or_pause()
     :pause => broadcast.pause()
+    :sound => sound.toggle()
   }
 }
 
@@ -48,7 +51,7 @@ view Page() {
       :marks => {}
     }
     if broadcast.is_leading { <LiveCaption/> }
-    <Controls/>
+    if broadcast.phase != :replay { <Controls/> }
     <tooltips.Tooltips/>
   </main>
 }
@@ -101,5 +104,15 @@ view Controls() {
         <Icon name={icons.rotate_ccw}/>
       </button>
     }
+    <button
+      class="icon"
+      aria-label="Sound"
+      aria-pressed={sound.is_on}
+      data-tip="Sound"
+      data-tip-keys="M"
+      on.click={run(:sound)}
+    >
+      if sound.is_on { <Icon name={icons.volume_2}/> } else { <Icon name={icons.volume_x}/> }
+    </button>
   </div>
 }

@@ -101,3 +101,11 @@ test "a restart after a lost rope begins afresh" {
   expect not tab.is_visible("Loose goat!") and tab.has_text(css(".caption"), "And they’re off!")
   expect text_of(tab, "[role=timer], .inches") == "0.25 | 36 inches left"
 }
+
+test "the sound is off until it's asked for, and a race runs with it on" {
+  tab = start_race()
+  expect tab.attribute("Sound", "aria-pressed") == "false"
+  tab.press("m")
+  expect tab.attribute("Sound", "aria-pressed") == "true"
+  helpers.lose_the_rope(tab)
+}

@@ -8,6 +8,7 @@ import ./rules/commentary { Commentary }
 import ./rules/goat { Lure }
 import ./rules/tape { Tape }
 import ./rules/units { centimeter, from_meters, second }
+import ./sound
 
 // On the `marks`, the race waits for the pointer to be brought to where the goat last saw it. That
 // way neither a start nor the end of a pause is a snatch.
@@ -99,16 +100,20 @@ pub fn advance(seconds: F64) {
 fn run_race(seconds: F64) {
   steer_by_keys(seconds)
   @time += seconds * F64(second)
-  while F64(@tape.latest().tick) < @time and not @tape.latest().is_over() {
-    @tape.record(@pointer)
-    @commentary.watch(@tape.latest())
-  }
+  while F64(@tape.latest().tick) < @time and not @tape.latest().is_over() { run_tick() }
 
   record_book.enter(@tape.latest())
   if @tape.latest().is_over() {
     @phase = :replay
     replay.begin()
   }
+}
+
+fn run_tick() {
+  tick = @tape.latest().tick
+  @tape.record(@pointer)
+  @commentary.watch(@tape.latest())
+  sound.follow(@tape.frames[tick].player(), @tape.latest().player())
 }
 
 // Only the replay can be wound. A live race goes at its own pace.
