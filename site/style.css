@@ -173,7 +173,7 @@ dialog h2 { font: italic bold 1.9em var(--font-heading); text-transform: upperca
   bottom: 1.4em;
   left: 50%;
   width: max-content;
-  max-width: calc(100% - 18rem);
+  max-width: calc(100% - 20rem);
   padding: 0.55em 1em;
   border-left: 0.35em solid var(--gold);
   font: bold 1.35em var(--font-heading);
@@ -213,7 +213,35 @@ dialog h2 { font: italic bold 1.9em var(--font-heading); text-transform: upperca
 dialog.result { width: 36rem; }
 .result :is(th, td) { padding: 0.55em 0.4em; border-color: #ffffff24; background: var(--navy); }
 .result > p { color: var(--mist); }
-.result footer { display: flex; flex-wrap: wrap; gap: 0.6em; align-items: center; justify-content: end; }
-.finalists { display: flex; flex-wrap: wrap; gap: 0 0.5em; align-items: center; }
-.finalists > :last-child { color: var(--mist); }
+.result footer { display: flex; flex-wrap: wrap; gap: 0.6em; align-items: center; justify-content: end; margin: 0; }
+.finalists { display: grid; grid-template-columns: auto 1fr; gap: 0 0.5em; align-items: center; }
+.finalists > :last-child { grid-column: 2; color: var(--mist); font-size: 0.9em; }
 .best { display: inline-block; color: var(--gold); }
+
+/* A phone on its side */
+
+@media (height < 30rem) {
+  .graphics { inset: 0.5em 0.5em auto; }
+  .close-up canvas { height: 7.5em; }
+  .caption { bottom: 0.6em; font-size: 1.2em; }
+  .desk { inset: auto 0.5em 0.5em; row-gap: 0; padding-block: 0.3em; }
+  dialog.result { gap: 0.5em; padding: 0.7em 1.2em; font-size: 0.8rem; }
+  .result :is(th, td) { height: auto; padding-block: 0.25em; }
+}
+
+/* A narrow window has two rows of graphics, and a taller desk. */
+
+@media (orientation: portrait) {
+  .title-card { top: 1em; right: 50%; max-width: calc(100% - 2em); font-size: 1.2em; translate: 50% 0; }
+  .graphics { grid-template-columns: minmax(0, 15.5em) minmax(0, 21em); justify-content: space-between; }
+  .order, .clock, .close-up { width: 100%; }
+  .close-up { grid-area: 1 / 2 / 3; }
+  .close-up dd { font-size: 1.1em; }
+  .caption { bottom: 4.2rem; max-width: calc(100% - 1.5em); }
+  .desk { grid-template-columns: minmax(0, 1fr); }
+  dialog.result { padding: 1.2em; font-size: 0.85rem; }
+  .analysis { min-height: 2.4em; }
+  .transport { flex-wrap: wrap; row-gap: 0.1em; }
+  .highlights { width: 100%; }
+  .next { grid-area: auto; justify-content: space-between; }
+}

@@ -1,4 +1,4 @@
-import test_tabs { css, wait }
+import test_tabs { becomes_true, css, wait }
 import ./helpers { lead, open_page, picture, ring_color, start_race, text_of }
 
 with test_tabs
@@ -108,4 +108,20 @@ test "the sound is off until it's asked for, and a race runs with it on" {
   tab.press("m")
   expect tab.attribute("Sound", "aria-pressed") == "true"
   helpers.lose_the_rope(tab)
+}
+
+test "the graphics and the desk fit a phone, either way up" {
+  (width, height) = each((360, 740), (740, 360))
+  tab = open_page()
+  tab.resize(width, height)
+  tab.press("enter")
+  tab.key_down("right")
+  expect becomes_true(20s, () => tab.is_visible("Race again"))
+  panels = tab.bounding_boxes(css(".panel"))
+  for i, panel in panels {
+    expect panel.x + panel.width <= F64(width) and panel.y + panel.height <= F64(height)
+    expect not panels[..i].any(other => other.overlaps(panel))
+  }
+
+  expect not tab.overflows_horizontally(css(".panel"))
 }

@@ -43,9 +43,9 @@ fn inches_drawn(tab: BrowserTab) -> F64 {
     if is_bar { inside = middle } else { outside = middle }
   }
 
-  // The picture spans 11 inches behind his fist, and 0.76 more for each one that's left.
+  // The picture spans 19 inches behind his fist, and 0.55 more for each one that's left.
   filled = 1.0 - inside / 0.76
-  11.0 * filled / (1.0 - 0.76 * filled)
+  19.0 * filled / (1.0 - 0.55 * filled)
 }
 
 test "a snatch slides the rope out of his fist, and the close-up draws what it says is left" {

@@ -11,7 +11,7 @@ import ./rules/roster
 pub view ResultCard(race: Race, on.close) {
   live columns = [
     column("place", "Place", sortable: false),
-    column("lane", "Goat and jockey", sortable: false),
+    column("goat", "Goat and jockey", sortable: false),
     column("time", "Time", sortable: false, numeric: true),
     column("rope", "Rope", sortable: false, numeric: true),
   ]
@@ -24,7 +24,7 @@ pub view ResultCard(race: Race, on.close) {
     </hgroup>
     <data_table.Table table={@table} label="Placings" cards={false}>
       view cell(line, field) {
-        if field == "lane" {
+        if field == "goat" {
           <Finalists entry={roster.in_lane(line.lane)}/>
         } else {
           "{@table.cell_text(line, field)}"

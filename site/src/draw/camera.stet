@@ -30,13 +30,16 @@ pub data Camera {
 pub fn Camera.tracking(size: Point, nose: F64) -> Camera {
   scale = min(size.x / 11.0, size.y / 6.2)
   elevation = min(0.74 * size.y / scale, 11.0)
-  Camera { size, along: nose + 0.1, scale, ground: 0.76 * size.y, elevation }
+
+  // A tall window leaves more grass below the runners, for a thumb and for the analyst's desk.
+  ground = size.y * (if size.x < size.y { 0.68 } else { 0.76 })
+  Camera { size, along: nose + 0.1, scale, ground, elevation }
 }
 
 // The finalists on their marks, beside the title card, or below it in a tall window.
 pub fn Camera.line_up(size: Point) -> Camera {
   if size.x < size.y {
-    return Camera { size, along: -1.8, scale: size.x / 4.8, ground: 0.93 * size.y, elevation: 4.0 }
+    return Camera { size, along: -1.8, scale: size.x / 4.8, ground: 0.91 * size.y, elevation: 5.5 }
   }
 
   Camera {

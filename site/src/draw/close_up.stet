@@ -21,7 +21,7 @@ pub fn draw(pen: Pen, size: Point, pose: Pose) {
   rushing_grass(pen, size, pose)
 
   // The camera moves in as the tail shortens, and always keeps the end of it in view.
-  scale = 0.76 * size.x / (11.0 + 0.76 * tail)
+  scale = 0.76 * size.x / (19.0 + 0.55 * tail)
   in_meters_at(pen, xy(0.76 * size.x, 0.5 * size.y), scale, () => {
     ruler(pen, tail, -0.27 * size.y / scale, 0.1 * size.y / scale)
     jolt = 0.25 * effort_of(pose.pair.jockey) * wave(2.0 * pose.jockey.phase)
@@ -53,7 +53,7 @@ fn ruler(pen: Pen, tail: F64, top: F64, lettering: F64) {
     0.3 * lettering,
   )
   for inches in 0..=36 {
-    (x, is_numbered) = (-F64(inches), inches % 6 == 0)
+    (x, is_numbered) = (-F64(inches), inches % (if tail < 12.0 { 2 } else { 6 }) == 0)
     length = lettering * (if is_numbered { 0.7 } else { 0.35 })
     line(pen, "#b4c8da", 0.08 * lettering, [xy(x, top), xy(x, top - length)])
     if is_numbered {

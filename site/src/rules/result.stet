@@ -3,9 +3,10 @@ import fields
 import ./course { Lane }
 import ./figures { finish_time, inches_left, ordinal }
 import ./race { Race, player_lane }
+import ./roster
 import ./standings { place, running_order, time_of }
 
-pub data Line { lane: Lane, place: Text, time: Text, rope: Text }
+pub data Line { lane: Lane, place: Text, goat: Text, time: Text, rope: Text }
 pub Line is fields.Fields
 
 pub fn lines(race: Race) -> List<Line> { running_order(race).map(lane => line(race, lane)) }
@@ -16,6 +17,7 @@ fn line(race: Race, lane: Lane) -> Line {
   Line {
     lane,
     place: place(race, lane).map(number => "{number}") else "–",
+    goat: roster.in_lane(lane).goat,
     time: time_of(pair).map(finish_time) else excuse,
     rope: "{inches_left(pair.rope)} in",
   }

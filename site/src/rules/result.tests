@@ -3,7 +3,8 @@ import ./pointers { record, smoothly }
 test "the winner's line comes first, with the time and the rope that was left" {
   race = record(smoothly).outcome()
   expect headline(race) == "Champions!"
-  expect lines(race)[0] == Line { lane: 0, place: "1", time: "18.506", rope: "36 in" }
+  expect lines(race)[0]
+    == Line { lane: 0, place: "1", goat: "Madam Speaker", time: "18.506", rope: "36 in" }
   times = lines(race).map(line => line.time)
   expect times == times.sorted() and lines(race).map(line => line.place) == ["1", "2", "3", "4"]
 }
@@ -11,7 +12,8 @@ test "the winner's line comes first, with the time and the rope that was left" {
 test "a pair who never arrive have no place" {
   race = record(_ => 0).outcome()
   expect headline(race) == "Out of time"
-  expect lines(race)[3] == Line { lane: 0, place: "–", time: "Out of time", rope: "36 in" }
+  expect lines(race)[3]
+    == Line { lane: 0, place: "–", goat: "Madam Speaker", time: "Out of time", rope: "36 in" }
 }
 
 expect headline(record(tick => min(smoothly(tick), 260)).outcome()) == "Fourth place"
