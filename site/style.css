@@ -135,6 +135,9 @@ dialog h2 { font: italic bold 1.9em var(--font-heading); text-transform: upperca
   pointer-events: none;
 }
 
+/* After a pause, the mark may be under one of these. */
+.resuming :is(.graphics, .caption) { opacity: 0.6; }
+
 .order { width: 15.5em; }
 .order header { display: flex; gap: 0.6em; align-items: center; text-transform: uppercase; }
 .order h2 { font: inherit; letter-spacing: 0.03em; }

@@ -32,6 +32,7 @@ view Page() {
 
   <main
     class="dark phase-{broadcast.phase.name}"
+    class.resuming={broadcast.phase == :marks and broadcast.shown.tick > 0}
     on.keydown={
       if @listener.press(event, commands) is some(shortcut) { run(shortcut) }
       broadcast.hold_key(event)
@@ -89,7 +90,7 @@ view Controls() {
         aria-label="Pause"
         data-tip="Pause"
         data-tip-keys="P"
-        disabled={broadcast.phase == :marks}
+        disabled={not broadcast.can_pause}
         on.click={run(:pause)}
       >
         <Icon name={icons.pause}/>

@@ -125,3 +125,33 @@ test "the graphics and the desk fit a phone, either way up" {
 
   expect not tab.overflows_horizontally(css(".panel"))
 }
+
+test "a second finger is ignored until the first has lifted" {
+  tab = start_race()
+  tab.finger_down(picture, 610.0, 442.0)
+  tab.finger_down(picture, 1090.0, 442.0, finger: 2)
+  wait(1s)
+  expect text_of(tab, ".inches") == "36 inches left"
+  tab.finger_up(finger: 2)
+  tab.finger_up()
+  tab.finger_down(picture, 1090.0, 442.0)
+  wait(1s)
+  expect text_of(tab, ".rope-state") == "Sliding!"
+}
+
+test "leaving the tab once the race is decided doesn't hold up the replay" {
+  tab = start_race()
+  lead(tab, 550)
+  wait(3s)
+  tab.hide()
+  tab.show()
+  wait(4s)
+  expect tab.is_visible("Race again")
+}
+
+test "nothing that someone presses breaks the page" {
+  set_time_limit(2m)
+  tab = start_race()
+  helpers.lose_the_rope(tab)
+  tab.run_random_steps(30)
+}

@@ -31,6 +31,7 @@ var held_arrows = Set<Text>()
 
 pub live is_leading = @phase is :marks | :countdown | :racing
 pub live shown = @tape.frame_at(@time)
+pub live can_pause = (@phase is :countdown | :racing) and @tape.latest().player().is_racing()
 pub live beats_to_start = (@seconds_to_start / seconds_a_beat).ceil().to_int_clamped(1, 3)
 
 pub fn go_to_the_start() {
@@ -46,8 +47,9 @@ pub fn take_marks() {
 }
 
 pub fn pause() {
-  if @phase == :racing { @phase = :paused }
-  if @phase == :countdown { take_marks() }
+  @held_arrows = Set<Text>()
+  if not @can_pause { return }
+  if @phase == :racing { @phase = :paused } else { take_marks() }
 }
 
 fn count_down() {
@@ -80,7 +82,6 @@ pub fn release_key(event: KeyEvent) { @held_arrows.swap_remove(event.key) }
 task pause_when_away {
   loop {
     await Window.wait_for(["blur", "visibilitychange"])
-    @held_arrows = Set<Text>()
     pause()
   }
 }
@@ -121,7 +122,7 @@ pub fn wind_to(time: F64) {
   if @phase == :replay { @time = time.clamp(0.0, F64(@tape.latest().tick)) }
 }
 
-// The right arrow draws ahead at about the rate that he can follow, and the left backs off faster.
+// The right arrow draws ahead at about the rate that he can follow off the line, and the left backs off faster.
 fn steer_by_keys(seconds: F64) {
   ahead = 0.7 * held("ArrowRight") - 1.4 * held("ArrowLeft")
   up = 1.5 * (held("ArrowUp") - held("ArrowDown"))

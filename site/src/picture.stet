@@ -18,12 +18,26 @@ import ./rules/race { player_lane }
 const longest_frame_ms = 250.0
 
 pub view Picture() {
+  // The first finger down leads the goat, so that a stray second one isn't a snatch.
+  var leading_finger: Int? = none
+
+  fn follow(event: PointerEvent) {
+    if event.touch and @leading_finger is none { @leading_finger = event.id }
+    if not event.touch or @leading_finger == event.id { broadcast.point(event) }
+  }
+
+  fn lift(event: PointerEvent) {
+    if @leading_finger == event.id { @leading_finger = none }
+  }
+
   <canvas
     class="picture"
     role="img"
     aria-label="Four goats and their jockeys on the grass track at Buccoo"
-    on.pointerdown={broadcast.point(event)}
-    on.pointermove={broadcast.point(event)}
+    on.pointerdown={follow(event)}
+    on.pointermove={follow(event)}
+    on.pointerup={lift(event)}
+    on.pointercancel={lift(event)}
     on.mount={await film(element)}
   ></canvas>
 }
