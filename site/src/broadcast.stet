@@ -122,7 +122,8 @@ pub fn wind_to(time: F64) {
   if @phase == :replay { @time = time.clamp(0.0, F64(@tape.latest().tick)) }
 }
 
-// The right arrow draws ahead at about the rate that he can follow off the line, and the left backs off faster.
+// The right arrow draws ahead at about the rate that he can follow off the line, and the left backs
+// off faster.
 fn steer_by_keys(seconds: F64) {
   ahead = 0.7 * held("ArrowRight") - 1.4 * held("ArrowLeft")
   up = 1.5 * (held("ArrowUp") - held("ArrowDown"))

@@ -22,10 +22,12 @@ pub fn draw(seed: Int) -> List<Tactic> {
 }
 
 // A rival digs deeper when the player is ahead, and saves his grip when the player is behind.
+// He pays no heed to a loose goat.
 pub fn Tactic.lure(self, pair: Pair, player: Pair) -> Lure {
   along = pair.goat.nose.along
   planned = @early + (@late - @early) * along / finish_line
-  urgency = min(7 * (player.goat.nose.along - along) / meter, 22)
+  deficit = if player.rope.is_held() { player.goat.nose.along - along } else { 0 }
+  urgency = min(7 * deficit / meter, 22)
 
   // A clear leader coasts early on, which gives a slow starter someone to catch.
   least = -14 + 36 * along / finish_line
