@@ -51,6 +51,13 @@ pub fn Pair.next(self, lure: Lure, tick: Int) -> Pair {
 
   // Only the rope's pull can take him past his own top speed.
   claim result.jockey.speed <= max(@jockey.speed, solo_speed) + @rope.pull
+  claim result.jockey.fist.along == @jockey.fist.along + result.jockey.speed
+
+  // Unless the rope is pulling, she runs as if it weren't there.
+  claim if @rope.pull == 0 and @verdict == :running {
+    result.goat == @goat.chase(lure, 0, middle_of(@lane))
+  }
+
   claim keeps_grip(@hooves, result.hooves) and keeps_grip(@feet, result.feet)
 
   // Past the line, she has nothing more to chase.
