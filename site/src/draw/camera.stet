@@ -45,7 +45,7 @@ pub fn Camera.line_up(size: Point) -> Camera {
   Camera {
     size,
     along: 0.05,
-    scale: min(size.x / 8.6, size.y / 4.6),
+    scale: min(size.x / 8.6, size.y / 5.6),
     ground: 0.88 * size.y,
     elevation: 5.8,
   }

@@ -41,11 +41,8 @@ pub fn draw(pen: Pen, camera: Camera, tape: Tape, reel: [Highlight], time: F64) 
 
   if director.discussed(reel, time) is some(highlight) {
     gallery = camera.project(Place { along: 0.0, across: far_rail, height: 1.1 }).y
-    chalk.thought(
-      head - xy(0.0, 0.2 * camera.scale),
-      max(gallery, 0.3 * camera.size.y),
-      highlight.kind.thought,
-    )
+    corner = xy(0.52 * camera.size.x, max(gallery, 0.3 * camera.size.y))
+    chalk.thought(head - xy(0.0, 0.2 * camera.scale), corner, highlight.kind.thought)
   }
 }
 
@@ -133,11 +130,11 @@ fn Chalk.single_out(self, camera: Camera, pose: Pose, kind: Kind) {
   @circle(white, center, radius * camera.scale)
 }
 
-// The bubble floats at least as high as `gallery`, so that it covers the crowd and not the rivals.
-fn Chalk.thought(self, horns: Point, gallery: F64, words: Str) {
+// The bubble's center stays above and left of `corner`, clear of the rivals and the close-up.
+fn Chalk.thought(self, horns: Point, corner: Point, words: Str) {
   @choose_font()
   radius = xy(0.55 * @pen.measure_text(words).width + 4.0 * @width, 6.5 * @width)
-  center = xy(horns.x + 0.3 * radius.x, min(horns.y - 16.0 * @width, gallery))
+  center = xy(min(horns.x + 0.3 * radius.x, corner.x), min(horns.y - 16.0 * @width, corner.y))
   for i in 1..=3 {
     dot = horns.toward(center + xy(0.0, radius.y), F64(i) / 4.0)
     disc(@pen, white, dot, (0.4 + 0.3 * F64(i)) * @width)

@@ -40,7 +40,7 @@ fn start(frames: [Race]) -> Highlight? {
   frame = frames[min(second / 3, frames.size - 1)]
   feet = (F64(frame.pointer.lead.abs()) / F64(foot)).to_fixed(1)
   side = if frame.pointer.lead < 0 { "behind" } else { "ahead of" }
-  analysis = "The chalk is your pointer, and so her mind. It begins {feet} feet {side} her nose."
+  analysis = "The chalk is your pointer, and so her mind. Here it’s {feet} feet {side} her nose."
   Highlight { kind: :start, tick: frame.tick, analysis }
 }
 
