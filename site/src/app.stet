@@ -4,11 +4,11 @@ import widgets/shortcuts { Command }
 import widgets/tooltips
 import ./broadcast
 import ./desk { Desk }
+import ./graphics { Graphics, LiveCaption, Verdict }
+import ./picture { Picture }
 import ./replay
 import ./result_card { BestTime }
 import ./sound
-import ./graphics { Graphics, LiveCaption, Verdict }
-import ./picture { Picture }
 
 type Shortcut = restart | pause | sound
 
@@ -75,7 +75,7 @@ view TitleCard() {
 }
 
 view Paused() {
-  <dialog.Dialog aria-label="Paused" class="paused" on.close={broadcast.take_marks()}>
+  <dialog.Dialog aria-label="Paused" on.close={broadcast.take_marks()}>
     <h2>"We’ll be right back"</h2>
     <p>"The race will wait until your pointer is back where you left it."</p>
     <button class="go" on.click={broadcast.take_marks()}>"Resume"</button>
@@ -85,35 +85,29 @@ view Paused() {
 view Controls() {
   <div class="controls">
     if broadcast.is_leading {
-      <button
-        class="icon"
-        aria-label="Pause"
-        data-tip="Pause"
-        data-tip-keys="P"
-        disabled={not broadcast.can_pause}
-        on.click={run(:pause)}
-      >
+      <Control shortcut={:pause} disabled={not broadcast.can_pause}>
         <Icon name={icons.pause}/>
-      </button>
-      <button
-        class="icon"
-        aria-label="Restart"
-        data-tip="Restart"
-        data-tip-keys="R"
-        on.click={run(:restart)}
-      >
-        <Icon name={icons.rotate_ccw}/>
-      </button>
+      </Control>
+      <Control shortcut={:restart}><Icon name={icons.rotate_ccw}/></Control>
     }
-    <button
-      class="icon"
-      aria-label="Sound"
-      aria-pressed={sound.is_on}
-      data-tip="Sound"
-      data-tip-keys="M"
-      on.click={run(:sound)}
-    >
+    <Control shortcut={:sound} aria-pressed={sound.is_on}>
       if sound.is_on { <Icon name={icons.volume_2}/> } else { <Icon name={icons.volume_x}/> }
-    </button>
+    </Control>
   </div>
+}
+
+view Control(shortcut: Shortcut, children: view(), ...button) {
+  command =
+    commands.first_where(listed => listed.id == shortcut) else panic("every shortcut is listed")
+
+  <button
+    class="icon"
+    aria-label={command.label}
+    data-tip={command.label}
+    data-tip-keys={command.keys.upper_ascii()}
+    on.click={run(shortcut)}
+    ...
+  >
+    children()
+  </button>
 }

@@ -4,15 +4,15 @@ import ./broadcast
 import ./draw/camera { Camera }
 import ./draw/chalk
 import ./draw/director
-import ./draw/plane { Point }
-import ./replay
-import ./rules/units { second }
 import ./draw/goat_cam
 import ./draw/lure_figure
 import ./draw/paint { Pen }
+import ./draw/plane { Point }
 import ./draw/pose { Pose }
 import ./draw/scene
+import ./replay
 import ./rules/race { player_lane }
+import ./rules/units { second }
 
 // After a longer gap between frames than this, the race carries on as if it had been this long.
 const longest_frame_ms = 250.0

@@ -1,6 +1,6 @@
 import test_tabs { css, wait }
-import ./rules/pointers { record }
 import ./helpers { in_small_steps, lead, lead_smoothly, lose_the_rope, start_race, text_of }
+import ./rules/pointers { record }
 
 with test_tabs
 

@@ -1,6 +1,6 @@
 // When the goat looks at the camera, the director gives her one of her own.
-import ../rules/roster
 import ../rules/pair { Pair }
+import ../rules/roster
 import ../rules/units { as_fraction }
 import ./goat_head { Coat, Head }
 import ./paint { Pen, box, disc, in_meters_at, inside_that, limb, sign, turned }

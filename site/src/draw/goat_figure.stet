@@ -1,8 +1,8 @@
 // A goat, drawn in meters from the grass under her nose.
+import ../rules/goat { nose_to_collar }
 import ../rules/roster { Entry }
 import ../rules/styles { gallop_of, goat_haunch, goat_shoulder }
 import ../rules/units { as_fraction, in_meters, second }
-import ../rules/goat { nose_to_collar }
 import ./camera { Camera }
 import ./goat_head { Coat, Head }
 import ./paint {

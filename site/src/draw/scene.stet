@@ -1,15 +1,15 @@
 // The whole picture at one instant of a tape, whether that's live or in the replay.
 import ../rules/course { lane_count }
-import ../rules/tape { Tape }
 import ../rules/race { player_lane }
+import ../rules/tape { Tape }
 import ../rules/units { meter }
 import ./camera { Camera, far_rail }
 import ./crowd
 import ./goat_figure
 import ./island
+import ./jockey_figure
 import ./paint { Pen }
 import ./pose { Pose }
-import ./jockey_figure
 import ./rope_figure
 import ./sprinter { Sprinter }
 import ./track
