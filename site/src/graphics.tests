@@ -30,6 +30,11 @@ test "drawing ahead smoothly opens his stride and keeps every inch" {
   lead_smoothly(tab, 17)
   expect text_of(tab, ".inches, .rope-state, .stride") == "36 inches left | Taut | 100% open"
   expect text_of(tab, ".flying .speed") == "30.2 mph"
+
+  // The player's bar is the lowest in the map of the course.
+  to_go = text_of(tab, ".to-go").cut(' ').0.to_float() else panic("it starts with a number")
+  bar = tab.bounding_box(css(".course-map > :last-child"))
+  expect (bar.width / tab.bounding_box(css(".course-map")).width).is_near(1.0 - to_go / 220.0, 0.03)
 }
 
 // The inches of rope that the close-up draws, by the bar along its ruler.
@@ -48,6 +53,15 @@ fn inches_drawn(tab: BrowserTab) -> F64 {
   19.0 * filled / (1.0 - 0.55 * filled)
 }
 
+// Whether the red binding at the rope's end is drawn this many inches behind his fist.
+fn has_binding_at(tab: BrowserTab, inches: F64) -> Bool {
+  canvas = css(".close-up canvas")
+  size = tab.bounding_box(canvas)
+  x = 0.76 * size.width * (1.0 - inches / (19.0 + 0.55 * inches_drawn(tab)))
+  column = List.filled_by(25, i => tab.color_at(canvas, x, (0.35 + 0.014 * F64(i)) * size.height))
+  column.any(color => color.r > 200 and color.g < 100)
+}
+
 test "a snatch slides the rope out of his fist, and the close-up draws what it says is left" {
   tab = start_race()
   expect inches_drawn(tab).is_near(36.0, 1.0)
@@ -56,6 +70,7 @@ test "a snatch slides the rope out of his fist, and the close-up draws what it s
   inches = text_of(tab, ".inches strong").to_float() else panic("it's a number")
   expect text_of(tab, ".rope-state") == "Sliding!" and 10.0 < inches < 25.0
   expect inches_drawn(tab).is_near(inches - 0.5, 1.0)
+  expect has_binding_at(tab, inches - 2.0) and not has_binding_at(tab, inches + 1.0)
   wait(1.5s)
   expect text_of(tab, ".player .gap, .inches, .rope-state") == "Loose | 0 inches left | Gone"
 }

@@ -1,8 +1,20 @@
-import test_tabs { css, wait }
-import ./helpers { in_small_steps, lead, lead_smoothly, lose_the_rope, start_race, text_of }
+import test_tabs { BrowserTab, css, wait }
+import ./helpers {
+  in_small_steps, lead, lead_smoothly, lose_the_rope, picture, start_race, text_of,
+}
 import ./rules/pointers { record }
 
 with test_tabs
+
+// At the finish, the replay has her nose in the middle of the picture, with the checkers just
+// beyond.
+fn expect_nose_on_the_line(tab: BrowserTab, time: Str) {
+  milliseconds = time.replace(".", "").to_int() else panic("it's a time")
+  tab.type("Time", "{(milliseconds + 5) / 10}")
+  wait(250ms)
+  (short, beyond) = (tab.color_at(picture, 540.0, 560.0), tab.color_at(picture, 560.0, 560.0))
+  expect short.g > short.r + 40 and beyond.g < beyond.r + 20
+}
 
 test "a win is announced, placed first, and kept as a best time only if it is one" {
   set_time_limit(3m)
@@ -14,6 +26,7 @@ test "a win is announced, placed first, and kept as a best time only if it is on
   expect tab.is_visible("Champions!")
   expect time == figures.race_clock(record(in_small_steps).latest())
   wait(2s)
+  expect_nose_on_the_line(tab, time)
   tab.click("Result")
   expect text_of(tab, "tbody tr:first-child") == "1 1 Madam Speaker Kerwin Baptiste {time} 36 in"
   tab.reload()
