@@ -4,7 +4,7 @@ import ./gait { keeps_grip }
 import ./goat { Lure }
 import ./pair { Pair }
 import ./tactics { Tactic }
-import ./units { centimeter, second }
+import ./units { centimeter, inch, second }
 
 // The stewards won't wait any longer than this.
 pub const time_limit = 45 * second
@@ -25,6 +25,15 @@ pub type Race {
   claim @pairs.size == lane_count and every lane in 0..lane_count { @pairs[lane].lane == lane }
 
 pub fn Race.new(pointer: Lure) -> Race {
+  // They all start from rest, on the same line, with 36 inches in hand.
+  claim result.tick == 0 and every pair in result.pairs {
+    pair.goat.nose.along == 0
+      and pair.goat.speed == 0
+      and pair.jockey.speed == 0
+      and pair.jockey.stride == 0
+      and pair.rope.tail == 36 * inch
+  }
+
   Race { tick: 0, pairs: [Pair(0), Pair(1), Pair(2), Pair(3)], pointer, last_tick: time_limit }
 }
 
@@ -36,6 +45,22 @@ pub fn Race.is_over(self) -> Bool { @tick >= @last_tick }
 pub fn Race.next(self, pointer: Lure, tactics: [Tactic]) -> Race {
   claim result.tick == @tick + 1 and result.pointer == pointer
   claim identical(result.player(), @player().next(pointer, @tick))
+
+  // A rival's tactic chooses only the lure. The rest is done by the same rules as the player's.
+  claim every lane in 1..lane_count {
+    rival = @pairs[lane]
+    identical(result.pairs[lane], rival.next(tactics[lane - 1].lure(rival, @player()), @tick))
+  }
+
+  // Nobody gets rope back, or is given a finish without the rope.
+  claim every lane in 0..lane_count {
+    (before, after) = (@pairs[lane], result.pairs[lane])
+    after.rope.tail <= before.rope.tail
+      and if after.verdict is :finished(_) {
+        after.verdict == before.verdict or after.rope.tail > 0
+      }
+  }
+
   claim every lane in 0..lane_count {
     keeps_grip(@pairs[lane].feet, result.pairs[lane].feet)
       and keeps_grip(@pairs[lane].hooves, result.pairs[lane].hooves)
