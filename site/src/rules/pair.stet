@@ -1,11 +1,11 @@
 // A goat, her jockey and the rope between them.
 import ./course { Lane, finish_line, leeway, middle_of }
 import ./gait { Gait, keeps_grip }
-import ./goat { Goat, Lure, nose_to_collar }
+import ./goat { Goat, Lure, nose_to_collar, top_speed }
 import ./jockey { Jockey, clearance, solo_speed }
 import ./rope { Rope, starting_tail, whole_rope }
 import ./styles
-import ./units { Spot, centimeter, distance, second }
+import ./units { Spot, centimeter, distance, meter_per_second, meter_per_second_squared, second }
 
 // What the judge has seen. A goat who crosses the line without her jockey is `alone`.
 pub type Verdict = running | finished(milliseconds: Int) | alone
@@ -21,9 +21,11 @@ pub type Pair {
 }
   // A rope that's held runs from this fist to this collar.
   claim if @rope.is_held() { @rope.span == distance(@jockey.fist, @goat.collar()) }
-  // She keeps to her own lane, and he never runs into her.
+  // They keep to their own lane, and he never runs into her.
   claim (@goat.nose.across - middle_of(@lane)).abs() <= leeway
+  claim (@jockey.fist.across - middle_of(@lane)).abs() <= leeway
   claim @jockey.fist.along + clearance <= @goat.collar().along
+  claim 0 <= @goat.speed <= top_speed
   claim (@verdict == :running) == (@goat.nose.along < finish_line)
 
 // A pair on their marks, with her nose on the line and a little slack in the rope.
@@ -49,13 +51,20 @@ pub fn Pair.next(self, lure: Lure, tick: Int) -> Pair {
   claim if not crosses { result.verdict == @verdict }
   claim result.lane == @lane and result.rope.tail <= @rope.tail
 
+  // Neither of them ever runs backward, and she moves sideways only as she runs.
+  spec step = result.goat.nose.along - @goat.nose.along
+  claim step >= 0 and result.jockey.fist.along >= @jockey.fist.along
+  claim step == result.goat.speed
+    and 8 * (result.goat.nose.across - @goat.nose.across).abs() <= step
+
   // Only the rope's pull can take him past his own top speed.
   claim result.jockey.speed <= max(@jockey.speed, solo_speed) + @rope.pull
   claim result.jockey.fist.along == @jockey.fist.along + result.jockey.speed
 
   // Unless the rope is pulling, she runs as if it weren't there.
-  claim if @rope.pull == 0 and @verdict == :running {
-    result.goat == @goat.chase(lure, 0, middle_of(@lane))
+  claim if @rope.pull == 0 {
+    result.goat
+      == @goat.chase(if @verdict == :running { lure } else { Lure {} }, 0, middle_of(@lane))
   }
 
   claim keeps_grip(@hooves, result.hooves) and keeps_grip(@feet, result.feet)
@@ -83,4 +92,26 @@ fn Pair.judge(self, goat: Goat, rope: Rope, tick: Int) -> Verdict {
   // A photo finish needs more than whole ticks, so this works out when in the tick she crossed.
   part = 10 * (finish_line - @goat.nose.along) / (goat.nose.along - @goat.nose.along)
   :finished(10 * tick + part)
+}
+
+// The lure reaches him only through her. If two lures take her to the same spot, then neither he
+// nor the rope can tell them apart.
+pub proof fn reached_only_through_the_goat(pair: Pair, lure: Lure, other_lure: Lure, tick: Int) {
+  claim if pair.next(lure, tick) returns one and pair.next(other_lure, tick) returns other {
+    if one.goat.nose == other.goat.nose {
+      one.jockey == other.jockey and one.rope == other.rope and identical(one.feet, other.feet)
+    }
+  }
+}
+
+// Wherever the lure is, the rope neither hauls on her neck nor stops her short, and he stays off
+// her heels. The limits are written out, so that they don't follow a change to the constants.
+pub proof fn goat_is_unharmed(pair: Pair, lure: Lure, tick: Int) {
+  claim pair.rope.pull <= 3 * meter_per_second_squared
+  claim pair.goat.collar().along - pair.jockey.fist.along >= 130 * centimeter
+
+  // She may stop dead only from a crawl.
+  claim if pair.goat.speed >= meter_per_second * 15 / 100 and pair.next(lure, tick) returns later {
+    pair.goat.speed - later.goat.speed <= 5 * meter_per_second_squared
+  }
 }

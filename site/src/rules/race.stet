@@ -86,9 +86,11 @@ pub fn Race.played_out(self, tactics: [Tactic]) -> Race {
   race
 }
 
-// No two goats ever come within 120 centimeters of each other.
+// No goat ever comes within 120 centimeters of another, or of another's jockey.
 pub proof fn goats_never_collide(race: Race, one: Lane, other: Lane) {
   require one != other
   claim (race.pairs[one].goat.nose.across - race.pairs[other].goat.nose.across).abs()
+    >= 120 * centimeter
+  claim (race.pairs[one].goat.nose.across - race.pairs[other].jockey.fist.across).abs()
     >= 120 * centimeter
 }

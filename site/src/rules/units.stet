@@ -22,6 +22,10 @@ pub fn as_fraction(share: Share) -> F64 { F64(share) / F64(full) }
 pub data Spot { along: Int, across: Int }
 
 pub fn distance(from: Spot, to: Spot) -> Int {
+  // It's the length of the straight line between them, rounded down.
+  spec square = (to.along - from.along).pow(2) + (to.across - from.across).pow(2)
+  claim result >= 0 and result * result <= square < (result + 1) * (result + 1)
+
   (along, across) = (to.along - from.along, to.across - from.across)
   (along * along + across * across).isqrt()
 }
