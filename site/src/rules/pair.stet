@@ -44,6 +44,7 @@ pub fn Pair.is_racing(self) -> Bool { @verdict == :running and @rope.is_held() }
 
 // The pair at the end of the tick that starts at `tick`.
 pub fn Pair.next(self, lure: Lure, tick: Int) -> Pair {
+  spec step = result.goat.nose.along - @goat.nose.along
   spec crosses = @goat.nose.along < finish_line <= result.goat.nose.along
 
   // A finish counts only if he holds the rope as she crosses, and a verdict is never changed.
@@ -51,8 +52,13 @@ pub fn Pair.next(self, lure: Lure, tick: Int) -> Pair {
   claim if not crosses { result.verdict == @verdict }
   claim result.lane == @lane and result.rope.tail <= @rope.tail
 
+  // The time falls within this tick, at the last millisecond when her nose wasn't past the line.
+  claim if crosses and result.verdict is :finished(time) {
+    (into_tick, to_go) = (time - 10 * tick, finish_line - @goat.nose.along)
+    0 <= into_tick <= 10 and into_tick * step <= 10 * to_go < (into_tick + 1) * step
+  }
+
   // Neither of them ever runs backward, and she moves sideways only as she runs.
-  spec step = result.goat.nose.along - @goat.nose.along
   claim step >= 0 and result.jockey.fist.along >= @jockey.fist.along
   claim step == result.goat.speed
     and 8 * (result.goat.nose.across - @goat.nose.across).abs() <= step

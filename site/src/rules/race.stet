@@ -23,6 +23,11 @@ pub type Race {
   last_tick: Int,
 }
   claim @pairs.size == lane_count and every lane in 0..lane_count { @pairs[lane].lane == lane }
+  // Nobody has a time that the clock hasn't reached.
+  claim every pair in @pairs {
+    if pair.verdict is :finished(time) { 0 <= time <= 10 * @tick }
+  }
+  claim @tick >= 0
 
 pub fn Race.new(pointer: Lure) -> Race {
   // They all start from rest, on the same line, with 36 inches in hand.
@@ -59,6 +64,16 @@ pub fn Race.next(self, pointer: Lure, tactics: [Tactic]) -> Race {
       and if after.verdict is :finished(_) {
         after.verdict == before.verdict or after.rope.tail > 0
       }
+  }
+
+  // A verdict stands, and a new finish is timed within this tick.
+  claim every lane in 0..lane_count {
+    (before, after) = (@pairs[lane].verdict, result.pairs[lane].verdict)
+    if before != :running {
+      after == before
+    } else if after is :finished(time) {
+      10 * @tick <= time <= 10 * result.tick
+    }
   }
 
   claim every lane in 0..lane_count {

@@ -1,5 +1,6 @@
 import ./pointers { smoothly }
 import ./standings { place, running_order, time_of }
+import ./result
 
 fn run(seed: Int, lead: fn(Int) -> Int) -> Race {
   rivals = tactics.draw(seed)
@@ -41,4 +42,33 @@ test "a slow starter gets back to the rivals" {
   race = run(each(0..6), tick => if tick < 300 { 80 } else { smoothly(tick - 300) })
   winner = race.pairs[running_order(race)[0]]
   expect (time_of(race.player()) else 99_000) < (time_of(winner) else 0) + 500
+}
+
+// A race in which every pair runs alike, but each is timed from its own number of ticks earlier.
+fn with_handicaps(handicaps: [Int]) -> Race {
+  pairs = List.filled_by(lane_count, lane => {
+    var pair = Pair(lane)
+    for tick in 0..1851 {
+      pair = pair.next(Lure { lead: smoothly(tick) * centimeter }, tick + handicaps[lane])
+    }
+
+    pair
+  })
+
+  Race { tick: 1900, pairs, pointer: Lure {}, last_tick: 2151 }
+}
+
+fn placings(handicaps: [Int]) -> Text {
+  race = with_handicaps(handicaps)
+  lines = result.lines(race).map(line => "{line.place} lane {line.lane}")
+  "{result.headline(race)} {lines.join(", ")}"
+}
+
+// Dead heats share a place, and the next place is skipped.
+test placings {
+  [0, 0, 0, 0] => "Champions! 1 lane 0, 1 lane 1, 1 lane 2, 1 lane 3"
+  [0, 2, 1, 0] => "Champions! 1 lane 0, 1 lane 3, 3 lane 2, 4 lane 1"
+  [1, 2, 1, 0] => "Second place 1 lane 3, 2 lane 0, 2 lane 2, 4 lane 1"
+  [2, 1, 0, 2] => "Third place 1 lane 2, 2 lane 1, 3 lane 0, 3 lane 3"
+  [3, 2, 1, 0] => "Fourth place 1 lane 3, 2 lane 2, 3 lane 1, 4 lane 0"
 }
