@@ -1,10 +1,16 @@
 // Where a runner's feet are. They're part of the race itself, and the pictures bend the legs to
 // meet them, so a foot that's down can't skate.
 import math { pi, tau }
-import ./units { Spot, from_meters, in_meters }
+import ./units { Spot, centimeter, from_meters, in_meters }
 
-// `push_off` is how many meters ahead of its hip the foot was when it was last on the grass.
-pub data Foot { spot: Spot, height: Size, push_off: F64 }
+pub data Foot {
+  spot: Spot,
+  height: Size,
+  // How many meters ahead of its hip it was when it was last on the grass.
+  push_off: F64,
+  // For how many ticks running it has been down, or has been up, counting this one.
+  ticks: Int = 1,
+}
 
 pub fn Foot.is_down(self) -> Bool { @height == 0 }
 
@@ -33,12 +39,33 @@ const settling_rate = 0.012
 // One whose foot is being left behind, as happens in a hard stop, takes a quick step.
 const catching_rate = 0.05
 
+// A foot can travel 20 centimeters in the tick in which it lifts or lands. Any lower than this, and
+// slow motion would show it sliding along the grass.
+const least_height = 2 * centimeter
+
+// The fewest ticks for which a foot stays down, and stays up.
+const shortest_stance = 2
+const shortest_swing = 10
+
+// What it means not to skate, from one tick to the next. The limits are written out, so that they
+// don't follow a change to the constants.
 pub spec fn keeps_grip(before: Gait, after: Gait) -> Bool {
   after.feet.size == before.feet.size and every i in 0..before.feet.size {
-    if before.feet[i].height == 0 and after.feet[i].height == 0 {
-      after.feet[i].spot == before.feet[i].spot
-    }
+    (was, now) = (before.feet[i], after.feet[i])
+    not slides(was, now) and not skims(now) and not flickers(was, now)
   }
+}
+
+spec fn slides(was: Foot, now: Foot) -> Bool {
+  was.height == 0 and now.height == 0 and now.spot != was.spot
+}
+
+spec fn skims(foot: Foot) -> Bool { 0 < foot.height < 2 * centimeter }
+
+// It lifts or lands too soon, or loses count of how long it has waited.
+spec fn flickers(was: Foot, now: Foot) -> Bool {
+  if (was.height == 0) == (now.height == 0) { return now.ticks != was.ticks + 1 }
+  now.ticks != 1 or was.ticks < (if was.height == 0 { 2 } else { 10 })
 }
 
 pub fn Gait.standing(body: Spot, style: Style) -> Gait {
@@ -67,8 +94,13 @@ fn Gait.least_rate(self, style: Style) -> F64 {
 }
 
 fn Foot.toward(self, wanted: Foot, leg: Leg, body: Spot) -> Foot {
-  if not (@is_down() and wanted.is_down()) { return wanted }
-  Foot { ..self, push_off: in_meters(@spot.along - body.along) - leg.along }
+  if @is_down() and (wanted.is_down() or @ticks < shortest_stance) {
+    push_off = in_meters(@spot.along - body.along) - leg.along
+    return Foot { ..self, push_off, ticks: @ticks + 1 }
+  }
+
+  if @is_down() or (wanted.is_down() and @ticks >= shortest_swing) { return wanted }
+  Foot { ..wanted, height: max(wanted.height, least_height), ticks: @ticks + 1 }
 }
 
 // Where a leg's foot would be at this phase, if it were free to move.
@@ -86,7 +118,7 @@ fn Style.place(self, leg: Leg, body: Spot, phase: F64, push_off: F64) -> Foot {
 
   // The heel kicks up early in the swing, and the foot reaches out low at the end.
   height = @lift * (pi * swing).sin() * (1.0 + 0.35 * (pi * swing).cos())
-  Foot { spot: leg.spot(body, ahead), height: max(from_meters(height), 1), push_off }
+  Foot { spot: leg.spot(body, ahead), height: max(from_meters(height), least_height), push_off }
 }
 
 fn Leg.spot(self, body: Spot, ahead: F64) -> Spot {
