@@ -23,7 +23,7 @@ test "in slow motion, a foot moves only while it's off the grass" {
 }
 
 test "that's so however the pointer moves" (moves: List<Move>) {
-  expect_no_skating(record_moves(moves), 0)
+  expect_no_skating(record_moves(moves), each(0..4))
 }
 
 test "a figure's feet are drawn on their own points of the grass" {

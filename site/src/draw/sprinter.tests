@@ -1,10 +1,11 @@
+import ../rules/course { Lane }
 import ../rules/pointers { Move, record, record_moves, smoothly }
 import ../rules/tape { Tape }
 import ./camera { Camera }
 
-fn expect_feet_and_fist_in_place(tape: Tape) {
-  for tick in 0..tape.frames.size {
-    pose = Pose.at(tape, 0, F64(tick))
+fn expect_feet_and_fist_in_place(tape: Tape, lane: Lane) {
+  for half in 0..2 * tape.frames.size {
+    pose = Pose.at(tape, lane, F64(half) / 2.0)
     feet = pose.jockey.feet_seen_by(Camera.tracking(xy(1280.0, 800.0), pose.goat.spot.along))
     body = Sprinter(pose, feet)
     for i, leg in [body.far_leg, body.near_leg] {
@@ -16,9 +17,9 @@ fn expect_feet_and_fist_in_place(tape: Tape) {
 }
 
 test "his body reaches each planted foot and the rope, through a whole race" {
-  expect_feet_and_fist_in_place(record(smoothly))
+  expect_feet_and_fist_in_place(record(smoothly), each(0..4))
 }
 
 test "it does however the pointer moves" (moves: List<Move>) {
-  expect_feet_and_fist_in_place(record_moves(moves))
+  expect_feet_and_fist_in_place(record_moves(moves), each(0..4))
 }

@@ -19,7 +19,8 @@ pub fn smoothly(tick: Int) -> Int { min(60 + tick * 2 / 3, min(260 + tick / 8, 4
 pub data Move { lead: Int where -300 <= it <= 700, height: Int where -300 <= it <= 500, ticks: u8 }
 
 pub fn record_moves(moves: [Move]) -> Tape {
-  var tape = Tape(1, Lure {})
+  // Other moves meet other rivals.
+  var tape = Tape(moves.sum(move => Int(move.ticks)), Lure {})
   for move in moves {
     pointer = Lure { lead: move.lead * centimeter, height: move.height * centimeter }
     for _ in 0..Int(move.ticks) { tape.record(pointer) }
