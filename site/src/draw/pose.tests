@@ -1,4 +1,6 @@
+import ../rules/goat { Lure }
 import ../rules/pointers { Move, record, record_moves, smoothly }
+import ../rules/units { meter }
 
 fn expect_no_skating(tape: Tape, lane: Lane) {
   var before = Pose.at(tape, lane, 0.0)
@@ -33,4 +35,39 @@ test "a figure's feet are drawn on their own points of the grass" {
   for i, hoof in goat.feet_seen_by(camera) {
     expect (origin + xy(hoof.x, -hoof.y) * scale - camera.project(goat.feet[i])).length() < 1e-6
   }
+}
+
+test "between two ticks, a runner is that part of the way from the one to the other" {
+  tape = record(smoothly)
+  lane = each(0..4)
+  (from, to) = (tape.frames[700].pairs[lane], tape.frames[701].pairs[lane])
+  pose = Pose.at(tape, lane, 700.75)
+  expect pose.pair == from
+  expect pose.goat.spot.along.is_near(
+    F64(from.goat.nose.along + 3 * to.goat.nose.along) / 4e6,
+    1e-9,
+  )
+  expect pose.jockey.spot.along.is_near(
+    F64(from.jockey.fist.along + 3 * to.jockey.fist.along) / 4e6,
+    1e-9,
+  )
+}
+
+// A live picture is drawn from a tape that ends at the next whole tick.
+test "the finished tape gives every pose that was seen live" (moves: List<Move>) {
+  var tape = Tape(1, Lure {}), time = 0.0, seen = List<(F64, Pose)>()
+  frames_a_second = each(60.0, 144.0)
+  for move in moves {
+    for _ in 0..Int(move.ticks) {
+      time += 100.0 / frames_a_second
+      while F64(tape.latest().tick) < time and not tape.latest().is_over() {
+        tape.record(move.pointer())
+      }
+
+      seen.push((time, Pose.at(tape, seen.size % 4, time)))
+    }
+  }
+
+  while not tape.latest().is_over() { tape.record(Lure { lead: 5 * meter }) }
+  for (instant, pose) in seen { expect Pose.at(tape, pose.pair.lane, instant) == pose }
 }

@@ -28,6 +28,8 @@ pub type Race {
     if pair.verdict is :finished(time) { 0 <= time <= 10 * @tick }
   }
   claim @tick >= 0
+  // Only the stewards can end a race that the player could still finish, and not before 45 seconds.
+  claim if @pairs[player_lane].is_racing() { @last_tick == 45 * second }
 
 pub fn Race.new(pointer: Lure) -> Race {
   // They all start from rest, on the same line, with 36 inches in hand.
@@ -91,10 +93,23 @@ fn Race.lure_for(self, pair: Pair, pointer: Lure, tactics: [Tactic]) -> Lure {
   if pair.lane == player_lane { pointer } else { tactics[pair.lane - 1].lure(pair, @player()) }
 }
 
+// Every verdict stands, and the player can't finish once the coverage has ended.
+pub spec fn keeps_result(seen: Race, later: Race) -> Bool {
+  every lane in 0..lane_count {
+    (was, now) = (seen.pairs[lane].verdict, later.pairs[lane].verdict)
+    if was != :running { now == was } else if lane == player_lane and seen.is_over() { now is not :finished(_) }
+  }
+}
+
 // Rivals may still be running when the coverage ends, and this lets them finish.
 pub fn Race.played_out(self, tactics: [Tactic]) -> Race {
+  claim keeps_result(self, result)
+
   var race = copy self
   while race.tick < time_limit and race.pairs.any(pair => pair.is_racing()) {
+    invariant keeps_result(self, race) and race.tick >= @tick
+    invariant race.player().rope.tail <= @player().rope.tail
+
     race = race.next(race.pointer, tactics)
   }
 

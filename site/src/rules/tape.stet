@@ -1,10 +1,13 @@
 // Every tick of a race, as it happened. The live picture and the replay are both drawn from it.
 import ./goat { Lure }
-import ./race { Race }
+import ./race { Race, keeps_result }
 import ./tactics { Tactic }
 
 pub type Tape { pub readonly frames: List<Race>, tactics: List<Tactic> }
   claim @frames.size > 0 and every tick, frame in @frames { frame.tick == tick }
+  // It begins at the start, and nothing is added once the race is over.
+  claim identical(@frames[0], Race(@frames[0].pointer))
+  claim every tick in 0..@frames.size - 1 { not @frames[tick].is_over() }
   // Each frame is what the rules make of the one before it, and of the pointer that it shows.
   claim every tick in 1..@frames.size {
     identical(@frames[tick], @frames[tick - 1].next(@frames[tick].pointer, @tactics))
@@ -18,6 +21,9 @@ pub fn Tape.latest(self) -> read Race { @frames[@frames.size - 1] }
 
 // The frame that's showing `time` ticks from the start.
 pub fn Tape.frame_at(self, time: F64) -> read Race {
+  claim identical(result, @frames[result.tick])
+  claim if time.floor().to_int() is some(tick) and 0 <= tick < @frames.size { result.tick == tick }
+
   @frames[time.floor().to_int_clamped(0, @frames.size - 1)]
 }
 
@@ -34,4 +40,8 @@ pub fn Tape.record(edit self, pointer: Lure) {
 }
 
 // How the race ends for everyone, including rivals who finish after the tape does.
-pub fn Tape.outcome(self) -> Race { @latest().played_out(@tactics) }
+pub fn Tape.outcome(self) -> Race {
+  claim keeps_result(@latest(), result)
+
+  @latest().played_out(@tactics)
+}
