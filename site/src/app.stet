@@ -4,11 +4,30 @@ import widgets/shortcuts { Command }
 import widgets/tooltips
 import ./broadcast
 import ./desk { Desk }
+import ./draw/chalk
+import ./draw/scene
 import ./graphics { Graphics, LiveCaption, Verdict }
 import ./picture { Picture }
 import ./replay
 import ./result_card { BestTime }
+import ./rules/tape { Tape }
 import ./sound
+
+// Whatever handler asks, the tape runs only during the live race: never in a pause or the replay.
+claim never uses Tape.record except [broadcast.record_pointer]
+claim before broadcast.record_pointer() { broadcast.phase == :racing }
+
+// Once the page has opened, only going to the start puts in a new tape.
+claim never uses Tape.new except [broadcast.go_to_the_start, broadcast.line_up]
+
+// Live or in the replay, the runners and the chalk are drawn from that one tape.
+claim before scene.draw(tape: drawn, time: instant) {
+  identical(drawn, broadcast.tape) and identical(instant, broadcast.time)
+}
+
+claim before chalk.draw(tape: drawn, time: instant) {
+  identical(drawn, broadcast.tape) and identical(instant, broadcast.time)
+}
 
 type Shortcut = restart | pause | sound
 
@@ -19,6 +38,8 @@ const commands: List<Command<Shortcut>> = [
 ]
 
 fn run(shortcut: Shortcut) {
+  claim if shortcut == :pause { identical(broadcast.tape, old broadcast.tape) }
+
   match shortcut {
     :restart => broadcast.go_to_the_start()
     :pause if broadcast.phase == :replay => replay.play_or_pause()
@@ -75,6 +96,8 @@ view TitleCard() {
 }
 
 view Paused() {
+  claim never uses broadcast.go_to_the_start
+
   <dialog.Dialog aria-label="Paused" on.close={broadcast.take_marks()}>
     <h2>"We’ll be right back"</h2>
     <p>"The race will wait until your pointer is back where you left it."</p>

@@ -6,7 +6,7 @@ import ./record_book
 import ./replay
 import ./rules/commentary { Commentary }
 import ./rules/goat { Lure }
-import ./rules/tape { Tape }
+import ./rules/tape { Tape, continues }
 import ./rules/units { centimeter, from_meters, second }
 import ./sound
 
@@ -19,7 +19,7 @@ const seconds_a_beat = 0.7
 const arrows: List<Text> = ["ArrowLeft", "ArrowRight", "ArrowUp", "ArrowDown"]
 
 pub var phase = Phase.preview
-pub var tape = Tape(0, starting_mark)
+pub var tape = line_up()
 pub var pointer = starting_mark
 pub var commentary = Commentary {}
 
@@ -34,7 +34,12 @@ pub live shown = @tape.frame_at(@time)
 pub live can_pause = (@phase is :countdown | :racing) and @tape.latest().player().is_racing()
 pub live beats_to_start = (@seconds_to_start / seconds_a_beat).ceil().to_int_clamped(1, 3)
 
+// What's shown behind the title card.
+fn line_up() -> Tape { Tape(0, starting_mark) }
+
 pub fn go_to_the_start() {
+  claim @tape.frames.size == 1 and @time == 0.0 and @phase == :marks
+
   @tape = Tape(Random.below(1_000_000), starting_mark)
   @time = 0.0
   @commentary = Commentary {}
@@ -42,11 +47,20 @@ pub fn go_to_the_start() {
 }
 
 pub fn take_marks() {
+  claim identical(@tape, old @tape) and identical(@time, old @time) and @phase == :marks
+
   @pointer = @tape.latest().pointer
   @phase = :marks
 }
 
 pub fn pause() {
+  claim identical(@tape, old @tape) and identical(@time, old @time)
+  claim if (old @phase is :countdown | :racing) and @tape.latest().player().is_racing() {
+    @phase is :paused | :marks
+  } else {
+    @phase == old @phase
+  }
+
   @held_arrows = Set<Text>()
   if not @can_pause { return }
   if @phase == :racing { @phase = :paused } else { take_marks() }
@@ -58,6 +72,8 @@ fn count_down() {
 }
 
 pub fn point(event: PointerEvent) {
+  claim identical(@tape, old @tape) and identical(@time, old @time)
+
   camera = Camera.tracking(xy(event.width, event.height), 0.0)
   at = xy(event.x, event.y)
   @pointer = lure_figure.lure_at(camera, 0.0, at)
@@ -87,6 +103,10 @@ task pause_when_away {
 }
 
 pub fn advance(seconds: F64) {
+  claim if old @phase != :racing { identical(@tape, old @tape) }
+  claim if old @phase != :racing and old @phase != :replay { identical(@time, old @time) }
+  claim if old @phase is :paused | :marks | :replay { @phase == old @phase }
+
   match @phase {
     :countdown => {
       @seconds_to_start -= seconds
@@ -101,7 +121,7 @@ pub fn advance(seconds: F64) {
 fn run_race(seconds: F64) {
   steer_by_keys(seconds)
   @time += seconds * F64(second)
-  while F64(@tape.latest().tick) < @time and not @tape.latest().is_over() { run_tick() }
+  while is_tick_due() { run_tick() }
 
   record_book.enter(@tape.latest())
   if @tape.latest().is_over() {
@@ -110,15 +130,30 @@ fn run_race(seconds: F64) {
   }
 }
 
+fn is_tick_due() -> Bool {
+  @phase == :racing and F64(@tape.latest().tick) < @time and not @tape.latest().is_over()
+}
+
 fn run_tick() {
   tick = @tape.latest().tick
-  @tape.record(@pointer)
+  record_pointer()
   @commentary.watch(@tape.latest())
   sound.follow(@tape.frames[tick].player(), @tape.latest().player())
 }
 
+// The one place where the page adds to its tape.
+fn record_pointer() {
+  claim continues(old @tape, @tape)
+  claim (old @tape).latest().is_over() or @tape.latest().pointer == old @pointer
+
+  @tape.record(@pointer)
+}
+
 // Only the replay can be wound. A live race goes at its own pace.
 pub fn wind_to(time: F64) {
+  claim identical(@tape, old @tape)
+  claim if old @phase != :replay { identical(@time, old @time) }
+
   if @phase == :replay { @time = time.clamp(0.0, F64(@tape.latest().tick)) }
 }
 

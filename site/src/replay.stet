@@ -13,6 +13,8 @@ pub live discussed = director.discussed(@reel, broadcast.time)
 pub live last_tick = broadcast.tape.latest().tick
 
 pub fn begin() {
+  claim identical(broadcast.tape, old broadcast.tape)
+
   @reel = highlights.find(broadcast.tape)
   @shows_result = false
   play_from(0)
@@ -23,14 +25,22 @@ fn play_from(tick: Int) {
   @is_playing = true
 }
 
-pub fn show(highlight: Highlight) { play_from(director.cue(@reel, highlight)) }
+pub fn show(highlight: Highlight) {
+  claim identical(broadcast.tape, old broadcast.tape)
+
+  play_from(director.cue(@reel, highlight))
+}
 
 pub fn freeze_at(tick: Int) {
+  claim identical(broadcast.tape, old broadcast.tape)
+
   broadcast.wind_to(F64(tick))
   @is_playing = false
 }
 
 pub fn play_or_pause() {
+  claim identical(broadcast.tape, old broadcast.tape)
+
   if broadcast.time >= F64(@last_tick) { play_from(0) } else { @is_playing = not @is_playing }
 }
 
@@ -41,8 +51,14 @@ pub fn advance(seconds: F64) {
 }
 
 pub fn show_result() {
+  claim identical(broadcast.tape, old broadcast.tape)
+
   @is_playing = false
   @shows_result = true
 }
 
-pub fn hide_result() { @shows_result = false }
+pub fn hide_result() {
+  claim identical(broadcast.tape, old broadcast.tape)
+
+  @shows_result = false
+}

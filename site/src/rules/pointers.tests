@@ -18,7 +18,9 @@ pub fn smoothly(tick: Int) -> Int { min(60 + tick * 2 / 3, min(260 + tick / 8, 4
 // The pointer jumps to a place, given in centimeters from her nose, and stays there for some ticks.
 pub data Move { lead: Int where -300 <= it <= 700, height: Int where -300 <= it <= 500, ticks: u8 }
 
-pub fn Move.pointer(self) -> Lure { Lure { lead: @lead * centimeter, height: @height * centimeter } }
+pub fn Move.pointer(self) -> Lure {
+  Lure { lead: @lead * centimeter, height: @height * centimeter }
+}
 
 pub fn record_moves(moves: [Move]) -> Tape {
   // Other moves meet other rivals.

@@ -97,7 +97,11 @@ fn Race.lure_for(self, pair: Pair, pointer: Lure, tactics: [Tactic]) -> Lure {
 pub spec fn keeps_result(seen: Race, later: Race) -> Bool {
   every lane in 0..lane_count {
     (was, now) = (seen.pairs[lane].verdict, later.pairs[lane].verdict)
-    if was != :running { now == was } else if lane == player_lane and seen.is_over() { now is not :finished(_) }
+    if was != :running {
+      now == was
+    } else if lane == player_lane and seen.is_over() {
+      now is not :finished(_)
+    }
   }
 }
 

@@ -27,6 +27,12 @@ pub fn Tape.frame_at(self, time: F64) -> read Race {
   @frames[time.floor().to_int_clamped(0, @frames.size - 1)]
 }
 
+// Whether `later` has every frame of `earlier`, just as it was.
+pub spec fn continues(earlier: Tape, later: Tape) -> Bool {
+  later.frames.size >= earlier.frames.size
+    and every tick, frame in earlier.frames { identical(later.frames[tick], frame) }
+}
+
 // Runs the race for one more tick, unless it's over.
 pub fn Tape.record(edit self, pointer: Lure) {
   claim @frames.size == old @frames.size + (if old @latest().is_over() { 0 } else { 1 })
