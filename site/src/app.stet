@@ -8,6 +8,7 @@ import ./draw/chalk
 import ./draw/scene
 import ./graphics { Graphics, LiveCaption, Verdict }
 import ./picture { Picture }
+import ./record_book
 import ./replay
 import ./result_card { BestTime }
 import ./rules/tape { Tape }
@@ -28,6 +29,10 @@ claim before scene.draw(tape: drawn, time: instant) {
 claim before chalk.draw(tape: drawn, time: instant) {
   identical(drawn, broadcast.tape) and identical(instant, broadcast.time)
 }
+
+// All that's ever saved is the time of the player's own finish, as it stands on the tape.
+claim never uses Storage.set except [record_book.save]
+claim before record_book.save(time) { broadcast.tape.latest().player().verdict == :finished(time) }
 
 type Shortcut = restart | pause | sound
 

@@ -13,5 +13,18 @@ pub live best = @book.value.best_milliseconds
 pub fn enter(race: Race) {
   time = standings.time_of(race.player()) else return
   if @best is some(best) and best <= time { return }
-  @book.change(it => it.best_milliseconds = min(time, it.best_milliseconds else time))
+  save(time)
+}
+
+// Another tab may have saved a better time that this one hasn't heard of yet.
+fn save(time: Int) { @book.change(it => it.note(time)) }
+
+fn Book.note(edit self, time: Int) {
+  claim if old @best_milliseconds is some(best) and best <= time {
+    @best_milliseconds == best
+  } else {
+    @best_milliseconds == time
+  }
+
+  @best_milliseconds = min(time, @best_milliseconds else time)
 }

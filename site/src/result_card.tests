@@ -1,4 +1,4 @@
-import test_tabs { BrowserTab, css, wait }
+import test_tabs { BrowserTab, becomes_true, css, wait }
 import ./helpers {
   in_small_steps, lead, lead_smoothly, lose_the_rope, picture, start_race, text_of,
 }
@@ -61,4 +61,34 @@ test "racing again from the result doesn't bring it back over the next replay" {
   wait(2.25s)
   lose_the_rope(tab)
   expect tab.count(css("dialog")) == 0
+}
+
+test "a better time from another tab is kept, even if this one hasn't heard of it" {
+  set_time_limit(2m)
+  tab = start_race()
+  tab.store(:local, "record-book", `{"best_milliseconds":17001}`, is_heard: false)
+  lead_smoothly(tab, 20)
+  expect tab.is_visible("Champions!")
+  tab.reload()
+  expect text_of(tab, ".best") == "Your best is 17.001 seconds."
+}
+
+test "a goat who crosses the line without her jockey saves nothing" {
+  set_time_limit(2m)
+  tab = start_race()
+  lead_smoothly(tab, 15)
+  lead(tab, 550)
+  expect becomes_true(6s, () => tab.has_text(css(".caption"), "it doesn’t count"))
+  wait(3s)
+  tab.click("Result")
+  expect text_of(tab, "dialog h2") == "Loose goat!" and tab.stored(:local, "record-book") is none
+}
+
+test "a finish that can't be saved still gets its replay and its result" {
+  set_time_limit(2m)
+  tab = start_race()
+  tab.set_storage_full(true)
+  lead_smoothly(tab, 22)
+  tab.click("Result")
+  expect text_of(tab, "dialog h2") == "Champions!" and tab.stored(:local, "record-book") is none
 }
