@@ -40,7 +40,11 @@ pub fn Pair.new(lane: Lane) -> Pair {
 }
 
 // Whether they can still finish.
-pub fn Pair.is_racing(self) -> Bool { @verdict == :running and @rope.is_held() }
+pub fn Pair.is_racing(self) -> Bool {
+  claim result == (@goat.nose.along < finish_line and @rope.tail > 0)
+
+  @verdict == :running and @rope.is_held()
+}
 
 // The pair at the end of the tick that starts at `tick`.
 pub fn Pair.next(self, lure: Lure, tick: Int) -> Pair {

@@ -23,11 +23,11 @@ pub type Race {
   last_tick: Int,
 }
   claim @pairs.size == lane_count and every lane in 0..lane_count { @pairs[lane].lane == lane }
+  claim @tick >= 0
   // Nobody has a time that the clock hasn't reached.
   claim every pair in @pairs {
     if pair.verdict is :finished(time) { 0 <= time <= 10 * @tick }
   }
-  claim @tick >= 0
   // Only the stewards can end a race that the player could still finish, and not before 45 seconds.
   claim if @pairs[player_lane].is_racing() { @last_tick == 45 * second }
 

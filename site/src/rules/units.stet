@@ -23,7 +23,9 @@ pub data Spot { along: Int, across: Int }
 
 pub fn distance(from: Spot, to: Spot) -> Int {
   // It's the length of the straight line between them, rounded down.
-  spec square = (to.along - from.along).pow(2) + (to.across - from.across).pow(2)
+  spec length = to.along - from.along
+  spec width = to.across - from.across
+  spec square = length * length + width * width
   claim result >= 0 and result * result <= square < (result + 1) * (result + 1)
 
   (along, across) = (to.along - from.along, to.across - from.across)
