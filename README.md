@@ -29,7 +29,8 @@ browser keeps your best time.
 
 - The course is a furlong, which is longer than the real one, to give a stride time to open.
 - A goat veers after the pointer only within her lane, and never runs backward.
-- A pair finishes when her nose crosses the line. Pairs level to the millisecond share a place.
+- A pair finishes when her nose crosses the line. Pairs level to the millisecond share a place,
+  and the next place is skipped.
 - The rivals run by the same rules as you do, but try harder when they're behind you and coast when
   they're well ahead. So a place is partly a matter of tactics, while your time is all your own.
 - The chalk trail is measured from the goat, so it has the shape that your hand drew on the screen.
@@ -38,16 +39,30 @@ browser keeps your best time.
 
 ## The rules that it keeps
 
-The race is worked out in site/src/rules, a hundred ticks a second. The proofs are about that code,
-for calls that return. They don't rule out a panic, and nothing that's drawn is proved.
+The race is worked out in site/src/rules, a hundred ticks a second. Most proofs are about that code,
+and hold for all four pairs. They cover calls that return, so they don't rule out a panic, and none
+says what a picture looks like.
 
 | Rule | Proved | Only tested |
 |-|-|-|
-| Feet and hooves don't skate | One that's on the grass for two ticks running is on the same spot, for all eight runners. | That feet do come down, that they hold still between ticks in slow motion, and that the drawn legs reach them. |
-| The rope pulls only when taut | It pulls only while it's held and stretched past the length that's out, and it never pushes. Without a pull, she runs as if it weren't there, and he can't gain speed beyond his own best. | Measuring the distance from fist to collar, which is done over the ground. That the rope is drawn straight when it pulls, and sags when it's slack. |
-| A finish counts only while he holds the rope | Crossing the line is a finish exactly when he holds it at the end of that tick. A verdict never changes, and only a finish gets a place. The count of inches is 0 exactly when the rope is gone. | The times, the running order, the result's table and the close-up's picture. |
-| The replay shows exactly what happened | The tape has every tick. Each frame is what the rules made of the one before and of the recorded pointer, and recording never changes an earlier frame. | That the page shows the same figures and sampled pixels in the replay as it did live, that the chalk lies where the pointer went, and the analyst's numbers. |
-| No goat comes to harm | The rope's pull never exceeds a fixed grip, since it slides first. A goat keeps to her lane, at least 1.2 meters from any other. His fist stays at least 1.3 meters behind her collar. | That a loose goat pulls up after the line. |
+| Feet and hooves don't skate | One that's on the grass for two ticks running is on the same spot, and one that's off it is at least 2 centimeters up. Once it lands it stays for at least 2 ticks, and once it lifts, for at least 10. | That feet do come down, are picked well up, and stay down while the runner passes over them. That they neither slide nor skim between ticks in slow motion, and that the drawn legs reach them. |
+| You reach him only through her | Two pointers that take her to the same spot in a tick leave him, his feet and the rope the same. Neither of them ever runs backward. | That she follows the pointer, that a steady pull opens his stride, and that a dawdle makes her stare. |
+| The rope pulls only when taut | It pulls only while it's held and his fist is further from her collar, measured over the ground, than the length that's out. It never pushes, and lost rope never comes back. Without a pull, she runs as if it weren't there, and he can't gain speed beyond his own best. | That a pull does take him past his best. That the rope is drawn straight when it pulls, and sags when it's slack. |
+| A finish counts only while he holds the rope | Crossing the line is a finish exactly when he holds it at the end of that tick, and a verdict never changes. The count of inches is 0 exactly when the rope is gone. The official result keeps every verdict on the tape, and can't give you a finish after the coverage has ended. | That the stewards do stop at 45 seconds, and the close-up's picture. |
+| Times and places are fair | A time falls within the tick in which her nose crossed, at the last millisecond when it wasn't past the line. Only a finish gets a place, which is one more than the number of quicker finishes, and no later finish changes it. The running order has each pair once: finishers by time, then those still racing and then the rest, each by distance. | The words and figures that show these, the gaps, and the result's table, with dead heats. |
+| The rivals run by your rules | All start from rest on the same line, with 36 inches. Each tick moves a rival by the same function as moves you, and its tactic chooses only the lure. | That their tactics make a close race. |
+| The replay shows exactly what happened | The tape has every tick from the start, and none after the race is over. Each frame is what the rules made of the one before and of the recorded pointer, and recording never changes an earlier frame. | That the replay has the same figures and sampled pixels as were live, between ticks, at 60 and 144 frames a second, and through a stare, a pause and a finish. Pixels are compared only where the replay uses the live camera, and not in its other shots. That the chalk lies where the pointer went, and the analyst's numbers. |
+| No goat comes to harm | The rope's pull never exceeds 3 m/s², and she never slows by more than 5 m/s², except to stop from under 15 centimeters a second. She keeps to her lane, at least 1.2 meters from any other goat or jockey. His fist stays at least 1.3 meters behind her collar. | That a loose goat pulls up after the line. |
+
+Two rules are proved of the page itself, by the claims in app.stet, broadcast.stet, replay.stet and
+record_book.stet. These proofs also rest on Stet's model of a page's vars, which is experimental.
+
+| Rule | Proved | Only tested |
+|-|-|-|
+| A pause and the replay leave the tape alone | Whatever the handler, a tick is recorded only during the live race, and once the page has opened, only going to the start makes a new tape. The functions that pause, resume, play, wind and call up a highlight leave the tape as it was, and the race's clock stands still in a pause. The runners and the chalk are always drawn from that tape, at that clock's instant. | That each button and key calls the right function, that the clock keeps real time, and that the pointer's place on the screen becomes the right lure. |
+| A best time comes only from a finish that counted | The page has one way to save, which is only ever given the time of your own finish on the tape. Noting a time in the book keeps the quicker of it and the old best. | That the time then reaches the browser's storage and is read back, even for a race that you didn't win. That another tab's better time is kept, and that full storage doesn't stop the replay. |
+
+A time that someone writes into the browser's storage by hand is believed.
 
 The sound's cues are tested, and a race runs with it on, but nobody has yet listened to it.
 
