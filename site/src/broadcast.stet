@@ -130,6 +130,7 @@ fn run_race(seconds: F64) {
   }
 }
 
+// The tape is kept just ahead of the picture, which is drawn between two of its ticks.
 fn is_tick_due() -> Bool {
   @phase == :racing and F64(@tape.latest().tick) < @time and not @tape.latest().is_over()
 }

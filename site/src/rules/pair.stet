@@ -5,7 +5,9 @@ import ./goat { Goat, Lure, nose_to_collar, top_speed }
 import ./jockey { Jockey, clearance, solo_speed }
 import ./rope { Rope, starting_tail, whole_rope }
 import ./styles
-import ./units { Spot, centimeter, distance, meter_per_second, meter_per_second_squared, second }
+import ./units {
+  Spot, centimeter, distance, inch, meter_per_second, meter_per_second_squared, second,
+}
 
 // What the judge has seen. A goat who crosses the line without her jockey is `alone`.
 pub type Verdict = running | finished(milliseconds: Int) | alone
@@ -28,8 +30,20 @@ pub type Pair {
   claim 0 <= @goat.speed <= top_speed
   claim (@verdict == :running) == (@goat.nose.along < finish_line)
 
+// They're at rest, with her nose on the starting line and 36 inches in his hand.
+pub spec fn is_on_marks(pair: Pair) -> Bool {
+  pair.verdict == :running
+    and pair.goat.nose.along == 0
+    and pair.goat.speed == 0
+    and pair.jockey.speed == 0
+    and pair.jockey.stride == 0
+    and pair.rope.tail == 36 * inch
+}
+
 // A pair on their marks, with her nose on the line and a little slack in the rope.
 pub fn Pair.new(lane: Lane) -> Pair {
+  claim result.lane == lane and is_on_marks(result)
+
   goat = Goat { nose: Spot { along: 0, across: middle_of(lane) } }
   span = whole_rope - starting_tail - 6 * centimeter
   jockey = Jockey { fist: Spot { ..goat.nose, along: -nose_to_collar - span } }

@@ -2,9 +2,9 @@
 import ./course { Lane, lane_count }
 import ./gait { keeps_grip }
 import ./goat { Lure }
-import ./pair { Pair }
+import ./pair { Pair, is_on_marks }
 import ./tactics { Tactic }
-import ./units { centimeter, inch, second }
+import ./units { centimeter, second }
 
 // The stewards won't wait any longer than this.
 pub const time_limit = 45 * second
@@ -32,16 +32,10 @@ pub type Race {
   claim if @pairs[player_lane].is_racing() { @last_tick == 45 * second }
 
 pub fn Race.new(pointer: Lure) -> Race {
-  // They all start from rest, on the same line, with 36 inches in hand.
-  claim result.tick == 0 and every pair in result.pairs {
-    pair.goat.nose.along == 0
-      and pair.goat.speed == 0
-      and pair.jockey.speed == 0
-      and pair.jockey.stride == 0
-      and pair.rope.tail == 36 * inch
-  }
+  claim result.tick == 0 and every pair in result.pairs { is_on_marks(pair) }
 
-  Race { tick: 0, pairs: [Pair(0), Pair(1), Pair(2), Pair(3)], pointer, last_tick: time_limit }
+  pairs = List.filled_by(lane_count, lane => Pair(lane))
+  Race { tick: 0, pairs, pointer, last_tick: time_limit }
 }
 
 pub fn Race.player(self) -> read Pair { @pairs[player_lane] }
