@@ -51,7 +51,7 @@ says what a picture looks like.
 | A finish counts only while he holds the rope | Crossing the line is a finish exactly when he holds it at the end of that tick, and a verdict never changes. The count of inches is 0 exactly when the rope is gone. The official result keeps every verdict on the tape, and can't give you a finish after the coverage has ended. | That the stewards do stop at 45 seconds, and the close-up's picture. |
 | Times and places are fair | A time falls within the tick in which her nose crossed, at the last millisecond when it wasn't past the line. Only a finish gets a place, which is one more than the number of quicker finishes, and no later finish changes it. The running order has each pair once: finishers by time, then those still racing and then the rest, each by distance. | The words and figures that show these, the gaps, and the result's table, with dead heats. |
 | The rivals run by your rules | All start from rest on the same line, with 36 inches. Each tick moves a rival by the same function as moves you, and its tactic chooses only the lure. | That their tactics make a close race. |
-| The replay shows exactly what happened | The tape has every tick from the start, and none after the race is over. Each frame is what the rules made of the one before and of the recorded pointer, and recording never changes an earlier frame. | That the replay has the same figures and sampled pixels as were live, between ticks, at 60 and 144 frames a second, and through a stare, a pause and a finish. Pixels are compared only where the replay uses the live camera, and not in its other shots. That the chalk lies where the pointer went, and the analyst's numbers. |
+| The replay shows exactly what happened | The tape has every tick from the start, and none after the race is over. Each frame is what the rules made of the one before and of the recorded pointer, and recording never changes an earlier frame. | That the replay has the same figures and sampled pixels as were live at instants between ticks: in a snatch at 60 and 144 frames a second, and in a whole race with a stare, a pause and a finish. Pixels are compared only where the replay uses the live camera, and not in its other shots. That the chalk lies where the pointer went, and the analyst's numbers. |
 | No goat comes to harm | The rope's pull never exceeds 3 m/s², and she never slows by more than 5 m/s², except to stop from under 15 centimeters a second. She keeps to her lane, at least 1.2 meters from any other goat or jockey. His fist stays at least 1.3 meters behind her collar. | That a loose goat pulls up after the line. |
 
 Two rules are proved of the page itself, by the claims in app.stet, broadcast.stet, replay.stet and
