@@ -17,3 +17,10 @@ test "a pair who never arrive have no place" {
 }
 
 expect headline(record(tick => min(smoothly(tick), 260)).outcome()) == "Fourth place"
+
+test "a winner whose last inch slides away after the line is listed with that inch" {
+  race = record(tick => if tick < 1700 { smoothly(tick) } else { 550 }).outcome()
+  expect not race.player().rope.is_held()
+  expect lines(race)[0]
+    == Line { lane: 0, place: "1", goat: "Madam Speaker", time: "18.449", rope: "1 in" }
+}
