@@ -31,3 +31,11 @@ pub fn record_moves(moves: [Move]) -> Tape {
 
   tape
 }
+
+// Moves alone seldom reach top speed or the line. So this is a smooth race, until the pointer jumps
+// ahead at some tick and stays there.
+pub data Jump { tick: Int where 0 <= it <= 1850, lead: Int where 150 <= it <= 550 }
+
+pub fn record_jump(jump: Jump) -> Tape {
+  record(tick => if tick < jump.tick { smoothly(tick) } else { jump.lead })
+}

@@ -12,6 +12,9 @@ pub Line is fields.Fields
 pub fn lines(race: Race) -> List<Line> { running_order(race).map(lane => line(race, lane)) }
 
 fn line(race: Race, lane: Lane) -> Line {
+  // Nobody is listed as having finished with no rope.
+  claim if race.pairs[lane].verdict is :finished(_) { result.rope != "0 in" }
+
   pair = race.pairs[lane]
   excuse = if pair.rope.is_held() { "Out of time" } else { "Loose" }
   Line {

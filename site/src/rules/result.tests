@@ -1,4 +1,4 @@
-import ./pointers { record, smoothly }
+import ./pointers { Jump, record, record_jump, smoothly }
 
 test "the winner's line comes first, with the time and the rope that was left" {
   race = record(smoothly).outcome()
@@ -19,8 +19,17 @@ test "a pair who never arrive have no place" {
 expect headline(record(tick => min(smoothly(tick), 260)).outcome()) == "Fourth place"
 
 test "a winner whose last inch slides away after the line is listed with that inch" {
-  race = record(tick => if tick < 1700 { smoothly(tick) } else { 550 }).outcome()
+  race = record_jump(Jump { tick: 1700, lead: 550 }).outcome()
   expect not race.player().rope.is_held()
   expect lines(race)[0]
     == Line { lane: 0, place: "1", goat: "Madam Speaker", time: "18.449", rope: "1 in" }
+}
+
+test "each pair is listed with the rope that the tape shows at the line" (early: u8, lead: u8) {
+  tape = record_jump(Jump { tick: 1850 - Int(early), lead: 550 - Int(lead) })
+  for listed in lines(tape.outcome()) {
+    pairs = tape.frames.map(frame => frame.pairs[listed.lane])
+    crossing = pairs.first_where(pair => pair.verdict != :running) else continue
+    expect listed.rope == "{inches_left(crossing.rope)} in"
+  }
 }
