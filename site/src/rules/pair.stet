@@ -20,6 +20,8 @@ pub type Pair {
   pub readonly feet: Gait,
   pub readonly rope: Rope,
   pub readonly verdict: Verdict,
+  // The rope as it was when she crossed the line, since it can go on sliding afterward.
+  pub readonly judged_rope: Rope,
 }
   // A rope that's held runs from this fist to this collar.
   claim if @rope.is_held() { @rope.span == distance(@jockey.fist, @goat.collar()) }
@@ -29,6 +31,11 @@ pub type Pair {
   claim @jockey.fist.along + clearance <= @goat.collar().along
   claim 0 <= @goat.speed <= top_speed
   claim (@verdict == :running) == (@goat.nose.along < finish_line)
+  claim if @verdict == :running {
+    @judged_rope == @rope
+  } else {
+    (@verdict is :finished(_)) == @judged_rope.is_held()
+  }
 
 // They're at rest, with her nose on the starting line and 36 inches in his hand.
 pub spec fn is_on_marks(pair: Pair) -> Bool {
@@ -50,7 +57,7 @@ pub fn Pair.new(lane: Lane) -> Pair {
   hooves = Gait.standing(goat.nose, styles.of_goat(goat))
   feet = Gait.standing(jockey.fist, styles.of_jockey(jockey))
   rope = Rope(distance(jockey.fist, goat.collar()))
-  Pair { lane, goat, jockey, hooves, feet, rope, verdict: :running }
+  Pair { lane, goat, jockey, hooves, feet, rope, verdict: :running, judged_rope: rope }
 }
 
 // Whether they can still finish.
@@ -69,6 +76,8 @@ pub fn Pair.next(self, lure: Lure, tick: Int) -> Pair {
   claim if crosses { (result.verdict is :finished(_)) == result.rope.is_held() }
   claim if not crosses { result.verdict == @verdict }
   claim result.lane == @lane and result.rope.tail <= @rope.tail
+  claim if crosses { result.judged_rope == result.rope }
+  claim if @goat.nose.along >= finish_line { result.judged_rope == @judged_rope }
 
   // The time falls within this tick, at the last millisecond when her nose wasn't past the line.
   claim if crosses and result.verdict is :finished(time) {
@@ -100,7 +109,9 @@ pub fn Pair.next(self, lure: Lure, tick: Int) -> Pair {
   rope = @rope.drawn_to(distance(jockey.fist, goat.collar()))
   hooves = @hooves.next(goat.nose, goat.speed, styles.of_goat(goat))
   feet = @feet.next(jockey.fist, jockey.speed, styles.of_jockey(jockey))
-  Pair { lane: @lane, goat, jockey, hooves, feet, rope, verdict: @judge(goat, rope, tick) }
+  verdict = @judge(goat, rope, tick)
+  judged_rope = if @verdict == :running { rope } else { @judged_rope }
+  Pair { lane: @lane, goat, jockey, hooves, feet, rope, verdict, judged_rope }
 }
 
 // She feels the rope's pull, and checks her stride when she feels that she's leaving him.

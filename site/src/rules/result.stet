@@ -22,7 +22,7 @@ fn line(race: Race, lane: Lane) -> Line {
     place: place(race, lane).map(number => "{number}") else "–",
     goat: roster.in_lane(lane).goat,
     time: time_of(pair).map(finish_time) else excuse,
-    rope: "{inches_left(pair.rope)} in",
+    rope: "{inches_left(pair.judged_rope)} in",
   }
 }
 
