@@ -53,6 +53,21 @@ test "a pause holds the race until the pointer is back where it was" {
   expect (clock, text_of(tab, "[role=timer]")) == ("1.00", "2.00")
 }
 
+test "a pause in the countdown holds, though the hand on the mouse twitches" {
+  tab = open_page()
+  tab.click("Go to the start")
+  lead(tab, 70)
+  wait(500ms)
+  tab.press("p")
+  lead(tab, 71)
+  wait(3s)
+  expect text_of(tab, "[role=timer]") == "0.00"
+  tab.click("Resume")
+  lead(tab, 70)
+  wait(3.25s)
+  expect text_of(tab, "[role=timer]") == "1.00"
+}
+
 test "leaving the tab pauses the race, and lets go of the keys" {
   tab = start_race()
   tab.key_down("right")
