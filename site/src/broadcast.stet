@@ -56,7 +56,7 @@ pub fn take_marks() {
 pub fn pause() {
   claim identical(@tape, old @tape) and identical(@time, old @time)
   claim if (old @phase is :countdown | :racing) and @tape.latest().player().is_racing() {
-    @phase is :paused | :marks
+    @phase == :paused
   } else {
     @phase == old @phase
   }
@@ -73,6 +73,7 @@ fn count_down() {
 
 pub fn point(event: PointerEvent) {
   claim identical(@tape, old @tape) and identical(@time, old @time)
+  claim if old @phase is not :marks | :countdown { @phase == old @phase }
 
   camera = Camera.tracking(xy(event.width, event.height), 0.0)
   at = xy(event.x, event.y)
