@@ -59,7 +59,11 @@ test "a pause in the countdown holds, though the hand on the mouse twitches" {
   lead(tab, 70)
   wait(500ms)
   tab.press("p")
-  lead(tab, 71)
+
+  // A test has to name what's under the pointer, which is the picture unless a dialog covers it.
+  under = if tab.is_visible(css("dialog")) { css("dialog") } else { picture }
+  corner = tab.bounding_box(under)
+  tab.point_at(under, 611.0 - corner.x, 442.0 - corner.y)
   wait(3s)
   expect text_of(tab, "[role=timer]") == "0.00"
   tab.click("Resume")

@@ -62,8 +62,7 @@ pub fn pause() {
   }
 
   @held_arrows = Set<Text>()
-  if not @can_pause { return }
-  if @phase == :racing { @phase = :paused } else { take_marks() }
+  if @can_pause { @phase = :paused }
 }
 
 fn count_down() {
