@@ -1,5 +1,5 @@
 import test_tabs { becomes_true, css, wait }
-import ./helpers { lead, open_page, picture, ring_color, start_race, text_of }
+import ./helpers { lead, lead_smoothly, open_page, picture, ring_color, start_race, text_of }
 
 with test_tabs
 
@@ -70,6 +70,33 @@ test "a pause in the countdown holds, though the hand on the mouse twitches" {
   lead(tab, 70)
   wait(3.25s)
   expect text_of(tab, "[role=timer]") == "1.00"
+}
+
+test "holding still inside the ring after a pause costs no rope, even off its center" {
+  set_time_limit(2m)
+  tab = start_race()
+  lead_smoothly(tab, 8)
+  wait(1s)
+  tab.press("p")
+  tab.click("Resume")
+  lead(tab, 332 + 40)
+  wait(5s)
+  expect text_of(tab, "[role=timer], .inches") == "11.75 | 36 inches left"
+
+  // By now she's following the pointer itself again.
+  wait(1.5s)
+  expect ring_color(tab, 332 + 40) == (255, 207, 31)
+}
+
+test "a pointer that only passes over the ring doesn't restart the race" {
+  tab = start_race()
+  wait(1s)
+  tab.press("p")
+  tab.click("Resume")
+  lead(tab, 70)
+  lead(tab, 500)
+  wait(5s)
+  expect text_of(tab, "[role=timer], .inches") == "1.00 | 36 inches left"
 }
 
 test "leaving the tab pauses the race, and lets go of the keys" {
