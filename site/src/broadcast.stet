@@ -34,6 +34,9 @@ pub live shown = @tape.frame_at(@time)
 pub live can_pause = (@phase is :countdown | :racing) and @tape.latest().player().is_racing()
 pub live beats_to_start = (@seconds_to_start / seconds_a_beat).ceil().to_int_clamped(1, 3)
 
+// However a countdown was reached, it ends with the lead that she last had.
+tested claim if @phase == :countdown { @pointer.lead == @tape.latest().pointer.lead }
+
 // What's shown behind the title card.
 fn line_up() -> Tape { Tape(0, starting_mark) }
 
@@ -73,6 +76,7 @@ fn count_down() {
 pub fn point(event: PointerEvent) {
   claim identical(@tape, old @tape) and identical(@time, old @time)
   claim if old @phase is not :marks | :countdown { @phase == old @phase }
+  claim if @phase == :countdown { @pointer.lead == @tape.latest().pointer.lead }
 
   camera = Camera.tracking(xy(event.width, event.height), 0.0)
   at = xy(event.x, event.y)
