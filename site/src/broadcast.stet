@@ -26,6 +26,10 @@ pub var commentary = Commentary {}
 // The instant of the tape that's on the screen, in ticks.
 pub var time = 0.0
 
+// Anywhere in the ring counts as its center. This is how far ahead of `pointer` the hand really is,
+// and it's made up gently once they're running.
+var excused_lead = 0
+
 var seconds_to_start = 0.0
 var held_arrows = Set<Text>()
 
@@ -53,6 +57,7 @@ pub fn take_marks() {
   claim identical(@tape, old @tape) and identical(@time, old @time) and @phase == :marks
 
   @pointer = @tape.latest().pointer
+  @excused_lead = 0
   @phase = :marks
 }
 
@@ -80,10 +85,11 @@ pub fn point(event: PointerEvent) {
 
   camera = Camera.tracking(xy(event.width, event.height), 0.0)
   at = xy(event.x, event.y)
-  @pointer = lure_figure.lure_at(camera, 0.0, at)
-  if @phase == :marks and lure_figure.is_on_mark(camera, 0.0, @tape.latest().pointer, at) {
-    count_down()
-  }
+  (hand, mark) = (lure_figure.lure_at(camera, 0.0, at), @tape.latest().pointer)
+  if @phase == :marks and lure_figure.is_on_mark(camera, 0.0, mark, at) { count_down() }
+  if @phase == :countdown and not lure_figure.is_level_with_mark(camera, mark, hand) { take_marks() }
+  if @phase == :countdown { @excused_lead = hand.lead - mark.lead }
+  @pointer = Lure { ..hand, lead: hand.lead - @excused_lead }
 }
 
 pub fn hold_key(event: KeyEvent) {
@@ -123,6 +129,7 @@ pub fn advance(seconds: F64) {
 }
 
 fn run_race(seconds: F64) {
+  make_up_excused_lead(seconds)
   steer_by_keys(seconds)
   @time += seconds * F64(second)
   while is_tick_due() { run_tick() }
@@ -160,6 +167,14 @@ pub fn wind_to(time: F64) {
   claim if old @phase != :replay { identical(@time, old @time) }
 
   if @phase == :replay { @time = time.clamp(0.0, F64(@tape.latest().tick)) }
+}
+
+// Ten centimeters a second is gentler than a smooth draw, and leaves time to see the ring fill.
+fn make_up_excused_lead(seconds: F64) {
+  most = from_meters(0.1 * seconds)
+  step = @excused_lead.clamp(-most, most)
+  @excused_lead -= step
+  @pointer.lead += step
 }
 
 // The right arrow draws ahead at about the rate that he can follow off the line, and the left backs

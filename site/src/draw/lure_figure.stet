@@ -35,6 +35,11 @@ pub fn is_on_mark(camera: Camera, nose: F64, mark: Lure, point: Point) -> Bool {
   (point - point_of(camera, nose, mark)).length() <= mark_radius(camera)
 }
 
+// Height doesn't change her pace, so a thumb may drop out of the way once the countdown has begun.
+pub fn is_level_with_mark(camera: Camera, mark: Lure, lure: Lure) -> Bool {
+  in_meters((lure.lead - mark.lead).abs()) * camera.scale <= mark_radius(camera)
+}
+
 pub fn draw_mark(pen: Pen, camera: Camera, center: Point, seconds: F64) {
   radius = mark_radius(camera) * (0.95 + 0.05 * wave(seconds))
   disc(pen, "#0b1f33b0", center, radius)
