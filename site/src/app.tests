@@ -135,6 +135,20 @@ test "a finger leads her too, and she keeps her pace if the touch is interrupted
   expect text_of(tab, ".speed") == "7.8 mph"
 }
 
+test "on a phone, a thumb that's put back low on the grass ends a pause" {
+  tab = open_page()
+  tab.resize(390, 800)
+  tab.tap("Go to the start")
+  tab.finger_down(picture, 216.0, 512.0)
+  tab.finger_move(picture, 216.0, 680.0)
+  wait(3s)
+  tab.finger_up()
+  tab.tap("Pause")
+  tab.tap("Resume")
+  tab.finger_down(picture, 216.0, 680.0)
+  expect tab.texts(css(".count")) == ["3"]
+}
+
 test "a restart after a lost rope begins afresh" {
   tab = start_race()
   lead(tab, 550)
