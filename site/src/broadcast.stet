@@ -84,9 +84,9 @@ pub fn point(event: PointerEvent) {
   claim if @phase == :countdown { @pointer.lead == @tape.latest().pointer.lead }
 
   camera = Camera.tracking(xy(event.width, event.height), 0.0)
-  at = xy(event.x, event.y)
-  (hand, mark) = (lure_figure.lure_at(camera, 0.0, at), @tape.latest().pointer)
-  if @phase == :marks and lure_figure.is_on_mark(camera, 0.0, mark, at) { count_down() }
+  hand = lure_figure.lure_at(camera, 0.0, xy(event.x, event.y))
+  mark = @tape.latest().pointer
+  if @phase == :marks and lure_figure.is_on_mark(camera, mark, hand) { count_down() }
   if @phase == :countdown and not lure_figure.is_level_with_mark(camera, mark, hand) { take_marks() }
   if @phase == :countdown { @excused_lead = hand.lead - mark.lead }
   @pointer = Lure { ..hand, lead: hand.lead - @excused_lead }

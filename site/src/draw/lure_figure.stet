@@ -31,13 +31,13 @@ pub fn kept_in_view(lure: Lure) -> Lure {
 
 fn mark_radius(camera: Camera) -> F64 { max(0.42 * camera.scale, 26.0) }
 
-pub fn is_on_mark(camera: Camera, nose: F64, mark: Lure, point: Point) -> Bool {
-  (point - point_of(camera, nose, mark)).length() <= mark_radius(camera)
+pub fn is_on_mark(camera: Camera, mark: Lure, lure: Lure) -> Bool {
+  (point_of(camera, 0.0, lure) - point_of(camera, 0.0, mark)).length() <= mark_radius(camera)
 }
 
 // Height doesn't change her pace, so a thumb may drop out of the way once the countdown has begun.
 pub fn is_level_with_mark(camera: Camera, mark: Lure, lure: Lure) -> Bool {
-  in_meters((lure.lead - mark.lead).abs()) * camera.scale <= mark_radius(camera)
+  is_on_mark(camera, mark, Lure { ..mark, lead: lure.lead })
 }
 
 pub fn draw_mark(pen: Pen, camera: Camera, center: Point, seconds: F64) {

@@ -9,5 +9,6 @@ test "a pointer that's back where it was is on its mark, anywhere in any window"
   size = each(xy(2560.0, 1080.0), xy(1280.0, 800.0), xy(844.0, 390.0), xy(390.0, 800.0))
   camera = Camera.tracking(size, 0.0)
   point = xy(size.x * F64(x), size.y * F64(y)) / 255.0
-  expect is_on_mark(camera, 0.0, lure_at(camera, 0.0, point), point)
+  back = point + each(xy(0.0, 0.0), xy(15.0, -15.0))
+  expect is_on_mark(camera, lure_at(camera, 0.0, point), lure_at(camera, 0.0, back))
 }
