@@ -1,5 +1,5 @@
 import test_tabs { BrowserTab, TestColor, css, wait }
-import ./helpers { lead, lose_the_rope, picture, start_race, text_of }
+import ./helpers { lead, lead_smoothly, lose_the_rope, picture, start_race, text_of }
 
 with test_tabs
 
@@ -75,4 +75,18 @@ test "the chalk goes where the pointer went, and no further than it had gone by 
   wait(250ms)
   expect is_chalked(tab, 900.0, 600.0) and is_chalked(tab, 1000.0, 400.0)
   expect not is_chalked(tab, 900.0, 590.0)
+}
+
+test "at full flight, the chalk ends inside the picture" {
+  set_time_limit(2m)
+  tab = start_race()
+  lead_smoothly(tab, 10)
+  lose_the_rope(tab)
+  tab.click("Full flight")
+  wait(1s)
+
+  // The pointer has only moved sideways, so its trail is a level line.
+  rows = List.filled_by(40, i => 380.0 + 2.0 * F64(i))
+  expect rows.any(y => is_chalked(tab, 860.0, y))
+  expect not rows.any(y => is_chalked(tab, 1098.0, y))
 }
