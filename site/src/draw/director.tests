@@ -1,3 +1,10 @@
+import ../rules/goat { Lure }
+import ../rules/highlights
+import ../rules/pointers { Jump, Move, record_jump }
+import ../rules/tape { Tape }
+import ./lure_figure { kept_in_view, point_of }
+import ./plane { xy }
+
 const snatch = Highlight { kind: :snatch, tick: 300, analysis: "" }
 const drop = Highlight { kind: :drop, tick: 340, analysis: "" }
 
@@ -6,4 +13,33 @@ test "highlights that overlap share the time between them" {
   expect cue(both, snatch) == 250 and cue(both, drop) == 321
   expect discussed(both, 249.0) is none and discussed(both, 320.0) == snatch
   expect featured(both, 391.0) is none and discussed(both, 391.0) == drop
+}
+
+const windows = [xy(2560.0, 1080.0), xy(1100.0, 700.0), xy(390.0, 800.0)]
+
+fn expect_whole_trail_in_every_shot(tape: Tape, size: Point) {
+  reel = highlights.find(tape)
+  for tick in 0..tape.frames.size by 10 {
+    highlight = featured(reel, F64(tick)) else continue
+    nose = in_meters(tape.frames[tick].player().goat.nose.along)
+    camera = shot(highlight.kind, size, nose)
+    for frame in tape.frames[..tick + 1] {
+      point = point_of(camera, nose, frame.pointer)
+      expect 0.0 <= point.x <= size.x and 0.0 <= point.y <= size.y
+      if frame.player().verdict != :running { break }
+    }
+  }
+}
+
+test "every shot has the whole trail in it, whenever the pointer jumps" (jump: Jump) {
+  expect_whole_trail_in_every_shot(record_jump(jump), windows[each(0..3)])
+}
+
+test "so it does however the pointer wanders over the picture" (moves: List<Move>) {
+  var tape = Tape(1, Lure {})
+  for move in moves {
+    for _ in 0..Int(move.ticks) { tape.record(kept_in_view(move.pointer())) }
+  }
+
+  expect_whole_trail_in_every_shot(tape, windows[each(0..3)])
 }
