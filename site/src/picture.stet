@@ -84,7 +84,7 @@ fn draw_live(pen: Pen, size: Point, seconds: F64) {
 }
 
 fn draw_replay(pen: Pen, size: Point) {
-  camera = director.shot(replay.featured, size, player_pose().goat.spot.along)
+  camera = director.shot(broadcast.tape, replay.reel, size, broadcast.time)
   draw_scene(pen, camera, race_seconds())
   chalk.draw(pen, camera, broadcast.tape, replay.reel, broadcast.time)
 }

@@ -8,7 +8,7 @@ pub var reel = List<Highlight>()
 pub var is_playing = false
 pub var shows_result = false
 
-pub live featured = director.featured(@reel, broadcast.time)?.kind
+live featured = director.featured(@reel, broadcast.time)?.kind
 pub live discussed = director.discussed(@reel, broadcast.time)
 pub live last_tick = broadcast.tape.latest().tick
 

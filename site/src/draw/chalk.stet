@@ -7,7 +7,7 @@ import ../rules/styles { jockey_hip }
 import ../rules/tape { Tape }
 import ./camera { Camera, Place, far_rail }
 import ./director
-import ./lure_figure { point_of }
+import ./lure_figure
 import ./paint { Pen, disc, line, oval }
 import ./plane { Point, polar, wave, xy }
 import ./pose { Pose }
@@ -25,7 +25,7 @@ type Chalk { pen: Pen, width: F64 }
 pub fn draw(pen: Pen, camera: Camera, tape: Tape, reel: [Highlight], time: F64) {
   chalk = Chalk { pen, width: max(min(camera.size.x / 220.0, camera.size.y / 130.0), 2.8) }
   pose = Pose.at(tape, player_lane, time)
-  points = trail(camera, tape, time)
+  points = lure_figure.trail(camera, pose.goat.spot.along, tape, time)
   chalk.stroke(yellow, points)
   for i, highlight in reel {
     if points.get(highlight.tick) is some(point) { chalk.footnote(point, i + 1) }
@@ -44,19 +44,6 @@ pub fn draw(pen: Pen, camera: Camera, tape: Tape, reel: [Highlight], time: F64) 
     corner = xy(0.52 * camera.size.x, max(gallery, 0.3 * camera.size.y))
     chalk.thought(head - xy(0.0, 0.2 * camera.scale), corner, highlight.kind.thought)
   }
-}
-
-// The pointer at each tick so far. It's measured from the goat, as it was on the live screen, and
-// it ends at the line, where she stopped following it.
-fn trail(camera: Camera, tape: Tape, time: F64) -> List<Point> {
-  nose = Pose.at(tape, player_lane, time).goat.spot.along
-  var points = List<Point>()
-  for frame in tape.frames[..tape.frame_at(time).tick + 1] {
-    points.push(point_of(camera, nose, frame.pointer))
-    if frame.player().verdict != :running { break }
-  }
-
-  points
 }
 
 // A firm line with a broken edge, and a shadow to lift it off the crowd.

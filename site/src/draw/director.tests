@@ -1,6 +1,6 @@
 import ../rules/goat { Lure }
 import ../rules/highlights
-import ../rules/pointers { Jump, Move, record_jump }
+import ../rules/pointers { Jump, Move, record, record_jump, smoothly }
 import ../rules/tape { Tape }
 import ./lure_figure { kept_in_view, point_of }
 import ./plane { xy }
@@ -17,12 +17,20 @@ test "highlights that overlap share the time between them" {
 
 const windows = [xy(2560.0, 1080.0), xy(1100.0, 700.0), xy(390.0, 800.0)]
 
+test "an ordinary race keeps its cuts, and only the tow is shown by the live camera" {
+  tape = record(tick => if tick < 200 { 0 } else { smoothly(tick - 200) })
+  (reel, size) = (highlights.find(tape), windows[each(0..3)])
+  live_scale = Camera.tracking(size, 0.0).scale
+  cuts = reel.filter(highlight => shot(tape, reel, size, F64(highlight.tick)).scale != live_scale)
+  expect cuts.map(highlight => highlight.kind) == [:start, :stare, :flight, :finish]
+}
+
 fn expect_whole_trail_in_every_shot(tape: Tape, size: Point) {
   reel = highlights.find(tape)
   for tick in 0..tape.frames.size by 10 {
-    highlight = featured(reel, F64(tick)) else continue
+    if featured(reel, F64(tick)) is none { continue }
     nose = in_meters(tape.frames[tick].player().goat.nose.along)
-    camera = shot(highlight.kind, size, nose)
+    camera = shot(tape, reel, size, F64(tick))
     for frame in tape.frames[..tick + 1] {
       point = point_of(camera, nose, frame.pointer)
       expect 0.0 <= point.x <= size.x and 0.0 <= point.y <= size.y

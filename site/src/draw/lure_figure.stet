@@ -3,6 +3,7 @@ import browser
 import math { pi, tau }
 import ../rules/goat { Lure }
 import ../rules/rope { Rope, grip }
+import ../rules/tape { Tape }
 import ../rules/units { centimeter, from_meters, in_meters }
 import ./camera { Camera, Place, focus }
 import ./goat_figure { nose_height }
@@ -16,9 +17,25 @@ pub fn point_of(camera: Camera, nose: F64, lure: Lure) -> Point {
   camera.project(Place { along: nose + in_meters(lure.lead), across: focus, height })
 }
 
+// The pointer at each tick so far. It's measured from the goat, as it was on the live screen, and
+// it ends at the line, where she stopped following it.
+pub fn trail(camera: Camera, nose: F64, tape: Tape, time: F64) -> List<Point> {
+  var points = List<Point>()
+  for frame in tape.frames[..tape.frame_at(time).tick + 1] {
+    points.push(point_of(camera, nose, frame.pointer))
+    if frame.player().verdict != :running { break }
+  }
+
+  points
+}
+
 pub fn lure_at(camera: Camera, nose: F64, point: Point) -> Lure {
+  kept_in_view(exact_lure_at(camera, nose, point))
+}
+
+fn exact_lure_at(camera: Camera, nose: F64, point: Point) -> Lure {
   offset = (point - point_of(camera, nose, Lure {})) / camera.scale
-  kept_in_view(Lure { lead: from_meters(offset.x), height: from_meters(-offset.y) })
+  Lure { lead: from_meters(offset.x), height: from_meters(-offset.y) }
 }
 
 // The live camera shows this much in a window of any shape, so a mark can always be reached.
@@ -27,6 +44,12 @@ pub fn kept_in_view(lure: Lure) -> Lure {
     lead: lure.lead.clamp(-530 * centimeter, 550 * centimeter),
     height: lure.height.clamp(-235 * centimeter, 375 * centimeter),
   }
+}
+
+// Whether the live camera ever draws a lure at this point of the picture.
+pub fn is_in_view(size: Point, point: Point) -> Bool {
+  lure = exact_lure_at(Camera.tracking(size, 0.0), 0.0, point)
+  lure == kept_in_view(lure)
 }
 
 fn mark_radius(camera: Camera) -> F64 { max(0.42 * camera.scale, 26.0) }
