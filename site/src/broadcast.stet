@@ -87,7 +87,10 @@ pub fn point(event: PointerEvent) {
   hand = lure_figure.lure_at(camera, 0.0, xy(event.x, event.y))
   mark = @tape.latest().pointer
   if @phase == :marks and lure_figure.is_on_mark(camera, mark, hand) { count_down() }
-  if @phase == :countdown and not lure_figure.is_level_with_mark(camera, mark, hand) { take_marks() }
+  if @phase == :countdown and not lure_figure.is_level_with_mark(camera, mark, hand) {
+    take_marks()
+  }
+
   if @phase == :countdown { @excused_lead = hand.lead - mark.lead }
   @pointer = Lure { ..hand, lead: hand.lead - @excused_lead }
 }
