@@ -15,10 +15,18 @@ test "highlights that overlap share the time between them" {
   expect featured(both, 391.0) is none and discussed(both, 391.0) == drop
 }
 
-test "the tow can be called up when it comes in the very middle of a snatch" {
-  reel = highlights.find(record_jump(Jump { tick: 200, lead: 450 }))
+fn expect_each_to_be_called_up(jump: Jump) {
+  reel = highlights.find(record_jump(jump))
   called_up = reel.map(highlight => discussed(reel, F64(cue(reel, highlight)))?.kind)
   expect called_up == reel.map(highlight => some(highlight.kind))
+}
+
+test "the tow can be called up when it comes in the very middle of a snatch" {
+  expect_each_to_be_called_up(Jump { tick: 200, lead: 450 })
+}
+
+test "so can every highlight, whenever the pointer jumps" (jump: Jump) {
+  expect_each_to_be_called_up(jump)
 }
 
 const windows = [xy(2560.0, 1080.0), xy(1100.0, 700.0), xy(390.0, 800.0)]

@@ -23,6 +23,9 @@ const surname = roster.in_lane(player_lane).surname
 
 // These are in order of time, and there's always at least the start.
 pub fn find(tape: Tape) -> List<Highlight> {
+  // The replay shows whichever is nearest, so each needs a tick of its own.
+  claim every i in 1..result.size { result[i - 1].tick < result[i].tick }
+
   decided = tape.frames.find_where(frame => not frame.player().is_racing())
   frames = tape.frames[..(decided else (tape.frames.size - 1)) + 1]
   found = [
