@@ -36,7 +36,20 @@ pub fn find(tape: Tape) -> List<Highlight> {
     flight(frames),
     ending(frames),
   ]
-  found.filter_map(highlight => highlight).sorted_by(highlight => highlight.tick)
+  set_apart(found.filter_map(highlight => highlight).sorted_by(highlight => highlight.tick))
+}
+
+// Of two on one tick, the first is moved back, which leaves the ending exactly where it was.
+fn set_apart(take reel: List<Highlight>) -> List<Highlight> {
+  claim every i in 1..result.size { result[i - 1].tick < result[i].tick }
+
+  for i in reverse 1..reel.size {
+    invariant every later in i + 1..reel.size { reel[later - 1].tick < reel[later].tick }
+
+    reel[i - 1].tick = min(reel[i - 1].tick, reel[i].tick - 1)
+  }
+
+  reel
 }
 
 fn start(frames: [Race]) -> Highlight? {
