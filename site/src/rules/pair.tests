@@ -30,6 +30,10 @@ test "with nothing to chase she stops and looks at the camera, until there is ag
   expect run(2 * second, tick => if tick < second { 0 } else { 100 }).goat.stare == 0
 }
 
+test "a pointer that's just left on the starting mark is a dawdle too" {
+  expect run(10 * second, _ => 70).goat.is_staring()
+}
+
 test "she veers after a lure that's raised, and he follows her" {
   var pair = Pair(0)
   for tick in 0..4 * second {
