@@ -34,6 +34,18 @@ test "a pointer that's just left on the starting mark is a dawdle too" {
   expect run(10 * second, _ => 70).goat.is_staring()
 }
 
+// None of these leads would get her home in the stewards' 45 seconds.
+type TooSlow = Int where -100 <= it <= 128
+
+test "six seconds at any hopeless pace turn her head, until she's led on" (leads: [TooSlow; 6]) {
+  expect run(6 * second, tick => leads[tick / second]).goat.is_staring()
+  expect run(7 * second, tick => if tick < 6 * second {
+    leads[tick / second]
+  } else {
+    150
+  }).goat.stare == 0
+}
+
 test "she veers after a lure that's raised, and he follows her" {
   var pair = Pair(0)
   for tick in 0..4 * second {
