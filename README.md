@@ -11,9 +11,26 @@ tried only in Chromium. The goats, jockeys and sponsors are invented.
     stet test           # runs the tests, some of them in Chromium
     stet prove          # proves the claims
 
+## Questions for the owner
+
+- **Should the judge split a tick?** He looks at the rope at the end of the hundredth of a second in
+  which she crosses. So a rope that runs out just after the line, in that same tick, is no finish,
+  and slow motion can show it still in hand for that instant. The alternative is to time the drop.
+- **Should the ring and the chalk follow the pointer everywhere?** They stop about 5.5 meters ahead
+  of her or behind, 3.75 above her nose and 2.35 below. On an upright phone, that's well above a
+  thumb that rests low. Without the limits, turning the phone could put a pause's ring out of reach.
+- **Should the replay's picture shrink to clear the panels?** It's the same size as it was live, so
+  chalk near the top or the bottom can lie under the graphics or the analyst's desk.
+- **Should an impossible best time be thrown out?** Any whole number that's written into the
+  browser's storage by hand is believed, even a negative one, which no race can then beat.
+- **Should P, R and M work in the pause and the result?** They don't until Escape has closed it.
+- **Should running out of time be announced?** The replay begins at once, and only the result
+  says why.
+
 ## How to play
 
-Point at the ring to start the countdown. The further ahead of her you point, the faster she runs.
+Point at the ring, and stay there through the countdown. Then the further ahead of her you point,
+the faster she runs.
 
 - **Draw ahead smoothly.** The ring round the pointer fills with the strain on his grip. Keep it
   gold, and his stride opens, so you can draw a little further. Alone he can run at 20 mph, and on
@@ -22,20 +39,25 @@ Point at the ring to start the countdown. The further ahead of her you point, th
 - **Dawdle,** and she looks at the camera. The stewards wait 45 seconds.
 
 A finger works too, and so do the arrow keys. P pauses, R restarts, and M turns the sound on or off.
-The race pauses if you leave the window, and waits for the pointer to return to where it was. The
-browser keeps your best time.
+The race pauses if you switch to another window, and once it's resumed, waits for the pointer to
+return to where it was. The browser keeps your best time.
 
 ## Where the brief was silent
 
 - The course is a furlong, which is longer than the real one, to give a stride time to open.
 - A goat veers after the pointer only within her lane, and never runs backward.
 - A pair finishes when her nose crosses the line. Pairs level to the millisecond share a place,
-  and the next place is skipped.
+  and the next place is skipped. The result gives the rope that they had at the line.
+- A dawdle is a pointer under 45 centimeters ahead of her, or five seconds with it under 135, which
+  is about the slowest pace that gets her home in time.
+- At the start and after a pause, she sets off with the lead of the ring's center, wherever in it you
+  point. The difference is made up at 10 centimeters a second, and the ring and the chalk show what
+  she's chasing. Going ahead of the ring or behind it stops the countdown.
 - The rivals run by the same rules as you do, but try harder when they're behind you and coast when
   they're well ahead. So a place is partly a matter of tactics, while your time is all your own.
 - The chalk trail is measured from the goat, so it has the shape that your hand drew on the screen.
   A pointer that's over about 5.5 meters from her, or far above or below her, counts as being at that
-  limit. In the replay's tight shots, part of the trail is out of the picture.
+  limit. The replay leaves out a camera cut that would lose any of the trail.
 
 ## The rules that it keeps
 
@@ -48,21 +70,20 @@ says what a picture looks like.
 | Feet and hooves don't skate | One that's on the grass for two ticks running is on the same spot, and one that's off it is at least 2 centimeters up. Once it lands it stays for at least 2 ticks, and once it lifts, for at least 10. | That feet do come down, are picked well up, and stay down while the runner passes over them. That they neither slide nor skim between ticks in slow motion, and that the drawn legs reach them. |
 | You reach him only through her | Two pointers that take her to the same spot in a tick leave him, his feet and the rope the same. Neither of them ever runs backward. | That she follows the pointer, that a steady pull opens his stride, and that a dawdle makes her stare. |
 | The rope pulls only when taut | It pulls only while it's held and his fist is further from her collar, measured over the ground, than the length that's out. It never pushes, and lost rope never comes back. Without a pull, she runs as if it weren't there, and he can't gain speed beyond his own best. | That a pull does take him past his best. That the rope is drawn straight when it pulls, and sags when it's slack. |
-| A finish counts only while he holds the rope | Crossing the line is a finish exactly when he holds it at the end of that tick, and a verdict never changes. The count of inches is 0 exactly when the rope is gone. The official result keeps every verdict on the tape, and can't give you a finish after the coverage has ended. | That the stewards do stop at 45 seconds, and the close-up's picture. |
+| A finish counts only while he holds the rope | Crossing the line is a finish exactly when he holds it at the end of that tick, and a verdict never changes. The count of inches is 0 exactly when the rope is gone. The official result keeps every verdict on the tape, and can't give you a finish after the coverage has ended. No finisher's line of it says "0 in". | That the stewards do stop at 45 seconds, that the result's inches are those at the line, and the close-up's picture. |
 | Times and places are fair | A time falls within the tick in which her nose crossed, at the last millisecond when it wasn't past the line. Only a finish gets a place, which is one more than the number of quicker finishes, and no later finish changes it. The running order has each pair once: finishers by time, then those still racing and then the rest, each by distance. | The words and figures that show these, the gaps, and the result's table, with dead heats. |
 | The rivals run by your rules | All start from rest on the same line, with 36 inches. Each tick moves a rival by the same function as moves you, and its tactic chooses only the lure. | That their tactics make a close race. |
-| The replay shows exactly what happened | The tape has every tick from the start, and none after the race is over. Each frame is what the rules made of the one before and of the recorded pointer, and recording never changes an earlier frame. | That the replay has the same figures and sampled pixels as were live at instants between ticks: in a snatch at 60 and 144 frames a second, and in a whole race with a stare, a pause and a finish. Pixels are compared only where the replay uses the live camera, and not in its other shots. That the chalk lies where the pointer went, and the analyst's numbers. |
+| The replay shows exactly what happened | The tape has every tick from the start, and none after the race is over. Each frame is what the rules made of the one before and of the recorded pointer, and recording never changes an earlier frame. No two highlights share a tick. | That the replay has the same figures and sampled pixels as were live at instants between ticks: in a snatch at 60 and 144 frames a second, and in a whole race with a stare, a pause and a finish. Pixels are compared only where the replay uses the live camera, and not in its other shots. That the chalk lies where the pointer went, and within every shot. That each highlight can be called up, and the analyst's numbers. |
 | No goat comes to harm | The rope's pull never exceeds 3 m/s², and she never slows by more than 5 m/s², except to stop from under 15 centimeters a second. She keeps to her lane, at least 1.2 meters from any other goat or jockey. His fist stays at least 1.3 meters behind her collar. | That a loose goat pulls up after the line. |
 
-Two rules are proved of the page itself, by the claims in app.stet, broadcast.stet, replay.stet and
+Three rules are proved of the page itself, by the claims in app.stet, broadcast.stet, replay.stet and
 record_book.stet. These proofs also rest on Stet's model of a page's vars, which is experimental.
 
 | Rule | Proved | Only tested |
 |-|-|-|
 | A pause and the replay leave the tape alone | Whatever the handler, a tick is recorded only during the live race, and once the page has opened, only going to the start makes a new tape. The functions that pause, resume, play, wind and call up a highlight leave the tape as it was, and the race's clock stands still in a pause. The runners and the chalk are always drawn from that tape, at that clock's instant. | That each button and key calls the right function, that the clock keeps real time, and that the pointer's place on the screen becomes the right lure. |
+| A pause holds, and its end isn't a snatch | Pausing a countdown or an undecided race always pauses it, and moving the pointer can't undo that. Wherever the pointer moves in a countdown, her lead stays as she last had it, or the countdown stops. | That the lead is right in a countdown that a key began, that a countdown does start and finish, and that she then comes gently round to the pointer. One that's left too far ahead still costs rope in the end. |
 | A best time comes only from a finish that counted | The page has one way to save, which is only ever given the time of your own finish on the tape. Noting a time in the book keeps the quicker of it and the old best. | That the time then reaches the browser's storage and is read back, even for a race that you didn't win. That another tab's better time is kept, and that full storage doesn't stop the replay. |
-
-A time that someone writes into the browser's storage by hand is believed.
 
 The sound's cues are tested, and a race runs with it on, but nobody has yet listened to it.
 
