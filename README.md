@@ -11,22 +11,6 @@ tried only in Chromium. The goats, jockeys and sponsors are invented.
     stet test           # runs the tests, some of them in Chromium
     stet prove          # proves the claims
 
-## Questions for the owner
-
-- **Should the judge split a tick?** He looks at the rope at the end of the hundredth of a second in
-  which she crosses. So a rope that runs out just after the line, in that same tick, is no finish,
-  and slow motion can show it still in hand for that instant. The alternative is to time the drop.
-- **Should the ring and the chalk follow the pointer everywhere?** They stop about 5.5 meters ahead
-  of her or behind, 3.75 above her nose and 2.35 below. On an upright phone, that's well above a
-  thumb that rests low. Without the limits, turning the phone could put a pause's ring out of reach.
-- **Should the replay's picture shrink to clear the panels?** It's the same size as it was live, so
-  chalk near the top or the bottom can lie under the graphics or the analyst's desk.
-- **Should an impossible best time be thrown out?** Any whole number that's written into the
-  browser's storage by hand is believed, even a negative one, which no race can then beat.
-- **Should P, R and M work in the pause and the result?** They don't until Escape has closed it.
-- **Should running out of time be announced?** The replay begins at once, and only the result
-  says why.
-
 ## How to play
 
 Point at the ring, and stay there through the countdown. Then the further ahead of her you point,
@@ -48,6 +32,8 @@ return to where it was. The browser keeps your best time.
 - A goat veers after the pointer only within her lane, and never runs backward.
 - A pair finishes when her nose crosses the line. Pairs level to the millisecond share a place,
   and the next place is skipped. The result gives the rope that they had at the line.
+- The judge looks at the rope at the end of the hundredth of a second in which she crosses. So a rope
+  that runs out just after the line, in that same hundredth, is no finish.
 - A dawdle is a pointer under 45 centimeters ahead of her, or five seconds with it under 135, which
   is about the slowest pace that gets her home in time.
 - At the start and after a pause, she sets off with the lead of the ring's center, wherever in it you
@@ -56,8 +42,9 @@ return to where it was. The browser keeps your best time.
 - The rivals run by the same rules as you do, but try harder when they're behind you and coast when
   they're well ahead. So a place is partly a matter of tactics, while your time is all your own.
 - The chalk trail is measured from the goat, so it has the shape that your hand drew on the screen.
-  A pointer that's over about 5.5 meters from her, or far above or below her, counts as being at that
-  limit. The replay leaves out a camera cut that would lose any of the trail.
+  The replay leaves out a camera cut that would lose any of the trail.
+- The ring and the chalk stop 5.5 meters ahead of her nose, 5.3 behind it, 3.75 above and 2.35 below.
+  A pointer beyond one of those limits counts as being at it.
 
 ## The rules that it keeps
 
