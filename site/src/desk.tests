@@ -90,3 +90,18 @@ test "at full flight, the chalk ends inside the picture" {
   expect rows.any(y => is_chalked(tab, 860.0, y))
   expect not rows.any(y => is_chalked(tab, 1098.0, y))
 }
+
+test "a low trail doesn't run under the desk, nor a high one under the close-up" {
+  set_time_limit(3m)
+  height = each(-150, 300)
+  tab = start_race()
+  lead_smoothly(tab, 20, height: height)
+  wait(2.5s)
+  tab.click("Full flight")
+  wait(2s)
+  (desk, close_up) = (tab.bounding_box(css(".desk")), tab.bounding_box(css(".close-up")))
+  (top, bottom) = (close_up.y + close_up.height, desk.y)
+  columns = List.filled_by(200, i => 600.0 + 2.5 * F64(i))
+  expect not columns.any(x => is_chalked(tab, x, if height < 0 { bottom } else { top }))
+  expect columns.any(x => is_chalked(tab, x, 450.0))
+}

@@ -11,8 +11,8 @@ pub fn open_page() -> BrowserTab {
   tab
 }
 
-pub fn lead(tab: BrowserTab, centimeters: Int) {
-  tab.point_at(picture, 540.0 + F64(centimeters), 442.0)
+pub fn lead(tab: BrowserTab, centimeters: Int, height: Int = 0) {
+  tab.point_at(picture, 540.0 + F64(centimeters), 442.0 - F64(height))
 }
 
 pub fn start_race() -> BrowserTab {
@@ -36,12 +36,15 @@ pub fn in_small_steps(tick: Int) -> Int {
   if tick < 400 { 70 + 28 * (tick / 50) } else { min(248 + 12 * (tick / 100), 410) }
 }
 
+// The height that it gives at each tick, which reaches `height` after four seconds.
+pub fn on_the_way_to(height: Int, tick: Int) -> Int { height * min(tick / 50, 8) / 8 }
+
 // Draws the pointer ahead from the start of a race.
-pub fn lead_smoothly(tab: BrowserTab, seconds: Int) {
+pub fn lead_smoothly(tab: BrowserTab, seconds: Int, height: Int = 0) {
   var tick = 0
   while tick < 100 * seconds {
     ticks = if tick < 400 { 50 } else { 100 }
-    lead(tab, in_small_steps(tick))
+    lead(tab, in_small_steps(tick), height: on_the_way_to(height, tick))
     wait(10ms * ticks)
     tick += ticks
   }
