@@ -23,7 +23,7 @@ const handwriting =
 type Chalk { pen: Pen, width: F64 }
 
 pub fn draw(pen: Pen, camera: Camera, tape: Tape, reel: [Highlight], time: F64) {
-  chalk = Chalk { pen, width: max(min(camera.size.x / 220.0, camera.size.y / 130.0), 2.8) }
+  chalk = Chalk { pen, width: line_width(camera.size) }
   pose = Pose.at(tape, player_lane, time)
   points = lure_figure.trail(camera, pose.goat.spot.along, tape, time)
   chalk.stroke(yellow, points)
@@ -44,6 +44,13 @@ pub fn draw(pen: Pen, camera: Camera, tape: Tape, reel: [Highlight], time: F64) 
     corner = xy(0.52 * camera.size.x, max(gallery, 0.3 * camera.size.y))
     chalk.thought(head - xy(0.0, 0.2 * camera.scale), corner, highlight.kind.thought)
   }
+}
+
+pub fn line_width(size: Point) -> F64 { max(min(size.x / 220.0, size.y / 130.0), 2.8) }
+
+// The numbers fan out, so that they can all be read where the pointer stood still.
+pub fn label_for(point: Point, number: Int, width: F64) -> Point {
+  point + polar(16.0 * width, 0.4 + 0.36 * F64(number))
 }
 
 // A firm line with a broken edge, and a shadow to lift it off the crowd.
@@ -78,9 +85,8 @@ fn Chalk.write(self, color: Str, words: Str, center: Point) {
   @pen.fill_text(words, center.x, center.y)
 }
 
-// The numbers fan out, so that they can all be read where the pointer stood still.
 fn Chalk.footnote(self, point: Point, number: Int) {
-  label = point + polar(16.0 * @width, 0.4 + 0.36 * F64(number))
+  label = label_for(point, number, @width)
   line(@pen, white, 0.35 * @width, [point, label])
   disc(@pen, white, point, 0.8 * @width)
   disc(@pen, slate, label, 2.9 * @width)
