@@ -42,7 +42,9 @@ return to where it was. The browser keeps your best time.
 - The rivals run by the same rules as you do, but try harder when they're behind you and coast when
   they're well ahead. So a place is partly a matter of tactics, while your time is all your own.
 - The chalk trail is measured from the goat, so it has the shape that your hand drew on the screen.
-  The replay leaves out a camera cut that would lose any of the trail.
+- Each shot of the replay is shrunk or shifted just enough to keep the trail, its ring, its numbered
+  marks, Madam Speaker and Kerwin between the graphics and the desk. So if she runs off without him,
+  the camera pulls back. This needs a window of at least 568 by 320 pixels, or 320 by 568 upright.
 - The ring and the chalk stop 5.5 meters ahead of her nose, 5.3 behind it, 3.75 above and 2.35 below.
   A pointer beyond one of those limits counts as being at it.
 

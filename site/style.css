@@ -203,6 +203,9 @@ dialog h2 { font: italic bold 1.9em var(--font-heading); text-transform: upperca
 .transport .icon { flex: none; }
 .next { display: flex; grid-area: 1 / 2 / 3; gap: 0.5em; align-items: center; }
 
+/* The replay measures the desk, and in a page test it does so without text-transform. */
+.next .go { min-width: 7.5em; }
+
 .highlights { display: flex; gap: 0.3em; padding: 0.25em; overflow-x: auto; scrollbar-width: thin; }
 .highlights button { flex: none; padding: 0 0.6em; font: bold 0.95em var(--font-heading); }
 

@@ -1,13 +1,15 @@
 import test_tabs { BrowserTab, TestColor, css, wait }
-import ./helpers { lead, lead_smoothly, lose_the_rope, picture, start_race, text_of }
+import ./helpers {
+  lead, lead_smoothly, lose_the_rope, picture, room_for_the_ring, start_race, text_of,
+}
 
 with test_tabs
 
 // A row of pixels through the jockey's legs and the goat's, and one through the crowd. Both are
 // clear of the chalk.
-fn sample(tab: BrowserTab) -> List<TestColor> {
-  legs = List.filled_by(30, i => tab.color_at(picture, 110.0 + 13.0 * F64(i), 490.0))
-  legs + List.filled_by(10, i => tab.color_at(picture, 30.0 * F64(i), 260.0))
+fn sample(tab: BrowserTab, shift: F64 = 0.0) -> List<TestColor> {
+  legs = List.filled_by(30, i => tab.color_at(picture, 110.5 + 13.0 * F64(i) - shift, 490.0))
+  legs + List.filled_by(10, i => tab.color_at(picture, 30.5 + 30.0 * F64(i) - shift, 260.0))
 }
 
 test "the replay shows the same figures and the same picture as were live" {
@@ -18,11 +20,11 @@ test "the replay shows the same figures and the same picture as were live" {
   lose_the_rope(tab)
   tab.type("Time", "120")
   wait(250ms)
-  expect sample(tab) != pixels
+  expect sample(tab, shift: room_for_the_ring) != pixels
   tab.type("Time", "125")
   wait(250ms)
   expect text_of(tab, ".graphics") == figures.replace("Live", "Replay")
-  expect sample(tab) == pixels
+  expect sample(tab, shift: room_for_the_ring) == pixels
 }
 
 test "it plays at a quarter speed through a highlight, and at half speed elsewhere" {
@@ -68,13 +70,15 @@ test "the chalk goes where the pointer went, and no further than it had gone by 
 
   expect not is_chalked(tab, 900.0, 600.0)
   lose_the_rope(tab)
+
+  // To fit between the panels, the picture shrinks to 68% about x = 550, and y = 200 moves to 228.
   tab.type("Time", "95")
   wait(250ms)
-  expect is_chalked(tab, 900.0, 600.0) and not is_chalked(tab, 1000.0, 400.0)
+  expect is_chalked(tab, 788.0, 499.0) and not is_chalked(tab, 855.0, 363.0)
   tab.type("Time", "125")
   wait(250ms)
-  expect is_chalked(tab, 900.0, 600.0) and is_chalked(tab, 1000.0, 400.0)
-  expect not is_chalked(tab, 900.0, 590.0)
+  expect is_chalked(tab, 788.0, 499.0) and is_chalked(tab, 855.0, 363.0)
+  expect not is_chalked(tab, 788.0, 492.0)
 }
 
 test "at full flight, the chalk ends inside the picture" {

@@ -50,6 +50,11 @@ pub fn lead_smoothly(tab: BrowserTab, seconds: Int, height: Int = 0) {
   }
 }
 
+// The pointer that loses the rope is 10 pixels from the picture's edge, and its ring is given 26.
+// So the replay's picture is this far left of the live one. Chromium's dithering repeats every 8
+// pixels, so the two can still be compared exactly.
+pub const room_for_the_ring = 16.0
+
 // Loses the rope straight from the start, and waits for the replay to begin.
 pub fn lose_the_rope(tab: BrowserTab) {
   lead(tab, 550)

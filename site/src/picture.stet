@@ -1,6 +1,8 @@
 // The main picture, whose frames also drive the race.
 import browser
+import page
 import ./broadcast
+import ./draw/area { Area }
 import ./draw/camera { Camera }
 import ./draw/chalk
 import ./draw/director
@@ -10,6 +12,7 @@ import ./draw/paint { Pen }
 import ./draw/plane { Point }
 import ./draw/pose { Pose }
 import ./draw/scene
+import ./draw/screen { Screen }
 import ./replay
 import ./rules/race { player_lane }
 import ./rules/units { second }
@@ -49,6 +52,9 @@ fn film(canvas: HTMLCanvasElement) {
     now = await Window.next_frame()
     broadcast.advance(min(now - last_frame, longest_frame_ms) / 1000.0)
     last_frame = now
+
+    // The replay is framed by its panels, whose sizes follow what they say at this instant.
+    if broadcast.phase == :replay { await next_draw() }
     size = paint.fit(pen)
     match broadcast.phase {
       :preview => draw_scene(pen, Camera.line_up(size), now / 1000.0)
@@ -84,7 +90,14 @@ fn draw_live(pen: Pen, size: Point, seconds: F64) {
 }
 
 fn draw_replay(pen: Pen, size: Point) {
-  camera = director.shot(broadcast.tape, replay.reel, size, broadcast.time)
+  graphics = [panel(".order"), panel(".clock"), panel(".close-up")]
+  screen = Screen { size, graphics, desk: panel(".desk") }
+  camera = director.shot(broadcast.tape, replay.reel, screen, broadcast.time)
   draw_scene(pen, camera, race_seconds())
-  chalk.draw(pen, camera, broadcast.tape, replay.reel, broadcast.time)
+  chalk.draw(pen, camera, screen, broadcast.tape, replay.reel, broadcast.time)
+}
+
+fn panel(selector: Str) -> Area {
+  box = page.rect(selector) else panic("the replay has all its panels")
+  Area(box.x, box.y, box.x + box.width, box.y + box.height)
 }

@@ -1,17 +1,22 @@
 // Most page tests have each frame fall on a whole tick. These look between the ticks, as a real
 // screen does. A wait always ends with a frame, so they stop at odd numbers of milliseconds.
 import test_tabs { BrowserTab, TestColor, css, wait }
-import ./helpers { in_small_steps, lead, lose_the_rope, picture, start_race, text_of }
+import ./helpers {
+  in_small_steps, lead, lose_the_rope, picture, room_for_the_ring, start_race, text_of,
+}
 import ./rules/figures
 import ./rules/pointers { record }
 
 with test_tabs
 
 // Pixels from their legs, her face, the rivals' lanes and the crowd, all clear of the chalk.
-fn sample(tab: BrowserTab) -> List<TestColor> {
-  legs = List.filled_by(60, i => tab.color_at(picture, 70.0 + 7.0 * F64(i), 500.0))
-  face = List.filled_by(10, i => tab.color_at(picture, 493.0 + 3.0 * F64(i), 436.0))
-  beyond = List.filled_by(30, i => tab.color_at(picture, 10.0 * F64(i), 230.0 + 5.0 * F64(i)))
+fn sample(tab: BrowserTab, shift: F64 = 0.0) -> List<TestColor> {
+  legs = List.filled_by(60, i => tab.color_at(picture, 70.5 + 7.0 * F64(i) - shift, 500.0))
+  face = List.filled_by(10, i => tab.color_at(picture, 493.5 + 3.0 * F64(i) - shift, 436.0))
+  beyond = List.filled_by(
+    30,
+    i => tab.color_at(picture, 20.5 + 10.0 * F64(i) - shift, 230.0 + 5.0 * F64(i)),
+  )
   legs + face + beyond
 }
 
@@ -24,18 +29,19 @@ fn glimpse(tab: BrowserTab, milliseconds: Int, is_pictured: Bool) -> Glimpse {
   Glimpse { milliseconds, graphics: text_of(tab, ".graphics"), pixels }
 }
 
-// The replay runs `slowness` times slower than life at that instant.
-fn expect_replayed(tab: BrowserTab, seen: Glimpse, slowness: Int = 2) {
+// The replay runs `slowness` times slower than life at that instant, and is `shift` pixels to the
+// left.
+fn expect_replayed(tab: BrowserTab, seen: Glimpse, slowness: Int = 2, shift: F64 = 0.0) {
   tab.type("Time", "{seen.milliseconds / 10}")
   expect text_of(tab, ".graphics") == seen.graphics.replace("Live", "Replay")
   pixels = seen.pixels else return
 
   // The whole tick has their legs elsewhere, so the tape has to be played on from it.
   wait(1ms)
-  expect sample(tab)[..60] != pixels[..60]
+  expect sample(tab, shift: shift)[..60] != pixels[..60]
   tab.click("Play")
   wait(1ms * slowness * (seen.milliseconds % 10))
-  expect sample(tab) == pixels
+  expect sample(tab, shift: shift) == pixels
 }
 
 test "at a real screen's rate, the page shows the race as the rules ran it, and replays it alike" {
@@ -62,7 +68,9 @@ test "at a real screen's rate, the page shows the race as the rules ran it, and 
 
   tab.set_frame_rate(4)
   lose_the_rope(tab)
-  for seen in glimpses { expect_replayed(tab, seen, slowness: 4) }
+  for seen in glimpses {
+    expect_replayed(tab, seen, slowness: 4, shift: room_for_the_ring)
+  }
 }
 
 // Nothing moves in the pause, or in the 2.1 seconds of countdown that follow it.

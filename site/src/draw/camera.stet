@@ -16,8 +16,9 @@ pub Place is vector
 
 pub data Camera {
   size: Point,
-  // The part of the track that's in the middle of the picture.
+  // The part of the track that's straight ahead of it, and the x at which that's seen.
   along: F64,
+  axis: F64,
   // The pixels in a meter, and the y of the grass, at the middle of the player's lane.
   scale: F64,
   ground: F64,
@@ -33,22 +34,37 @@ pub fn Camera.tracking(size: Point, nose: F64) -> Camera {
 
   // A tall window leaves more grass below the runners, for a thumb and for the analyst's desk.
   ground = size.y * (if size.x < size.y { 0.68 } else { 0.76 })
-  Camera { size, along: nose + 0.1, scale, ground, elevation }
+  Camera { size, along: nose + 0.1, axis: size.x / 2.0, scale, ground, elevation }
 }
 
 // The finalists on their marks, beside the title card, or below it in a tall window.
 pub fn Camera.line_up(size: Point) -> Camera {
+  axis = size.x / 2.0
   if size.x < size.y {
-    return Camera { size, along: -1.8, scale: size.x / 4.8, ground: 0.91 * size.y, elevation: 5.5 }
+    return Camera {
+      size,
+      along: -1.8,
+      axis,
+      scale: size.x / 4.8,
+      ground: 0.91 * size.y,
+      elevation: 5.5,
+    }
   }
 
   Camera {
     size,
     along: 0.05,
+    axis,
     scale: min(size.x / 8.6, size.y / 5.6),
     ground: 0.88 * size.y,
     elevation: 5.8,
   }
+}
+
+// The same picture, with each point of it moved to `point * zoom + shift`.
+pub fn Camera.reframed(self, zoom: F64, shift: Point) -> Camera {
+  (axis, ground) = (zoom * @axis + shift.x, zoom * @ground + shift.y)
+  Camera { ..self, axis, ground, scale: zoom * @scale }
 }
 
 pub fn Camera.scale_at(self, across: F64) -> F64 { @scale * range / (range + across - focus) }
@@ -56,14 +72,14 @@ pub fn Camera.scale_at(self, across: F64) -> F64 { @scale * range / (range + acr
 pub fn Camera.project(self, place: Place) -> Point {
   scale = @scale_at(place.across)
   horizon = @ground - @elevation * @scale
-  xy(@size.x / 2.0 + (place.along - @along) * scale, horizon + (@elevation - place.height) * scale)
+  xy(@axis + (place.along - @along) * scale, horizon + (@elevation - place.height) * scale)
 }
 
 pub fn Camera.on_grass(self, along: F64, across: F64) -> Point { @project(Place { along, across }) }
 
 // Of things that stand every `spacing` meters beside the track, the numbers of those in view.
 pub fn Camera.in_view(self, spacing: F64, across: F64) -> List<Int> {
-  reach = @size.x / 2.0 / @scale_at(across)
-  first = ((@along - reach) / spacing).floor().to_int_clamped() - 1
-  List.filled_by((2.0 * reach / spacing).to_int_clamped(0, 400) + 4, i => first + i)
+  scale = @scale_at(across)
+  first = ((@along - @axis / scale) / spacing).floor().to_int_clamped() - 1
+  List.filled_by((@size.x / scale / spacing).to_int_clamped(0, 400) + 4, i => first + i)
 }

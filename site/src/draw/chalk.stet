@@ -5,12 +5,15 @@ import ../rules/highlights { Highlight, Kind }
 import ../rules/race { player_lane }
 import ../rules/styles { jockey_hip }
 import ../rules/tape { Tape }
+import ./area { Area }
 import ./camera { Camera, Place, far_rail }
 import ./director
+import ./framing { Subject }
 import ./lure_figure
 import ./paint { Pen, disc, line, oval }
 import ./plane { Point, polar, wave, xy }
 import ./pose { Pose }
+import ./screen { Screen }
 
 const yellow = "#fff27a"
 const white = "#ffffff"
@@ -19,22 +22,25 @@ const slate = "#14312ae6"
 const handwriting =
   "'Chalkboard SE', 'Segoe Print', 'Comic Sans MS', 'Comic Neue', casual, sans-serif"
 
+// These are in widths of the chalk's line.
+const shadow_width = 1.7
+const ring_radius = 3.5
+const label_radius = 2.9
+const label_distance = 16.0
+
 // `width` is that of its line, in pixels.
 type Chalk { pen: Pen, width: F64 }
 
-pub fn draw(pen: Pen, camera: Camera, tape: Tape, reel: [Highlight], time: F64) {
+// A highlight's point on the trail, and where its number is written.
+pub data Mark { point: Point, label: Point }
+
+pub fn draw(pen: Pen, camera: Camera, screen: Screen, tape: Tape, reel: [Highlight], time: F64) {
   chalk = Chalk { pen, width: line_width(camera.size) }
   pose = Pose.at(tape, player_lane, time)
   points = lure_figure.trail(camera, pose.goat.spot.along, tape, time)
-  chalk.stroke(yellow, points)
-  for i, highlight in reel {
-    if points.get(highlight.tick) is some(point) { chalk.footnote(point, i + 1) }
-  }
-
   head = camera.project(pose.goat.spot + Place { along: -0.15, across: 0.0, height: 1.0 })
   pointer = points[points.size - 1]
   chalk.line_of_sight(head, pointer, camera.scale)
-  chalk.circle(yellow, pointer, xy(3.5, 3.5) * chalk.width)
   if director.featured(reel, time) is some(highlight) {
     chalk.single_out(camera, pose, highlight.kind)
   }
@@ -44,18 +50,47 @@ pub fn draw(pen: Pen, camera: Camera, tape: Tape, reel: [Highlight], time: F64) 
     corner = xy(0.52 * camera.size.x, max(gallery, 0.3 * camera.size.y))
     chalk.thought(head - xy(0.0, 0.2 * camera.scale), corner, highlight.kind.thought)
   }
+
+  // The trail goes on last, so that the rest of the chalk can't hide it.
+  chalk.stroke(yellow, points)
+  for i, mark in marks(screen, points, reel) { chalk.footnote(mark, i + 1) }
+  chalk.circle(yellow, pointer, xy(ring_radius, ring_radius) * chalk.width)
 }
 
 pub fn line_width(size: Point) -> F64 { max(min(size.x / 220.0, size.y / 130.0), 2.8) }
 
-// The numbers fan out, so that they can all be read where the pointer stood still.
-pub fn label_for(point: Point, number: Int, width: F64) -> Point {
-  point + polar(16.0 * width, 0.4 + 0.36 * F64(number))
+// What a shot has to show: the trail, with room for the ring anywhere on it, and room for a number
+// below each highlight.
+pub fn subjects(size: Point, trail: [Point], reel: [Highlight]) -> List<Subject> {
+  width = line_width(size)
+  ring = Area.centered(xy(0.0, 0.0), xy(width, width) * (ring_radius + shadow_width))
+  label = Area { ..ring, bottom: (label_distance + label_radius + 1.0) * width }
+  [Subject { area: Area.around(trail), margin: ring }]
+    + noted(trail, reel).map(point => Subject { area: Area.around([point]), margin: label })
+}
+
+fn noted(trail: [Point], reel: [Highlight]) -> List<Point> {
+  reel.filter_map(highlight => trail.get(highlight.tick))
+}
+
+// The numbers fan out, so that they can all be read where the pointer stood still. One that would
+// be off the edge, or on top of another, moves aside.
+pub fn marks(screen: Screen, trail: [Point], reel: [Highlight]) -> List<Mark> {
+  width = line_width(screen.size)
+  radius = xy(label_radius, label_radius) * width
+  var placed = List<Mark>()
+  for i, point in noted(trail, reel) {
+    wanted = point + polar(label_distance * width, 0.76 + 0.36 * F64(i))
+    taken = placed.map(mark => Area.centered(mark.label, radius))
+    placed.push(Mark { point, label: screen.room().free_spot(wanted, radius, taken) else wanted })
+  }
+
+  placed
 }
 
 // A firm line with a broken edge, and a shadow to lift it off the crowd.
 fn Chalk.stroke(self, color: Str, points: [Point]) {
-  line(@pen, "#0b1f3350", 1.7 * @width, points)
+  line(@pen, "#0b1f3350", shadow_width * @width, points)
   @pen.stroke_style = color
   @pen.line_width = 0.7 * @width
   @pen.stroke()
@@ -85,11 +120,11 @@ fn Chalk.write(self, color: Str, words: Str, center: Point) {
   @pen.fill_text(words, center.x, center.y)
 }
 
-fn Chalk.footnote(self, point: Point, number: Int) {
-  label = label_for(point, number, @width)
+fn Chalk.footnote(self, mark: Mark, number: Int) {
+  Mark { point, label } = mark
   line(@pen, white, 0.35 * @width, [point, label])
   disc(@pen, white, point, 0.8 * @width)
-  disc(@pen, slate, label, 2.9 * @width)
+  disc(@pen, slate, label, label_radius * @width)
   @write(white, "{number}", label)
 }
 

@@ -5,9 +5,11 @@ import ../rules/race { player_lane }
 import ../rules/tape { Tape }
 import ../rules/units { in_meters }
 import ./camera { Camera }
+import ./chalk
+import ./framing { Subject }
 import ./lure_figure
-import ./plane { Point }
 import ./pose { Pose }
+import ./screen { Screen }
 
 // A highlight takes up this many ticks on each side of its own.
 pub const lead_in = 50
@@ -38,31 +40,23 @@ pub fn speed(kind: Kind?) -> F64 {
   if kind is none { 0.5 } else { 0.25 }
 }
 
-// Between highlights this is the live camera, so the chalk lies just where the pointer did. It
-// stays on that camera for a highlight whose own would lose any of the chalk.
-pub fn shot(tape: Tape, highlights: [Highlight], size: Point, time: F64) -> Camera {
-  nose = nose_at(tape, time)
-  if featured(highlights, time) is some(highlight) and keeps_the_trail(tape, highlight, size) {
-    return cut_for(highlight.kind, size, nose)
+// Between highlights this is the live camera. Each shot is framed for all the chalk that it will
+// show, so that it holds still while the trail grows.
+pub fn shot(tape: Tape, highlights: [Highlight], screen: Screen, time: F64) -> Camera {
+  pose = Pose.at(tape, player_lane, time)
+  nose = pose.goat.spot.along
+  var camera = Camera.tracking(screen.size, nose), last_tick = tape.latest().tick
+  if featured(highlights, time) is some(highlight)
+      and cut_for(highlight.kind, camera, nose) is some(cut) {
+    (camera, last_tick) = (cut, highlight.tick + lead_in)
   }
 
-  Camera.tracking(size, nose)
+  trail = lure_figure.trail(camera, nose, tape, F64(last_tick))
+  pair = pose.areas(camera).map(area => Subject { area })
+  framing.fit(camera, pair + chalk.subjects(screen.size, trail, highlights), screen.room())
 }
 
-fn nose_at(tape: Tape, time: F64) -> F64 { Pose.at(tape, player_lane, time).goat.spot.along }
-
-// A camera pans only one way, so it's enough to look at the two ends of the highlight.
-fn keeps_the_trail(tape: Tape, highlight: Highlight, size: Point) -> Bool {
-  (first, last) = (F64(highlight.tick - lead_in), F64(highlight.tick + lead_in))
-  [first, last].all(time => {
-    nose = nose_at(tape, time)
-    points = lure_figure.trail(cut_for(highlight.kind, size, nose), nose, tape, last)
-    points.all(point => lure_figure.is_in_view(size, point))
-  })
-}
-
-fn cut_for(kind: Kind, size: Point, nose: F64) -> Camera {
-  wide = Camera.tracking(size, nose)
+fn cut_for(kind: Kind, wide: Camera, nose: F64) -> Camera? {
   to_go = max(in_meters(finish_line) - nose, 0.0)
   match kind {
     :start => closer(wide, nose - 0.9, 1.4, 5.0)
@@ -70,7 +64,7 @@ fn cut_for(kind: Kind, size: Point, nose: F64) -> Camera {
     :flight => closer(wide, nose - 0.2, 1.12, 6.5)
     :drop => closer(wide, nose - 0.6, 0.85, wide.elevation)
     :finish => closer(wide, nose + 0.3 * to_go, 0.9, 1.3 * wide.elevation)
-    :snatch | :towed => wide
+    :snatch | :towed => none
   }
 }
 

@@ -3,8 +3,9 @@ import ../rules/pointers { Jump, Move, record, record_jump, smoothly }
 import ../rules/tape { Tape }
 import ./chalk
 import ./lure_figure { point_of }
+import ./plane { Point }
 import ./screen { Screen }
-import ./shots { extremities, is_plain_to_see, record_wandering, screens }
+import ./shots { ScreenNumber, extremities, is_plain_to_see, record_wandering, screens }
 
 const snatch = Highlight { kind: :snatch, tick: 300, analysis: "" }
 const drop = Highlight { kind: :drop, tick: 340, analysis: "" }
@@ -32,10 +33,19 @@ test "so can every highlight, whenever the pointer jumps" (jump: Jump) {
 
 test "an ordinary race keeps its cuts, and only the tow is shown by the live camera" {
   tape = record(tick => if tick < 200 { 0 } else { smoothly(tick - 200) })
-  (reel, size) = (highlights.find(tape), screens[each(0..3)].size)
-  live_scale = Camera.tracking(size, 0.0).scale
-  cuts = reel.filter(highlight => shot(tape, reel, size, F64(highlight.tick)).scale != live_scale)
+  (reel, screen) = (highlights.find(tape), screens[each(0..4)])
+  live_scale = Camera.tracking(screen.size, 0.0).scale
+  cuts = reel.filter(highlight => shot(tape, reel, screen, F64(highlight.tick)).scale != live_scale)
   expect cuts.map(highlight => highlight.kind) == [:start, :stare, :flight, :finish]
+}
+
+test "a level trail keeps the runners within a tenth of their size in each camera" {
+  tape = record(smoothly)
+  (reel, screen) = (highlights.find(tape), screens[each(0..4)])
+  live_scale = Camera.tracking(screen.size, 0.0).scale
+  for i, zoom in [1.4, 1.0, 1.12, 0.9] {
+    expect (shot(tape, reel, screen, F64(reel[i].tick)).scale / live_scale / zoom).is_near(1.0, 0.1)
+  }
 }
 
 fn expect_nothing_hidden_in_any_shot(tape: Tape, screen: Screen) {
@@ -43,7 +53,7 @@ fn expect_nothing_hidden_in_any_shot(tape: Tape, screen: Screen) {
   for tick in 0..tape.frames.size by 10 {
     if featured(reel, F64(tick)) is none and tick % 100 != 0 { continue }
     pose = Pose.at(tape, player_lane, F64(tick))
-    camera = shot(tape, reel, screen.size, F64(tick))
+    camera = shot(tape, reel, screen, F64(tick))
     var trail = List<Point>()
     for frame in tape.frames[..tick + 1] {
       trail.push(point_of(camera, pose.goat.spot.along, frame.pointer))
@@ -53,17 +63,20 @@ fn expect_nothing_hidden_in_any_shot(tape: Tape, screen: Screen) {
     expect trail.all(point => is_plain_to_see(screen, point, width))
     expect is_plain_to_see(screen, trail[trail.size - 1], 4.5 * width)
     expect extremities(camera, pose).all(point => is_plain_to_see(screen, point, 0.0))
-    for i, highlight in reel {
-      point = trail.get(highlight.tick) else continue
-      expect is_plain_to_see(screen, chalk.label_for(point, i + 1, width), 2.9 * width)
+    marks = chalk.marks(screen, trail, reel)
+    expect marks.size == reel.count(highlight => highlight.tick <= tick)
+    for i, mark in marks {
+      expect mark.point == trail[reel[i].tick] and is_plain_to_see(screen, mark.label, 2.9 * width)
+      expect marks[..i].all(other => (other.label - mark.label).length() >= 5.8 * width)
     }
   }
 }
 
 test "every shot shows the pair, the trail, its ring and its marks, whenever the pointer jumps" (
   jump: Jump,
+  screen: ScreenNumber,
 ) {
-  expect_nothing_hidden_in_any_shot(record_jump(jump), screens[each(0..screens.size)])
+  expect_nothing_hidden_in_any_shot(record_jump(jump), screens[screen])
 }
 
 test "so it does however the pointer wanders over the picture" (moves: List<Move>) {

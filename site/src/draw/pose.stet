@@ -4,6 +4,7 @@ import ../rules/gait { Gait }
 import ../rules/pair { Pair }
 import ../rules/tape { Tape }
 import ../rules/units { Spot, in_meters }
+import ./area { Area }
 import ./camera { Camera, Place }
 import ./plane { Point, xy }
 
@@ -48,4 +49,17 @@ pub fn Runner.feet_seen_by(self, camera: Camera) -> List<Point> {
     seen = camera.project(foot)
     xy(seen.x - origin.x, origin.y - seen.y) / scale
   })
+}
+
+// The parts of the picture that the goat and her jockey stay within, all through their strides.
+pub fn Pose.areas(self, camera: Camera) -> List<Area> {
+  [
+    @goat.area(camera, behind: 1.6, ahead: 0.1, tall: 1.3),
+    @jockey.area(camera, behind: 1.8, ahead: 0.3, tall: 2.15),
+  ]
+}
+
+fn Runner.area(self, camera: Camera, behind: F64, ahead: F64, tall: F64) -> Area {
+  (origin, scale) = (camera.project(@spot), camera.scale_at(@spot.across))
+  Area.around([origin - xy(behind, tall) * scale, origin + xy(ahead, 0.1) * scale])
 }

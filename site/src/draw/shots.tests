@@ -10,7 +10,8 @@ import ./pose { Pose }
 import ./screen { Screen }
 import ./sprinter { Sprinter }
 
-// The panels as Chromium lays them out. The last two windows are the smallest that README.md allows.
+// The panels as Chromium lays them out. The last two windows are the smallest that README.md
+// allows.
 pub const screens: List<Screen> = [
   Screen {
     size: xy(2560.0, 1080.0),
@@ -43,6 +44,8 @@ pub const screens: List<Screen> = [
     desk: Area(11, 392, 309, 557),
   },
 ]
+
+pub type ScreenNumber = Int where 0 <= it < 6
 
 pub fn is_plain_to_see(screen: Screen, center: Point, radius: F64) -> Bool {
   area = Area.centered(center, xy(radius, radius))

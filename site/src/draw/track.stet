@@ -12,6 +12,9 @@ const whitewash = "#f4f7e8"
 // The grass runs on this far toward the camera, which takes it out of the bottom of any picture.
 const verge = -7.0
 
+// No shot sees further along the track than this, even one that's widened for a runaway goat.
+const longest_view = 70.0
+
 pub fn draw(pen: Pen, camera: Camera) {
   wash(
     pen,
@@ -46,7 +49,7 @@ pub fn draw(pen: Pen, camera: Camera) {
   patch(pen, camera, whitewash, Place { along: 0.0, across: 0.0 }, 0.12, far_rail)
   yards_to_go(pen, camera)
   tufts(pen, camera)
-  if (camera.along - finish).abs() < 40.0 {
+  if (camera.along - finish).abs() < longest_view {
     checkers(pen, camera)
     winning_post(pen, camera)
   }
@@ -79,7 +82,7 @@ fn tufts(pen: Pen, camera: Camera) {
 fn yards_to_go(pen: Pen, camera: Camera) {
   for yards in 20..220 by 20 {
     along = in_meters(finish_line - yards * yard)
-    if (along - camera.along).abs() > 30.0 { continue }
+    if (along - camera.along).abs() > longest_view { continue }
     patch(pen, camera, "#f4f7e855", Place { along, across: 0.0 }, 0.06, far_rail)
     in_meters_at(pen, camera.on_grass(along, -0.4), camera.scale, () => {
       pen.scale(1.3, 0.6)

@@ -3,10 +3,13 @@ import ./tape { Tape }
 import ./units { centimeter }
 
 // Records a whole race. For each tick, `lead` says how many centimeters ahead the pointer is.
-pub fn record(lead: fn(Int) -> Int) -> Tape {
+pub fn record(lead: fn(Int) -> Int) -> Tape { record_with_height(lead, _ => 0) }
+
+pub fn record_with_height(lead: fn(Int) -> Int, height: fn(Int) -> Int) -> Tape {
   var tape = Tape(1, Lure {})
   while not tape.latest().is_over() {
-    tape.record(Lure { lead: lead(tape.latest().tick) * centimeter })
+    tick = tape.latest().tick
+    tape.record(Lure { lead: lead(tick) * centimeter, height: height(tick) * centimeter })
   }
 
   tape
