@@ -109,3 +109,13 @@ test "a low trail doesn't run under the desk, nor a high one under the close-up"
   expect not columns.any(x => is_chalked(tab, x, if height < 0 { bottom } else { top }))
   expect columns.any(x => is_chalked(tab, x, 450.0))
 }
+
+test "in the break, her thought leaves number 4's orange cloth showing" {
+  tab = start_race()
+  wait(1s)
+  lose_the_rope(tab)
+  tab.type("Time", "33")
+  wait(250ms)
+  row = List.filled_by(20, i => tab.color_at(picture, 530.0 + 3.0 * F64(i), 226.0))
+  expect row.any(color => color.r > 240 and 100 < color.g < 150 and color.b < 60)
+}
