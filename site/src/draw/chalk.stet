@@ -6,7 +6,8 @@ import ../rules/race { player_lane }
 import ../rules/styles { jockey_hip }
 import ../rules/tape { Tape }
 import ./area { Area }
-import ./camera { Camera, Place, far_rail }
+import ./bubble { Bubble }
+import ./camera { Camera, Place }
 import ./director
 import ./framing { Subject }
 import ./lure_figure
@@ -46,9 +47,7 @@ pub fn draw(pen: Pen, camera: Camera, screen: Screen, tape: Tape, reel: [Highlig
   }
 
   if director.discussed(reel, time) is some(highlight) {
-    gallery = camera.project(Place { along: 0.0, across: far_rail, height: 1.1 }).y
-    corner = xy(0.52 * camera.size.x, max(gallery, 0.3 * camera.size.y))
-    chalk.thought(head - xy(0.0, 0.2 * camera.scale), corner, highlight.kind.thought)
+    chalk.thought(camera, pose, highlight.kind.thought)
   }
 
   // The trail goes on last, so that the rest of the chalk can't hide it.
@@ -158,16 +157,11 @@ fn Chalk.single_out(self, camera: Camera, pose: Pose, kind: Kind) {
   @circle(white, center, radius * camera.scale)
 }
 
-// The bubble's center stays above and left of `corner`, clear of the rivals and the close-up.
-fn Chalk.thought(self, horns: Point, corner: Point, words: Str) {
+fn Chalk.thought(self, camera: Camera, pose: Pose, words: Str) {
   @choose_font()
   radius = xy(0.55 * @pen.measure_text(words).width + 4.0 * @width, 6.5 * @width)
-  center = xy(min(horns.x + 0.3 * radius.x, corner.x), min(horns.y - 16.0 * @width, corner.y))
-  for i in 1..=3 {
-    dot = horns.toward(center + xy(0.0, radius.y), F64(i) / 4.0)
-    disc(@pen, white, dot, (0.4 + 0.3 * F64(i)) * @width)
-  }
-
+  Bubble { center, dots } = bubble.place(camera, pose, radius)
+  for dot in dots { disc(@pen, white, dot.center, dot.radius) }
   oval(@pen, slate, center, radius.x, radius.y)
   @circle(white, center, radius)
   @write(white, words, center)
