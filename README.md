@@ -45,6 +45,8 @@ return to where it was. The browser keeps your best time.
 - Each shot of the replay is shrunk or shifted just enough to keep the trail, its ring, its numbered
   marks, Madam Speaker and Kerwin between the graphics and the desk. So if she runs off without him,
   the camera pulls back. This needs a window of at least 568 by 320 pixels, or 320 by 568 upright.
+- Her thought bubble moves out of the way of every runner and panel. It's left out while they leave
+  it no room, and lies under the trail if it can't avoid that.
 - The ring and the chalk stop 5.5 meters ahead of her nose, 5.3 behind it, 3.75 above and 2.35 below.
   A pointer beyond one of those limits counts as being at it.
 

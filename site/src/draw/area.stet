@@ -21,6 +21,10 @@ pub fn Area.around(points: [Point]) -> Area {
   area
 }
 
+pub fn Area.widened(self, margin: F64) -> Area {
+  Area(@left - margin, @top - margin, @right + margin, @bottom + margin)
+}
+
 pub fn Area.start(self) -> Point { xy(@left, @top) }
 
 pub fn Area.end(self) -> Point { xy(@right, @bottom) }

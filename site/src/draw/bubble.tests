@@ -2,22 +2,27 @@ import ../rules/course { lane_count }
 import ../rules/highlights
 import ../rules/pointers { Jump, Move, record_jump }
 import ../rules/tape { Tape }
-import ./area { Area }
 import ./chalk
 import ./director
-import ./screen { Screen }
+import ./lure_figure
 import ./shots { ScreenNumber, extremities, record_wandering, screens }
 
 fn expect_it_to_cover_no_runner(tape: Tape, screen: Screen) {
   reel = highlights.find(tape)
-
-  // This is the size of her longest thought.
-  radius = xy(34.0, 8.0) * chalk.line_width(screen.size)
   for tick in 0..tape.frames.size by 70 {
+    // Only a canvas can measure words, and this is about the size that it finds.
+    words = director.discussed(reel, F64(tick))?.kind.thought else panic("she's always thinking")
+    radius = xy(5.0 + 1.3 * F64(words.char_count()), 8.0) * chalk.line_width(screen.size)
     camera = director.shot(tape, reel, screen, F64(tick))
     poses = List.filled_by(lane_count, lane => Pose.at(tape, lane, F64(tick)))
     runners = poses.flat_map(pose => extremities(camera, pose))
-    bubble = place(camera, poses[0], radius)
+    trail = lure_figure.trail(camera, poses[0].goat.spot.along, tape, F64(tick))
+    bubble = place(camera, screen, poses, Area.around(trail), radius) else {
+      // Only in the smallest windows can the runners leave it no room.
+      expect min(screen.size.x, screen.size.y) == 320.0
+      continue
+    }
+
     area = Area.centered(bubble.center, radius)
     expect not runners.any(point => area.contains(Area.around([point])))
     expect bubble.dots.all(dot => runners.all(point => (point - dot.center).length() > dot.radius))

@@ -1,6 +1,7 @@
 // The analyst's chalk: the player's own pointer trail, presented as the goat's line of thought.
 import browser
 import math { tau }
+import ../rules/course { lane_count }
 import ../rules/highlights { Highlight, Kind }
 import ../rules/race { player_lane }
 import ../rules/styles { jockey_hip }
@@ -39,6 +40,7 @@ pub fn draw(pen: Pen, camera: Camera, screen: Screen, tape: Tape, reel: [Highlig
   chalk = Chalk { pen, width: line_width(camera.size) }
   pose = Pose.at(tape, player_lane, time)
   points = lure_figure.trail(camera, pose.goat.spot.along, tape, time)
+  notes = marks(screen, points, reel)
   head = camera.project(pose.goat.spot + Place { along: -0.15, across: 0.0, height: 1.0 })
   pointer = points[points.size - 1]
   chalk.line_of_sight(head, pointer, camera.scale)
@@ -47,12 +49,14 @@ pub fn draw(pen: Pen, camera: Camera, screen: Screen, tape: Tape, reel: [Highlig
   }
 
   if director.discussed(reel, time) is some(highlight) {
-    chalk.thought(camera, pose, highlight.kind.thought)
+    poses = List.filled_by(lane_count, lane => Pose.at(tape, lane, time))
+    chalked = Area.around(points + notes.map(mark => mark.label)).widened(5.0 * chalk.width)
+    chalk.thought(highlight.kind.thought, radius => bubble.place(camera, screen, poses, chalked, radius))
   }
 
   // The trail goes on last, so that the rest of the chalk can't hide it.
   chalk.stroke(yellow, points)
-  for i, mark in marks(screen, points, reel) { chalk.footnote(mark, i + 1) }
+  for i, mark in notes { chalk.footnote(mark, i + 1) }
   chalk.circle(yellow, pointer, xy(ring_radius, ring_radius) * chalk.width)
 }
 
@@ -157,10 +161,11 @@ fn Chalk.single_out(self, camera: Camera, pose: Pose, kind: Kind) {
   @circle(white, center, radius * camera.scale)
 }
 
-fn Chalk.thought(self, camera: Camera, pose: Pose, words: Str) {
+// `place` finds room for the bubble, with its wobbling rim.
+fn Chalk.thought(self, words: Str, place: fn(Point) -> Bubble?) {
   @choose_font()
   radius = xy(0.55 * @pen.measure_text(words).width + 4.0 * @width, 6.5 * @width)
-  Bubble { center, dots } = bubble.place(camera, pose, radius)
+  Bubble { center, dots } = place(radius * 1.07 + xy(@width, @width)) else return
   for dot in dots { disc(@pen, white, dot.center, dot.radius) }
   oval(@pen, slate, center, radius.x, radius.y)
   @circle(white, center, radius)

@@ -2,6 +2,7 @@
 import browser
 import ../rules/course { finish_line, lane_count, lane_width }
 import ../rules/units { in_meters, yard }
+import ./area { Area }
 import ./camera { Camera, Place, far_rail }
 import ./paint { Pen, box, in_meters_at, line, polygon, sign, wash }
 import ./plane { scatter, xy }
@@ -106,6 +107,11 @@ fn checkers(pen: Pen, camera: Camera) {
       )
     }
   }
+}
+
+pub fn finish_sign(camera: Camera) -> Area {
+  center = camera.project(Place { along: finish, across: far_rail, height: 3.05 })
+  Area.centered(center, xy(1.5, 0.55) * camera.scale_at(far_rail))
 }
 
 fn winning_post(pen: Pen, camera: Camera) {
