@@ -16,6 +16,14 @@ test "on the marks, the graphics show a whole rope and a whole furlong" {
   expect text_of(tab, ".inches, .close-up dd") == "36 inches left | Slack | 0% open | 0.0 mph"
 }
 
+test "each figure in the close-up is under its own name, and his solo best stands apart" {
+  tab = open_page()
+  tab.click("Go to the start")
+  expect text_of(tab, ".close-up :is(dt, dd)")
+    == "Rope | Slack | Stride | 0% open | Speed | 0.0 mph"
+  expect tab.is_visible("His solo best is 20.1 mph")
+}
+
 test "a lead of one meter settles at 3.5 meters a second, and falls behind" {
   tab = start_race()
   wait(1s)

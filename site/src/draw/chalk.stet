@@ -51,7 +51,10 @@ pub fn draw(pen: Pen, camera: Camera, screen: Screen, tape: Tape, reel: [Highlig
   if director.discussed(reel, time) is some(highlight) {
     poses = List.filled_by(lane_count, lane => Pose.at(tape, lane, time))
     chalked = Area.around(points + notes.map(mark => mark.label)).widened(5.0 * chalk.width)
-    chalk.thought(highlight.kind.thought, radius => bubble.place(camera, screen, poses, chalked, radius))
+    chalk.thought(
+      highlight.kind.thought,
+      radius => bubble.place(camera, screen, poses, chalked, radius),
+    )
   }
 
   // The trail goes on last, so that the rest of the chalk can't hide it.
