@@ -158,10 +158,11 @@ dialog h2 { font: italic bold 1.9em var(--font-heading); text-transform: upperca
 .course-map span { min-width: 0.2em; height: 0.2em; }
 
 .close-up { position: relative; justify-self: end; width: 21em; border: 0.2em solid white; }
-.close-up canvas { display: block; width: 100%; height: 9.5em; }
-.close-up dl { display: grid; grid-template-columns: 1fr 1.25fr 1.2fr; padding: 0.2em 0.7em 0.4em; }
+.close-up canvas { display: block; width: 100%; height: 8.7em; }
+.close-up dl { display: grid; grid-template-columns: 1fr 1.25fr 1.2fr; padding: 0.2em 0.7em 0.14em; }
 .close-up dt { color: var(--mist); font-size: 0.85em; font-weight: normal; }
 .close-up dd { font-size: 1.3em; }
+.solo-best { background: #24405c; color: var(--mist); font-size: 0.85em; font-weight: normal; text-align: center; }
 .flying dd { color: var(--gold); }
 
 .inches { position: absolute; top: 0; left: 0; padding: 0 0.6em; border-bottom-right-radius: 0.4em; background: var(--navy); }
@@ -228,7 +229,7 @@ dialog.result { width: 36rem; }
 
 @media (height < 30rem) {
   .graphics { inset: 0.5em 0.5em auto; }
-  .close-up canvas { height: 7.5em; }
+  .close-up canvas { height: 6.7em; }
   .caption { bottom: 0.6em; font-size: 1.2em; }
   .desk { inset: auto 0.5em 0.5em; row-gap: 0; padding-block: 0.3em; }
   dialog.result { gap: 0.5em; padding: 0.7em 1.2em; font-size: 0.8rem; }

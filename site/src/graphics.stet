@@ -84,10 +84,11 @@ view CloseUp(pair: Pair) {
         <dd class="stride">"{100 * pair.jockey.stride / full}% open"</dd>
       </div>
       <div class.flying={pair.jockey.speed > solo_speed}>
-        <dt>"Solo best {figures.mph(solo_speed)}"</dt>
+        <dt>"Speed"</dt>
         <dd class="speed">"{figures.mph(pair.jockey.speed)} mph"</dd>
       </div>
     </dl>
+    <p class="solo-best">"His solo best is {figures.mph(solo_speed)} mph"</p>
   </section>
 }
 
