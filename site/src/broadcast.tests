@@ -1,0 +1,38 @@
+import test_tabs { BrowserTab, css, wait }
+import ./helpers { start_race, text_of }
+
+with test_tabs
+
+fn on_air(tab: BrowserTab) -> Text { text_of(tab, ".bug, [role=timer], .time-left, .banner") }
+
+test "the stewards' last ten seconds are counted, and then Out of time is shown for three" {
+  set_time_limit(3m)
+  tab = start_race()
+  wait(34.5s)
+  expect on_air(tab) == "Live | 34.50"
+  wait(1s)
+  expect on_air(tab) == "Live | 35.50 | 10 seconds left"
+  expect tab.has_text(css(".caption"), "has found the camera")
+  wait(9s)
+  expect on_air(tab) == "Live | 44.50 | 1 second left"
+  wait(500ms)
+  expect on_air(tab) == "Live | 45.00 | Out of time"
+  expect tab.has_text(css(".caption"), "The stewards have called time")
+
+  // Nothing can pause these seconds.
+  wait(1s)
+  tab.press("p")
+  tab.hide()
+  tab.show()
+  expect on_air(tab) == "Live | 45.00 | Out of time" and tab.is_disabled("Pause")
+  wait(1.75s)
+  expect on_air(tab) == "Live | 45.00 | Out of time"
+  wait(250ms)
+  expect on_air(tab) == "Replay | 0.00"
+  wait(1s)
+  expect on_air(tab) == "Replay | 0.25"
+
+  tab.click("The stewards")
+  expect tab.has_text(css(".analysis"), "The stewards’ 45 seconds are up")
+  expect tab.stored(:local, "record-book") is none
+}
