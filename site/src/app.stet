@@ -30,6 +30,13 @@ claim before chalk.draw(tape: drawn, time: instant) {
   identical(drawn, broadcast.tape) and identical(instant, broadcast.time)
 }
 
+// The replay never cuts in on a race. One that's stopped with the player still running stays on the
+// air for three seconds after the stewards' 45.
+claim before replay.begin() {
+  broadcast.tape.latest().is_over()
+    and if broadcast.tape.latest().player().is_racing() { broadcast.time >= 4800.0 }
+}
+
 // All that's ever saved is the time of the player's own finish, as it stands on the tape.
 claim never uses Storage.set except [record_book.save]
 claim before record_book.save(time) { broadcast.tape.latest().player().verdict == :finished(time) }

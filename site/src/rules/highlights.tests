@@ -28,3 +28,9 @@ test "nothing after a dropped rope is a highlight" {
 }
 
 expect find(record(_ => 0)).map(highlight => highlight.kind) == [:start, :stare]
+
+test "however a race ends, the analyst's last word is on the tick that decided it" (lead: u8) {
+  tape = record(_ => 2 * Int(lead))
+  decided = tape.frames.find_where(frame => not frame.player().is_racing()) else 4500
+  expect find(tape).last()?.tick == decided
+}

@@ -99,14 +99,24 @@ pub spec fn keeps_result(seen: Race, later: Race) -> Bool {
   }
 }
 
+pub spec fn is_in_time(pair: Pair) -> Bool {
+  if pair.verdict is :finished(time) { time <= 45_000 }
+}
+
 // Rivals may still be running when the coverage ends, and this lets them finish.
 pub fn Race.played_out(self, tactics: [Tactic]) -> Race {
   claim keeps_result(self, result)
+  claim every lane in 0..lane_count {
+    if is_in_time(@pairs[lane]) { is_in_time(result.pairs[lane]) }
+  }
 
   var race = copy self
   while race.tick < time_limit and race.pairs.any(pair => pair.is_racing()) {
     invariant keeps_result(self, race) and race.tick >= @tick
     invariant race.player().rope.tail <= @player().rope.tail
+    invariant every lane in 0..lane_count {
+      if is_in_time(@pairs[lane]) { is_in_time(race.pairs[lane]) }
+    }
 
     race = race.next(race.pointer, tactics)
   }

@@ -38,6 +38,12 @@ test "the stewards give up on a goat who never starts" {
   expect race.tick == 45 * second and place(race, 0) is none
 }
 
+// The coverage can run on past 45 seconds after a late finish, so no rival may be left by then.
+test "however slowly the player goes, the rivals are done within 30 seconds" (seed: u16, lead: u8) {
+  race = run(seed, _ => lead).played_out(tactics.draw(seed))
+  expect race.pairs[1..].all(rival => not rival.is_racing() and (time_of(rival) else 0) < 30_000)
+}
+
 test "a slow starter gets back to the rivals" {
   race = run(each(0..6), tick => if tick < 300 { 80 } else { smoothly(tick - 300) })
   winner = race.pairs[running_order(race)[0]]

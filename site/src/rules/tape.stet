@@ -1,6 +1,6 @@
 // Every tick of a race, as it happened. The live picture and the replay are both drawn from it.
 import ./goat { Lure }
-import ./race { Race, keeps_result }
+import ./race { Race, is_in_time, keeps_result }
 import ./tactics { Tactic }
 
 pub type Tape { pub readonly frames: List<Race>, tactics: List<Tactic> }
@@ -12,6 +12,8 @@ pub type Tape { pub readonly frames: List<Race>, tactics: List<Tactic> }
   claim every tick in 1..@frames.size {
     identical(@frames[tick], @frames[tick - 1].next(@frames[tick].pointer, @tactics))
   }
+  // The player never has a time of more than 45 seconds.
+  claim every frame in @frames { is_in_time(frame.player()) }
 
 pub fn Tape.new(seed: Int, pointer: Lure) -> Tape {
   Tape { frames: [Race(pointer)], tactics: tactics.draw(seed) }
@@ -48,6 +50,7 @@ pub fn Tape.record(edit self, pointer: Lure) {
 // How the race ends for everyone, including rivals who finish after the tape does.
 pub fn Tape.outcome(self) -> Race {
   claim keeps_result(@latest(), result)
+  claim is_in_time(result.player())
 
   @latest().played_out(@tactics)
 }
