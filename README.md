@@ -20,7 +20,8 @@ the faster she runs.
   gold, and his stride opens, so you can draw a little further. Alone he can run at 20 mph, and on
   the rope at over 30.
 - **Snatch,** and the ring turns red as the rope slides. Lost inches don't come back.
-- **Dawdle,** and she looks at the camera. The stewards wait 45 seconds.
+- **Dawdle,** and she looks at the camera. The stewards wait 45 seconds, and the clock counts down
+  the last ten. Then the runners are held where they are, under "Out of time", for three seconds.
 
 A finger works too, and so do the arrow keys. P pauses, R restarts, and M turns the sound on or off.
 The race pauses if you switch to another window, and once it's resumed, waits for the pointer to

@@ -153,6 +153,7 @@ dialog h2 { font: italic bold 1.9em var(--font-heading); text-transform: upperca
 .clock { width: 11em; padding: 0.3em 0.8em 0.6em; text-align: center; }
 .clock [role="timer"] { font-size: 2.2em; font-style: italic; line-height: 1.1; }
 .to-go { color: var(--mist); }
+.time-left { margin-top: 0.3em; border-radius: 0.2em; background: var(--red); font-size: 1.25em; }
 
 .course-map { display: grid; gap: 0.1em; margin-top: 0.3em; border-right: 0.2em dotted white; background: #ffffff14; }
 .course-map span { min-width: 0.2em; height: 0.2em; }

@@ -6,6 +6,7 @@ import ./record_book
 import ./replay
 import ./rules/commentary { Commentary }
 import ./rules/goat { Lure }
+import ./rules/race { run_out, time_limit }
 import ./rules/tape { Tape, continues }
 import ./rules/units { centimeter, from_meters, second }
 import ./sound
@@ -35,7 +36,7 @@ var held_arrows = Set<Text>()
 
 pub live is_leading = @phase is :marks | :countdown | :racing
 pub live shown = @tape.frame_at(@time)
-pub live can_pause = (@phase is :countdown | :racing) and @tape.latest().player().is_racing()
+pub live can_pause = (@phase is :countdown | :racing) and not @tape.latest().is_decided()
 pub live beats_to_start = (@seconds_to_start / seconds_a_beat).ceil().to_int_clamped(1, 3)
 
 // However a countdown was reached, it ends with the lead that she last had.
@@ -63,7 +64,9 @@ pub fn take_marks() {
 
 pub fn pause() {
   claim identical(@tape, old @tape) and identical(@time, old @time)
-  claim if (old @phase is :countdown | :racing) and @tape.latest().player().is_racing() {
+  claim if (old @phase is :countdown | :racing)
+      and @tape.latest().player().is_racing()
+      and @tape.latest().tick < 45 * second {
     @phase == :paused
   } else {
     @phase == old @phase
@@ -138,10 +141,16 @@ fn run_race(seconds: F64) {
   while is_tick_due() { run_tick() }
 
   record_book.enter(@tape.latest())
-  if @tape.latest().is_over() {
+  if is_replay_due() {
     @phase = :replay
     replay.begin()
   }
+}
+
+// The tape stops with the stewards' watch, so their verdict is shown over its last frame.
+fn is_replay_due() -> Bool {
+  race = @tape.latest()
+  if race.is_out_of_time() { @time >= F64(time_limit + run_out) } else { race.is_over() }
 }
 
 // The tape is kept just ahead of the picture, which is drawn between two of its ticks.

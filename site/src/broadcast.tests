@@ -1,5 +1,5 @@
 import test_tabs { BrowserTab, css, wait }
-import ./helpers { start_race, text_of }
+import ./helpers { lead, start_race, text_of }
 
 with test_tabs
 
@@ -35,4 +35,33 @@ test "the stewards' last ten seconds are counted, and then Out of time is shown 
   tab.click("The stewards")
   expect tab.has_text(css(".analysis"), "The stewards’ 45 seconds are up")
   expect tab.stored(:local, "record-book") is none
+}
+
+test "a pair who are just short at 45.00 get no place and no best time" {
+  set_time_limit(3m)
+  tab = start_race()
+  lead(tab, 130)
+  wait(47.75s)
+  expect on_air(tab) == "Live | 45.00 | Out of time" and text_of(tab, ".player .gap") == "+0.6 yd"
+  wait(250ms)
+  tab.click("Result")
+  expect text_of(tab, "dialog h2, tbody tr:last-child, .best")
+    == "Out of time | – 1 Madam Speaker Kerwin Baptiste Out of time 35 in"
+  expect tab.stored(:local, "record-book") is none
+}
+
+test "a pair who are just in time lose the warning at the line, and are never out of time" {
+  set_time_limit(3m)
+  tab = start_race()
+  lead(tab, 131)
+  wait(44.75s)
+  expect on_air(tab) == "Live | 44.75 | 1 second left"
+  for _ in 0..12 {
+    wait(250ms)
+    expect on_air(tab) == "Live | 44.776 | Fourth place"
+  }
+
+  wait(250ms)
+  tab.click("Result")
+  expect text_of(tab, "dialog h2, .best") == "Fourth place | Your best is 44.776 seconds."
 }

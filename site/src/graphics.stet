@@ -62,6 +62,9 @@ view RaceClock(race: Race) {
         ></span>
       }
     </div>
+    if figures.seconds_left(race) is some(seconds) {
+      <p class="time-left">"{seconds.with_noun("second", "seconds")} left"</p>
+    }
   </section>
 }
 
@@ -119,5 +122,5 @@ pub view LiveCaption() {
 
 // The player's result, from the moment that it's decided.
 pub view Verdict(race: Race) {
-  if not race.player().is_racing() { <p class="banner">{result.headline(race)}</p> }
+  if race.is_decided() { <p class="banner">{result.headline(race)}</p> }
 }

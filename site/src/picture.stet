@@ -78,7 +78,9 @@ fn draw_live(pen: Pen, size: Point, seconds: F64) {
   (player, nose) = (broadcast.shown.player(), player_pose().goat.spot.along)
   camera = Camera.tracking(size, nose)
   draw_scene(pen, camera, seconds)
-  if player.is_racing() and player.goat.stare > 0 { goat_cam.draw(pen, size, player, seconds) }
+  if not broadcast.shown.is_decided() and player.goat.stare > 0 {
+    goat_cam.draw(pen, size, player, seconds)
+  }
 
   if broadcast.phase == :marks {
     mark = lure_figure.point_of(camera, nose, broadcast.tape.latest().pointer)

@@ -157,7 +157,7 @@ fn Chalk.single_out(self, camera: Camera, pose: Pose, kind: Kind) {
   (along, height, radius) = match kind {
     :snatch | :drop | :finish => (0.0, 1.25, xy(0.3, 0.27))
     :towed | :flight => (jockey_hip - 0.1, 0.42, xy(1.15, 0.6))
-    :start | :stare => return
+    :start | :stare | :out_of_time => return
   }
 
   center = camera.project(pose.jockey.spot + Place { along, across: 0.0, height })

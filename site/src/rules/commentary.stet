@@ -21,6 +21,7 @@ pub type Topic =
   | last_inches
   | dropped
   | alone
+  | out_of_time
   | won
   | placed
 
@@ -28,7 +29,8 @@ pub data Commentary { topic: Topic = :off, since: Int = 0 }
 
 pub fn Commentary.watch(edit self, race: Race) {
   topic = topic_of(race)
-  is_urgent = topic is :staring | :sliding | :last_inches | :dropped | :alone | :won | :placed
+  is_urgent =
+    topic is :staring | :sliding | :last_inches | :dropped | :alone | :out_of_time | :won | :placed
   if topic != @topic and (is_urgent or race.tick - @since >= @topic.reading_time()) {
     @topic = topic
     @since = race.tick
@@ -49,6 +51,7 @@ fn topic_of(race: Race) -> Topic {
 
   if pair.verdict == :alone { return :alone }
   if not pair.rope.is_held() { return :dropped }
+  if race.is_out_of_time() { return :out_of_time }
   if pair.rope.is_sliding() {
     return if inches_left(pair.rope) <= 6 { :last_inches } else { :sliding }
   }
@@ -85,6 +88,8 @@ pub fn Topic.line(self) -> Text {
     :dropped =>
       "It’s gone! No hand alive could have held that. She’s perfectly well, and delighted."
     :alone => "She’s over the line, but without {jockey} it doesn’t count. Nobody tell her."
+    :out_of_time =>
+      "The stewards have called time. {jockey} had plenty left, but she had other plans."
     :won => "{jockey} and {goat} are champions of Tobago! Somebody guard the bouquet."
     :placed => "Home with the rope in his hand. A fine run by {jockey}, and a mango for her."
   }

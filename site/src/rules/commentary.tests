@@ -25,4 +25,4 @@ test "a rope that's dropped just short of the line is no finish" {
   expect said[said.size - 2..] == [:dropped, :alone]
 }
 
-expect topics(record(_ => 0)) == [:off, :staring]
+expect topics(record(_ => 0)) == [:off, :staring, :out_of_time]

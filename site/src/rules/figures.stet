@@ -1,7 +1,7 @@
 // The race's numbers, in the units that the broadcast gives them in.
 import ./course { finish_line }
 import ./pair { Pair }
-import ./race { Race }
+import ./race { Race, time_limit }
 import ./rope { Rope }
 import ./units { inch, second, yard }
 
@@ -26,6 +26,18 @@ pub fn finish_time(milliseconds: Int) -> Text {
 // The clock stops when the player finishes.
 pub fn race_clock(race: Race) -> Text {
   if race.player().verdict is :finished(time) { finish_time(time) } else { clock(race.tick) }
+}
+
+// How long the stewards will still wait, once that's ten seconds or less. This rounds up too.
+pub fn seconds_left(race: Race) -> Int? {
+  claim (result is not none)
+    == (race.player().is_racing() and 35 * second <= race.tick < 45 * second)
+  claim if result is some(left) {
+    (left - 1) * second < 45 * second - race.tick <= left * second
+  }
+
+  left = (time_limit - race.tick).ceil_div(second)
+  if race.is_decided() or left > 10 { none } else { left }
 }
 
 // What the running order says of a pair. A gap is to the first of those still in the race, or to

@@ -19,3 +19,9 @@ test "the clock stops at the player's time" {
   tape = record(smoothly)
   expect race_clock(tape.frames[1850]) == "18.50" and race_clock(tape.latest()) == "18.506"
 }
+
+test "a rope that's lost in the last seconds ends the warning, and isn't out of time" {
+  tape = record(tick => if tick < 4200 { 70 } else { 550 })
+  expect seconds_left(tape.frames[4300]) == 2 and seconds_left(tape.frames[4499]) is none
+  expect tape.latest().tick > 4500 and not tape.frames.any(frame => frame.is_out_of_time())
+}

@@ -7,14 +7,15 @@ import ./tape { Tape }
 import ./units { foot, inch, meter_per_second, second }
 
 // `thought` is what the analyst believes that the goat was thinking.
-pub table Kind | title: Str    | thought: Str {
-  start        | "The break"   | "“What is that?”"
-  stare        | "The look"    | "“Am I on?”"
-  snatch       | "The snatch"  | "“It’s getting away!”"
-  towed        | "The tow"     | "“It may be a mango.”"
-  flight       | "Full flight" | "“I am the wind.”"
-  drop         | "The parting" | "“I feel lighter.”"
-  finish       | "The line"    | "“So, about that mango.”"
+pub table Kind | title: Str     | thought: Str {
+  start        | "The break"    | "“What is that?”"
+  stare        | "The look"     | "“Am I on?”"
+  snatch       | "The snatch"   | "“It’s getting away!”"
+  towed        | "The tow"      | "“It may be a mango.”"
+  flight       | "Full flight"  | "“I am the wind.”"
+  drop         | "The parting"  | "“I feel lighter.”"
+  finish       | "The line"     | "“So, about that mango.”"
+  out_of_time  | "The stewards" | "“What’s the hurry?”"
 }
 
 pub data Highlight { kind: Kind, tick: Int, analysis: Text }
@@ -102,7 +103,7 @@ fn flight(frames: [Race]) -> Highlight? {
 fn ending(frames: [Race]) -> Highlight? {
   frame = try frames.last()
   (pair, tick) = (frame.player(), frame.tick)
-  if pair.is_racing() { return none }
+  if not frame.is_decided() { return none }
   if pair.verdict is :finished(_) {
     inches = inches_left(pair.rope).with_noun("inch", "inches")
     analysis = "Nose on the line, {inches} in hand. She planned every step of it."
@@ -110,5 +111,11 @@ fn ending(frames: [Race]) -> Highlight? {
   }
 
   yards = figures.yards_to_go(pair).with_noun("yard", "yards")
+  if frame.is_out_of_time() {
+    analysis =
+      "The stewards’ 45 seconds are up, with {yards} to go. She’s out of time, and unbothered."
+    return Highlight { kind: :out_of_time, tick, analysis }
+  }
+
   Highlight { kind: :drop, tick, analysis: "With {yards} to go, she decides on a solo career." }
 }

@@ -27,7 +27,7 @@ test "nothing after a dropped rope is a highlight" {
   expect last.kind == :drop and tape.frames[last.tick - 1].player().rope.is_held()
 }
 
-expect find(record(_ => 0)).map(highlight => highlight.kind) == [:start, :stare]
+expect find(record(_ => 0)).map(highlight => highlight.kind) == [:start, :stare, :out_of_time]
 
 test "however a race ends, the analyst's last word is on the tick that decided it" (lead: u8) {
   tape = record(_ => 2 * Int(lead))

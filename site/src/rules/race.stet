@@ -10,7 +10,7 @@ import ./units { centimeter, second }
 pub const time_limit = 45 * second
 
 // The cameras stay on the player for this long once their race is decided.
-const run_out = 3 * second
+pub const run_out = 3 * second
 
 pub const player_lane = 0
 
@@ -41,6 +41,15 @@ pub fn Race.new(pointer: Lure) -> Race {
 pub fn Race.player(self) -> read Pair { @pairs[player_lane] }
 
 pub fn Race.is_over(self) -> Bool { @tick >= @last_tick }
+
+// Whether the stewards have stopped a race that the player was still running.
+pub fn Race.is_out_of_time(self) -> Bool {
+  claim result == (@player().is_racing() and @tick >= 45 * second)
+
+  @is_over() and @player().is_racing()
+}
+
+pub fn Race.is_decided(self) -> Bool { not @player().is_racing() or @is_out_of_time() }
 
 // The race one tick later. The rival in lane 1 has the first tactic, and so on.
 pub fn Race.next(self, pointer: Lure, tactics: [Tactic]) -> Race {
