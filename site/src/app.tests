@@ -53,6 +53,22 @@ test "a pause holds the race until the pointer is back where it was" {
   expect (clock, text_of(tab, "[role=timer]")) == ("1.00", "2.00")
 }
 
+test "P ends a pause, and the clock waits for the ring and the countdown" {
+  tab = start_race()
+  lead(tab, 150)
+  wait(1s)
+  tab.press("p")
+  expect tab.is_visible("Resume")
+  tab.press("p")
+  expect not tab.is_visible("Resume")
+  wait(3s)
+  lead(tab, 151)
+  wait(2s)
+  expect text_of(tab, "[role=timer]") == "1.00"
+  wait(1.25s)
+  expect text_of(tab, "[role=timer]") == "2.00"
+}
+
 test "a pause in the countdown holds, though the hand on the mouse twitches" {
   tab = open_page()
   tab.click("Go to the start")
