@@ -23,7 +23,8 @@ the faster she runs.
 - **Dawdle,** and she looks at the camera. The stewards wait 45 seconds, and the clock counts down
   the last ten. Then the runners are held where they are, under "Out of time", for three seconds.
 
-A finger works too, and so do the arrow keys. P pauses, R restarts, and M turns the sound on or off.
+A finger works too, and so do the arrow keys. P pauses and resumes, R restarts, and M turns the
+sound on or off. They work in the pause and the result too, except that P does nothing in the result.
 The race pauses if you switch to another window, and once it's resumed, waits for the pointer to
 return to where it was. The browser keeps your best time.
 

@@ -1,12 +1,12 @@
 import icons { Icon }
 import widgets/dialog
-import widgets/shortcuts { Command }
 import widgets/tooltips
 import ./broadcast
 import ./desk { Desk }
 import ./draw/chalk
 import ./draw/scene
 import ./graphics { Graphics, LiveCaption, Verdict }
+import ./keys { Shortcut, commands }
 import ./picture { Picture }
 import ./record_book
 import ./replay
@@ -41,33 +41,12 @@ claim before replay.begin() {
 claim never uses Storage.set except [record_book.save]
 claim before record_book.save(time) { broadcast.tape.latest().player().verdict == :finished(time) }
 
-type Shortcut = restart | pause | sound
-
-const commands: List<Command<Shortcut>> = [
-  Command { id: :restart, label: "Restart", keys: "r" },
-  Command { id: :pause, label: "Pause", keys: "p" },
-  Command { id: :sound, label: "Sound", keys: "m" },
-]
-
-fn run(shortcut: Shortcut) {
-  claim if shortcut == :pause { identical(broadcast.tape, old broadcast.tape) }
-
-  match shortcut {
-    :restart => broadcast.go_to_the_start()
-    :pause if broadcast.phase == :replay => replay.play_or_pause()
-    :pause => broadcast.pause()
-    :sound => sound.toggle()
-  }
-}
-
 view Page() {
-  var listener = shortcuts.Listener()
-
   <main
     class="dark phase-{broadcast.phase.name}"
     class.resuming={broadcast.phase == :marks and broadcast.shown.tick > 0}
     on.keydown={
-      if @listener.press(event, commands) is some(shortcut) { run(shortcut) }
+      keys.press(event)
       broadcast.hold_key(event)
     }
     on.keyup={broadcast.release_key(event)}
@@ -108,9 +87,13 @@ view TitleCard() {
 }
 
 view Paused() {
-  claim never uses broadcast.go_to_the_start
+  claim never uses broadcast.go_to_the_start except [keys.run]
 
-  <dialog.Dialog aria-label="Paused" on.close={broadcast.take_marks()}>
+  <dialog.Dialog
+    aria-label="Paused"
+    on.close={broadcast.take_marks()}
+    on.keydown={keys.press(event)}
+  >
     <h2>"We’ll be right back"</h2>
     <p>"The race will wait until your pointer is back where you left it."</p>
     <button class="go" on.click={broadcast.take_marks()}>"Resume"</button>
@@ -140,7 +123,7 @@ view Control(shortcut: Shortcut, children: view(), ...button) {
     aria-label={command.label}
     data-tip={command.label}
     data-tip-keys={command.keys.upper_ascii()}
-    on.click={run(shortcut)}
+    on.click={keys.run(shortcut)}
     ...
   >
     children()

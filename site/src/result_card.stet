@@ -2,6 +2,7 @@ import extra/data_table { column }
 import widgets/dialog
 import ./broadcast
 import ./graphics { NumberCloth }
+import ./keys
 import ./record_book
 import ./rules/figures
 import ./rules/race { Race }
@@ -17,7 +18,12 @@ pub view ResultCard(race: Race, on.close) {
   ]
   live table = data_table.table(result.lines(race), line => "{line.lane}", @columns)
 
-  <dialog.Dialog aria-label="Official result" class="result" on.close={on.close()}>
+  <dialog.Dialog
+    aria-label="Official result"
+    class="result"
+    on.close={on.close()}
+    on.keydown={keys.press(event)}
+  >
     <hgroup>
       <p class="eyebrow">"Official result · One furlong"</p>
       <h2>{result.headline(race)}</h2>

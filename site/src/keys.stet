@@ -1,0 +1,39 @@
+// What P, R and M do.
+import widgets/shortcuts { Command }
+import ./broadcast
+import ./replay
+import ./sound
+
+pub type Shortcut = restart | pause | sound
+
+pub const commands: List<Command<Shortcut>> = [
+  Command { id: :restart, label: "Restart", keys: "r" },
+  Command { id: :pause, label: "Pause", keys: "p" },
+  Command { id: :sound, label: "Sound", keys: "m" },
+]
+
+var listener = shortcuts.Listener()
+
+// A key never leaves a dialog, so each card has to call this, as well as the page.
+pub fn press(event: KeyEvent) {
+  shortcut = @listener.press(event, commands) else return
+  if shortcut == :pause and event.repeat { return }
+  run(shortcut)
+}
+
+pub fn run(shortcut: Shortcut) {
+  claim if shortcut == :pause { identical(broadcast.tape, old broadcast.tape) }
+
+  // No key goes from a pause straight back to the race.
+  claim if old broadcast.phase == :paused {
+    broadcast.phase == (if shortcut == :sound { :paused } else { :marks })
+  }
+
+  match shortcut {
+    :restart => broadcast.go_to_the_start()
+    :pause if broadcast.phase == :paused => broadcast.take_marks()
+    :pause if broadcast.phase == :replay => if not replay.shows_result { replay.play_or_pause() }
+    :pause => broadcast.pause()
+    :sound => sound.toggle()
+  }
+}
