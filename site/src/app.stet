@@ -41,6 +41,9 @@ claim before replay.begin() {
 claim never uses Storage.set except [record_book.save]
 claim before record_book.save(time) { broadcast.tape.latest().player().verdict == :finished(time) }
 
+// No real finish is a time that the record book would throw out.
+claim before record_book.save(time) { 10_000 <= time <= 45_000 }
+
 view Page() {
   <main
     class="dark phase-{broadcast.phase.name}"

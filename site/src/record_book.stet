@@ -8,7 +8,7 @@ data Book { best_milliseconds: Int? = none }
 Book is Json
 
 live book = storage.slot("record-book", Book {})
-pub live best = @book.value.best_milliseconds
+pub live best = @book.value.best()
 
 pub fn enter(race: Race) {
   time = standings.time_of(race.player()) else return
@@ -19,8 +19,18 @@ pub fn enter(race: Race) {
 // Another tab may have saved a better time that this one hasn't heard of yet.
 fn save(time: Int) { @book.change(it => it.note(time)) }
 
+fn Book.best(self) -> Int? {
+  claim if @best_milliseconds is some(time) and 10_000 <= time <= 45_000 {
+    result == time
+  } else {
+    result is none
+  }
+
+  @best_milliseconds
+}
+
 fn Book.note(edit self, time: Int) {
-  claim if old @best_milliseconds is some(best) and best <= time {
+  claim if old @best_milliseconds is some(best) and 10_000 <= best <= min(time, 45_000) {
     @best_milliseconds == best
   } else {
     @best_milliseconds == time

@@ -1,7 +1,7 @@
 // All four pairs at one tick of the race.
 import ./course { Lane, lane_count }
 import ./gait { keeps_grip }
-import ./goat { Lure }
+import ./goat { Lure, top_speed }
 import ./pair { Pair, is_on_marks }
 import ./tactics { Tactic }
 import ./units { centimeter, second }
@@ -27,6 +27,11 @@ pub type Race {
   // Nobody has a time that the clock hasn't reached.
   claim every pair in @pairs {
     if pair.verdict is :finished(time) { 0 <= time <= 10 * @tick }
+  }
+  // No goat is quick enough to finish in under ten seconds.
+  claim every pair in @pairs {
+    pair.goat.nose.along <= top_speed * @tick
+      and if pair.verdict is :finished(time) { time >= 10_000 }
   }
   // Only the stewards can end a race that the player could still finish, and not before 45 seconds.
   claim if @pairs[player_lane].is_racing() { @last_tick == 45 * second }
