@@ -26,7 +26,8 @@ the faster she runs.
 A finger works too, and so do the arrow keys. P pauses and resumes, R restarts, and M turns the
 sound on or off. They work in the pause and the result too, except that P does nothing in the result.
 The race pauses if you switch to another window, and once it's resumed, waits for the pointer to
-return to where it was. The browser keeps your best time.
+return to where it was. The browser keeps your best time. A stored one under 10.000 seconds or over
+45.000 counts as none, and the next finish replaces it.
 
 ## Where the brief was silent
 

@@ -19,6 +19,7 @@ pub fn enter(race: Race) {
 // Another tab may have saved a better time that this one hasn't heard of yet.
 fn save(time: Int) { @book.change(it => it.note(time)) }
 
+// Anything can be written into storage by hand, and a time that no race could give doesn't count.
 fn Book.best(self) -> Int? {
   claim if @best_milliseconds is some(time) and 10_000 <= time <= 45_000 {
     result == time
@@ -26,7 +27,8 @@ fn Book.best(self) -> Int? {
     result is none
   }
 
-  @best_milliseconds
+  stored = try @best_milliseconds
+  if 10_000 <= stored <= 45_000 { stored } else { none }
 }
 
 fn Book.note(edit self, time: Int) {
@@ -36,5 +38,5 @@ fn Book.note(edit self, time: Int) {
     @best_milliseconds == time
   }
 
-  @best_milliseconds = min(time, @best_milliseconds else time)
+  @best_milliseconds = min(time, @best() else time)
 }
