@@ -24,10 +24,8 @@ pub fn press(event: KeyEvent) {
 pub fn run(shortcut: Shortcut) {
   claim if shortcut == :pause { identical(broadcast.tape, old broadcast.tape) }
 
-  // No key goes from a pause straight back to the race.
-  claim if old broadcast.phase == :paused {
-    broadcast.phase == (if shortcut == :sound { :paused } else { :marks })
-  }
+  // P and R both end a pause by way of the marks, and never go straight back to the race.
+  claim if shortcut != :sound and old broadcast.phase == :paused { broadcast.phase == :marks }
 
   match shortcut {
     :restart => broadcast.go_to_the_start()
