@@ -1,5 +1,5 @@
 import ../rules/highlights
-import ../rules/pointers { Jump, Move, record, record_jump, smoothly }
+import ../rules/pointers { Jump, Move, record, record_jump, record_with_height, smoothly }
 import ../rules/tape { Tape }
 import ./chalk
 import ./lure_figure { point_of }
@@ -81,4 +81,23 @@ test "every shot shows the pair, the trail, its ring and its marks, whenever the
 
 test "so it does however the pointer wanders over the picture" (moves: List<Move>) {
   expect_nothing_hidden_in_any_shot(record_wandering(moves), screens[each(0..screens.size)])
+}
+
+test "so it does when the pointer has been to every limit, and she then runs off at top speed" {
+  corners = [(-530, -235), (-530, 375), (550, 375), (550, -235)]
+  tape = record_with_height(
+    tick => if tick < 1500 and tick >= 80 {
+      smoothly(tick - 80)
+    } else {
+      corners[min(tick / 40, 3)].0
+    },
+    tick => corners[min(tick / 40, 3)].1,
+  )
+  expect not tape.latest().player().rope.is_held()
+  expect_nothing_hidden_in_any_shot(tape, screens[each(0..screens.size)])
+}
+
+test "a window whose panels leave no room keeps the live picture" {
+  (tape, screen) = (record(smoothly), Screen { ..screens[3], desk: screens[3].whole() })
+  expect shot(tape, [], screen, 0.0) == Camera.tracking(screen.size, 0.0)
 }

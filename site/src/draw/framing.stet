@@ -7,13 +7,13 @@ import ./plane { xy }
 // when the picture shrinks, as a line of chalk does.
 pub data Subject { area: Area, margin: Area = Area(0.0, 0.0, 0.0, 0.0) }
 
-// A window that needs a smaller picture than this is too small to be helped.
-const least_zoom = 0.04
+// A window that needs fewer pixels than this to the meter is too small to be helped.
+const least_scale = 2.0
 
 // Changes the picture as little as will bring every subject inside `room`.
 pub fn fit(camera: Camera, subjects: [Subject], room: Area) -> Camera {
   zoom = zoom_for(subjects, room)
-  if zoom < least_zoom { return camera }
+  if zoom * camera.scale < least_scale { return camera }
   var shift = xy(camera.axis, camera.ground) * (1.0 - zoom)
   for subject in subjects {
     Subject { area, margin } = subject
