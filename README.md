@@ -47,7 +47,8 @@ return to where it was. The browser keeps your best time. A stored one under 10.
 - The chalk trail is measured from the goat, so it has the shape that your hand drew on the screen.
 - Each shot of the replay is shrunk or shifted just enough to keep the trail, its ring, its numbered
   marks, Madam Speaker and Kerwin between the graphics and the desk. So if she runs off without him,
-  the camera pulls back. This needs a window of at least 568 by 320 pixels, or 320 by 568 upright.
+  the camera pulls back. This needs a window of at least 568 by 320 pixels, or 320 by 568 upright. In
+  a smaller one, the panels may cover chalk.
 - Her thought bubble moves out of the way of every runner and panel. It's left out while they leave
   it no room, and lies under the trail if it can't avoid that.
 - The ring and the chalk stop 5.5 meters ahead of her nose, 5.3 behind it, 3.75 above and 2.35 below.
@@ -64,20 +65,24 @@ says what a picture looks like.
 | Feet and hooves don't skate | One that's on the grass for two ticks running is on the same spot, and one that's off it is at least 2 centimeters up. Once it lands it stays for at least 2 ticks, and once it lifts, for at least 10. | That feet do come down, are picked well up, and stay down while the runner passes over them. That they neither slide nor skim between ticks in slow motion, and that the drawn legs reach them. |
 | You reach him only through her | Two pointers that take her to the same spot in a tick leave him, his feet and the rope the same. Neither of them ever runs backward. | That she follows the pointer, that a steady pull opens his stride, and that a dawdle makes her stare. |
 | The rope pulls only when taut | It pulls only while it's held and his fist is further from her collar, measured over the ground, than the length that's out. It never pushes, and lost rope never comes back. Without a pull, she runs as if it weren't there, and he can't gain speed beyond his own best. | That a pull does take him past his best. That the rope is drawn straight when it pulls, and sags when it's slack. |
-| A finish counts only while he holds the rope | Crossing the line is a finish exactly when he holds it at the end of that tick, and a verdict never changes. The count of inches is 0 exactly when the rope is gone. The official result keeps every verdict on the tape, and can't give you a finish after the coverage has ended. No finisher's line of it says "0 in". | That the stewards do stop at 45 seconds, that the result's inches are those at the line, and the close-up's picture. |
+| A finish counts only while he holds the rope | Crossing the line is a finish exactly when he holds it at the end of that tick, and a verdict never changes. The count of inches is 0 exactly when the rope is gone. The official result keeps every verdict on the tape, and can't give you a finish after the coverage has ended. No finisher's line of it says "0 in". | That the result's inches are those at the line, and the close-up's picture. |
+| Nothing after 45.000 seconds is a finish | Neither the tape nor the official result ever gives you a later time. There's a count of the seconds left exactly while you're racing from 35.00 until 45.00, and it's rounded up. You're out of time exactly when you're still racing at 45.00. | That the rivals are all done within 30 seconds, which is what keeps them from a late finish. That the warning, the banner and the analyst's reason are shown. |
 | Times and places are fair | A time falls within the tick in which her nose crossed, at the last millisecond when it wasn't past the line. Only a finish gets a place, which is one more than the number of quicker finishes, and no later finish changes it. The running order has each pair once: finishers by time, then those still racing and then the rest, each by distance. | The words and figures that show these, the gaps, and the result's table, with dead heats. |
 | The rivals run by your rules | All start from rest on the same line, with 36 inches. Each tick moves a rival by the same function as moves you, and its tactic chooses only the lure. | That their tactics make a close race. |
-| The replay shows exactly what happened | The tape has every tick from the start, and none after the race is over. Each frame is what the rules made of the one before and of the recorded pointer, and recording never changes an earlier frame. No two highlights share a tick. | That the replay has the same figures and sampled pixels as were live at instants between ticks: in a snatch at 60 and 144 frames a second, and in a whole race with a stare, a pause and a finish. Pixels are compared only where the replay uses the live camera, and not in its other shots. That the chalk lies where the pointer went, and within every shot. That each highlight can be called up, and the analyst's numbers. |
+| The replay shows exactly what happened | The tape has every tick from the start, and none after the race is over. Each frame is what the rules made of the one before and of the recorded pointer, and recording never changes an earlier frame. No two highlights share a tick. | That the replay has the same figures and sampled pixels as were live at instants between ticks: in a snatch at 60 and 144 frames a second, and in a whole race with a stare, a pause and a finish. Pixels are compared only where the replay uses the live camera, as it was or shifted, and not where it's shrunk or in its other shots. That shrinking moves every point of the picture alike, and that the chalk lies where the pointer went. That each highlight can be called up, and the analyst's numbers. |
+| The replay hides none of your trail | Nothing. | That the trail, its ring, its marks and your pair are on the screen and clear of the panels, and that her thought covers no runner, for generated races in six windows. That Chromium draws a low trail and a high one clear of the real panels, in five. That a smooth, level race keeps the runners' size. |
 | No goat comes to harm | The rope's pull never exceeds 3 m/s², and she never slows by more than 5 m/s², except to stop from under 15 centimeters a second. She keeps to her lane, at least 1.2 meters from any other goat or jockey. His fist stays at least 1.3 meters behind her collar. | That a loose goat pulls up after the line. |
 
-Three rules are proved of the page itself, by the claims in app.stet, broadcast.stet, replay.stet and
-record_book.stet. These proofs also rest on Stet's model of a page's vars, which is experimental.
+Four rules are proved of the page itself, by the claims in app.stet, broadcast.stet, keys.stet,
+replay.stet and record_book.stet. These proofs also rest on Stet's model of a page's vars, which is
+experimental.
 
 | Rule | Proved | Only tested |
 |-|-|-|
 | A pause and the replay leave the tape alone | Whatever the handler, a tick is recorded only during the live race, and once the page has opened, only going to the start makes a new tape. The functions that pause, resume, play, wind and call up a highlight leave the tape as it was, and the race's clock stands still in a pause. The runners and the chalk are always drawn from that tape, at that clock's instant. | That each button and key calls the right function, that the clock keeps real time, and that the pointer's place on the screen becomes the right lure. |
-| A pause holds, and its end isn't a snatch | Pausing a countdown or an undecided race always pauses it, and moving the pointer can't undo that. Wherever the pointer moves in a countdown, her lead stays as she last had it, or the countdown stops. | That the lead is right in a countdown that a key began, that a countdown does start and finish, and that she then comes gently round to the pointer. One that's left too far ahead still costs rope in the end. |
-| A best time comes only from a finish that counted | The page has one way to save, which is only ever given the time of your own finish on the tape. Noting a time in the book keeps the quicker of it and the old best. | That the time then reaches the browser's storage and is read back, even for a race that you didn't win. That another tab's better time is kept, and that full storage doesn't stop the replay. |
+| A pause holds, and its end isn't a snatch | Pausing a countdown or an undecided race always pauses it, and moving the pointer can't undo that. The commands for P and R both take a pause to the marks, where the race waits for the pointer. Wherever the pointer moves in a countdown, her lead stays as she last had it, or the countdown stops. | That M leaves a pause alone, and a held P counts once. That the lead is right in a countdown that a key began, that a countdown does start and finish, and that she then comes gently round to the pointer. One that's left too far ahead still costs rope in the end. |
+| The replay never cuts in on a race | It begins only once the tape has ended, and if you were still racing, only when the live picture has run to 48 seconds. A race that's out of time can't be paused. | That it does then begin, and that the clock shows 45.00 meanwhile. |
+| A best time comes only from a finish that counted | The page has one way to save, which is only ever given the time of your own finish on the tape, and that's always from 10.000 to 45.000 seconds. A stored best counts exactly when it's in that range. Noting a time in the book keeps the quicker of it and any old best that counts. | That the time then reaches the browser's storage and is read back, even for a race that you didn't win. That another tab's better time is kept, and that full storage doesn't stop the replay. |
 
 The sound's cues are tested, and a race runs with it on, but nobody has yet listened to it.
 
