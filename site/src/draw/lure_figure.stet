@@ -30,12 +30,8 @@ pub fn trail(camera: Camera, nose: F64, tape: Tape, time: F64) -> List<Point> {
 }
 
 pub fn lure_at(camera: Camera, nose: F64, point: Point) -> Lure {
-  kept_in_view(exact_lure_at(camera, nose, point))
-}
-
-fn exact_lure_at(camera: Camera, nose: F64, point: Point) -> Lure {
   offset = (point - point_of(camera, nose, Lure {})) / camera.scale
-  Lure { lead: from_meters(offset.x), height: from_meters(-offset.y) }
+  kept_in_view(Lure { lead: from_meters(offset.x), height: from_meters(-offset.y) })
 }
 
 // The live camera shows this much in a window of any shape, so a mark can always be reached.
@@ -44,12 +40,6 @@ pub fn kept_in_view(lure: Lure) -> Lure {
     lead: lure.lead.clamp(-530 * centimeter, 550 * centimeter),
     height: lure.height.clamp(-235 * centimeter, 375 * centimeter),
   }
-}
-
-// Whether the live camera ever draws a lure at this point of the picture.
-pub fn is_in_view(size: Point, point: Point) -> Bool {
-  lure = exact_lure_at(Camera.tracking(size, 0.0), 0.0, point)
-  lure == kept_in_view(lure)
 }
 
 fn mark_radius(camera: Camera) -> F64 { max(0.42 * camera.scale, 26.0) }
