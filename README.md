@@ -2,7 +2,8 @@
 
 Live coverage of a goat racing final at Buccoo, Tobago. Madam Speaker follows your pointer. Her
 jockey, Kerwin Baptiste, follows her on a rope, with 36 inches of it to spare. Get them both over
-the line before three rival pairs, and then see your pointer's trail chalked over the replay.
+the line before three rival pairs, and then see your pointer's trail chalked over the replay. Run a
+single race, or the Easter Championship, which is three races on one rope.
 
 It's a web page in Stet, drawn on a 2D canvas. Stet's pages are experimental, and this one has been
 tried only in Chromium. The goats, jockeys and sponsors are invented.
@@ -27,7 +28,30 @@ A finger works too, and so do the arrow keys. P pauses and resumes, R restarts, 
 sound on or off. They work in the pause and the result too, except that P does nothing in the result.
 The race pauses if you switch to another window, and once it's resumed, waits for the pointer to
 return to where it was. The browser keeps your best time. A stored one under 10.000 seconds or over
-45.000 counts as none, and the next finish replaces it.
+45.000 counts as none, and the next finish replaces it. The pause and the result both lead back to
+the title card. In the replay, the chalk is red wherever the rope was sliding.
+
+## The Easter Championship
+
+The same pairs run three furlongs: the Opener, which is the single race, then the Wet and the Final.
+
+- **One rope.** Each pair starts the Opener with 36 inches, and each later race with exactly what it
+  had at the line, or when time ran out. The stewards make a shorter or lost rope up to 12 inches.
+  The running order shows everyone's inches.
+- **Soft ground.** The Wet and the Final each have a patch 20 yards long, which begins at a whole
+  yard from 120 to 180. While a jockey's fist is over it, the best that he can do for himself is
+  2 m/s² less, so ease back. Goats don't mind it. Her last 40 yards to it are counted down. A race
+  with a patch can't set a best time.
+- **Rivals** run harder in the Final, gamble their rope, and sometimes lose it.
+- **Points** are 5, 3, 2 and 1, and none without a finish. Pairs who share a place each get its
+  points. Level totals share a position until the Final. Then the better place in the Final settles
+  them, a finish beats none, and pairs still level share. Only the title makes anyone champions, and
+  the title card counts yours, shared ones too.
+- **Counting.** Until your race is decided, R or a reload runs it again, with the same ropes, patch
+  and rivals' form. From that instant it counts, with every rival's outcome. R and "Next race" then
+  go on, and after the Final they begin a new championship. The browser keeps your progress, for
+  "Continue" or "Start over". A race that another tab has counted doesn't count again. Stored
+  progress that breaks these rules counts as none. Single races never touch the championship.
 
 ## Where the brief was silent
 
