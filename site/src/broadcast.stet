@@ -8,6 +8,7 @@ import ./rules/commentary { Commentary }
 import ./rules/goat { Lure }
 import ./rules/race { run_out, time_limit }
 import ./rules/tape { Tape, continues }
+import ./rules/terms { Terms }
 import ./rules/units { centimeter, from_meters, second }
 import ./sound
 
@@ -43,12 +44,12 @@ pub live beats_to_start = (@seconds_to_start / seconds_a_beat).ceil().to_int_cla
 tested claim if @phase == :countdown { @pointer.lead == @tape.latest().pointer.lead }
 
 // What's shown behind the title card.
-fn line_up() -> Tape { Tape(0, starting_mark) }
+fn line_up() -> Tape { Tape(Terms {}, starting_mark) }
 
 pub fn go_to_the_start() {
   claim @tape.frames.size == 1 and @time == 0.0 and @phase == :marks
 
-  @tape = Tape(Random.below(1_000_000), starting_mark)
+  @tape = Tape(Terms { form: Random.below(1_000_000) }, starting_mark)
   @time = 0.0
   @commentary = Commentary {}
   take_marks()

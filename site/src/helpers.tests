@@ -1,4 +1,5 @@
 import test_tabs { BrowserTab, css, open_blank_tab, wait }
+import ./rules/pointers { in_small_steps }
 
 pub const picture = css(".picture")
 
@@ -31,12 +32,7 @@ pub fn ring_color(tab: BrowserTab, centimeters: Int) -> (Int, Int, Int) {
 
 pub fn text_of(tab: BrowserTab, selector: Str) -> Text { tab.texts(css(selector)).join(" | ") }
 
-// The lead that `lead_smoothly` gives at each tick.
-pub fn in_small_steps(tick: Int) -> Int {
-  if tick < 400 { 70 + 28 * (tick / 50) } else { min(248 + 12 * (tick / 100), 410) }
-}
-
-// The height that it gives at each tick, which reaches `height` after four seconds.
+// The height that `lead_smoothly` gives at each tick, which reaches `height` after four seconds.
 pub fn on_the_way_to(height: Int, tick: Int) -> Int { height * min(tick / 50, 8) / 8 }
 
 // Draws the pointer ahead from the start of a race.

@@ -3,9 +3,9 @@
 import test_tabs { BrowserTab, css, wait }
 import ./draw/plane { xy }
 import ./draw/shots { extremities, is_plain_to_see }
-import ./helpers { in_small_steps, lead_smoothly, on_the_way_to, picture, start_race, text_of }
+import ./helpers { lead_smoothly, on_the_way_to, picture, start_race, text_of }
 import ./rules/highlights
-import ./rules/pointers { record_with_height }
+import ./rules/pointers { in_small_steps, record_with_height }
 import ./rules/tape { Tape }
 
 with test_tabs

@@ -1,11 +1,9 @@
 // Most page tests have each frame fall on a whole tick. These look between the ticks, as a real
 // screen does. A wait always ends with a frame, so they stop at odd numbers of milliseconds.
 import test_tabs { BrowserTab, TestColor, css, wait }
-import ./helpers {
-  in_small_steps, lead, lose_the_rope, picture, room_for_the_ring, start_race, text_of,
-}
+import ./helpers { lead, lose_the_rope, picture, room_for_the_ring, start_race, text_of }
 import ./rules/figures
-import ./rules/pointers { record }
+import ./rules/pointers { in_small_steps, record }
 
 with test_tabs
 

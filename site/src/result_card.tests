@@ -1,8 +1,6 @@
 import test_tabs { BrowserTab, becomes_true, css, wait }
-import ./helpers {
-  in_small_steps, lead, lead_smoothly, lose_the_rope, picture, start_race, text_of,
-}
-import ./rules/pointers { record }
+import ./helpers { lead, lead_smoothly, lose_the_rope, picture, start_race, text_of }
+import ./rules/pointers { in_small_steps, record }
 
 with test_tabs
 

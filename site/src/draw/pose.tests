@@ -1,5 +1,6 @@
 import ../rules/goat { Lure }
 import ../rules/pointers { Move, record, record_moves, smoothly }
+import ../rules/terms { Terms }
 import ../rules/units { meter }
 
 fn expect_no_skating(tape: Tape, lane: Lane) {
@@ -55,7 +56,7 @@ test "between two ticks, a runner is that part of the way from the one to the ot
 
 // A live picture is drawn from a tape that ends at the next whole tick.
 test "the finished tape gives every pose that was seen live" (moves: List<Move>) {
-  var tape = Tape(1, Lure {}), time = 0.0, seen = List<(F64, Pose)>()
+  var tape = Tape(Terms { form: 1 }, Lure {}), time = 0.0, seen = List<(F64, Pose)>()
   frames_a_second = each(60.0, 144.0)
   for move in moves {
     for _ in 0..Int(move.ticks) {

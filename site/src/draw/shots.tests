@@ -2,6 +2,7 @@
 import ../rules/goat { Lure }
 import ../rules/pointers { Move }
 import ../rules/tape { Tape }
+import ../rules/terms { Terms }
 import ./area { Area }
 import ./camera { Camera, Place }
 import ./lure_figure { kept_in_view }
@@ -71,7 +72,7 @@ fn seen(camera: Camera, spot: Place, point: Point) -> Point {
 
 // The page never gives the race a pointer that's beyond the ring's limits.
 pub fn record_wandering(moves: [Move]) -> Tape {
-  var tape = Tape(1, Lure {})
+  var tape = Tape(Terms { form: 1 }, Lure {})
   for move in moves {
     for _ in 0..Int(move.ticks) { tape.record(kept_in_view(move.pointer())) }
   }

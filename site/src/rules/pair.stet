@@ -3,11 +3,9 @@ import ./course { Lane, finish_line, leeway, middle_of }
 import ./gait { Gait, keeps_grip }
 import ./goat { Goat, Lure, nose_to_collar, top_speed }
 import ./jockey { Jockey, clearance, solo_speed }
-import ./rope { Rope, starting_tail, whole_rope }
+import ./rope { Rope, Tail, whole_rope, whole_tail }
 import ./styles
-import ./units {
-  Spot, centimeter, distance, inch, meter_per_second, meter_per_second_squared, second,
-}
+import ./units { Spot, centimeter, distance, meter_per_second, meter_per_second_squared, second }
 
 // What the judge has seen. A goat who crosses the line without her jockey is `alone`.
 pub type Verdict = running | finished(milliseconds: Int) | alone
@@ -37,26 +35,28 @@ pub type Pair {
     (@verdict is :finished(_)) == @judged_rope.is_held()
   }
 
-// They're at rest, with her nose on the starting line and 36 inches in his hand.
-pub spec fn is_on_marks(pair: Pair) -> Bool {
+// They're at rest, with her nose on the starting line and `tail` behind his fist. He stands
+// back far enough to leave 6 centimeters of slack.
+pub spec fn is_on_marks(pair: Pair, tail: Int) -> Bool {
   pair.verdict == :running
     and pair.goat.nose.along == 0
     and pair.goat.speed == 0
     and pair.jockey.speed == 0
     and pair.jockey.stride == 0
-    and pair.rope.tail == 36 * inch
+    and pair.rope.tail == tail
+    and pair.rope.stretch() == -6 * centimeter
 }
 
 // A pair on their marks, with her nose on the line and a little slack in the rope.
-pub fn Pair.new(lane: Lane) -> Pair {
-  claim result.lane == lane and is_on_marks(result)
+pub fn Pair.new(lane: Lane, tail: Tail = whole_tail) -> Pair {
+  claim result.lane == lane and is_on_marks(result, tail)
 
   goat = Goat { nose: Spot { along: 0, across: middle_of(lane) } }
-  span = whole_rope - starting_tail - 6 * centimeter
+  span = whole_rope - tail - 6 * centimeter
   jockey = Jockey { fist: Spot { ..goat.nose, along: -nose_to_collar - span } }
   hooves = Gait.standing(goat.nose, styles.of_goat(goat))
   feet = Gait.standing(jockey.fist, styles.of_jockey(jockey))
-  rope = Rope(distance(jockey.fist, goat.collar()))
+  rope = Rope(distance(jockey.fist, goat.collar()), tail: tail)
   Pair { lane, goat, jockey, hooves, feet, rope, verdict: :running, judged_rope: rope }
 }
 

@@ -1,18 +1,33 @@
 import ./goat { Lure }
+import ./race { Race }
 import ./tape { Tape }
+import ./terms { Terms }
 import ./units { centimeter }
 
 // Records a whole race. For each tick, `lead` says how many centimeters ahead the pointer is.
 pub fn record(lead: fn(Int) -> Int) -> Tape { record_with_height(lead, _ => 0) }
 
 pub fn record_with_height(lead: fn(Int) -> Int, height: fn(Int) -> Int) -> Tape {
-  var tape = Tape(1, Lure {})
+  var tape = Tape(Terms { form: 1 }, Lure {})
   while not tape.latest().is_over() {
     tick = tape.latest().tick
     tape.record(Lure { lead: lead(tick) * centimeter, height: height(tick) * centimeter })
   }
 
   tape
+}
+
+// Records a race on these terms. `lead` sees the latest frame, as a player does.
+pub fn record_on(terms: Terms, lead: fn(Race) -> Int) -> Tape {
+  var tape = Tape(terms, Lure {})
+  while not tape.latest().is_over() { tape.record(Lure { lead: lead(tape.latest()) * centimeter }) }
+
+  tape
+}
+
+// A hand that moves twice a second at most. It finishes in 19.214 seconds with the whole tail.
+pub fn in_small_steps(tick: Int) -> Int {
+  if tick < 400 { 70 + 28 * (tick / 50) } else { min(248 + 12 * (tick / 100), 410) }
 }
 
 // This finishes in 18.506 seconds with the whole tail.
@@ -27,7 +42,7 @@ pub fn Move.pointer(self) -> Lure {
 
 pub fn record_moves(moves: [Move]) -> Tape {
   // Other moves meet other rivals.
-  var tape = Tape(moves.sum(move => Int(move.ticks)), Lure {})
+  var tape = Tape(Terms { form: moves.sum(move => Int(move.ticks)) }, Lure {})
   for move in moves {
     for _ in 0..Int(move.ticks) { tape.record(move.pointer()) }
   }

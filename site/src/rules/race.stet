@@ -4,6 +4,7 @@ import ./gait { keeps_grip }
 import ./goat { Lure, top_speed }
 import ./pair { Pair, is_on_marks }
 import ./tactics { Tactic }
+import ./terms { Terms }
 import ./units { centimeter, second }
 
 // The stewards won't wait any longer than this.
@@ -15,6 +16,7 @@ pub const run_out = 3 * second
 pub const player_lane = 0
 
 pub type Race {
+  pub readonly terms: Terms,
   pub readonly tick: Int,
   pub readonly pairs: List<Pair>,
   // Where the player's pointer was during the latest tick.
@@ -24,6 +26,10 @@ pub type Race {
 }
   claim @pairs.size == lane_count and every lane in 0..lane_count { @pairs[lane].lane == lane }
   claim @tick >= 0
+  // Nobody has more rope than he started with, now or at the line.
+  claim every lane in 0..lane_count {
+    @pairs[lane].rope.tail <= @pairs[lane].judged_rope.tail <= @terms.tails[lane]
+  }
   // Nobody has a time that the clock hasn't reached.
   claim every pair in @pairs {
     if pair.verdict is :finished(time) { 0 <= time <= 10 * @tick }
@@ -36,11 +42,12 @@ pub type Race {
   // Only the stewards can end a race that the player could still finish, and not before 45 seconds.
   claim if @pairs[player_lane].is_racing() { @last_tick == 45 * second }
 
-pub fn Race.new(pointer: Lure) -> Race {
-  claim result.tick == 0 and every pair in result.pairs { is_on_marks(pair) }
+pub fn Race.new(terms: Terms, pointer: Lure) -> Race {
+  claim result.tick == 0 and result.terms == terms
+  claim every lane in 0..lane_count { is_on_marks(result.pairs[lane], terms.tails[lane]) }
 
-  pairs = List.filled_by(lane_count, lane => Pair(lane))
-  Race { tick: 0, pairs, pointer, last_tick: time_limit }
+  pairs = List.filled_by(lane_count, lane => Pair(lane, tail: terms.tails[lane]))
+  Race { terms, tick: 0, pairs, pointer, last_tick: time_limit }
 }
 
 pub fn Race.player(self) -> read Pair { @pairs[player_lane] }
@@ -58,7 +65,7 @@ pub fn Race.is_decided(self) -> Bool { not @player().is_racing() or @is_out_of_t
 
 // The race one tick later. The rival in lane 1 has the first tactic, and so on.
 pub fn Race.next(self, pointer: Lure, tactics: [Tactic]) -> Race {
-  claim result.tick == @tick + 1 and result.pointer == pointer
+  claim result.tick == @tick + 1 and result.pointer == pointer and result.terms == @terms
   claim identical(result.player(), @player().next(pointer, @tick))
 
   // A rival's tactic chooses only the lure. The rest is done by the same rules as the player's.
@@ -94,7 +101,7 @@ pub fn Race.next(self, pointer: Lure, tactics: [Tactic]) -> Race {
   pairs = @pairs.map(pair => pair.next(@lure_for(pair, pointer, tactics), @tick))
   is_decided = @player().is_racing() and not pairs[player_lane].is_racing()
   last_tick = if is_decided { @tick + 1 + run_out } else { @last_tick }
-  Race { tick: @tick + 1, pairs, pointer, last_tick }
+  Race { terms: @terms, tick: @tick + 1, pairs, pointer, last_tick }
 }
 
 fn Race.lure_for(self, pair: Pair, pointer: Lure, tactics: [Tactic]) -> Lure {

@@ -4,7 +4,7 @@ import ./result
 
 fn run(seed: Int, lead: fn(Int) -> Int) -> Race {
   rivals = tactics.draw(seed)
-  var race = Race(Lure {})
+  var race = Race(Terms { form: seed }, Lure {})
   while not race.is_over() {
     race = race.next(Lure { lead: lead(race.tick) * centimeter }, rivals)
   }
@@ -61,7 +61,7 @@ fn with_handicaps(handicaps: [Int]) -> Race {
     pair
   })
 
-  Race { tick: 1900, pairs, pointer: Lure {}, last_tick: 2151 }
+  Race { terms: Terms {}, tick: 1900, pairs, pointer: Lure {}, last_tick: 2151 }
 }
 
 fn placings(handicaps: [Int]) -> Text {

@@ -3,11 +3,15 @@
 import ./units { centimeter, foot, inch, meter_per_second_squared }
 
 pub const whole_rope = 11 * foot
-pub const starting_tail = 36 * inch
+pub const whole_tail = 36 * inch
+pub const shortest_tail = 12 * inch
 pub const give = 6 * centimeter
 
 // The hardest pull that a fist can hold.
 pub const grip = 3 * meter_per_second_squared
+
+// What a jockey can start a race with behind his fist.
+pub type Tail = Int where shortest_tail <= it <= whole_tail
 
 pub type Rope {
   // What's left behind the fist.
@@ -20,7 +24,7 @@ pub type Rope {
   // How many ticks ago it was dropped.
   pub readonly loose_for: Int = 0,
 }
-  claim 0 <= @tail <= starting_tail and @slip >= 0
+  claim 0 <= @tail <= whole_tail and @slip >= 0
   // The rope pulls only when it's held and taut.
   claim if @pull != 0 { @tail > 0 and @span > whole_rope - @tail }
   // It never pushes, and never tugs at a collar harder than a fist can grip.
@@ -28,8 +32,8 @@ pub type Rope {
   // Nobody holds a rope from further off than it reaches.
   claim if @tail > 0 { @span <= whole_rope - @tail + give }
 
-pub fn Rope.new(span: Int) -> Rope {
-  Rope { tail: starting_tail, span: 0, pull: 0, slip: 0 }.drawn_to(span)
+pub fn Rope.new(span: Int, tail: Tail = whole_tail) -> Rope {
+  Rope { tail, span: 0, pull: 0, slip: 0 }.drawn_to(span)
 }
 
 pub fn Rope.is_held(self) -> Bool { @tail > 0 }

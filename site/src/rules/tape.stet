@@ -2,11 +2,12 @@
 import ./goat { Lure }
 import ./race { Race, is_in_time, keeps_result }
 import ./tactics { Tactic }
+import ./terms { Terms }
 
 pub type Tape { pub readonly frames: List<Race>, tactics: List<Tactic> }
   claim @frames.size > 0 and every tick, frame in @frames { frame.tick == tick }
   // It begins at the start, and nothing is added once the race is over.
-  claim identical(@frames[0], Race(@frames[0].pointer))
+  claim identical(@frames[0], Race(@frames[0].terms, @frames[0].pointer))
   claim every tick in 0..@frames.size - 1 { not @frames[tick].is_over() }
   // Each frame is what the rules make of the one before it, and of the pointer that it shows.
   claim every tick in 1..@frames.size {
@@ -15,8 +16,8 @@ pub type Tape { pub readonly frames: List<Race>, tactics: List<Tactic> }
   // The player never has a time of more than 45 seconds.
   claim every frame in @frames { is_in_time(frame.player()) }
 
-pub fn Tape.new(seed: Int, pointer: Lure) -> Tape {
-  Tape { frames: [Race(pointer)], tactics: tactics.draw(seed) }
+pub fn Tape.new(terms: Terms, pointer: Lure) -> Tape {
+  Tape { frames: [Race(terms, pointer)], tactics: tactics.draw(terms.form) }
 }
 
 pub fn Tape.latest(self) -> read Race { @frames[@frames.size - 1] }
