@@ -41,6 +41,9 @@ claim before replay.begin() {
 claim never uses Storage.set except [record_book.save]
 claim before record_book.save(time) { broadcast.tape.latest().player().verdict == :finished(time) }
 
+// A race with soft ground never sets a best time.
+claim before record_book.save(_) { broadcast.tape.latest().terms.patch is none }
+
 // No real finish is a time that the record book would throw out.
 claim before record_book.save(time) { 10_000 <= time <= 45_000 }
 

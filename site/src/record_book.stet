@@ -10,7 +10,9 @@ Book is Json
 live book = storage.slot("record-book", Book {})
 pub live best = @book.value.best()
 
+// Only a race without soft ground can set a best time.
 pub fn enter(race: Race) {
+  if race.terms.patch is not none { return }
   time = standings.time_of(race.player()) else return
   if @best is some(best) and best <= time { return }
   save(time)

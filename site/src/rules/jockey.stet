@@ -1,6 +1,7 @@
 // A jockey knows nothing of the lure. He runs after his goat, and the rope does the rest.
 import ./goat { Goat }
 import ./rope { Rope, grip }
+import ./soft_ground { Patch, is_soft }
 import ./units { Share, Spot, centimeter, full, meter_per_second, meter_per_second_squared, second }
 
 // The fastest that he can run by himself.
@@ -10,6 +11,7 @@ pub const solo_speed = 9 * meter_per_second
 pub const clearance = 130 * centimeter
 
 const hardest_stop = 8 * meter_per_second_squared
+const soft_ground_cost = 2 * meter_per_second_squared
 
 pub data Jockey {
   fist: Spot,
@@ -19,10 +21,10 @@ pub data Jockey {
 }
 
 // The jockey one tick later, given where his goat has just got to.
-pub fn Jockey.follow(self, goat: Goat, rope: Rope) -> Jockey {
+pub fn Jockey.follow(self, goat: Goat, rope: Rope, patch: Patch?) -> Jockey {
   claim 0 <= result.speed <= max(@speed, solo_speed) + rope.pull
 
-  push = min(@wanted_push(goat, rope), @best_push())
+  push = min(@wanted_push(goat, rope), @best_push(patch))
   room = goat.collar().along - clearance - @fist.along
   speed = max(min(@speed + push + rope.pull, room), 0)
   veer = ((goat.nose.across - @fist.across) / 25).clamp(-speed / 8, speed / 8)
@@ -40,9 +42,18 @@ fn Jockey.wanted_push(self, goat: Goat, rope: Rope) -> Int {
   max(to_keep_up, -hardest_stop)
 }
 
+// The best that he can do for himself, on the ground that his fist is over.
+pub fn Jockey.best_push(self, patch: Patch?) -> Int {
+  claim result
+    == @push_on_firm_ground()
+      - (if is_soft(patch, @fist) { 2 * meter_per_second_squared } else { 0 })
+
+  @push_on_firm_ground() - (if is_soft(patch, @fist) { soft_ground_cost } else { 0 })
+}
+
 // His legs give less the faster he goes. Past his own top speed they hold him back, and less so
 // the further his stride has opened.
-pub fn Jockey.best_push(self) -> Int {
+fn Jockey.push_on_firm_ground(self) -> Int {
   claim @speed + result <= max(@speed, solo_speed)
 
   if @speed <= solo_speed { return (solo_speed - @speed) / 220 }

@@ -4,6 +4,7 @@ import ./gait { Gait, keeps_grip }
 import ./goat { Goat, Lure, nose_to_collar, top_speed }
 import ./jockey { Jockey, clearance, solo_speed }
 import ./rope { Rope, Tail, whole_rope, whole_tail }
+import ./soft_ground { Patch, is_soft }
 import ./styles
 import ./units { Spot, centimeter, distance, meter_per_second, meter_per_second_squared, second }
 
@@ -68,7 +69,7 @@ pub fn Pair.is_racing(self) -> Bool {
 }
 
 // The pair at the end of the tick that starts at `tick`.
-pub fn Pair.next(self, lure: Lure, tick: Int) -> Pair {
+pub fn Pair.next(self, lure: Lure, tick: Int, patch: Patch?) -> Pair {
   spec step = result.goat.nose.along - @goat.nose.along
   spec crosses = @goat.nose.along < finish_line <= result.goat.nose.along
 
@@ -105,7 +106,7 @@ pub fn Pair.next(self, lure: Lure, tick: Int) -> Pair {
   // Past the line, she has nothing more to chase.
   chased = if @verdict == :running { lure } else { Lure {} }
   goat = @goat.chase(chased, @load(), middle_of(@lane))
-  jockey = @jockey.follow(goat, @rope)
+  jockey = @jockey.follow(goat, @rope, patch)
   rope = @rope.drawn_to(distance(jockey.fist, goat.collar()))
   hooves = @hooves.next(goat.nose, goat.speed, styles.of_goat(goat))
   feet = @feet.next(jockey.fist, jockey.speed, styles.of_jockey(jockey))
@@ -131,22 +132,39 @@ fn Pair.judge(self, goat: Goat, rope: Rope, tick: Int) -> Verdict {
 
 // The lure reaches him only through her. If two lures take her to the same spot, then neither he
 // nor the rope can tell them apart.
-pub proof fn reached_only_through_the_goat(pair: Pair, lure: Lure, other_lure: Lure, tick: Int) {
-  claim if pair.next(lure, tick) returns one and pair.next(other_lure, tick) returns other {
+pub proof fn reached_only_through_the_goat(
+  pair: Pair,
+  lure: Lure,
+  other_lure: Lure,
+  tick: Int,
+  patch: Patch?,
+) {
+  claim if pair.next(lure, tick, patch) returns one
+      and pair.next(other_lure, tick, patch) returns other {
     if one.goat.nose == other.goat.nose {
       one.jockey == other.jockey and one.rope == other.rope and identical(one.feet, other.feet)
     }
   }
 }
 
+// Goats don't mind soft ground, and a jockey minds it only while his fist is over it.
+pub proof fn only_a_jockey_on_it_feels_the_patch(pair: Pair, lure: Lure, tick: Int, patch: Patch) {
+  claim if pair.next(lure, tick, patch) returns wet and pair.next(lure, tick, none) returns dry {
+    wet.goat == dry.goat
+      and dry.jockey.speed - 2 * meter_per_second_squared <= wet.jockey.speed <= dry.jockey.speed
+      and (is_soft(patch, pair.jockey.fist) or wet.jockey == dry.jockey)
+  }
+}
+
 // Wherever the lure is, the rope neither hauls on her neck nor stops her short, and he stays off
 // her heels. The limits are written out, so that they don't follow a change to the constants.
-pub proof fn goat_is_unharmed(pair: Pair, lure: Lure, tick: Int) {
+pub proof fn goat_is_unharmed(pair: Pair, lure: Lure, tick: Int, patch: Patch?) {
   claim pair.rope.pull <= 3 * meter_per_second_squared
   claim pair.goat.collar().along - pair.jockey.fist.along >= 130 * centimeter
 
   // She may stop dead only from a crawl.
-  claim if pair.goat.speed >= meter_per_second * 15 / 100 and pair.next(lure, tick) returns later {
+  claim if pair.goat.speed >= meter_per_second * 15 / 100
+      and pair.next(lure, tick, patch) returns later {
     pair.goat.speed - later.goat.speed <= 5 * meter_per_second_squared
   }
 }

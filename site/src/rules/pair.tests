@@ -5,7 +5,7 @@ import ./units { full, inch, meter, meter_per_second }
 fn run(ticks: Int, lead: fn(Int) -> Int) -> Pair {
   var pair = Pair(0)
   for tick in 0..ticks {
-    pair = pair.next(Lure { lead: lead(tick) * centimeter }, tick)
+    pair = pair.next(Lure { lead: lead(tick) * centimeter }, tick, none)
   }
 
   pair
@@ -49,7 +49,7 @@ test "six seconds at any hopeless pace turn her head, until she's led on" (leads
 test "she veers after a lure that's raised, and he follows her" {
   var pair = Pair(0)
   for tick in 0..4 * second {
-    pair = pair.next(Lure { lead: meter, height: 9 * meter }, tick)
+    pair = pair.next(Lure { lead: meter, height: 9 * meter }, tick, none)
   }
 
   expect (pair.goat.nose.across - 180 * centimeter).abs() < centimeter
@@ -70,7 +70,7 @@ test "a goat who has lost her jockey crosses the line without a finish, and pull
 fn ticks_on_the_grass(take pair: Pair, lead: Int) -> (Int, Int) {
   var his = 0, hers = 0
   for tick in 0..2 * second {
-    pair = pair.next(Lure { lead: lead * centimeter }, tick)
+    pair = pair.next(Lure { lead: lead * centimeter }, tick, none)
     if pair.feet.feet.any(foot => foot.is_down()) { his += 1 }
     if pair.hooves.feet.any(hoof => hoof.is_down()) { hers += 1 }
   }
@@ -87,6 +87,6 @@ test "they always touch the grass at a walk, and at full stride he barely does" 
 test "whenever they stop, every foot comes down and stays there" (ticks: u8) {
   stopped = run(8 * second, tick => if tick < ticks { 150 } else { 0 })
   expect (stopped.feet.feet + stopped.hooves.feet).all(foot => foot.is_down())
-  later = stopped.next(Lure {}, 8 * second)
+  later = stopped.next(Lure {}, 8 * second, none)
   expect later.hooves.feet.map(hoof => hoof.spot) == stopped.hooves.feet.map(hoof => hoof.spot)
 }

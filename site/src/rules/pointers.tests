@@ -30,6 +30,22 @@ pub fn in_small_steps(tick: Int) -> Int {
   if tick < 400 { 70 + 28 * (tick / 50) } else { min(248 + 12 * (tick / 100), 410) }
 }
 
+// Leads in small steps, but 50 centimeters less from when her nose reaches the patch until his fist
+// leaves it, and then makes that up at 20 centimeters a second.
+pub fn record_easing(terms: Terms) -> Tape {
+  var tape = Tape(terms, Lure {}), eased = 0
+  while not tape.latest().is_over() {
+    pair = tape.latest().player()
+    is_crossing = terms.patch is some(patch)
+      and pair.goat.nose.along >= patch.start()
+      and pair.jockey.fist.along < patch.end()
+    eased = if is_crossing { 50 * centimeter } else { max(eased - centimeter / 5, 0) }
+    tape.record(Lure { lead: in_small_steps(tape.latest().tick) * centimeter - eased })
+  }
+
+  tape
+}
+
 // This finishes in 18.506 seconds with the whole tail.
 pub fn smoothly(tick: Int) -> Int { min(60 + tick * 2 / 3, min(260 + tick / 8, 410)) }
 

@@ -66,12 +66,13 @@ pub fn Race.is_decided(self) -> Bool { not @player().is_racing() or @is_out_of_t
 // The race one tick later. The rival in lane 1 has the first tactic, and so on.
 pub fn Race.next(self, pointer: Lure, tactics: [Tactic]) -> Race {
   claim result.tick == @tick + 1 and result.pointer == pointer and result.terms == @terms
-  claim identical(result.player(), @player().next(pointer, @tick))
+  claim identical(result.player(), @player().next(pointer, @tick, @terms.patch))
 
   // A rival's tactic chooses only the lure. The rest is done by the same rules as the player's.
   claim every lane in 1..lane_count {
     rival = @pairs[lane]
-    identical(result.pairs[lane], rival.next(tactics[lane - 1].lure(rival, @player()), @tick))
+    lure = tactics[lane - 1].lure(rival, @player(), @terms.patch)
+    identical(result.pairs[lane], rival.next(lure, @tick, @terms.patch))
   }
 
   // Nobody gets rope back, or is given a finish without the rope.
@@ -98,14 +99,15 @@ pub fn Race.next(self, pointer: Lure, tactics: [Tactic]) -> Race {
       and keeps_grip(@pairs[lane].hooves, result.pairs[lane].hooves)
   }
 
-  pairs = @pairs.map(pair => pair.next(@lure_for(pair, pointer, tactics), @tick))
+  pairs = @pairs.map(pair => pair.next(@lure_for(pair, pointer, tactics), @tick, @terms.patch))
   is_decided = @player().is_racing() and not pairs[player_lane].is_racing()
   last_tick = if is_decided { @tick + 1 + run_out } else { @last_tick }
   Race { terms: @terms, tick: @tick + 1, pairs, pointer, last_tick }
 }
 
 fn Race.lure_for(self, pair: Pair, pointer: Lure, tactics: [Tactic]) -> Lure {
-  if pair.lane == player_lane { pointer } else { tactics[pair.lane - 1].lure(pair, @player()) }
+  if pair.lane == player_lane { return pointer }
+  tactics[pair.lane - 1].lure(pair, @player(), @terms.patch)
 }
 
 // Every verdict stands, and the player can't finish once the coverage has ended.

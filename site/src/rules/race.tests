@@ -55,7 +55,7 @@ fn with_handicaps(handicaps: [Int]) -> Race {
   pairs = List.filled_by(lane_count, lane => {
     var pair = Pair(lane)
     for tick in 0..1851 {
-      pair = pair.next(Lure { lead: smoothly(tick) * centimeter }, tick + handicaps[lane])
+      pair = pair.next(Lure { lead: smoothly(tick) * centimeter }, tick + handicaps[lane], none)
     }
 
     pair

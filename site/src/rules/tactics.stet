@@ -5,6 +5,7 @@ import ./course { finish_line }
 import ./goat { Lure }
 import ./pair { Pair }
 import ./rope { grip }
+import ./soft_ground { Patch }
 import ./units { from_meters, meter, second }
 
 // How much of his grip a jockey means to use at the start and at the line, in percent.
@@ -23,7 +24,7 @@ pub fn draw(seed: Int) -> List<Tactic> {
 
 // A rival digs deeper when the player is ahead, and saves his grip when the player is behind.
 // He pays no heed to a loose goat.
-pub fn Tactic.lure(self, pair: Pair, player: Pair) -> Lure {
+pub fn Tactic.lure(self, pair: Pair, player: Pair, patch: Patch?) -> Lure {
   along = pair.goat.nose.along
   planned = @early + (@late - @early) * along / finish_line
   deficit = if player.rope.is_held() { player.goat.nose.along - along } else { 0 }
@@ -34,7 +35,7 @@ pub fn Tactic.lure(self, pair: Pair, player: Pair) -> Lure {
   pull = grip * min(max(planned + urgency, least), 106) / 100
 
   // She has to want enough speed to carry the rope's load, and to gain on top of that as he does.
-  gain = pair.jockey.best_push() + pull
+  gain = pair.jockey.best_push(patch) + pull
   wanted_speed = pair.jockey.speed + (gain + pull) * second / 3
   wander = (F64(along) / F64(17 * meter) * F64(pair.lane + 1) / 2.0).sin()
   Lure { lead: wanted_speed * 2 * second / 7, height: from_meters(0.7 * wander) }

@@ -1,10 +1,12 @@
 // All that's settled before a race is run. The same terms and the same pointer give the same race.
 import ./course { lane_count }
 import ./rope { Tail, whole_tail }
+import ./soft_ground { Patch }
 
 pub data Terms {
   // The seed of the rivals' tactics.
   form: Int = 0,
   // What each lane's jockey starts with behind his fist.
   tails: [Tail; lane_count] = [whole_tail; lane_count],
+  patch: Patch? = none,
 }
