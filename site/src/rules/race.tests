@@ -3,7 +3,7 @@ import ./standings { place, running_order, time_of }
 import ./result
 
 fn run(seed: Int, lead: fn(Int) -> Int) -> Race {
-  rivals = tactics.draw(seed)
+  rivals = tactics.draw(Terms { form: seed })
   var race = Race(Terms { form: seed }, Lure {})
   while not race.is_over() {
     race = race.next(Lure { lead: lead(race.tick) * centimeter }, rivals)
@@ -28,7 +28,7 @@ test "a dropped rope ends the coverage, and is unplaced though the goat is first
   race = run(1, _ => 550)
   expect race.tick < 6 * second and running_order(race)[3] == 0
   expect race.pairs[1..].all(rival => rival.goat.nose.along < race.player().goat.nose.along)
-  final = race.played_out(tactics.draw(1))
+  final = race.played_out(tactics.draw(Terms { form: 1 }))
   expect final.player().verdict == :alone
   expect running_order(final).map(lane => place(final, lane) else 0) == [1, 2, 3, 0]
 }
@@ -40,7 +40,7 @@ test "the stewards give up on a goat who never starts" {
 
 // The coverage can run on past 45 seconds after a late finish, so no rival may be left by then.
 test "however slowly the player goes, the rivals are done within 30 seconds" (seed: u16, lead: u8) {
-  race = run(seed, _ => lead).played_out(tactics.draw(seed))
+  race = run(seed, _ => lead).played_out(tactics.draw(Terms { form: seed }))
   expect race.pairs[1..].all(rival => not rival.is_racing() and (time_of(rival) else 0) < 30_000)
 }
 

@@ -3,40 +3,66 @@
 import random
 import ./course { finish_line }
 import ./goat { Lure }
+import ./jockey { Jockey }
 import ./pair { Pair }
 import ./rope { grip }
 import ./soft_ground { Patch }
-import ./units { from_meters, meter, second }
+import ./terms { Terms }
+import ./units { from_meters, meter, meter_per_second, second, yard }
 
-// How much of his grip a jockey means to use at the start and at the line, in percent.
-pub data Tactic { early: Int, late: Int }
+// How much of his grip a jockey means to use at the start and at the line, in percent. One who has
+// a `gamble` asks that much of it in the run home, and hopes that his rope will last.
+pub data Tactic { early: Int, late: Int, gamble: Int? = none }
 
-// A front runner, a stayer and a closer, in an order and on a form that the seed decides.
-pub fn draw(seed: Int) -> List<Tactic> {
-  var rng = random.new(seed)
+const run_home = finish_line - 90 * yard
+
+// A front runner, a stayer and a closer, in an order and on a form that the terms decide. In the
+// Final they all run harder, and each gambles more than a fist can hold.
+pub fn draw(terms: Terms) -> List<Tactic> {
+  var rng = random.new(terms.form)
   var tactics = [(88, 22), (55, 50), (32, 78)].map(((early, late)) => {
     Tactic { early: early + rng.below(9), late: late + rng.below(9) }
   })
 
   rng.shuffle(edit tactics)
-  tactics
+  if terms.round != :final { return tactics }
+  tactics.map(usual => Tactic { ..usual, gamble: rng.between(106, 140) })
+}
+
+pub fn Tactic.lure(self, pair: Pair, player: Pair, patch: Patch?) -> Lure {
+  // A loose goat pulls up, more gently than he does, so that he isn't brought up short behind her.
+  if not pair.rope.is_held() {
+    return Lure { lead: lead_at(pair.goat.speed - meter_per_second) }
+  }
+
+  along = pair.goat.nose.along
+  wander = (F64(along) / F64(17 * meter) * F64(pair.lane + 1) / 2.0).sin()
+  Lure {
+    lead: lead_for(@strain(along, player), pair.jockey, patch),
+    height: from_meters(0.7 * wander),
+  }
 }
 
 // A rival digs deeper when the player is ahead, and saves his grip when the player is behind.
 // He pays no heed to a loose goat.
-pub fn Tactic.lure(self, pair: Pair, player: Pair, patch: Patch?) -> Lure {
-  along = pair.goat.nose.along
+fn Tactic.strain(self, along: Int, player: Pair) -> Int {
+  if along >= run_home and @gamble is some(gamble) { return gamble }
   planned = @early + (@late - @early) * along / finish_line
   deficit = if player.rope.is_held() { player.goat.nose.along - along } else { 0 }
   urgency = min(7 * deficit / meter, 22)
 
-  // A clear leader coasts early on, which gives a slow starter someone to catch.
-  least = -14 + 36 * along / finish_line
-  pull = grip * min(max(planned + urgency, least), 106) / 100
-
-  // She has to want enough speed to carry the rope's load, and to gain on top of that as he does.
-  gain = pair.jockey.best_push(patch) + pull
-  wanted_speed = pair.jockey.speed + (gain + pull) * second / 3
-  wander = (F64(along) / F64(17 * meter) * F64(pair.lane + 1) / 2.0).sin()
-  Lure { lead: wanted_speed * 2 * second / 7, height: from_meters(0.7 * wander) }
+  // A clear leader coasts early on, which gives a slow starter someone to catch. One who means to
+  // gamble only eases a little.
+  least = if @gamble is none { -14 + 36 * along / finish_line } else { planned - 14 }
+  min(max(planned + urgency, least), 106)
 }
+
+// The lead that puts `strain` percent of his grip on the rope. She has to want enough speed to
+// carry the rope's load, and to gain on top of that as he does.
+pub fn lead_for(strain: Int, jockey: Jockey, patch: Patch?) -> Int {
+  pull = grip * strain / 100
+  gain = jockey.best_push(patch) + pull
+  lead_at(jockey.speed + (gain + pull) * second / 3)
+}
+
+fn lead_at(wanted_speed: Int) -> Int { wanted_speed * 2 * second / 7 }

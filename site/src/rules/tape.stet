@@ -17,7 +17,7 @@ pub type Tape { pub readonly frames: List<Race>, tactics: List<Tactic> }
   claim every frame in @frames { is_in_time(frame.player()) }
 
 pub fn Tape.new(terms: Terms, pointer: Lure) -> Tape {
-  Tape { frames: [Race(terms, pointer)], tactics: tactics.draw(terms.form) }
+  Tape { frames: [Race(terms, pointer)], tactics: tactics.draw(terms) }
 }
 
 pub fn Tape.latest(self) -> read Race { @frames[@frames.size - 1] }
