@@ -1,5 +1,5 @@
 import ../rules/course { Lane }
-import ../rules/pointers { Move, record, record_moves, smoothly }
+import ../rules/pointers { Move, Outing, record, record_moves, record_outing, smoothly }
 import ../rules/tape { Tape }
 
 // The top of a leg is hidden in her body, which leaves it a few centimeters of play.
@@ -19,4 +19,8 @@ test "her legs reach her hooves through a whole race" {
 
 test "they do however the pointer moves" (moves: List<Move>) {
   expect_legs_reach(record_moves(moves), each(0..4))
+}
+
+test "they do on soft ground, and when a rival pulls up" (outing: Outing, lane: Lane) {
+  expect_legs_reach(record_outing(outing), lane)
 }

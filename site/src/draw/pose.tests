@@ -1,5 +1,5 @@
 import ../rules/goat { Lure }
-import ../rules/pointers { Move, record, record_moves, smoothly }
+import ../rules/pointers { Move, Outing, record, record_moves, record_outing, smoothly }
 import ../rules/terms { Terms }
 import ../rules/units { meter }
 
@@ -27,6 +27,10 @@ test "in slow motion, a foot moves only while it's off the grass" {
 
 test "that's so however the pointer moves" (moves: List<Move>) {
   expect_no_skating(record_moves(moves), each(0..4))
+}
+
+test "it's so on soft ground, with any rope" (outing: Outing, lane: Lane) {
+  expect_no_skating(record_outing(outing), lane)
 }
 
 test "a figure's feet are drawn on their own points of the grass" {

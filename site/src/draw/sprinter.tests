@@ -1,5 +1,5 @@
 import ../rules/course { Lane }
-import ../rules/pointers { Move, record, record_moves, smoothly }
+import ../rules/pointers { Move, Outing, record, record_moves, record_outing, smoothly }
 import ../rules/tape { Tape }
 import ./camera { Camera }
 
@@ -22,4 +22,8 @@ test "his body reaches each planted foot and the rope, through a whole race" {
 
 test "it does however the pointer moves" (moves: List<Move>) {
   expect_feet_and_fist_in_place(record_moves(moves), each(0..4))
+}
+
+test "it does on soft ground, with any rope" (outing: Outing, lane: Lane) {
+  expect_feet_and_fist_in_place(record_outing(outing), lane)
 }

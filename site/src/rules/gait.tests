@@ -1,4 +1,4 @@
-import ./pointers { Move, record, record_moves, smoothly }
+import ./pointers { Move, Outing, record, record_moves, record_outing, smoothly }
 import ./tape { Tape }
 import ./units { second }
 
@@ -49,4 +49,8 @@ test "they do at any pace, from a creep to a bolt" {
 
 test "they do however the pointer moves" (moves: List<Move>) {
   expect_all_to_step(record_moves(moves))
+}
+
+test "they do on soft ground, with any rope" (outing: Outing) {
+  expect_all_to_step(record_outing(outing))
 }

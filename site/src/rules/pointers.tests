@@ -1,5 +1,7 @@
 import ./goat { Lure }
 import ./race { Race }
+import ./rope { Tail }
+import ./soft_ground { FirstYard, Patch }
 import ./tape { Tape }
 import ./terms { Terms }
 import ./units { centimeter }
@@ -72,4 +74,30 @@ pub data Jump { tick: Int where 0 <= it <= 1850, lead: Int where 150 <= it <= 55
 
 pub fn record_jump(jump: Jump) -> Tape {
   record(tick => if tick < jump.tick { smoothly(tick) } else { jump.lead })
+}
+
+// A race of the championship with soft ground, on any ropes. The pointer jumps as it does above,
+// but may also drop back, and so wade through the patch.
+pub data Outing {
+  is_final: Bool,
+  form: u16,
+  tails: [Tail; 4],
+  first_yard: FirstYard,
+  jump_tick: Int where 0 <= it <= 1850,
+  lead: Int where 0 <= it <= 550,
+}
+
+pub fn record_outing(outing: Outing) -> Tape {
+  terms = Terms {
+    round: if outing.is_final { :final } else { :wet },
+    form: outing.form,
+    tails: outing.tails,
+    patch: Patch { first_yard: outing.first_yard },
+  }
+
+  record_on(terms, race => if race.tick < outing.jump_tick {
+    smoothly(race.tick)
+  } else {
+    outing.lead
+  })
 }

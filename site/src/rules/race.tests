@@ -1,4 +1,4 @@
-import ./pointers { smoothly }
+import ./pointers { Outing, record_outing, smoothly }
 import ./standings { place, running_order, time_of }
 import ./result
 
@@ -41,6 +41,11 @@ test "the stewards give up on a goat who never starts" {
 // The coverage can run on past 45 seconds after a late finish, so no rival may be left by then.
 test "however slowly the player goes, the rivals are done within 30 seconds" (seed: u16, lead: u8) {
   race = run(seed, _ => lead).played_out(tactics.draw(Terms { form: seed }))
+  expect race.pairs[1..].all(rival => not rival.is_racing() and (time_of(rival) else 0) < 30_000)
+}
+
+test "so they are on soft ground, and in the Final" (outing: Outing) {
+  race = record_outing(outing).outcome()
   expect race.pairs[1..].all(rival => not rival.is_racing() and (time_of(rival) else 0) < 30_000)
 }
 
