@@ -86,20 +86,23 @@ fn Championship.tail_for(self, lane: Lane) -> Tail {
   max(runs[lane].tail, shortest_tail)
 }
 
+// Whether `now` is `was` with one more result, which gives each pair just what the judge did.
+pub spec fn adds(was: Championship, race: Race, now: Championship) -> Bool {
+  counted = was.results.size
+  (now.seed, now.wet_patch, now.final_patch) == (was.seed, was.wet_patch, was.final_patch)
+    and now.results.size == counted + 1
+    and now.results[..counted] == was.results
+    and every lane in 0..lane_count {
+      (run, pair) = (now.results[counted][lane], race.pairs[lane])
+      run.tail == pair.judged_rope.tail
+        and if pair.verdict is :finished(time) { run.time == time } else { run.time is none }
+    }
+}
+
 // Counts a race that has been played out, if it's the one that comes next.
 pub fn Championship.count(edit self, race: Race) -> Bool {
   claim result == (old @next_terms() == race.terms)
-  claim @seed == old @seed and @wet_patch == old @wet_patch and @final_patch == old @final_patch
-  claim if not result { identical(self, old self) }
-  claim if result {
-    @results.size == old @results.size + 1
-      and @results[..old @results.size] == old @results
-      and every lane in 0..lane_count {
-        (run, pair) = (@results[old @results.size][lane], race.pairs[lane])
-        run.tail == pair.judged_rope.tail
-          and if pair.verdict is :finished(time) { run.time == time } else { run.time is none }
-      }
-  }
+  claim if result { adds(old self, race, self) } else { identical(self, old self) }
 
   if @next_terms() != race.terms { return false }
   pairs = race.pairs

@@ -56,9 +56,9 @@ test "a slow starter gets back to the rivals" {
 }
 
 // A race in which every pair runs alike, but each is timed from its own number of ticks earlier.
-fn with_handicaps(handicaps: [Int]) -> Race {
+pub fn with_handicaps(handicaps: [Int], terms: Terms = Terms {}) -> Race {
   pairs = List.filled_by(lane_count, lane => {
-    var pair = Pair(lane)
+    var pair = Pair(lane, tail: terms.tails[lane])
     for tick in 0..1851 {
       pair = pair.next(Lure { lead: smoothly(tick) * centimeter }, tick + handicaps[lane], none)
     }
@@ -66,7 +66,7 @@ fn with_handicaps(handicaps: [Int]) -> Race {
     pair
   })
 
-  Race { terms: Terms {}, tick: 1900, pairs, pointer: Lure {}, last_tick: 2151 }
+  Race { terms, tick: 1900, pairs, pointer: Lure {}, last_tick: 2151 }
 }
 
 fn placings(handicaps: [Int]) -> Text {
