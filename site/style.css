@@ -79,7 +79,7 @@ button.go:hover { background: #ffe070; }
   right: 4vw;
   display: grid;
   gap: 1em;
-  width: 27em;
+  width: 29em;
   padding: 1.8em 2em;
   border-top: 0.4em solid var(--red);
   translate: 0 -50%;
@@ -90,6 +90,15 @@ button.go:hover { background: #ffe070; }
 .title-card ul { display: grid; gap: 0.4em; color: var(--mist); }
 .title-card strong { color: white; }
 .title-card small { color: var(--mist); font-size: 0.9em; text-align: center; }
+
+.offers { display: grid; grid-template-columns: auto auto; gap: 0.6em; }
+.offers section { display: grid; gap: 0.45em; align-content: start; padding: 0.7em; border-radius: 0.3em; background: #ffffff12; text-align: center; }
+.offers h2 { font: bold 1.15em var(--font-heading); text-transform: uppercase; }
+.offers :is(p, span) { font: 1em var(--font-heading); }
+.offers p { color: var(--mist); }
+.offers section > div { display: flex; gap: 0.4em; }
+.offers button { flex: auto; height: auto; padding: 0.55em 0.6em; font-family: var(--font-heading); font-size: 1.1em; }
+.titles { color: var(--gold); }
 
 /* Announcements */
 

@@ -8,18 +8,19 @@ import ./draw/scene
 import ./graphics { Graphics, LiveCaption, Verdict }
 import ./keys { Shortcut, commands }
 import ./picture { Picture }
+import ./progress
 import ./record_book
 import ./replay
-import ./result_card { BestTime }
 import ./rules/tape { Tape }
 import ./sound
+import ./title_card { TitleCard }
 
 // Whatever handler asks, the tape runs only during the live race: never in a pause or the replay.
 claim never uses Tape.record except [broadcast.record_pointer]
 claim before broadcast.record_pointer() { broadcast.phase == :racing }
 
-// Once the page has opened, only going to the start puts in a new tape.
-claim never uses Tape.new except [broadcast.go_to_the_start, broadcast.line_up]
+// Only going to the start, or to the title card, puts in a new tape.
+claim never uses Tape.new except [broadcast.go_to_the_start_on, broadcast.line_up]
 
 // Live or in the replay, the runners and the chalk are drawn from that one tape.
 claim before scene.draw(tape: drawn, time: instant) {
@@ -37,8 +38,10 @@ claim before replay.begin() {
     and if broadcast.tape.latest().player().is_racing() { broadcast.time >= 4800.0 }
 }
 
-// All that's ever saved is the time of the player's own finish, as it stands on the tape.
-claim never uses Storage.set except [record_book.save]
+// All that's ever saved is a best time, a new championship or a race that counts.
+claim never uses Storage.set except [record_book.save, progress.go_on, progress.start_over, progress.count]
+
+// A best is the time of the player's own finish, as it stands on the tape.
 claim before record_book.save(time) { broadcast.tape.latest().player().verdict == :finished(time) }
 
 // A race with soft ground never sets a best time.
@@ -46,6 +49,13 @@ claim before record_book.save(_) { broadcast.tape.latest().terms.patch is none }
 
 // No real finish is a time that the record book would throw out.
 claim before record_book.save(time) { 10_000 <= time <= 45_000 }
+
+// Only a race of the championship is counted, once it's decided, and as its tape plays out.
+claim before progress.count(race) {
+  broadcast.tape.latest().is_decided()
+    and race.terms.round is not none
+    and identical(race, broadcast.tape.outcome())
+}
 
 view Page() {
   <main
@@ -75,23 +85,6 @@ view Page() {
   </main>
 }
 
-view TitleCard() {
-  <section class="title-card panel">
-    <p class="eyebrow">"Live from Buccoo, Tobago · The Final"</p>
-    <h1>"Keep Up With " <em>"the Goat"</em></h1>
-    <p>
-      "The goat follows your pointer. The jockey follows the goat, with 36 inches of rope to spare. Get them both home first."
-    </p>
-    <ul>
-      <li><strong>"Draw ahead smoothly"</strong> " and his stride opens."</li>
-      <li><strong>"Snatch"</strong> " and the rope slides through his fist."</li>
-      <li><strong>"Dawdle"</strong> " and she finds the camera."</li>
-    </ul>
-    <button class="go" autofocus on.click={broadcast.go_to_the_start()}>"Go to the start"</button>
-    <small>"Use a mouse, a finger or the arrow keys. " <BestTime/></small>
-  </section>
-}
-
 view Paused() {
   claim never uses broadcast.go_to_the_start except [keys.run]
 
@@ -103,6 +96,7 @@ view Paused() {
     <h2>"We’ll be right back"</h2>
     <p>"The race will wait until your pointer is back where you left it."</p>
     <button class="go" on.click={broadcast.take_marks()}>"Resume"</button>
+    <button on.click={broadcast.go_to_the_title_card()}>"Title card"</button>
   </dialog.Dialog>
 }
 
@@ -123,11 +117,12 @@ view Controls() {
 view Control(shortcut: Shortcut, children: view(), ...button) {
   command =
     commands.first_where(listed => listed.id == shortcut) else panic("every shortcut is listed")
+  label = if shortcut == :restart and broadcast.is_going_on { "Next race" } else { command.label }
 
   <button
     class="icon"
-    aria-label={command.label}
-    data-tip={command.label}
+    aria-label={label}
+    data-tip={label}
     data-tip-keys={command.keys.upper_ascii()}
     on.click={keys.run(shortcut)}
     ...

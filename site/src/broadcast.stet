@@ -2,6 +2,7 @@
 import ./draw/camera { Camera }
 import ./draw/lure_figure
 import ./draw/plane { xy }
+import ./progress
 import ./record_book
 import ./replay
 import ./rules/commentary { Commentary }
@@ -38,6 +39,7 @@ var held_arrows = Set<Text>()
 pub live is_leading = @phase is :marks | :countdown | :racing
 pub live shown = @tape.frame_at(@time)
 pub live can_pause = (@phase is :countdown | :racing) and not @tape.latest().is_decided()
+pub live is_going_on = @tape.latest().terms.round is not none and @tape.latest().is_decided()
 pub live beats_to_start = (@seconds_to_start / seconds_a_beat).ceil().to_int_clamped(1, 3)
 
 // However a countdown was reached, it ends with the lead that she last had.
@@ -46,10 +48,27 @@ tested claim if @phase == :countdown { @pointer.lead == @tape.latest().pointer.l
 // What's shown behind the title card.
 fn line_up() -> Tape { Tape(Terms {}, starting_mark) }
 
+pub fn go_to_the_title_card() {
+  @tape = line_up()
+  @time = 0.0
+  @phase = :preview
+}
+
+// This goes to another single race, unless a championship is on the air.
 pub fn go_to_the_start() {
   claim @tape.frames.size == 1 and @time == 0.0 and @phase == :marks
 
-  @tape = Tape(Terms { form: Random.below(1_000_000) }, starting_mark)
+  if @tape.latest().terms.round is not none { return join_the_championship() }
+  go_to_the_start_on(Terms { form: Random.below(1_000_000) })
+}
+
+// The championship's next race stays the same until one has counted.
+pub fn join_the_championship() { go_to_the_start_on(progress.go_on()) }
+
+fn go_to_the_start_on(terms: Terms) {
+  claim @tape.frames.size == 1 and @time == 0.0 and @phase == :marks
+
+  @tape = Tape(terms, starting_mark)
   @time = 0.0
   @commentary = Commentary {}
   take_marks()
@@ -162,6 +181,7 @@ fn is_tick_due() -> Bool {
 fn run_tick() {
   tick = @tape.latest().tick
   record_pointer()
+  if @is_going_on and not @tape.frames[tick].is_decided() { progress.count(@tape.outcome()) }
   @commentary.watch(@tape.latest())
   sound.follow(@tape.frames[tick].player(), @tape.latest().player())
 }

@@ -2,7 +2,7 @@
 import icons { Icon }
 import ./broadcast
 import ./replay
-import ./result_card { ResultCard }
+import ./result_card { RaceAgain, ResultCard }
 
 pub view Desk() {
   <section class="desk panel" aria-label="Replay">
@@ -34,7 +34,7 @@ pub view Desk() {
     </div>
     <div class="next">
       <button on.click={replay.show_result()}>"Result"</button>
-      <button class="go" on.click={broadcast.go_to_the_start()}>"Race again"</button>
+      <RaceAgain/>
     </div>
   </section>
   if replay.shows_result {

@@ -30,7 +30,9 @@ view RunningOrder(race: Race) {
       <span class="bug">
         if broadcast.phase == :replay { "Replay" } else { "Live" }
       </span>
-      <h2>"Buccoo · The Final"</h2>
+      <h2>
+        if race.terms.round is some(round) { "{round.title} · {Int(round) + 1} of 3" } else { "Buccoo · The Final" }
+      </h2>
     </header>
     <ol>
       for lane in standings.running_order(race) {

@@ -1,4 +1,5 @@
 import test_tabs { BrowserTab, css, open_blank_tab, wait }
+import ./rules/placings { stored }
 import ./rules/pointers { in_small_steps }
 
 pub const picture = css(".picture")
@@ -19,9 +20,24 @@ pub fn lead(tab: BrowserTab, centimeters: Int, height: Int = 0) {
 pub fn start_race() -> BrowserTab {
   tab = open_page()
   tab.click("Go to the start")
+  set_off(tab)
+  tab
+}
+
+// Takes the marks, and waits out the countdown.
+pub fn set_off(tab: BrowserTab) {
   wait(500ms)
   lead(tab, 70)
   wait(2.25s)
+}
+
+// Opens the page with a championship under way, in which these were the places so far. Both patches
+// are at 150 yards, and everyone has `inches` of rope.
+pub fn open_after(races: [[Int; 4]], inches: Int = 36) -> BrowserTab {
+  tab = open_page()
+  progress = stored(races).replace("304800", "{inches * 25_400}")
+  tab.store(:local, "championship", "\{\"championship\":{progress}}")
+  tab.reload()
   tab
 }
 

@@ -39,10 +39,17 @@ pub view ResultCard(race: Race, on.close) {
     </data_table.Table>
     <p>"The vet reports four goats in excellent spirits. " <BestTime/></p>
     <footer>
+      <button on.click={broadcast.go_to_the_title_card()}>"Title card"</button>
       <button on.click={on.close()}>"Back to the replay"</button>
-      <button class="go" autofocus on.click={broadcast.go_to_the_start()}>"Race again"</button>
+      <RaceAgain autofocus/>
     </footer>
   </dialog.Dialog>
+}
+
+pub view RaceAgain(...button) {
+  <button class="go" on.click={broadcast.go_to_the_start()} ...>
+    if broadcast.is_going_on { "Next race" } else { "Race again" }
+  </button>
 }
 
 view Finalists(entry: roster.Entry) {

@@ -1,0 +1,135 @@
+import test_tabs { BrowserTab, css, wait }
+import ./helpers { lead, lead_smoothly, open_after, open_page, set_off, text_of }
+import ./rules/placings { stored }
+
+with test_tabs
+
+const in_order = [1, 2, 3, 4]
+
+fn on_air(tab: BrowserTab) -> Text { text_of(tab, ".order h2, [role=timer], .inches") }
+
+// This stops once the rope has gone, and before the replay begins.
+fn snatch(tab: BrowserTab) {
+  set_off(tab)
+  lead(tab, 550)
+  wait(2.5s)
+  expect tab.is_visible("Loose goat!")
+}
+
+test "R and Next race go on once a race is decided, and after the Final they begin again" {
+  set_time_limit(2m)
+  tab = open_page()
+  tab.click("Race for the title")
+  expect on_air(tab) == "The Opener · 1 of 3 | 0.00 | 36 inches left"
+  snatch(tab)
+  tab.press("r")
+  expect on_air(tab) == "The Wet · 2 of 3 | 0.00 | 12 inches left"
+  snatch(tab)
+  tab.click("Next race")
+  expect on_air(tab) == "The Final · 3 of 3 | 0.00 | 12 inches left"
+  snatch(tab)
+  wait(3s)
+  tab.click("Next race")
+  expect on_air(tab) == "The Opener · 1 of 3 | 0.00 | 36 inches left"
+}
+
+test "a championship goes on from race to race though nothing can be saved" {
+  set_time_limit(2m)
+  tab = open_page()
+  tab.set_storage_full(true)
+  tab.click("Race for the title")
+  snatch(tab)
+  tab.press("r")
+  snatch(tab)
+  tab.press("r")
+  expect on_air(tab) == "The Final · 3 of 3 | 0.00 | 12 inches left"
+  expect tab.stored(:local, "championship") is none
+}
+
+fn first_five_seconds(tab: BrowserTab) -> Text {
+  set_off(tab)
+  lead(tab, 240)
+  wait(5s)
+  text_of(tab, ".graphics")
+}
+
+test "until it's decided, R or a reload runs the same race again, and then it counts" {
+  set_time_limit(3m)
+  tab = open_after([in_order])
+  tab.click("Continue")
+  seen = first_five_seconds(tab)
+  expect on_air(tab) == "The Wet · 2 of 3 | 5.00 | 27 inches left"
+  tab.press("r")
+  expect first_five_seconds(tab) == seen
+  tab.reload()
+  tab.click("Continue")
+  expect first_five_seconds(tab) == seen
+
+  tab.press("r")
+  snatch(tab)
+  tab.reload()
+  expect tab.is_visible("Next up: The Final.")
+  tab.click("Continue")
+  expect on_air(tab) == "The Final · 3 of 3 | 0.00 | 12 inches left"
+}
+
+test "the pause and the result lead to the title card, and a single race leaves the championship alone" {
+  set_time_limit(2m)
+  tab = open_after([in_order], inches: 20)
+  tab.click("Continue")
+  set_off(tab)
+  before = tab.stored(:local, "championship")
+  tab.press("p")
+  tab.click("Title card")
+  expect tab.is_visible("Next up: The Wet.") and tab.count(css(".graphics, dialog")) == 0
+
+  // On the title card, R and Enter both go to a single race.
+  tab.press(each("r", "enter"))
+  expect on_air(tab) == "Buccoo · The Final | 0.00 | 36 inches left"
+  snatch(tab)
+  wait(3s)
+  tab.click("Result")
+  tab.click("Title card")
+  expect tab.stored(:local, "championship") == before
+  tab.click("Continue")
+  expect on_air(tab) == "The Wet · 2 of 3 | 0.00 | 20 inches left"
+}
+
+test "Start over draws a new championship, which a reload then continues" {
+  tab = open_after([in_order], inches: 20)
+  tab.click("Start over")
+  expect on_air(tab) == "The Opener · 1 of 3 | 0.00 | 36 inches left"
+  tab.reload()
+  expect tab.is_visible("Next up: The Opener.")
+}
+
+test "an old best is shown with no titles, and with progress that breaks the rules" {
+  tab = open_page()
+  tab.store(:local, "record-book", `{"best_milliseconds":19214}`)
+  tab.reload()
+  expect text_of(tab, ".best, .titles") == "Your best is 19.214 seconds. | No titles yet."
+  for (progress, is_fair) in [
+    (stored([in_order]), true),
+    (stored([in_order, in_order, in_order, in_order]), false),
+    (stored([in_order]).replace("304800", "1016000"), false),
+    (stored([in_order], wet_patch: 300), false),
+  ] {
+    tab.store(:local, "championship", "\{\"championship\":{progress}}")
+    tab.reload()
+    expect tab.is_visible("Continue") == is_fair and tab.is_visible("Race for the title") != is_fair
+    expect text_of(tab, ".best") == "Your best is 19.214 seconds."
+  }
+}
+
+test "the Opener can set a best time, and a race with soft ground can't" {
+  set_time_limit(3m)
+  (races, time, best) = each((0, "19.214", "19.214"), (1, "19.401", "30.000"))
+  tab = open_after([in_order][..races])
+  tab.store(:local, "record-book", `{"best_milliseconds":30000}`)
+  tab.click("Continue")
+  set_off(tab)
+  lead_smoothly(tab, 20)
+  expect text_of(tab, "[role=timer]") == time
+  tab.reload()
+  expect text_of(tab, ".best") == "Your best is {best} seconds."
+}
