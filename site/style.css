@@ -80,7 +80,7 @@ button.go:hover { background: #ffe070; }
   display: grid;
   gap: 1em;
   width: 29em;
-  padding: 1.8em 2em;
+  padding: 1.6em 1.5em;
   border-top: 0.4em solid var(--red);
   translate: 0 -50%;
 }
@@ -91,12 +91,12 @@ button.go:hover { background: #ffe070; }
 .title-card strong { color: white; }
 .title-card small { color: var(--mist); font-size: 0.9em; text-align: center; }
 
-.offers { display: grid; grid-template-columns: auto auto; gap: 0.6em; }
-.offers section { display: grid; gap: 0.45em; align-content: start; padding: 0.7em; border-radius: 0.3em; background: #ffffff12; text-align: center; }
+.offers { display: grid; grid-template-columns: 4fr 5fr; gap: 0.6em; }
+.offers section { display: grid; gap: 0.55em; align-content: start; padding: 0.7em 0.5em; border-radius: 0.3em; background: #ffffff12; text-align: center; }
 .offers h2 { font: bold 1.15em var(--font-heading); text-transform: uppercase; }
 .offers :is(p, span) { font: 1em var(--font-heading); }
 .offers p { color: var(--mist); }
-.offers section > div { display: flex; gap: 0.4em; }
+.offers section > div { display: flex; flex-wrap: wrap; gap: 0.4em; }
 .offers button { flex: auto; height: auto; padding: 0.55em 0.6em; font-family: var(--font-heading); font-size: 1.1em; }
 .titles { color: var(--gold); }
 
@@ -233,7 +233,27 @@ dialog.result { width: 36rem; }
 .result footer { display: flex; flex-wrap: wrap; gap: 0.6em; align-items: center; justify-content: end; margin: 0; }
 .finalists { display: grid; grid-template-columns: auto 1fr; gap: 0 0.5em; align-items: center; }
 .finalists > :last-child { grid-column: 2; color: var(--mist); font-size: 0.9em; }
+.contender { display: flex; gap: 0.4em; align-items: center; }
+.points tr:has(.player) td { color: var(--gold); }
+.points td:nth-child(6) { font-weight: bold; }
+.result .champions { display: flex; gap: 0.6em; align-items: center; padding: 0.45em 0.8em; border-radius: 0.25em; background: var(--gold); color: var(--navy); font: italic bold 1.3em / 1.1 var(--font-heading); }
+.champions svg { flex: none; width: 1.7em; height: 1.7em; }
+.result .uncounted { color: white; font-weight: bold; }
 .best { display: inline-block; color: var(--gold); }
+
+/* In a championship, the table is beside the placings, or under them in a tall window. */
+
+dialog.with-points { width: 58rem; max-width: calc(100% - 0.8rem); max-height: calc(100% - 0.8rem); }
+.with-points :is(th, td) { font-family: var(--font-heading); font-size: 1.1em; }
+.with-points > * { min-width: 0; margin: 0; }
+.with-points .placings { padding: 0; }
+.with-points :is(th, strong) { white-space: normal; }
+
+@media (orientation: landscape) {
+  dialog.with-points { grid-template-columns: minmax(0, 4fr) minmax(0, 5fr); column-gap: 1.5em; }
+  .with-points > :is(.placings, hgroup) { grid-column: 1; }
+  .with-points > :is(.vet, .uncounted, footer) { grid-column: 1 / 3; }
+}
 
 /* A phone on its side */
 
@@ -244,12 +264,15 @@ dialog.result { width: 36rem; }
   .desk { inset: auto 0.5em 0.5em; row-gap: 0; padding-block: 0.3em; }
   dialog.result { gap: 0.5em; padding: 0.7em 1.2em; font-size: 0.8rem; }
   .result :is(th, td) { height: auto; padding-block: 0.25em; }
+  .title-card { right: 1em; gap: 0.5em; padding: 0.7em 1.2em; }
+  .title-card h1 { font-size: 2em; }
+  .title-card em { display: inline; font-size: 1em; }
 }
 
 /* A narrow window has two rows of graphics, and a taller desk. */
 
 @media (orientation: portrait) {
-  .title-card { top: 1em; right: 50%; max-width: calc(100% - 2em); font-size: 1.2em; translate: 50% 0; }
+  .title-card { top: 1em; right: 50%; gap: 0.8em; max-width: calc(100% - 1.5em); padding: 1em; font-size: min(1.2em, 3.6vw); translate: 50% 0; }
   .graphics { grid-template-columns: minmax(0, 15.5em) minmax(0, 21em); justify-content: space-between; }
   .order, .clock, .close-up { width: 100%; }
   .close-up { grid-area: 1 / 2 / 3; }
@@ -261,4 +284,15 @@ dialog.result { width: 36rem; }
   .transport { flex-wrap: wrap; row-gap: 0.1em; }
   .highlights { width: 100%; }
   .next { grid-area: auto; justify-content: space-between; }
+}
+
+/* Two tables fit a phone only without the jockeys' names. */
+
+@media (height < 30rem) or (width < 50rem) {
+  dialog.with-points { gap: 0.5em 1em; padding: 0.6em 0.7em; font-size: 0.8rem; }
+  .with-points h2 { font-size: 1.6em; }
+  .with-points :is(th, td) { height: auto; padding: 0.25em 0.2em; font-size: 1em; }
+  .with-points .finalists > :last-child { display: none; }
+  .with-points .champions { font-size: 1.15em; }
+  .with-points footer button { padding-inline: 0.7em; font-family: var(--font-heading); }
 }

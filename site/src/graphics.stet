@@ -31,7 +31,7 @@ view RunningOrder(race: Race) {
         if broadcast.phase == :replay { "Replay" } else { "Live" }
       </span>
       <h2>
-        if race.terms.round is some(round) { "{round.title} · {Int(round) + 1} of 3" } else { "Buccoo · The Final" }
+        if race.terms.round is some(round) { "{round.title} · {Int(round) + 1}/3" } else { "Buccoo · The Final" }
       </h2>
     </header>
     <ol>

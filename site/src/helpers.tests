@@ -4,6 +4,9 @@ import ./rules/pointers { in_small_steps }
 
 pub const picture = css(".picture")
 
+// The last two are the smallest windows that README.md allows.
+pub const phones = [(844, 390), (390, 800), (568, 320), (320, 568)]
+
 // In a window of this size a pixel is a centimeter, and the goat's nose is at (540, 442).
 pub fn open_page() -> BrowserTab {
   tab = open_blank_tab()

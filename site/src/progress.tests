@@ -20,17 +20,17 @@ test "R and Next race go on once a race is decided, and after the Final they beg
   set_time_limit(2m)
   tab = open_page()
   tab.click("Race for the title")
-  expect on_air(tab) == "The Opener · 1 of 3 | 0.00 | 36 inches left"
+  expect on_air(tab) == "The Opener · 1/3 | 0.00 | 36 inches left"
   snatch(tab)
   tab.press("r")
-  expect on_air(tab) == "The Wet · 2 of 3 | 0.00 | 12 inches left"
+  expect on_air(tab) == "The Wet · 2/3 | 0.00 | 12 inches left"
   snatch(tab)
   tab.click("Next race")
-  expect on_air(tab) == "The Final · 3 of 3 | 0.00 | 12 inches left"
+  expect on_air(tab) == "The Final · 3/3 | 0.00 | 12 inches left"
   snatch(tab)
   wait(3s)
   tab.click("Next race")
-  expect on_air(tab) == "The Opener · 1 of 3 | 0.00 | 36 inches left"
+  expect on_air(tab) == "The Opener · 1/3 | 0.00 | 36 inches left"
 }
 
 test "a championship goes on from race to race though nothing can be saved" {
@@ -42,7 +42,7 @@ test "a championship goes on from race to race though nothing can be saved" {
   tab.press("r")
   snatch(tab)
   tab.press("r")
-  expect on_air(tab) == "The Final · 3 of 3 | 0.00 | 12 inches left"
+  expect on_air(tab) == "The Final · 3/3 | 0.00 | 12 inches left"
   expect tab.stored(:local, "championship") is none
 }
 
@@ -58,7 +58,7 @@ test "until it's decided, R or a reload runs the same race again, and then it co
   tab = open_after([in_order])
   tab.click("Continue")
   seen = first_five_seconds(tab)
-  expect on_air(tab) == "The Wet · 2 of 3 | 5.00 | 27 inches left"
+  expect on_air(tab) == "The Wet · 2/3 | 5.00 | 27 inches left"
   tab.press("r")
   expect first_five_seconds(tab) == seen
   tab.reload()
@@ -70,7 +70,7 @@ test "until it's decided, R or a reload runs the same race again, and then it co
   tab.reload()
   expect tab.is_visible("Next up: The Final.")
   tab.click("Continue")
-  expect on_air(tab) == "The Final · 3 of 3 | 0.00 | 12 inches left"
+  expect on_air(tab) == "The Final · 3/3 | 0.00 | 12 inches left"
 }
 
 test "the pause and the result lead to the title card, and a single race leaves the championship alone" {
@@ -92,13 +92,13 @@ test "the pause and the result lead to the title card, and a single race leaves 
   tab.click("Title card")
   expect tab.stored(:local, "championship") == before
   tab.click("Continue")
-  expect on_air(tab) == "The Wet · 2 of 3 | 0.00 | 20 inches left"
+  expect on_air(tab) == "The Wet · 2/3 | 0.00 | 20 inches left"
 }
 
 test "Start over draws a new championship, which a reload then continues" {
   tab = open_after([in_order], inches: 20)
   tab.click("Start over")
-  expect on_air(tab) == "The Opener · 1 of 3 | 0.00 | 36 inches left"
+  expect on_air(tab) == "The Opener · 1/3 | 0.00 | 36 inches left"
   tab.reload()
   expect tab.is_visible("Next up: The Opener.")
 }

@@ -3,6 +3,8 @@ import widgets/dialog
 import ./broadcast
 import ./graphics { NumberCloth }
 import ./keys
+import ./points_table { Champions, PointsTable }
+import ./progress
 import ./record_book
 import ./rules/figures
 import ./rules/race { Race }
@@ -17,18 +19,21 @@ pub view ResultCard(race: Race, on.close) {
     column("rope", "Rope", sortable: false, numeric: true),
   ]
   live table = data_table.table(result.lines(race), line => "{line.lane}", @columns)
+  live championship = if race.terms.round is none { none } else { progress.after_the_race }
 
   <dialog.Dialog
     aria-label="Official result"
     class="result"
+    class.with-points={@championship is not none}
     on.close={on.close()}
     on.keydown={keys.press(event)}
   >
     <hgroup>
-      <p class="eyebrow">"Official result · One furlong"</p>
+      <p class="eyebrow">"Official result · {race.terms.round?.title else "One furlong"}"</p>
       <h2>{result.headline(race)}</h2>
     </hgroup>
-    <data_table.Table table={@table} label="Placings" cards={false}>
+    if @championship is some(standing) { <Champions championship={standing}/> }
+    <data_table.Table table={@table} label="Placings" class="placings" cards={false}>
       view cell(line, field) {
         if field == "goat" {
           <Finalists entry={roster.in_lane(line.lane)}/>
@@ -37,7 +42,12 @@ pub view ResultCard(race: Race, on.close) {
         }
       }
     </data_table.Table>
-    <p>"The vet reports four goats in excellent spirits. " <BestTime/></p>
+    if @championship is some(standing) { <PointsTable championship={standing}/> }
+    if race.terms.round is not none and not progress.has_counted {
+      <p class="uncounted">"This run doesn’t count, since the championship has moved on in another tab."</p>
+    } else {
+      <p class="vet">"The vet reports four goats in excellent spirits. " <BestTime/></p>
+    }
     <footer>
       <button on.click={broadcast.go_to_the_title_card()}>"Title card"</button>
       <button on.click={on.close()}>"Back to the replay"</button>

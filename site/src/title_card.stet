@@ -17,7 +17,7 @@ pub view TitleCard() {
     <div class="offers">
       <section aria-label="Single race">
         <h2>"Single race"</h2>
-        <p>"One furlong, on a fresh rope."</p>
+        <p>"One furlong, flat out."</p>
         <button class="go" autofocus on.click={broadcast.go_to_the_start()}>"Go to the start"</button>
         <BestTime/>
       </section>

@@ -6,6 +6,7 @@ import ./race { Race, player_lane }
 import ./rope { grip }
 import ./roster
 import ./standings
+import ./terms { Round }
 import ./units { full, second, yard }
 
 pub type Topic =
@@ -23,6 +24,7 @@ pub type Topic =
   | alone
   | out_of_time
   | won
+  | won_round(Round)
   | placed
 
 pub data Commentary { topic: Topic = :off, since: Int = 0 }
@@ -30,7 +32,7 @@ pub data Commentary { topic: Topic = :off, since: Int = 0 }
 pub fn Commentary.watch(edit self, race: Race) {
   topic = topic_of(race)
   is_urgent =
-    topic is :staring | :sliding | :last_inches | :dropped | :alone | :out_of_time | :won | :placed
+    topic is :staring | :sliding | :last_inches | :dropped | :alone | :out_of_time | :won | :won_round(_) | :placed
   if topic != @topic and (is_urgent or race.tick - @since >= @topic.reading_time()) {
     @topic = topic
     @since = race.tick
@@ -46,7 +48,8 @@ fn Topic.reading_time(self) -> Int {
 fn topic_of(race: Race) -> Topic {
   pair = race.player()
   if standings.place(race, player_lane) is some(place) {
-    return if place == 1 { :won } else { :placed }
+    if place > 1 { return :placed }
+    return if race.terms.round is some(round) { :won_round(round) } else { :won }
   }
 
   if pair.verdict == :alone { return :alone }
@@ -91,6 +94,7 @@ pub fn Topic.line(self) -> Text {
     :out_of_time =>
       "The stewards have called time. {jockey} had plenty left, but she had other plans."
     :won => "{jockey} and {goat} are champions of Tobago! Somebody guard the bouquet."
+    :won_round(round) => "{round.title} goes to {jockey} and {goat}! Five points, and a mango."
     :placed => "Home with the rope in his hand. A fine run by {jockey}, and a mango for her."
   }
 }

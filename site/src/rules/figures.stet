@@ -10,8 +10,10 @@ pub fn inches_left(rope: Rope) -> Int {
   claim (result == 0) == not rope.is_held()
   claim (result - 1) * inch < rope.tail <= result * inch
 
-  rope.tail.ceil_div(inch)
+  in_inches(rope.tail)
 }
+
+pub fn in_inches(tail: Int) -> Int { tail.ceil_div(inch) }
 
 pub fn yards_to_go(pair: Pair) -> Int { max(finish_line - pair.goat.nose.along, 0).ceil_div(yard) }
 

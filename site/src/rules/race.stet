@@ -112,7 +112,7 @@ fn Race.lure_for(self, pair: Pair, pointer: Lure, tactics: [Tactic]) -> Lure {
 
 // Every verdict stands, and the player can't finish once the coverage has ended.
 pub spec fn keeps_result(seen: Race, later: Race) -> Bool {
-  every lane in 0..lane_count {
+  later.terms == seen.terms and every lane in 0..lane_count {
     (was, now) = (seen.pairs[lane].verdict, later.pairs[lane].verdict)
     if was != :running {
       now == was

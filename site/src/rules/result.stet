@@ -27,8 +27,11 @@ fn line(race: Race, lane: Lane) -> Line {
 }
 
 pub fn headline(race: Race) -> Text {
+  // Within a championship, only the title makes anyone champions.
+  claim if race.terms.round is not none { result != "Champions!" }
+
   if place(race, player_lane) is some(number) {
-    return if number == 1 { "Champions!" } else { "{ordinal(number)} place" }
+    return if number == 1 and race.terms.round is none { "Champions!" } else { "{ordinal(number)} place" }
   }
 
   if race.player().rope.is_held() { "Out of time" } else { "Loose goat!" }
