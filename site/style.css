@@ -6,6 +6,7 @@
   --navy: #0b1f33;
   --gold: #ffcf1f;
   --red: #da1a35;
+  --water: #7fe3ff;
   --mist: #b4c8da;
   --font-heading: "Arial Narrow", "Liberation Sans Narrow", "Roboto Condensed", sans-serif;
 }
@@ -150,9 +151,13 @@ dialog h2 { font: italic bold 1.9em var(--font-heading); text-transform: upperca
 .order { width: 15.5em; }
 .order header { display: flex; gap: 0.6em; align-items: center; text-transform: uppercase; }
 .order h2 { font: inherit; letter-spacing: 0.03em; }
-.order li { display: flex; gap: 0.5em; align-items: center; padding: 0.22em 0.6em; }
+.order li { display: flex; gap: 0.3em; align-items: center; padding: 0.22em 0.4em; }
 .order .player { background: white; color: var(--navy); }
+.name { overflow: hidden; text-overflow: ellipsis; }
 .gap { margin-left: auto; font-weight: normal; }
+.tail { flex: none; min-width: 1.7em; border-radius: 0.15em; color: var(--gold); text-align: right; }
+.player .tail { color: inherit; }
+.order .slipping { background: var(--red); color: white; }
 
 .bug { padding: 0.35em 0.6em; background: var(--red); letter-spacing: 0.06em; }
 .phase-replay .bug { background: var(--gold); color: var(--navy); }
@@ -164,8 +169,11 @@ dialog h2 { font: italic bold 1.9em var(--font-heading); text-transform: upperca
 .to-go { color: var(--mist); }
 .time-left { margin-top: 0.3em; border-radius: 0.2em; background: var(--red); font-size: 1.25em; }
 
-.course-map { display: grid; gap: 0.1em; margin-top: 0.3em; border-right: 0.2em dotted white; background: #ffffff14; }
+.to-patch { margin: 0.3em -0.4em 0; border-radius: 0.2em; background: var(--water); color: var(--navy); font-size: 1.25em; }
+
+.course-map { position: relative; display: grid; gap: 0.1em; margin-top: 0.3em; border-right: 0.2em dotted white; background: #ffffff14; }
 .course-map span { min-width: 0.2em; height: 0.2em; }
+.patch { position: absolute; inset-block: -0.2em; border-block: 0.2em solid var(--water); background: #7fe3ff90; }
 
 .close-up { position: relative; justify-self: end; width: 21em; border: 0.2em solid white; }
 .close-up canvas { display: block; width: 100%; height: 8.7em; }
@@ -284,6 +292,14 @@ dialog.with-points { width: 58rem; max-width: calc(100% - 0.8rem); max-height: c
   .transport { flex-wrap: wrap; row-gap: 0.1em; }
   .highlights { width: 100%; }
   .next { grid-area: auto; justify-content: space-between; }
+}
+
+/* The narrowest phones take room from the close-up, so that the running order has its inches. */
+
+@media (width < 23rem) {
+  .graphics { inset: 1em 0.4em auto; grid-template-columns: minmax(0, 1.2fr) minmax(0, 1fr); column-gap: 0.3em; }
+  .close-up dl { padding-inline: 0.3em; }
+  .close-up dd { font-size: 1em; }
 }
 
 /* Two tables fit a phone only without the jockeys' names. */

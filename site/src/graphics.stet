@@ -31,15 +31,25 @@ view RunningOrder(race: Race) {
         if broadcast.phase == :replay { "Replay" } else { "Live" }
       </span>
       <h2>
-        if race.terms.round is some(round) { "{round.title} · {Int(round) + 1}/3" } else { "Buccoo · The Final" }
+        if race.terms.round is some(round) {
+          "{round.title} · {Int(round) + 1}/3"
+        } else {
+          "Buccoo · The Final"
+        }
       </h2>
     </header>
     <ol>
       for lane in standings.running_order(race) {
         <li class.player={lane == player_lane}>
           <NumberCloth entry={roster.in_lane(lane)}/>
-          <span>{roster.in_lane(lane).goat}</span>
+          <span class="name">{roster.in_lane(lane).goat}</span>
           <span class="gap">{figures.standing(race, race.pairs[lane])}</span>
+          <span
+            class="tail"
+            class.slipping={race.pairs[lane].is_racing() and race.pairs[lane].rope.is_sliding()}
+          >
+            "{figures.inches_left(race.pairs[lane].judged_rope)}\u{2033}"
+          </span>
         </li>
       }
     </ol>
@@ -57,18 +67,30 @@ view RaceClock(race: Race) {
     <p role="timer">{figures.race_clock(race)}</p>
     <p class="to-go">"{figures.yards_to_go(race.player()).with_noun("yard", "yards")} to go"</p>
     <div class="course-map" aria-hidden="true">
+      if race.terms.patch is some(patch) {
+        <div
+          class="patch"
+          style.left="{percent_of_course(patch.start())}%"
+          style.width="{percent_of_course(patch.end() - patch.start())}%"
+        ></div>
+      }
       for pair in reverse race.pairs key pair.lane {
         <span
-          style.width="{F64(min(1000 * pair.goat.nose.along / finish_line, 1000)) / 10.0}%"
+          style.width="{percent_of_course(pair.goat.nose.along)}%"
           style.background-color={roster.in_lane(pair.lane).silk}
         ></span>
       }
     </div>
+    if figures.yards_to_patch(race) is some(yards) {
+      <p class="to-patch">"Soft in {yards.with_noun("yard", "yards")}"</p>
+    }
     if figures.seconds_left(race) is some(seconds) {
       <p class="time-left">"{seconds.with_noun("second", "seconds")} left"</p>
     }
   </section>
 }
+
+fn percent_of_course(along: Int) -> F64 { F64(min(1000 * along / finish_line, 1000)) / 10.0 }
 
 view CloseUp(pair: Pair) {
   inches = figures.inches_left(pair.rope)

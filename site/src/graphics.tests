@@ -1,5 +1,7 @@
 import test_tabs { BrowserTab, TestColor, css, wait }
-import ./helpers { lead, lead_smoothly, open_page, picture, start_race, text_of }
+import ./helpers {
+  lead, lead_smoothly, open_after, open_page, phones, picture, set_off, start_race, text_of,
+}
 
 with test_tabs
 
@@ -7,10 +9,10 @@ test "on the marks, the graphics show a whole rope and a whole furlong" {
   tab = open_page()
   tab.click("Go to the start")
   expect tab.texts(css(".order li")) == [
-    "1 Madam Speaker Ready",
-    "2 Just Now Ready",
-    "3 No Behaviour Ready",
-    "4 Ate the Evidence Ready",
+    "1 Madam Speaker Ready 36\u{2033}",
+    "2 Just Now Ready 36\u{2033}",
+    "3 No Behaviour Ready 36\u{2033}",
+    "4 Ate the Evidence Ready 36\u{2033}",
   ]
   expect text_of(tab, ".clock p") == "0.00 | 220 yards to go"
   expect text_of(tab, ".inches, .close-up dd") == "36 inches left | Slack | 0% open | 0.0 mph"
@@ -94,4 +96,37 @@ test "a dawdle gets her a camera of her own, until she has something to chase" {
   lead(tab, 90)
   wait(1s)
   expect tab.color_at(picture, 620.0, 280.0) != backdrop
+}
+
+test "the running order shows each pair's own inches, and the map shows where the patch lies" {
+  tab = open_after([[1, 0, 2, 3]], inches: 20)
+  tab.click("Continue")
+  expect text_of(tab, ".tail") == "20\u{2033} | 12\u{2033} | 20\u{2033} | 20\u{2033}"
+  (map, patch) = (tab.bounding_box(css(".course-map")), tab.bounding_box(css(".patch")))
+  expect ((patch.x - map.x) / map.width).is_near(150.0 / 220.0, 0.02)
+  expect (patch.width / map.width).is_near(20.0 / 220.0, 0.02)
+  tab.reload()
+  tab.click("Go to the start")
+  expect tab.count(css(".patch")) == 0
+}
+
+test "her yards to the patch are counted down, and the graphics still fit a phone" {
+  set_time_limit(2m)
+  tab = open_after([[1, 2, 3, 4]])
+  tab.click("Continue")
+  set_off(tab)
+  lead_smoothly(tab, 11)
+  expect text_of(tab, ".to-go, .to-patch") == "119 yards to go"
+  lead(tab, 380)
+  wait(1s)
+  expect text_of(tab, ".to-go, .to-patch") == "106 yards to go | Soft in 36 yards"
+  for (width, height) in phones {
+    tab.resize(width, height)
+    expect not tab.overflows_horizontally(css(".panel, .name"))
+    panels = tab.bounding_boxes(css(".panel"))
+    for i, panel in panels {
+      expect panel.x + panel.width <= F64(width)
+        and not panels[..i].any(other => other.overlaps(panel))
+    }
+  }
 }

@@ -17,6 +17,20 @@ pub fn in_inches(tail: Int) -> Int { tail.ceil_div(inch) }
 
 pub fn yards_to_go(pair: Pair) -> Int { max(finish_line - pair.goat.nose.along, 0).ceil_div(yard) }
 
+// Her last 40 yards to the soft ground are counted down.
+pub fn yards_to_patch(race: Race) -> Int? {
+  spec nose = race.player().goat.nose.along
+  claim (result is not none)
+    == (race.terms.patch is some(wet)
+      and (wet.first_yard - 40) * yard <= nose < wet.first_yard * yard)
+  claim if result is some(left) and race.terms.patch is some(wet) {
+    (left - 1) * yard < wet.first_yard * yard - nose <= left * yard
+  }
+
+  to_go = (try race.terms.patch).start() - race.player().goat.nose.along
+  if 0 < to_go <= 40 * yard { to_go.ceil_div(yard) } else { none }
+}
+
 pub fn mph(speed: Int) -> Text { (F64(speed * second * 3600) / F64(1760 * yard)).to_fixed(1) }
 
 pub fn clock(tick: Int) -> Text { "{tick / second}.{(tick % second).zero_pad(2)}" }

@@ -1,4 +1,6 @@
-import ./pointers { record, smoothly }
+import ./pointers { in_small_steps, record, record_on, smoothly }
+import ./soft_ground { Patch }
+import ./terms { Terms }
 import ./units { meter_per_second }
 
 expect mph(9 * meter_per_second) == "20.1"
@@ -24,4 +26,15 @@ test "a rope that's lost in the last seconds ends the warning, and isn't out of 
   tape = record(tick => if tick < 4200 { 70 } else { 550 })
   expect seconds_left(tape.frames[4300]) == 2 and seconds_left(tape.frames[4499]) is none
   expect tape.latest().tick > 4500 and not tape.frames.any(frame => frame.is_out_of_time())
+}
+
+test "the count to the patch begins as her nose reaches 110 yards, and ends at 150" {
+  frames =
+    record_on(Terms { patch: Patch { first_yard: 150 } }, race => in_small_steps(race.tick)).frames
+  near =
+    frames.find_where(race => race.player().goat.nose.along >= 110 * yard) else panic("she's there")
+  wet = frames.find_where(race => race.player().goat.nose.along >= 150 * yard)
+    else panic("she's there")
+  expect [near - 1, near, wet - 1, wet].map(tick => yards_to_patch(frames[tick]) else 0)
+    == [0, 40, 1, 0]
 }
