@@ -7,7 +7,7 @@ import ./race { Race, player_lane }
 import ./terms { Terms }
 
 pub type Season { pub readonly titles: Size = 0, pub readonly championship: Championship? = none }
-pub Season is Json
+pub Season is Json { is_saved = true }
 
 pub fn Season.new() -> Season { Season {} }
 
