@@ -1,6 +1,6 @@
 import ../rules/course { lane_count }
 import ../rules/highlights
-import ../rules/pointers { Jump, Move, record_jump }
+import ../rules/pointers { Jump, Move, Outing, record_jump, record_outing }
 import ../rules/tape { Tape }
 import ./chalk
 import ./director
@@ -39,4 +39,8 @@ test "her thought covers no runner, and no panel covers it, whenever the pointer
 
 test "so it is however the pointer wanders" (moves: List<Move>, screen: ScreenNumber) {
   expect_it_to_cover_no_runner(record_wandering(moves), screens[screen])
+}
+
+test "so it is on soft ground and a short rope" (outing: Outing, screen: ScreenNumber) {
+  expect_it_to_cover_no_runner(record_outing(outing), screens[screen])
 }

@@ -156,7 +156,7 @@ fn Chalk.line_of_sight(self, head: Point, pointer: Point, scale: F64) {
 fn Chalk.single_out(self, camera: Camera, pose: Pose, kind: Kind) {
   (along, height, radius) = match kind {
     :snatch | :drop | :finish => (0.0, 1.25, xy(0.3, 0.27))
-    :towed | :flight => (jockey_hip - 0.1, 0.42, xy(1.15, 0.6))
+    :towed | :flight | :patch => (jockey_hip - 0.1, 0.42, xy(1.15, 0.6))
     :start | :stare | :out_of_time => return
   }
 

@@ -64,7 +64,7 @@ fn cut_for(kind: Kind, wide: Camera, nose: F64) -> Camera? {
     :flight => closer(wide, nose - 0.2, 1.12, 6.5)
     :drop => closer(wide, nose - 0.6, 0.85, wide.elevation)
     :finish => closer(wide, nose + 0.3 * to_go, 0.9, 1.3 * wide.elevation)
-    :snatch | :towed | :out_of_time => none
+    :snatch | :towed | :patch | :out_of_time => none
   }
 }
 

@@ -1,5 +1,7 @@
 import ../rules/highlights
-import ../rules/pointers { Jump, Move, record, record_jump, record_with_height, smoothly }
+import ../rules/pointers {
+  Jump, Move, Outing, record, record_jump, record_outing, record_with_height, smoothly,
+}
 import ../rules/tape { Tape }
 import ./chalk
 import ./lure_figure { point_of }
@@ -17,18 +19,18 @@ test "highlights that overlap share the time between them" {
   expect featured(both, 391.0) is none and discussed(both, 391.0) == drop
 }
 
-fn expect_each_to_be_called_up(jump: Jump) {
-  reel = highlights.find(record_jump(jump))
+fn expect_each_to_be_called_up(tape: Tape) {
+  reel = highlights.find(tape)
   called_up = reel.map(highlight => discussed(reel, F64(cue(reel, highlight)))?.kind)
   expect called_up == reel.map(highlight => some(highlight.kind))
 }
 
 test "the tow can be called up when it comes in the very middle of a snatch" {
-  expect_each_to_be_called_up(Jump { tick: 200, lead: 450 })
+  expect_each_to_be_called_up(record_jump(Jump { tick: 200, lead: 450 }))
 }
 
 test "so can every highlight, whenever the pointer jumps" (jump: Jump) {
-  expect_each_to_be_called_up(jump)
+  expect_each_to_be_called_up(record_jump(jump))
 }
 
 test "an ordinary race keeps its cuts, and only the tow is shown by the live camera" {
@@ -77,6 +79,15 @@ test "every shot shows the pair, the trail, its ring and its marks, whenever the
   screen: ScreenNumber,
 ) {
   expect_nothing_hidden_in_any_shot(record_jump(jump), screens[screen])
+}
+
+test "so it does on soft ground and a short rope, and the patch can be called up" (
+  outing: Outing,
+  screen: ScreenNumber,
+) {
+  tape = record_outing(outing)
+  expect_nothing_hidden_in_any_shot(tape, screens[screen])
+  expect_each_to_be_called_up(tape)
 }
 
 test "so it does however the pointer wanders over the picture" (moves: List<Move>) {

@@ -54,3 +54,17 @@ test "they do however the pointer moves" (moves: List<Move>) {
 test "they do on soft ground, with any rope" (outing: Outing) {
   expect_all_to_step(record_outing(outing))
 }
+
+test "a rival who loses his rope just short of the line does, as his goat stops ahead of him" {
+  tape = record_outing(Outing {
+    is_final: true,
+    form: 0,
+    tails: [304_800, 304_800, 304_800, 576_678],
+    first_yard: 133,
+    jump_tick: 14,
+    lead: 8,
+  })
+
+  expect tape.latest().pairs[3].verdict == :alone
+  expect_all_to_step(tape)
+}

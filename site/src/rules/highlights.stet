@@ -3,6 +3,7 @@ import ./figures { clock, inches_left, mph }
 import ./jockey { solo_speed }
 import ./race { Race, player_lane }
 import ./roster
+import ./soft_ground { is_soft }
 import ./tape { Tape }
 import ./units { foot, inch, meter_per_second, second }
 
@@ -13,6 +14,7 @@ pub table Kind | title: Str     | thought: Str {
   snatch       | "The snatch"   | "“It’s getting away!”"
   towed        | "The tow"      | "“It may be a mango.”"
   flight       | "Full flight"  | "“I am the wind.”"
+  patch        | "The patch"    | "“Lovely and cool.”"
   drop         | "The parting"  | "“I feel lighter.”"
   finish       | "The line"     | "“So, about that mango.”"
   out_of_time  | "The stewards" | "“What’s the hurry?”"
@@ -35,6 +37,7 @@ pub fn find(tape: Tape) -> List<Highlight> {
     snatch(frames),
     towed(frames),
     flight(frames),
+    patch(frames),
     ending(frames),
   ]
   set_apart(found.filter_map(highlight => highlight).sorted_by(highlight => highlight.tick))
@@ -99,6 +102,17 @@ fn flight(frames: [Race]) -> Highlight? {
   analysis = "{speed} mph, barefoot. Hips high, head still. That is years of dawns on the sand."
   Highlight { kind: :flight, tick, analysis }
 }
+
+fn patch(frames: [Race]) -> Highlight? {
+  tick = try frames.find_where(frame => is_wading(frame) and frame.player().rope.is_held())
+  before = inches_left(frames[tick].player().rope).with_noun("inch", "inches")
+  after = frames[tick..].first_where(frame => not is_wading(frame))
+  outcome = after.map(frame => ", and leaves it with {inches_left(frame.player().rope)}") else ""
+  analysis = "{surname} hits the soft ground with {before}{outcome}. She hardly notices."
+  Highlight { kind: :patch, tick, analysis }
+}
+
+fn is_wading(frame: Race) -> Bool { is_soft(frame.terms.patch, frame.player().jockey.fist) }
 
 fn ending(frames: [Race]) -> Highlight? {
   frame = try frames.last()

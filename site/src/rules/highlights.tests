@@ -1,4 +1,7 @@
-import ./pointers { record, smoothly }
+import ./pointers { in_small_steps, record, record_on, smoothly }
+import ./soft_ground { Patch }
+import ./terms { Terms }
+import ./units { yard }
 
 test "a clean race has no look and no snatch" {
   found = find(record(smoothly))
@@ -33,4 +36,19 @@ test "however a race ends, the analyst's last word is on the tick that decided i
   tape = record(_ => 2 * Int(lead))
   decided = tape.frames.find_where(frame => not frame.player().is_racing()) else 4500
   expect find(tape).last()?.tick == decided
+}
+
+test "the patch is a highlight if he reaches it holding the rope" {
+  terms = Terms { patch: Patch { first_yard: 150 } }
+  tape = record_on(terms, race => in_small_steps(race.tick))
+  found = find(tape).first_where(highlight => highlight.kind == :patch) else panic("none found")
+  fists = [found.tick - 1, found.tick].map(tick => tape.frames[tick].player().jockey.fist.along)
+  expect fists[0] < 150 * yard <= fists[1]
+  expect found.analysis.starts_with(
+    "Baptiste hits the soft ground with 36 inches, and leaves it with 26."
+  )
+
+  // Here he loses the rope just short of it, and then runs on into it.
+  loose = record_on(terms, race => if race.tick < 1200 { in_small_steps(race.tick) } else { 550 })
+  expect loose.frames.any(is_wading) and not find(loose).any(highlight => highlight.kind == :patch)
 }

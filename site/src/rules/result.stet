@@ -31,7 +31,11 @@ pub fn headline(race: Race) -> Text {
   claim if race.terms.round is not none { result != "Champions!" }
 
   if place(race, player_lane) is some(number) {
-    return if number == 1 and race.terms.round is none { "Champions!" } else { "{ordinal(number)} place" }
+    return if number == 1 and race.terms.round is none {
+      "Champions!"
+    } else {
+      "{ordinal(number)} place"
+    }
   }
 
   if race.player().rope.is_held() { "Out of time" } else { "Loose goat!" }

@@ -56,12 +56,14 @@ test "a title that's shared counts as one of the player's" {
   expect season.titles == 3
 }
 
+fn by_lane(race: Race) -> List<result.Line> { result.lines(race).sorted_by(line => line.lane) }
+
 // A race counts at the instant that it's decided, three seconds before its tape ends.
 test "what's counted then is what the result shows later" (outing: Outing) {
   tape = record_outing(outing)
   var early = Tape(tape.frames[0].terms, tape.frames[0].pointer)
   while not early.latest().is_decided() { early.record(tape.frames[early.frames.size].pointer) }
-  expect result.lines(early.outcome()) == result.lines(tape.outcome())
+  expect by_lane(early.outcome()) == by_lane(tape.outcome())
   expect early.outcome().pairs.map(pair => pair.judged_rope.tail)
     == tape.outcome().pairs.map(pair => pair.judged_rope.tail)
 }

@@ -8,13 +8,13 @@ import ./pair { Pair }
 import ./rope { grip }
 import ./soft_ground { Patch }
 import ./terms { Terms }
-import ./units { from_meters, meter, meter_per_second, second, yard }
+import ./units { from_meters, meter, second, yard }
 
 // How much of his grip a jockey means to use at the start and at the line, in percent. One who has
 // a `gamble` asks that much of it in the run home, and hopes that his rope will last.
 pub data Tactic { early: Int, late: Int, gamble: Int? = none }
 
-const run_home = finish_line - 90 * yard
+pub const run_home = finish_line - 90 * yard
 
 // A front runner, a stayer and a closer, in an order and on a form that the terms decide. In the
 // Final they all run harder, and each gambles more than a fist can hold.
@@ -26,14 +26,17 @@ pub fn draw(terms: Terms) -> List<Tactic> {
 
   rng.shuffle(edit tactics)
   if terms.round != :final { return tactics }
-  tactics.map(usual => Tactic { ..usual, gamble: rng.between(106, 140) })
+
+  // A whole rope lasts the run home at about 140 percent, and now and then a jockey goes for broke.
+  tactics.map(usual => {
+    gamble = if rng.below(16) == 0 { rng.between(135, 165) } else { rng.between(106, 136) }
+    Tactic { ..usual, gamble }
+  })
 }
 
 pub fn Tactic.lure(self, pair: Pair, player: Pair, patch: Patch?) -> Lure {
-  // A loose goat pulls up, more gently than he does, so that he isn't brought up short behind her.
-  if not pair.rope.is_held() {
-    return Lure { lead: lead_at(pair.goat.speed - meter_per_second) }
-  }
+  // A rival's goat has nothing to chase without her jockey, so she pulls up.
+  if not pair.rope.is_held() { return Lure {} }
 
   along = pair.goat.nose.along
   wander = (F64(along) / F64(17 * meter) * F64(pair.lane + 1) / 2.0).sin()
@@ -62,7 +65,6 @@ fn Tactic.strain(self, along: Int, player: Pair) -> Int {
 pub fn lead_for(strain: Int, jockey: Jockey, patch: Patch?) -> Int {
   pull = grip * strain / 100
   gain = jockey.best_push(patch) + pull
-  lead_at(jockey.speed + (gain + pull) * second / 3)
+  wanted_speed = jockey.speed + (gain + pull) * second / 3
+  wanted_speed * 2 * second / 7
 }
-
-fn lead_at(wanted_speed: Int) -> Int { wanted_speed * 2 * second / 7 }

@@ -58,12 +58,7 @@ test "a rival who loses the rope eases to a stop, and so does his goat" (form: u
     (before, after) = (pairs[tick - 1], pairs[tick])
     if before.rope.is_held() { continue }
     expect after.goat.speed <= before.goat.speed
-
-    // Past the line she stops as every goat does, and he may have to check his stride behind her.
-    if before.verdict == :running {
-      expect before.jockey.speed - after.jockey.speed <= 12 * meter_per_second_squared
-    }
-
+    expect before.jockey.speed - after.jockey.speed <= 12 * meter_per_second_squared
     if after.rope.loose_for == 6 * second {
       expect after.goat.speed == 0 and after.jockey.speed == 0
     }
