@@ -297,8 +297,8 @@ dialog.with-points { width: 58rem; max-width: calc(100% - 0.8rem); max-height: c
 /* The narrowest phones take room from the close-up, so that the running order has its inches. */
 
 @media (width < 23rem) {
-  .graphics { inset: 1em 0.4em auto; grid-template-columns: minmax(0, 1.2fr) minmax(0, 1fr); column-gap: 0.3em; }
-  .close-up dl { padding-inline: 0.3em; }
+  .graphics { inset: 1em 0.4em auto; grid-template-columns: minmax(0, 1.14fr) minmax(0, 1fr); column-gap: 0.3em; }
+  .close-up dl { grid-template-columns: 0.95fr 1.3fr 1.1fr; padding-inline: 0.2em; }
   .close-up dd { font-size: 1em; }
 }
 

@@ -39,7 +39,12 @@ claim before replay.begin() {
 }
 
 // All that's ever saved is a best time, a new championship or a race that counts.
-claim never uses Storage.set except [record_book.save, progress.go_on, progress.start_over, progress.count]
+claim never uses Storage.set except [
+  record_book.save,
+  progress.go_on,
+  progress.start_over,
+  progress.count,
+]
 
 // A best is the time of the player's own finish, as it stands on the tape.
 claim before record_book.save(time) { broadcast.tape.latest().player().verdict == :finished(time) }

@@ -1,7 +1,10 @@
 // Most page tests have each frame fall on a whole tick. These look between the ticks, as a real
 // screen does. A wait always ends with a frame, so they stop at odd numbers of milliseconds.
 import test_tabs { BrowserTab, TestColor, css, wait }
-import ./helpers { lead, lose_the_rope, picture, room_for_the_ring, start_race, text_of }
+import ./helpers {
+  lead, lead_smoothly, lose_the_rope, open_after, set_off, picture, room_for_the_ring, start_race,
+  text_of,
+}
 import ./rules/figures
 import ./rules/pointers { in_small_steps, record }
 
@@ -107,4 +110,28 @@ test "a race with a stare, a pause and a finish is replayed as it was seen betwe
   tab.click("Result")
   expect text_of(tab, "tbody tr:nth-child(3)") == "3 1 Madam Speaker Kerwin Baptiste {time} 36 in"
   expect text_of(tab, ".best") == "Your best is {time} seconds."
+}
+
+// The grass just behind his feet, where the water flies.
+fn spray(tab: BrowserTab) -> List<TestColor> {
+  List.filled_by(90, i => tab.color_at(picture, 20.5 + 5.0 * F64(i), 524.0 + 4.0 * F64(i % 3)))
+}
+
+test "soft ground looks wet and splashes, and is replayed as it was seen" {
+  set_time_limit(3m)
+  tab = open_after([[1, 2, 3, 4]])
+  tab.click("Continue")
+  set_off(tab)
+  lead_smoothly(tab, 15)
+  wait(254ms)
+  (seen, splashes) = (glimpse(tab, 15_254, true), spray(tab))
+  (mud, ripple) =
+    (TestColor { r: 140, g: 138, b: 88, a: 255 }, TestColor { r: 189, g: 199, b: 182, a: 255 })
+  expect splashes.has(mud)
+    and splashes.any(color => (color.r - ripple.r).abs() + (color.b - ripple.b).abs() < 4)
+  wait(7.5s)
+  tab.click("The patch")
+  expect tab.has_text(css(".analysis"), "Baptiste hits the soft ground with 36 inches")
+  expect_replayed(tab, seen)
+  expect spray(tab) == splashes
 }

@@ -44,7 +44,9 @@ pub view ResultCard(race: Race, on.close) {
     </data_table.Table>
     if @championship is some(standing) { <PointsTable championship={standing}/> }
     if race.terms.round is not none and not progress.has_counted {
-      <p class="uncounted">"This run doesn’t count, since the championship has moved on in another tab."</p>
+      <p class="uncounted">
+        "This run doesn’t count, since the championship has moved on in another tab."
+      </p>
     } else {
       <p class="vet">"The vet reports four goats in excellent spirits. " <BestTime/></p>
     }

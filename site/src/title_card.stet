@@ -18,7 +18,9 @@ pub view TitleCard() {
       <section aria-label="Single race">
         <h2>"Single race"</h2>
         <p>"One furlong, flat out."</p>
-        <button class="go" autofocus on.click={broadcast.go_to_the_start()}>"Go to the start"</button>
+        <button class="go" autofocus on.click={broadcast.go_to_the_start()}>
+          "Go to the start"
+        </button>
         <BestTime/>
       </section>
       <ChampionshipOffer/>
@@ -46,7 +48,11 @@ view ChampionshipOffer() {
       <button class="go" on.click={broadcast.join_the_championship()}>"Race for the title"</button>
     }
     <span class="titles">
-      if progress.titles == 0 { "No titles yet." } else { "You have {progress.titles.with_noun("title", "titles")}." }
+      if progress.titles == 0 {
+        "No titles yet."
+      } else {
+        "You have {progress.titles.with_noun("title", "titles")}."
+      }
     </span>
   </section>
 }

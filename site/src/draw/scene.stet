@@ -22,7 +22,7 @@ pub fn draw(pen: Pen, camera: Camera, tape: Tape, time: F64, seconds: F64) {
 
   // A little sea haze sets the runners off from the crowd.
   paint.box(pen, "#dff3ff24", 0.0, 0.0, camera.size.x, camera.on_grass(0.0, far_rail).y)
-  track.draw(pen, camera)
+  track.draw(pen, camera, tape.latest().terms.patch)
   for lane in reverse 0..lane_count {
     turf.draw(pen, camera, tape, lane, time)
     pose = Pose.at(tape, lane, time)

@@ -1,11 +1,13 @@
 // The grass, and all that's painted on it or stands at its end.
 import browser
 import ../rules/course { finish_line, lane_count, lane_width }
+import ../rules/soft_ground { Patch }
 import ../rules/units { in_meters, yard }
 import ./area { Area }
 import ./camera { Camera, Place, far_rail }
 import ./paint { Pen, box, in_meters_at, line, polygon, sign, wash }
 import ./plane { scatter, xy }
+import ./wet
 
 const finish = in_meters(finish_line)
 const whitewash = "#f4f7e8"
@@ -16,7 +18,7 @@ const verge = -7.0
 // No shot sees further along the track than this, even one that's widened for a runaway goat.
 const longest_view = 70.0
 
-pub fn draw(pen: Pen, camera: Camera) {
+pub fn draw(pen: Pen, camera: Camera, soft_ground: Patch?) {
   wash(
     pen,
     ["#74b843", "#4c9c36", "#357d2e"],
@@ -35,6 +37,9 @@ pub fn draw(pen: Pen, camera: Camera) {
     )
   }
 
+  tufts(pen, camera)
+  if soft_ground is some(ground) and (camera.along - in_meters(ground.start())).abs() < longest_view { wet.draw(pen, camera, ground) }
+
   for lane in 0..lane_count {
     across = in_meters(lane * lane_width)
     box(
@@ -49,7 +54,6 @@ pub fn draw(pen: Pen, camera: Camera) {
 
   patch(pen, camera, whitewash, Place { along: 0.0, across: 0.0 }, 0.12, far_rail)
   yards_to_go(pen, camera)
-  tufts(pen, camera)
   if (camera.along - finish).abs() < longest_view {
     checkers(pen, camera)
     winning_post(pen, camera)

@@ -2,13 +2,15 @@
 // the tape, so they're the same in the replay.
 import ../rules/course { Lane }
 import ../rules/gait { Gait }
+import ../rules/soft_ground { is_soft }
 import ../rules/styles
 import ../rules/tape { Tape }
-import ../rules/units { second }
+import ../rules/units { Spot, second }
 import ./camera { Camera, Place }
 import ./paint { Pen, oval }
 import ./plane { scatter }
 import ./pose { place_of }
+import ./wet
 
 // The grass has sprung back after this many ticks.
 const print_life = 70
@@ -20,23 +22,24 @@ pub fn draw(pen: Pen, camera: Camera, tape: Tape, lane: Lane, time: F64) {
     after = tape.frames[tick + 1].pairs[lane]
     age = (time - F64(tick + 1)) / F64(second)
     force = styles.gallop_of(before.goat)
-    for place in lifted(before.feet, after.feet) {
-      divot(pen, camera, place, 0.11, age, force, tick)
-    }
-
-    for place in lifted(before.hooves, after.hooves) {
-      divot(pen, camera, place, 0.05, age, force, tick)
+    for (spot, radius) in lifted(before.feet, after.feet, 0.11)
+        + lifted(before.hooves, after.hooves, 0.05) {
+      if is_soft(tape.latest().terms.patch, spot) {
+        wet.splash(pen, camera, place_of(spot), age, force, tick)
+      } else {
+        divot(pen, camera, place_of(spot), radius, age, force, tick)
+      }
     }
   }
 }
 
-fn lifted(before: Gait, after: Gait) -> List<Place> {
-  var places = List<Place>()
+fn lifted(before: Gait, after: Gait, print_radius: F64) -> List<(Spot, F64)> {
+  var prints = List<(Spot, F64)>()
   for i, foot in before.feet {
-    if foot.is_down() and not after.feet[i].is_down() { places.push(place_of(foot.spot)) }
+    if foot.is_down() and not after.feet[i].is_down() { prints.push((foot.spot, print_radius)) }
   }
 
-  places
+  prints
 }
 
 fn divot(pen: Pen, camera: Camera, place: Place, radius: F64, age: F64, force: F64, seed: Int) {

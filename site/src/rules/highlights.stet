@@ -106,8 +106,9 @@ fn flight(frames: [Race]) -> Highlight? {
 fn patch(frames: [Race]) -> Highlight? {
   tick = try frames.find_where(frame => is_wading(frame) and frame.player().rope.is_held())
   before = inches_left(frames[tick].player().rope).with_noun("inch", "inches")
-  after = frames[tick..].first_where(frame => not is_wading(frame))
-  outcome = after.map(frame => ", and leaves it with {inches_left(frame.player().rope)}") else ""
+  outcome = if frames[tick..].first_where(frame => not is_wading(frame)) is some(after) {
+    ", and leaves it with {inches_left(after.player().rope)}"
+  } else { "" }
   analysis = "{surname} hits the soft ground with {before}{outcome}. She hardly notices."
   Highlight { kind: :patch, tick, analysis }
 }

@@ -38,7 +38,10 @@ pub fn Jockey.follow(self, goat: Goat, rope: Rope, patch: Patch?) -> Jockey {
 // He tries to match her speed with the rope just taut. If he has lost it, he eases to a stop, and
 // brakes in earnest if she's stopping ahead of him.
 fn Jockey.wanted_push(self, goat: Goat, rope: Rope) -> Int {
-  if not rope.is_held() { return if @speed > goat.speed { -hardest_stop } else { -hardest_stop / 2 } }
+  if not rope.is_held() {
+    return if @speed > goat.speed { -hardest_stop } else { -hardest_stop / 2 }
+  }
+
   to_keep_up = (goat.speed - @speed) * 6 / second + (rope.stretch() - centimeter / 2) / 400
   max(to_keep_up, -hardest_stop)
 }
