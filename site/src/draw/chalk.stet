@@ -18,6 +18,7 @@ import ./pose { Pose }
 import ./screen { Screen }
 
 const yellow = "#fff27a"
+const red = "#ff2d2d"
 const white = "#ffffff"
 const slate = "#14312ae6"
 
@@ -26,6 +27,8 @@ const handwriting =
 
 // These are in widths of the chalk's line.
 const shadow_width = 1.7
+const slide_width = 1.7
+const blot_radius = 1.9
 const ring_radius = 3.5
 const label_radius = 2.9
 const label_distance = 16.0
@@ -59,8 +62,25 @@ pub fn draw(pen: Pen, camera: Camera, screen: Screen, tape: Tape, reel: [Highlig
 
   // The trail goes on last, so that the rest of the chalk can't hide it.
   chalk.stroke(yellow, points)
+  for stretch in slides(tape, points) { chalk.slide(stretch) }
   for i, mark in notes { chalk.footnote(mark, i + 1) }
-  chalk.circle(yellow, pointer, xy(ring_radius, ring_radius) * chalk.width)
+  chalk.circle(
+    if pose.pair.rope.is_sliding() { red } else { yellow },
+    pointer,
+    xy(ring_radius, ring_radius) * chalk.width,
+  )
+}
+
+// The stretches of the trail that were drawn while rope was sliding.
+fn slides(tape: Tape, trail: [Point]) -> List<List<Point>> {
+  var stretches = List<List<Point>>()
+  for tick in 1..trail.size {
+    if not tape.frames[tick].player().rope.is_sliding() { continue }
+    if not tape.frames[tick - 1].player().rope.is_sliding() { stretches.push([trail[tick - 1]]) }
+    stretches[stretches.size - 1].push(trail[tick])
+  }
+
+  stretches
 }
 
 pub fn line_width(size: Point) -> F64 { max(min(size.x / 220.0, size.y / 130.0), 2.8) }
@@ -107,6 +127,13 @@ fn Chalk.stroke(self, color: Str, points: [Point]) {
   @pen.line_width = 1.2 * @width
   @pen.stroke()
   @pen.restore()
+}
+
+// A level pointer goes back over its own trail, so this lies on top of the yellow. It starts with a
+// blot, since the pointer may have stood still for the whole slide.
+fn Chalk.slide(self, points: [Point]) {
+  disc(@pen, red, points[0], blot_radius * @width)
+  line(@pen, red, slide_width * @width, points)
 }
 
 // It's drawn by hand, so it wobbles and goes a little more than once round.
