@@ -1,4 +1,8 @@
 import test_tabs { BrowserTab, TestColor, css, wait }
+import ./draw/area { Area }
+import ./draw/camera { Camera }
+import ./draw/goat_cam
+import ./draw/plane { xy }
 import ./helpers {
   lead, lead_smoothly, open_after, open_page, phones, picture, set_off, start_race, text_of,
 }
@@ -92,10 +96,10 @@ test "a dawdle gets her a camera of her own, until she has something to chase" {
   expect text_of(tab, ".caption")
     == "Madam Speaker has found the camera. Give her something to chase."
   backdrop = TestColor { r: 23, g: 160, b: 196, a: 255 }
-  expect tab.color_at(picture, 620.0, 280.0) == backdrop
+  expect tab.color_at(picture, 1050.0, 600.0) == backdrop
   lead(tab, 90)
   wait(1s)
-  expect tab.color_at(picture, 620.0, 280.0) != backdrop
+  expect tab.color_at(picture, 1050.0, 600.0) != backdrop
 }
 
 test "the running order shows each pair's own inches, and the map shows where the patch lies" {
@@ -127,6 +131,23 @@ test "her yards to the patch are counted down, and the graphics still fit a phon
     for i, panel in panels {
       expect panel.x + panel.width <= F64(width)
         and not panels[..i].any(other => other.overlaps(panel))
+    }
+  }
+}
+
+test "on a phone, her camera is clear of the caption and the controls" {
+  tab = start_race()
+  lead(tab, -100)
+  wait(1s)
+  for (width, height) in phones {
+    tab.resize(width, height)
+    wait(250ms)
+    inset = goat_cam.area(Camera.tracking(xy(F64(width), F64(height)), 0.0))
+    backdrop = inset.start().toward(inset.end(), 0.5) + xy(0.38, 0.05) * (inset.right - inset.left)
+    expect tab.color_at(picture, backdrop.x, backdrop.y)
+      == TestColor { r: 23, g: 160, b: 196, a: 255 }
+    for box in tab.bounding_boxes(css(".panel, .controls")) {
+      expect not inset.overlaps(Area(box.x, box.y, box.x + box.width, box.y + box.height))
     }
   }
 }

@@ -79,7 +79,7 @@ fn draw_live(pen: Pen, size: Point, seconds: F64) {
   camera = Camera.tracking(size, nose)
   draw_scene(pen, camera, seconds)
   if not broadcast.shown.is_decided() and player.goat.stare > 0 {
-    goat_cam.draw(pen, size, player, seconds)
+    goat_cam.draw(pen, camera, player, seconds)
   }
 
   if broadcast.phase == :marks {

@@ -41,7 +41,7 @@ pub const screens: List<Screen> = [
   },
   Screen {
     size: xy(320.0, 568.0),
-    graphics: [Area(11, 11, 157, 115), Area(11, 121, 157, 189), Area(163, 11, 309, 156)],
+    graphics: [Area(4, 11, 169, 109), Area(4, 115, 169, 183), Area(172, 11, 316, 155)],
     desk: Area(11, 392, 309, 557),
   },
 ]
