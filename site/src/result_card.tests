@@ -1,4 +1,4 @@
-import test_tabs { BrowserTab, becomes_true, css, wait }
+import test_tabs { BrowserTab, TestColor, becomes_true, css, wait }
 import ./helpers { lead, lead_smoothly, lose_the_rope, picture, start_race, text_of }
 import ./rules/pointers { in_small_steps, record }
 
@@ -12,6 +12,11 @@ fn expect_nose_on_the_line(tab: BrowserTab, time: Str) {
   wait(250ms)
   (short, beyond) = (tab.color_at(picture, 540.0, 560.0), tab.color_at(picture, 560.0, 560.0))
   expect short.g > short.r + 40 and beyond.g < beyond.r + 20
+
+  // The post beyond them is red and navy, where the hoarding on each side is cream.
+  post = List.filled_by(40, i => tab.color_at(picture, 550.0, 250.0 + 2.0 * F64(i)))
+  expect post.has(TestColor { r: 255, g: 38, b: 64, a: 255 })
+    and post.has(TestColor { r: 11, g: 31, b: 51, a: 255 })
 }
 
 test "a win is announced, placed first, and kept as a best time only if it is one" {

@@ -5,7 +5,7 @@ import ../rules/soft_ground { Patch }
 import ../rules/units { in_meters, yard }
 import ./area { Area }
 import ./camera { Camera, Place, far_rail }
-import ./paint { Pen, box, in_meters_at, line, polygon, sign, wash }
+import ./paint { Pen, box, in_meters_at, polygon, sign, wash }
 import ./plane { scatter, xy }
 import ./wet
 
@@ -115,12 +115,15 @@ fn checkers(pen: Pen, camera: Camera) {
 
 pub fn finish_sign(camera: Camera) -> Area {
   center = camera.project(Place { along: finish, across: far_rail, height: 3.05 })
-  Area.centered(center, xy(1.5, 0.55) * camera.scale_at(far_rail))
+  Area.centered(center, xy(1.56, 0.61) * camera.scale_at(far_rail))
 }
 
 fn winning_post(pen: Pen, camera: Camera) {
   in_meters_at(pen, camera.on_grass(finish, far_rail), camera.scale_at(far_rail), () => {
-    line(pen, whitewash, 0.16, [xy(0.0, 0.0), xy(0.0, 3.0)])
+    // It stands before a cream hoarding and a motley crowd, so it's dark, with bright bands.
+    box(pen, "#0b1f33", -0.21, -0.05, 0.42, 2.6)
+    for band in 0..4 { box(pen, "#ff2640", -0.15, 0.05 + 0.62 * F64(band), 0.3, 0.4) }
+    box(pen, "#0b1f33", -1.56, 2.44, 3.12, 1.22)
     box(pen, whitewash, -1.5, 2.5, 3.0, 1.1)
     box(pen, "#da1a35", -1.42, 2.58, 2.84, 0.94)
     sign(pen, "#ffffff", "FINISH", xy(0.0, 3.05), 0.76, widest: 2.6)
