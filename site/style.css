@@ -81,9 +81,11 @@ button.go:hover { background: #ffe070; }
   display: grid;
   gap: 1em;
   width: 29em;
+  max-height: calc(100% - 1.5em);
   padding: 1.6em 1.5em;
   border-top: 0.4em solid var(--red);
   translate: 0 -50%;
+  overflow-y: auto;
 }
 
 .title-card h1 { font: italic bold 3.3em / 0.92 var(--font-heading); text-transform: uppercase; }
@@ -241,6 +243,7 @@ dialog.result { width: 36rem; }
 .result footer { display: flex; flex-wrap: wrap; gap: 0.6em; align-items: center; justify-content: end; margin: 0; }
 .finalists { display: grid; grid-template-columns: auto 1fr; gap: 0 0.5em; align-items: center; }
 .finalists > :last-child { grid-column: 2; color: var(--mist); font-size: 0.9em; }
+.result strong { white-space: normal; }
 .contender { display: flex; gap: 0.4em; align-items: center; }
 .points tr:has(.player) td { color: var(--gold); }
 .points td:nth-child(6) { font-weight: bold; }
@@ -255,7 +258,7 @@ dialog.with-points { width: 58rem; max-width: calc(100% - 0.8rem); max-height: c
 .with-points :is(th, td) { font-family: var(--font-heading); font-size: 1.1em; }
 .with-points > * { min-width: 0; margin: 0; }
 .with-points .placings { padding: 0; }
-.with-points :is(th, strong) { white-space: normal; }
+.with-points th { white-space: normal; }
 
 @media (orientation: landscape) {
   dialog.with-points { grid-template-columns: minmax(0, 4fr) minmax(0, 5fr); column-gap: 1.5em; }
@@ -270,8 +273,9 @@ dialog.with-points { width: 58rem; max-width: calc(100% - 0.8rem); max-height: c
   .close-up canvas { height: 6.7em; }
   .caption { bottom: 0.6em; font-size: 1.2em; }
   .desk { inset: auto 0.5em 0.5em; row-gap: 0; padding-block: 0.3em; }
-  dialog.result { gap: 0.5em; padding: 0.7em 1.2em; font-size: 0.8rem; }
-  .result :is(th, td) { height: auto; padding-block: 0.25em; }
+  dialog.result { gap: 0.4em; max-height: calc(100% - 0.8rem); padding: 0.5em 1.2em; font-size: 0.8rem; }
+  .result > * { margin-block: 0; }
+  .result :is(th, td) { height: auto; padding-block: 0.15em; }
   .title-card { right: 1em; gap: 0.5em; padding: 0.7em 1.2em; }
   .title-card h1 { font-size: 2em; }
   .title-card em { display: inline; font-size: 1em; }

@@ -134,3 +134,11 @@ test "the title card and both tables fit a phone without scrolling, either way u
   lose_and_see_the_result(tab)
   expect_to_fit(tab, "dialog")
 }
+
+test "so does a single race's result, with its way back to the title card" {
+  tab = open_page()
+  tab.click("Go to the start")
+  lose_and_see_the_result(tab)
+  expect tab.count(css(".points, .champions, .uncounted")) == 0
+  expect_to_fit(tab, "dialog")
+}
