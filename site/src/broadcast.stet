@@ -10,7 +10,7 @@ import ./rules/goat { Lure }
 import ./rules/race { run_out, time_limit }
 import ./rules/tape { Tape, continues }
 import ./rules/terms { Terms }
-import ./rules/units { centimeter, from_meters, second }
+import ./rules/units { centimeter, from_meters, inch, second }
 import ./sound
 
 // On the `marks`, the race waits for the pointer to be brought to where the goat last saw it. That
@@ -58,6 +58,13 @@ pub fn go_to_the_title_card() {
 pub fn go_to_the_start() {
   claim @tape.frames.size == 1 and @time == 0.0 and @phase == :marks
 
+  // A single race has a whole rope and no patch, wherever the championship stands.
+  claim if (old @tape).latest().terms.round is none {
+    @tape.latest().terms.round is none
+      and @tape.latest().terms.patch is none
+      and @tape.latest().terms.tails == [36 * inch; 4]
+  }
+
   if @tape.latest().terms.round is not none { return join_the_championship() }
   go_to_the_start_on(Terms { form: Random.below(1_000_000) })
 }
@@ -67,6 +74,7 @@ pub fn join_the_championship() { go_to_the_start_on(progress.go_on()) }
 
 fn go_to_the_start_on(terms: Terms) {
   claim @tape.frames.size == 1 and @time == 0.0 and @phase == :marks
+  claim @tape.latest().terms == terms
 
   @tape = Tape(terms, starting_mark)
   @time = 0.0

@@ -38,7 +38,10 @@ pub fn draw(pen: Pen, camera: Camera, soft_ground: Patch?) {
   }
 
   tufts(pen, camera)
-  if soft_ground is some(ground) and (camera.along - in_meters(ground.start())).abs() < longest_view { wet.draw(pen, camera, ground) }
+  if soft_ground is some(ground)
+      and (camera.along - in_meters(ground.start())).abs() < longest_view {
+    wet.draw(pen, camera, ground)
+  }
 
   for lane in 0..lane_count {
     across = in_meters(lane * lane_width)
@@ -122,7 +125,10 @@ fn winning_post(pen: Pen, camera: Camera) {
   in_meters_at(pen, camera.on_grass(finish, far_rail), camera.scale_at(far_rail), () => {
     // It stands before a cream hoarding and a motley crowd, so it's dark, with bright bands.
     box(pen, "#0b1f33", -0.21, -0.05, 0.42, 2.6)
-    for band in 0..4 { box(pen, "#ff2640", -0.15, 0.05 + 0.62 * F64(band), 0.3, 0.4) }
+    for band in 0..4 {
+      box(pen, "#ff2640", -0.15, 0.05 + 0.62 * F64(band), 0.3, 0.4)
+    }
+
     box(pen, "#0b1f33", -1.56, 2.44, 3.12, 1.22)
     box(pen, whitewash, -1.5, 2.5, 3.0, 1.1)
     box(pen, "#da1a35", -1.42, 2.58, 2.84, 0.94)

@@ -108,7 +108,10 @@ fn patch(frames: [Race]) -> Highlight? {
   before = inches_left(frames[tick].player().rope).with_noun("inch", "inches")
   outcome = if frames[tick..].first_where(frame => not is_wading(frame)) is some(after) {
     ", and leaves it with {inches_left(after.player().rope)}"
-  } else { "" }
+  } else {
+    ""
+  }
+
   analysis = "{surname} hits the soft ground with {before}{outcome}. She hardly notices."
   Highlight { kind: :patch, tick, analysis }
 }
