@@ -25,11 +25,11 @@ the faster she runs.
   the last ten. Then the runners are held where they are, under "Out of time", for three seconds.
 
 A finger works too, and so do the arrow keys. P pauses and resumes, R restarts, and M turns the
-sound on or off. They work in the pause and the result too, except that P does nothing in the result.
-The race pauses if you switch to another window, and once it's resumed, waits for the pointer to
-return to where it was. The browser keeps your best time. A stored one under 10.000 seconds or over
-45.000 counts as none, and the next finish replaces it. The pause and the result both lead back to
-the title card. In the replay, the chalk is red wherever the rope was sliding.
+sound on or off. They work in the pause and the result too, except that P does nothing in the
+result. The race pauses if you switch to another window, and once it's resumed, waits for the
+pointer to return to where it was. The browser keeps your best time. A stored one under 10.000
+seconds or over 45.000 counts as none, and the next finish replaces it. The pause and the result
+both lead back to the title card. In the replay, the chalk is red wherever the rope was sliding.
 
 ## The Easter Championship
 
@@ -75,14 +75,30 @@ The same pairs run three furlongs: the Opener, which is the single race, then th
   a smaller one, the panels may cover chalk.
 - Her thought bubble moves out of the way of every runner and panel. It's left out while they leave
   it no room, and lies under the trail if it can't avoid that.
+- A slide under a pointer that's standing still is chalked as a red blot. Red lies on top of yellow,
+  and the chalk's ring is red only while rope is sliding.
+- The goat cam sits on the grass ahead of her, below the rivals' lanes.
+- The running order gives inches in a single race too. Past the line, they're those at the line.
+- A single race is still billed as "Buccoo · The Final", and its winners as champions. The
+  championship's races are numbered, as in "The Final · 3/3". On the title card, R goes to a single
+  race.
+- In the Final, each rival gambles over the last 90 yards, whatever you do. A rival's loose goat
+  pulls up at once, where yours follows the pointer to the line.
+- Leaving an undecided race for the title card is like a reload, so it can be run again. "Start
+  over" doesn't ask first, and keeps your titles.
+- A run that doesn't count, because another tab got there first, says so in its result. It shows the
+  table as it really stands, or none if that tab has begun a new championship. R and "Next race"
+  always go to whichever race is now due.
+- Broken progress doesn't take your titles with it. If the browser can't save, a championship lasts
+  until the page is closed or reloaded.
 - The ring and the chalk stop 5.5 meters ahead of her nose, 5.3 behind it, 3.75 above and 2.35 below.
   A pointer beyond one of those limits counts as being at it.
 
 ## The rules that it keeps
 
 The race is worked out in site/src/rules, a hundred ticks a second. Most proofs are about that code,
-and hold for all four pairs. They cover calls that return, so they don't rule out a panic, and none
-says what a picture looks like.
+and hold for all four pairs, on any rope and on soft ground. They cover calls that return, so they
+don't rule out a panic, and none says what a picture looks like.
 
 | Rule | Proved | Only tested |
 |-|-|-|
@@ -92,30 +108,40 @@ says what a picture looks like.
 | A finish counts only while he holds the rope | Crossing the line is a finish exactly when he holds it at the end of that tick, and a verdict never changes. The count of inches is 0 exactly when the rope is gone. The official result keeps every verdict on the tape, and can't give you a finish after the coverage has ended. No finisher's line of it says "0 in". | That the result's inches are those at the line, and the close-up's picture. |
 | Nothing after 45.000 seconds is a finish | Neither the tape nor the official result ever gives you a later time. There's a count of the seconds left exactly while you're racing from 35.00 until 45.00, and it's rounded up. You're out of time exactly when you're still racing at 45.00. | That the rivals are all done within 30 seconds, which is what keeps them from a late finish. That the warning, the banner and the analyst's reason are shown. |
 | Times and places are fair | A time falls within the tick in which her nose crossed, at the last millisecond when it wasn't past the line. Only a finish gets a place, which is one more than the number of quicker finishes, and no later finish changes it. The running order has each pair once: finishers by time, then those still racing and then the rest, each by distance. | The words and figures that show these, the gaps, and the result's table, with dead heats. |
-| The rivals run by your rules | All start from rest on the same line, with 36 inches. Each tick moves a rival by the same function as moves you, and its tactic chooses only the lure. | That their tactics make a close race. |
+| The rivals run by your rules | All start from rest on the same line, each with the rope that the race's terms give it, and 6 centimeters of slack. Each tick moves a rival by the same function as moves you, and its tactic chooses only the lure. | That their tactics make a close race. Over 200 Finals, their pace and how often they run short of rope or lose it. |
 | The replay shows exactly what happened | The tape has every tick from the start, and none after the race is over. Each frame is what the rules made of the one before and of the recorded pointer, and recording never changes an earlier frame. No two highlights share a tick. | That the replay has the same figures and sampled pixels as were live at instants between ticks: in a snatch at 60 and 144 frames a second, and in a whole race with a stare, a pause and a finish. Pixels are compared only where the replay uses the live camera, as it was or shifted, and not where it's shrunk or in its other shots. That shrinking moves every point of the picture alike, and that the chalk lies where the pointer went. That each highlight can be called up, and the analyst's numbers. |
-| The replay hides none of your trail | Nothing. | That the trail, its ring, its marks and your pair are on the screen and clear of the panels, and that her thought covers no runner, for generated races in six windows. That Chromium draws a low trail and a high one clear of the real panels, in five. That a smooth, level race keeps the runners' size. |
-| No goat comes to harm | The rope's pull never exceeds 3 m/s², and she never slows by more than 5 m/s², except to stop from under 15 centimeters a second. She keeps to her lane, at least 1.2 meters from any other goat or jockey. His fist stays at least 1.3 meters behind her collar. | That a loose goat pulls up after the line. |
+| The replay hides none of your trail | Nothing. | That the trail is red exactly where rope slid. That the trail, its ring, its marks and your pair are on the screen and clear of the panels, and that her thought covers no runner, for generated races in six windows. That Chromium draws a low trail and a high one clear of the real panels, in five. That a smooth, level race keeps the runners' size. |
+| No goat comes to harm | The rope's pull never exceeds 3 m/s², and she never slows by more than 5 m/s², except to stop from under 15 centimeters a second. She keeps to her lane, at least 1.2 meters from any other goat or jockey. His fist stays at least 1.3 meters behind her collar. | That your loose goat pulls up after the line, and a rival's at once. |
+| Soft ground slows only the jockey on it | His best push is 2 m/s² less exactly while his fist is within the 20 yards. In any tick, the patch makes no difference to a goat, nor to a jockey who isn't over it. There's a count to it exactly while her nose is within 40 yards of it, and it's rounded up. | That each yard from 120 to 180 is drawn. The picture, the splashes, the mark on the progress bar, the commentary and the highlight. |
+| No pair gains rope | No rope grows in any tick. A championship's race starts with 36 inches for the Opener, and then with exactly what the judge saw in the last one, made up to 12. No championship has a result with more rope than was carried into it. | That a pair who are out of time are judged at 45.00, and the inches that are shown. |
+| No race counts twice | A race counts exactly when it was run on the terms of the one that's due. It then adds one result, with each pair's own time and rope, and is no longer due. Any other race, or a single one, changes nothing. Going on leaves a championship that's under way as it was. Your titles rise by one exactly when a race that counts makes you a champion. | That a race does count at the instant that it's decided, with the outcome that its result shows later. That this survives a reload, and holds between tabs. That stored progress which breaks the rules is none. |
+| The table is what its results earned | Each race earns 5, 3, 2 or 1 by the number of quicker finishes, and 0 without a finish, and a total is their sum. One pair stands above another exactly when it has more points, or is level after the Final and beat it there. There's a champion exactly when three races have counted, and nobody has more points than a champion. | The numbers of the positions below first, against a plain model. The rows and the celebration that are shown, and that they fit a phone. |
 
-Four rules are proved of the page itself, by the claims in app.stet, broadcast.stet, keys.stet,
+Five rules are proved of the page itself, by the claims in app.stet, broadcast.stet, keys.stet,
 replay.stet and record_book.stet. These proofs also rest on Stet's model of a page's vars, which is
 experimental.
 
 | Rule | Proved | Only tested |
 |-|-|-|
-| A pause and the replay leave the tape alone | Whatever the handler, a tick is recorded only during the live race, and once the page has opened, only going to the start makes a new tape. The functions that pause, resume, play, wind and call up a highlight leave the tape as it was, and the race's clock stands still in a pause. The runners and the chalk are always drawn from that tape, at that clock's instant. | That each button and key calls the right function, that the clock keeps real time, and that the pointer's place on the screen becomes the right lure. |
+| A pause and the replay leave the tape alone | Whatever the handler, a tick is recorded only during the live race, and only going to the start or to the title card makes a new tape. The functions that pause, resume, play, wind and call up a highlight leave the tape as it was, and the race's clock stands still in a pause. The runners and the chalk are always drawn from that tape, at that clock's instant. | That each button and key calls the right function, that the clock keeps real time, and that the pointer's place on the screen becomes the right lure. |
 | A pause holds, and its end isn't a snatch | Pausing a countdown or an undecided race always pauses it, and moving the pointer can't undo that. The commands for P and R both take a pause to the marks, where the race waits for the pointer. Wherever the pointer moves in a countdown, her lead stays as she last had it, or the countdown stops. | That M leaves a pause alone, and a held P counts once. That the lead is right in a countdown that a key began, that a countdown does start and finish, and that she then comes gently round to the pointer. One that's left too far ahead still costs rope in the end. |
 | The replay never cuts in on a race | It begins only once the tape has ended, and if you were still racing, only when the live picture has run to 48 seconds. A race that's out of time can't be paused. | That it does then begin, and that the clock shows 45.00 meanwhile. |
-| A best time comes only from a finish that counted | The page has one way to save, which is only ever given the time of your own finish on the tape, and that's always from 10.000 to 45.000 seconds. A stored best counts exactly when it's in that range. Noting a time in the book keeps the quicker of it and any old best that counts. | That the time then reaches the browser's storage and is read back, even for a race that you didn't win. That another tab's better time is kept, and that full storage doesn't stop the replay. |
+| A best time comes only from a finish that counted | The record book is only ever given the time of your own finish on the tape, in a race with no patch, and that's always from 10.000 to 45.000 seconds. A stored best counts exactly when it's in that range. Noting a time in the book keeps the quicker of it and any old best that counts. | That the time then reaches the browser's storage and is read back, even for a race that you didn't win. That another tab's better time is kept, and that full storage doesn't stop the replay. |
+| Only a decided race of the championship is counted | The page saves in four places: for a best time, to go on with a championship, to start over, and to count a race. The last is only ever given a race of the championship, once yours is decided, as its own tape plays out. Going from a single race or the title card to a single race gives 36 inches and no patch. | That a single race leaves the stored championship as it was, and that each button goes to the right race. |
 
-The sound's cues are tested, and a race runs with it on, but nobody has yet listened to it.
+A browser has no lock on its storage. Two tabs that decide the same race within a few milliseconds
+may each say that theirs counted, though only one result is kept.
+
+That the goat cam covers no runner is only tested, in six windows. The sound's cues are tested, and
+a race runs with it on, but nobody has yet listened to it.
 
 ## The code
 
-- site/src/rules has the race, its tape and its commentary, with no vars or views.
+- site/src/rules has the race, its tape, its commentary and the championship, with no vars or views.
 - site/src/draw paints any instant of a tape, through any camera.
-- The rest of site/src is the page. broadcast.stet and replay.stet hold its state.
+- The rest of site/src is the page. broadcast.stet, replay.stet and progress.stet hold its state.
 
-It uses Stet's look, icons, dialog, tooltips and shortcuts, and extra/data_table for the result. The
-live running order is a plain list and not a data table, since it has no headings and the pointer
-has to pass through it. The arrow keys aren't shortcuts, since that widget doesn't hear a release.
+It uses Stet's look, icons, dialog, tooltips and shortcuts, and extra/data_table for the result and
+the points. The live running order is a plain list and not a data table, since it has no headings
+and the pointer has to pass through it. The arrow keys aren't shortcuts, since that widget doesn't
+hear a release.
