@@ -31,6 +31,22 @@ pointer to return to where it was. The browser keeps your best time. A stored on
 seconds or over 45.000 counts as none, and the next finish replaces it. The pause and the result
 both lead back to the title card. In the replay, the chalk is red wherever the rope was sliding.
 
+## The record line
+
+Once you have a best time, single races and the Opener draw it on the grass, live and in the replay.
+Races with soft ground have neither the line nor the gap.
+
+- **The line** crosses all four lanes, under the runners, labeled as in "Best 19.214". It lies where
+  her nose was at the same time on the clock in your best run, and goes once it reaches the finish.
+  It's only a picture, and changes no runner, time, place or points.
+- **The gap** is under the clock, to the nearest tenth of a yard: "2.4 yd up on your best", "0.9 yd
+  down on your best" or "Level with your best". It shows until your race is decided or the line has
+  gone.
+- **The run** is kept with each new best time, and the two always come from the same race. Equaling
+  your best leaves the earlier run. A best that's stored without a run, or with one that goes
+  backward or doesn't reach the finish at that time, is still your best. Its line moves at an even
+  pace.
+
 ## The Easter Championship
 
 The same pairs run three furlongs: the Opener, which is the single race, then the Wet and the Final.
@@ -91,6 +107,13 @@ The same pairs run three furlongs: the Opener, which is the single race, then th
   always go to whichever race is now due.
 - Broken progress doesn't take your titles with it. If the browser can't save, a championship lasts
   until the page is closed or reloaded.
+- A race keeps the record line that it went to the start with. So the replay of a new best shows the
+  line that you beat, or none if it was your first. A best from another tab waits for your next
+  start, or restart.
+- The line and the gap are there on the marks, at 0.00, but not behind the title card. The replay
+  isn't reframed for the line, so one that's far from her is out of the picture, as it is live.
+- A stored run also counts as none if it can't be read, doesn't begin on the starting line, or goes
+  on after the hundredth of a second in which it finishes. It has to finish in the very millisecond.
 - The ring and the chalk stop 5.5 meters ahead of her nose, 5.3 behind it, 3.75 above and 2.35 below.
   A pointer beyond one of those limits counts as being at it.
 
