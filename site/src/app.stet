@@ -47,13 +47,13 @@ claim never uses Storage.set except [
 ]
 
 // A best is the time of the player's own finish, as it stands on the tape.
-claim before record_book.save(time) { broadcast.tape.latest().player().verdict == :finished(time) }
+claim before record_book.save(time, _) { broadcast.tape.latest().player().verdict == :finished(time) }
 
 // A race with soft ground never sets a best time.
-claim before record_book.save(_) { broadcast.tape.latest().terms.patch is none }
+claim before record_book.save(_, _) { broadcast.tape.latest().terms.patch is none }
 
 // No real finish is a time that the record book would throw out.
-claim before record_book.save(time) { 10_000 <= time <= 45_000 }
+claim before record_book.save(time, _) { 10_000 <= time <= 45_000 }
 
 // Only a race of the championship is counted, once it's decided, and as its tape plays out.
 claim before progress.count(race) {

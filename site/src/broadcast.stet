@@ -168,7 +168,7 @@ fn run_race(seconds: F64) {
   @time += seconds * F64(second)
   while is_tick_due() { run_tick() }
 
-  record_book.enter(@tape.latest())
+  record_book.enter(@tape)
   if is_replay_due() {
     @phase = :replay
     replay.begin()

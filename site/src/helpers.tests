@@ -1,6 +1,8 @@
+import json
 import test_tabs { BrowserTab, css, open_blank_tab, wait }
+import ./rules/best_run { run_on }
 import ./rules/placings { stored }
-import ./rules/pointers { in_small_steps }
+import ./rules/pointers { in_small_steps, record }
 
 pub const picture = css(".picture")
 
@@ -40,6 +42,21 @@ pub fn open_after(races: [[Int; 4]], inches: Int = 36) -> BrowserTab {
   tab = open_page()
   progress = stored(races).replace("304800", "{inches * 25_400}")
   tab.store(:local, "championship", "\{\"championship\":{progress}}")
+  tab.reload()
+  tab
+}
+
+// The record book's text, as the page saves it.
+pub fn book_of(milliseconds: Int, run: List<Int>) -> Text {
+  "\{\"best_milliseconds\":{milliseconds},\"run\":{json.encode(run)}}"
+}
+
+// The run of the smooth lead, which takes 19.214 seconds.
+pub fn smooth_run() -> List<Int> { run_on(record(in_small_steps)) }
+
+pub fn open_with_book(book: Str) -> BrowserTab {
+  tab = open_page()
+  tab.store(:local, "record-book", book)
   tab.reload()
   tab
 }

@@ -1,25 +1,36 @@
-// The player's best time, which the browser keeps.
+// The player's best time and its run, which the browser keeps.
 import json { Json }
 import storage
-import ./rules/race { Race }
+import ./rules/best_run { run_on }
 import ./rules/standings
+import ./rules/tape { Tape }
 
-data Book { best_milliseconds: Int? = none }
-Book is Json
+// The two are saved as one, so that neither can be written without the other.
+data Book { best_milliseconds: Int? = none, run: List<Int> = [] }
+Book is Json { is_saved = true }
 
-live book = storage.slot("record-book", Book {})
+data StoredTime is Json { best_milliseconds: Int? = none }
+
+live book = storage.slot("record-book", Book {}, from_text: from_stored)
 pub live best = @book.value.best()
 
 // Only a race without soft ground can set a best time.
-pub fn enter(race: Race) {
+pub fn enter(tape: Tape) {
+  race = tape.latest()
   if race.terms.patch is not none { return }
   time = standings.time_of(race.player()) else return
   if @best is some(best) and best <= time { return }
-  save(time)
+  save(time, run_on(tape))
 }
 
 // Another tab may have saved a better time that this one hasn't heard of yet.
-fn save(time: Int) { @book.change(it => it.note(time)) }
+fn save(time: Int, run: [Int]) { @book.change(it => it.note(time, run)) }
+
+// A run that can't be read doesn't take the time with it.
+fn from_stored(text: Str) -> Book? {
+  if json.try_decode<Book>(text) is some(whole) { return whole }
+  Book { best_milliseconds: (try json.try_decode<StoredTime>(text)).best_milliseconds, run: [] }
+}
 
 // Anything can be written into storage by hand, and a time that no race could give doesn't count.
 fn Book.best(self) -> Int? {
@@ -33,12 +44,13 @@ fn Book.best(self) -> Int? {
   if 10_000 <= stored <= 45_000 { stored } else { none }
 }
 
-fn Book.note(edit self, time: Int) {
+fn Book.note(edit self, time: Int, run: [Int]) {
   claim if old @best_milliseconds is some(best) and 10_000 <= best <= min(time, 45_000) {
-    @best_milliseconds == best
+    @best_milliseconds == best and @run == old @run
   } else {
-    @best_milliseconds == time
+    @best_milliseconds == time and @run == run
   }
 
-  @best_milliseconds = min(time, @best() else time)
+  if @best() is some(best) and best <= time { return }
+  self = Book { best_milliseconds: time, run }
 }

@@ -1,13 +1,12 @@
 import test_tabs { BrowserTab, wait }
-import ./helpers { lead, lead_smoothly, open_page, text_of }
+import ./helpers {
+  book_of, lead, lead_smoothly, open_with_book, set_off, smooth_run, start_race, text_of,
+}
 
 with test_tabs
 
 fn open_with_best(milliseconds: Int) -> BrowserTab {
-  tab = open_page()
-  tab.store(:local, "record-book", "\{\"best_milliseconds\":{milliseconds}}")
-  tab.reload()
-  tab
+  open_with_book("\{\"best_milliseconds\":{milliseconds}}")
 }
 
 test "a stored best counts only from 10 to 45 seconds, and otherwise the next finish replaces it" {
@@ -32,4 +31,34 @@ test "a stored best counts only from 10 to 45 seconds, and otherwise the next fi
   expect text_of(tab, ".best") == "Your best is {after} seconds."
   tab.reload()
   expect text_of(tab, ".best") == "Your best is {after} seconds."
+}
+
+test "a new best is saved with its own run, and an equal time leaves the earlier one" {
+  set_time_limit(3m)
+
+  // This stands for another race of 19.214, which was a micrometer ahead after the first tick.
+  var earlier = smooth_run()
+  earlier[1] += 1
+  (old_best, kept) = each((19_214, earlier), (19_215, smooth_run()))
+  tab = start_race()
+
+  // It's another tab's best, and this one finds out only as it saves.
+  tab.store(:local, "record-book", book_of(old_best, earlier), is_heard: false)
+  lead_smoothly(tab, 20)
+  expect tab.stored(:local, "record-book") == book_of(19_214, kept)
+}
+
+test "a best whose run can't be read is still the best, and a slower finish doesn't replace it" {
+  set_time_limit(2m)
+  for run in [`"far"`, `null`, `[0,1.5]`, `[0,99999999999999999999]`, `{"0":0}`] {
+    expect from_stored("\{\"run\":{run},\"best_milliseconds\":18000}")?.best() == 18_000
+  }
+
+  stored = `{"best_milliseconds":18000,"run":[0,"far"]}`
+  tab = open_with_book(stored)
+  expect text_of(tab, ".best") == "Your best is 18.000 seconds."
+  tab.click("Go to the start")
+  set_off(tab)
+  lead_smoothly(tab, 20)
+  expect text_of(tab, "[role=timer]") == "19.214" and tab.stored(:local, "record-book") == stored
 }
