@@ -47,7 +47,9 @@ claim never uses Storage.set except [
 ]
 
 // A best is the time of the player's own finish, as it stands on the tape.
-claim before record_book.save(time, _) { broadcast.tape.latest().player().verdict == :finished(time) }
+claim before record_book.save(time, _) {
+  broadcast.tape.latest().player().verdict == :finished(time)
+}
 
 // A race with soft ground never sets a best time.
 claim before record_book.save(_, _) { broadcast.tape.latest().terms.patch is none }

@@ -5,6 +5,7 @@ import ./draw/plane { xy }
 import ./progress
 import ./record_book
 import ./replay
+import ./rules/best_run { BestRun }
 import ./rules/commentary { Commentary }
 import ./rules/goat { Lure }
 import ./rules/race { run_out, time_limit }
@@ -25,6 +26,9 @@ pub var phase = Phase.preview
 pub var tape = line_up()
 pub var pointer = starting_mark
 pub var commentary = Commentary {}
+
+// The best as it stood when this tape went in. A new one mustn't move the line in the replay.
+pub var run_to_beat: BestRun? = none
 
 // The instant of the tape that's on the screen, in ticks.
 pub var time = 0.0
@@ -50,6 +54,7 @@ fn line_up() -> Tape { Tape(Terms {}, starting_mark) }
 
 pub fn go_to_the_title_card() {
   @tape = line_up()
+  @run_to_beat = none
   @time = 0.0
   @phase = :preview
 }
@@ -77,6 +82,7 @@ fn go_to_the_start_on(terms: Terms) {
   claim @tape.latest().terms == terms
 
   @tape = Tape(terms, starting_mark)
+  @run_to_beat = if terms.patch is none { record_book.run_to_beat() } else { none }
   @time = 0.0
   @commentary = Commentary {}
   take_marks()

@@ -14,6 +14,7 @@ import ./draw/pose { Pose }
 import ./draw/scene
 import ./draw/screen { Screen }
 import ./replay
+import ./rules/figures
 import ./rules/race { player_lane }
 import ./rules/units { second }
 
@@ -36,13 +37,20 @@ pub view Picture() {
   <canvas
     class="picture"
     role="img"
-    aria-label="Four goats and their jockeys on the grass track at Buccoo"
+    aria-label={description()}
     on.pointerdown={follow(event)}
     on.pointermove={follow(event)}
     on.pointerup={lift(event)}
     on.pointercancel={lift(event)}
     on.mount={await film(element)}
   ></canvas>
+}
+
+fn description() -> Text {
+  track = "Four goats and their jockeys on the grass track at Buccoo"
+  best = broadcast.run_to_beat else return track
+  if best.line_at(broadcast.shown.tick) is none { return track }
+  "{track}, with a line marked {figures.best_label(best)}"
 }
 
 fn film(canvas: HTMLCanvasElement) {
@@ -57,7 +65,7 @@ fn film(canvas: HTMLCanvasElement) {
     if broadcast.phase == :replay { await next_draw() }
     size = paint.fit(pen)
     match broadcast.phase {
-      :preview => draw_scene(pen, Camera.line_up(size), now / 1000.0)
+      :preview => draw_scene(pen, Camera.line_up(size), now / 1000.0, size.y)
       :marks | :countdown => draw_live(pen, size, now / 1000.0)
       :racing | :paused => draw_live(pen, size, race_seconds())
       :replay => draw_replay(pen, size)
@@ -70,14 +78,14 @@ fn race_seconds() -> F64 { broadcast.time / F64(second) }
 
 fn player_pose() -> Pose { Pose.at(broadcast.tape, player_lane, broadcast.time) }
 
-fn draw_scene(pen: Pen, camera: Camera, seconds: F64) {
-  scene.draw(pen, camera, broadcast.tape, broadcast.time, seconds)
+fn draw_scene(pen: Pen, camera: Camera, seconds: F64, floor: F64) {
+  scene.draw(pen, camera, broadcast.tape, broadcast.run_to_beat, broadcast.time, seconds, floor)
 }
 
 fn draw_live(pen: Pen, size: Point, seconds: F64) {
   (player, nose) = (broadcast.shown.player(), player_pose().goat.spot.along)
   camera = Camera.tracking(size, nose)
-  draw_scene(pen, camera, seconds)
+  draw_scene(pen, camera, seconds, page.rect(".caption")?.y else size.y)
   if not broadcast.shown.is_decided() and player.goat.stare > 0 {
     goat_cam.draw(pen, camera, player, seconds)
   }
@@ -95,7 +103,7 @@ fn draw_replay(pen: Pen, size: Point) {
   graphics = [panel(".order"), panel(".clock"), panel(".close-up")]
   screen = Screen { size, graphics, desk: panel(".desk") }
   camera = director.shot(broadcast.tape, replay.reel, screen, broadcast.time)
-  draw_scene(pen, camera, race_seconds())
+  draw_scene(pen, camera, race_seconds(), screen.desk.top)
   chalk.draw(pen, camera, screen, broadcast.tape, replay.reel, broadcast.time)
 }
 

@@ -1,7 +1,7 @@
 // The player's best time and its run, which the browser keeps.
 import json { Json }
 import storage
-import ./rules/best_run { run_on }
+import ./rules/best_run { BestRun, run_on }
 import ./rules/standings
 import ./rules/tape { Tape }
 
@@ -13,6 +13,9 @@ data StoredTime is Json { best_milliseconds: Int? = none }
 
 live book = storage.slot("record-book", Book {}, from_text: from_stored)
 pub live best = @book.value.best()
+
+// What a race that went to the start now would draw its record line from.
+pub fn run_to_beat() -> BestRun? { BestRun(try @best, @book.value.run) }
 
 // Only a race without soft ground can set a best time.
 pub fn enter(tape: Tape) {

@@ -1,4 +1,5 @@
 // The whole picture at one instant of a tape, whether that's live or in the replay.
+import ../rules/best_run { BestRun }
 import ../rules/course { lane_count }
 import ../rules/race { player_lane }
 import ../rules/tape { Tape }
@@ -10,19 +11,30 @@ import ./island
 import ./jockey_figure
 import ./paint { Pen }
 import ./pose { Pose }
+import ./record_line
 import ./rope_figure
 import ./sprinter { Sprinter }
 import ./track
 import ./turf
 
 // `time` is in ticks of the tape. `seconds` moves only what's no part of the race, such as the sea.
-pub fn draw(pen: Pen, camera: Camera, tape: Tape, time: F64, seconds: F64) {
+// A panel hides the picture from `floor` down.
+pub fn draw(
+  pen: Pen,
+  camera: Camera,
+  tape: Tape,
+  best: BestRun?,
+  time: F64,
+  seconds: F64,
+  floor: F64,
+) {
   island.draw(pen, camera, seconds)
   crowd.draw(pen, camera, seconds)
 
   // A little sea haze sets the runners off from the crowd.
   paint.box(pen, "#dff3ff24", 0.0, 0.0, camera.size.x, camera.on_grass(0.0, far_rail).y)
   track.draw(pen, camera, tape.latest().terms.patch)
+  if best is some(run) { record_line.draw(pen, camera, run, time, floor) }
   for lane in reverse 0..lane_count {
     turf.draw(pen, camera, tape, lane, time)
     pose = Pose.at(tape, lane, time)

@@ -1,4 +1,5 @@
 // The race's numbers, in the units that the broadcast gives them in.
+import ./best_run { BestRun }
 import ./course { finish_line }
 import ./pair { Pair }
 import ./race { Race, time_limit }
@@ -38,6 +39,8 @@ pub fn clock(tick: Int) -> Text { "{tick / second}.{(tick % second).zero_pad(2)}
 pub fn finish_time(milliseconds: Int) -> Text {
   "{milliseconds / 1000}.{(milliseconds % 1000).zero_pad(3)}"
 }
+
+pub fn best_label(best: BestRun) -> Text { "Best {finish_time(best.milliseconds)}" }
 
 // The clock stops when the player finishes.
 pub fn race_clock(race: Race) -> Text {
