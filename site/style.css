@@ -7,6 +7,7 @@
   --gold: #ffcf1f;
   --red: #da1a35;
   --water: #7fe3ff;
+  --record: #00f0ff;
   --mist: #b4c8da;
   --font-heading: "Arial Narrow", "Liberation Sans Narrow", "Roboto Condensed", sans-serif;
 }
@@ -170,6 +171,14 @@ dialog h2 { font: italic bold 1.9em var(--font-heading); text-transform: upperca
 .clock [role="timer"] { font-size: 2.2em; font-style: italic; line-height: 1.1; }
 .to-go { color: var(--mist); }
 .time-left { margin-top: 0.3em; border-radius: 0.2em; background: var(--red); font-size: 1.25em; }
+
+/* The gap keeps its room once it has gone, since the replay is framed by what's left. */
+.timing { display: grid; grid-template-columns: minmax(0, 1fr); gap: 0.2em; }
+.with-gap { grid-template-rows: auto 3.1em; }
+.to-best { align-content: center; border-radius: 0.35em; background: var(--navy); font-size: 1.1em; line-height: 1.1; text-align: center; }
+.to-best strong { display: block; color: var(--record); font-size: 1.2em; }
+.to-best.up { background: var(--record); color: var(--navy); }
+.to-best.up strong { color: inherit; }
 
 .to-patch { margin: 0.3em -0.4em 0; border-radius: 0.2em; background: var(--water); color: var(--navy); font-size: 1.25em; }
 

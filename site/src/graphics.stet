@@ -5,6 +5,7 @@ import ./broadcast
 import ./draw/close_up
 import ./draw/paint
 import ./draw/pose { Pose }
+import ./rules/best_run { BestRun }
 import ./rules/course { finish_line }
 import ./rules/figures
 import ./rules/jockey { solo_speed }
@@ -19,7 +20,10 @@ import ./rules/units { full }
 pub view Graphics(race: Race) {
   <div class="graphics">
     <RunningOrder race={race}/>
-    <RaceClock race={race}/>
+    <div class="timing" class.with-gap={broadcast.run_to_beat is not none}>
+      <RaceClock race={race}/>
+      if broadcast.run_to_beat is some(best) { <GapToBest race={race} best={best}/> }
+    </div>
     <CloseUp pair={race.player()}/>
   </div>
 }
@@ -88,6 +92,13 @@ view RaceClock(race: Race) {
       <p class="time-left">"{seconds.with_noun("second", "seconds")} left"</p>
     }
   </section>
+}
+
+view GapToBest(race: Race, best: BestRun) {
+  tenths = figures.tenths_up(race, best) else return
+  (figure, rest) = figures.against_best(tenths)
+
+  <p class="to-best" class.up={tenths > 0}><strong>{figure}</strong> " {rest}"</p>
 }
 
 fn percent_of_course(along: Int) -> F64 { F64(min(1000 * along / finish_line, 1000)) / 10.0 }

@@ -100,7 +100,7 @@ fn draw_live(pen: Pen, size: Point, seconds: F64) {
 }
 
 fn draw_replay(pen: Pen, size: Point) {
-  graphics = [panel(".order"), panel(".clock"), panel(".close-up")]
+  graphics = [panel(".order"), panel(".timing"), panel(".close-up")]
   screen = Screen { size, graphics, desk: panel(".desk") }
   camera = director.shot(broadcast.tape, replay.reel, screen, broadcast.time)
   draw_scene(pen, camera, race_seconds(), screen.desk.top)

@@ -3,7 +3,7 @@
 import test_tabs { BrowserTab, css, wait }
 import ./draw/plane { xy }
 import ./draw/shots { extremities, is_plain_to_see }
-import ./helpers { lead_smoothly, on_the_way_to, picture, start_race, text_of }
+import ./helpers { lead_smoothly, on_the_way_to, open_with_book, picture, set_off, text_of }
 import ./rules/highlights
 import ./rules/pointers { in_small_steps, record_with_height }
 import ./rules/tape { Tape }
@@ -12,7 +12,7 @@ with test_tabs
 
 fn measure(tab: BrowserTab) -> Screen {
   canvas = tab.bounding_box(picture)
-  panels = tab.bounding_boxes(css(".panel"))
+  panels = tab.bounding_boxes(css(".order, .timing, .close-up, .desk"))
     .map(box => Area(box.x, box.y, box.x + box.width, box.y + box.height))
   [order, clock, close_up, desk] = panels else panic("the replay has four panels")
   Screen { size: xy(canvas.width, canvas.height), graphics: [order, clock, close_up], desk }
@@ -45,9 +45,11 @@ fn expect_a_clear_shot(tab: BrowserTab, tape: Tape, time: F64) {
 
 test "a low trail and a high one are clear of the panels in every highlight, as the window changes" {
   set_time_limit(5m)
-  height = each(-150, 300)
+  (height, book) = each((-150, `{}`), (300, `{}`), (300, `{"best_milliseconds":20000}`))
   tape = record_with_height(in_small_steps, tick => on_the_way_to(height, tick))
-  tab = start_race()
+  tab = open_with_book(book)
+  tab.click("Go to the start")
+  set_off(tab)
   lead_smoothly(tab, 20, height: height)
   wait(2.5s)
   for (width, tall) in [(1100, 700), (844, 390), (390, 800), (568, 320), (320, 568)] {

@@ -1,9 +1,12 @@
 // The record line on the page. The numbered cases are those of its ticket.
 import test_tabs { BrowserTab, TestColor, css, wait }
 import ./helpers {
-  book_of, lead, lead_smoothly, open_page, open_with_book, picture, set_off, smooth_run, text_of,
+  book_of, lead, lead_smoothly, open_after, open_page, open_with_book, phones, picture, set_off,
+  smooth_run, text_of,
 }
+import ./rules/course { finish_line }
 import ./rules/pointers { in_small_steps }
+import ./rules/units { in_meters, yard }
 
 with test_tabs
 
@@ -28,7 +31,11 @@ fn expect_line_ahead(tab: BrowserTab, centimeters: F64) {
 // The canvas names the line while it's on the course, even if that's out of the picture.
 fn label(tab: BrowserTab) -> Text { tab.name_of(picture).cut_text("marked ").1 else "" }
 
-fn expect_no_line(tab: BrowserTab) { expect label(tab) == "" and line_ahead(tab) is none }
+fn gap(tab: BrowserTab) -> Text { text_of(tab, ".to-best") }
+
+fn expect_neither(tab: BrowserTab) {
+  expect label(tab) == "" and line_ahead(tab) is none and gap(tab) == ""
+}
 
 fn start_with(book: Str, button: Str = "Go to the start") -> BrowserTab {
   tab = open_with_book(book)
@@ -59,12 +66,12 @@ test "1: a first race has no line, even in its replay, and the same race again i
   set_off(tab)
   for (from, to) in [(0, 5), (5, 15)] {
     lead_on(tab, from, to)
-    expect_no_line(tab)
+    expect_neither(tab)
   }
 
   lead_on(tab, 15, 23)
   wind_to(tab, 1000)
-  expect_no_line(tab)
+  expect_neither(tab)
   expect tab.stored(:local, "record-book") == smooth_book()
 
   tab.reload()
@@ -72,7 +79,7 @@ test "1: a first race has no line, even in its replay, and the same race again i
   set_off(tab)
   for (from, to) in [(0, 5), (5, 10), (10, 19)] {
     lead_on(tab, from, to)
-    expect label(tab) == "Best 19.214"
+    expect label(tab) == "Best 19.214" and gap(tab) == "Level with your best"
     expect_line_ahead(tab, 0.0)
   }
 
@@ -81,7 +88,32 @@ test "1: a first race has no line, even in its replay, and the same race again i
   expect_line_ahead(tab, 0.0)
   wait(245ms)
   expect text_of(tab, "[role=timer]") == "19.214"
-  expect_no_line(tab)
+  expect_neither(tab)
+}
+
+fn expect_the_gaps_of_a_lead_of_240(tab: BrowserTab) {
+  lead(tab, 240)
+  for (time, expected) in [
+    (2s, "2.00 | 5.3 yd up on your best"),
+    (3s, "5.00 | 7.8 yd up on your best"),
+    (5s, "10.00 | 4.9 yd down on your best"),
+    (8s, "18.00 | 45.0 yd down on your best"),
+  ] {
+    wait(time)
+    expect text_of(tab, "[role=timer], .to-best") == expected and label(tab) == "Best 19.214"
+  }
+
+  wait(2s)
+  expect_neither(tab)
+  wait(5s)
+  expect text_of(tab, "[role=timer]") == "24.879"
+}
+
+test "2: a lead of 240 is up and then down, and leaves the best and its run as they were" {
+  set_time_limit(2m)
+  tab = start_with(smooth_book())
+  expect_the_gaps_of_a_lead_of_240(tab)
+  expect tab.stored(:local, "record-book") == smooth_book()
 }
 
 test "3: a shorter lead has the line ahead of her, and it stands still in a pause" {
@@ -92,16 +124,108 @@ test "3: a shorter lead has the line ahead of her, and it stands still in a paus
   tab.press("p")
   wait(5s)
   expect_line_ahead(tab, 85.0)
+  expect gap(tab) == "0.9 yd down on your best"
   tab.click("Resume")
   lead(tab, in_small_steps(299) - 10)
   wait(2.25s)
   lead_on(tab, 3, 10, less: 10)
   expect_line_ahead(tab, 281.0)
+  expect gap(tab) == "3.1 yd down on your best"
   lead_on(tab, 10, 20, less: 10)
   expect text_of(tab, "[role=timer]") == "19.643"
   wait(3s)
   wind_to(tab, 1000)
   expect_line_ahead(tab, 281.0)
+  expect gap(tab) == "3.1 yd down on your best"
+}
+
+test "4: the gap goes when the rope does, the line runs on, and nothing is saved" {
+  set_time_limit(2m)
+  tab = start_with(smooth_book())
+  lead(tab, 550)
+  for _ in 0..16 {
+    wait(250ms)
+    expect (gap(tab) == "") == (text_of(tab, ".rope-state") == "Gone")
+    expect label(tab) == "Best 19.214"
+  }
+
+  expect tab.is_visible("Loose goat!")
+  wait(2s)
+  expect tab.is_visible("Race again") and tab.stored(:local, "record-book") == smooth_book()
+}
+
+test "5: the Opener has the line and the gap, and the Wet and the Final have neither" {
+  set_time_limit(3m)
+  tab = start_with(smooth_book(), button: "Race for the title")
+  expect_the_gaps_of_a_lead_of_240(tab)
+  for title in ["The Wet · 2/3", "The Final · 3/3"] {
+    tab.press("r")
+    set_off(tab)
+    lead(tab, 240)
+    wait(500ms)
+    expect text_of(tab, ".order h2") == title
+    expect_neither(tab)
+    lead(tab, 550)
+    wait(3s)
+  }
+}
+
+test "6 and 7: a best with no run, a backward one or another race's has a line at an even pace" {
+  set_time_limit(4m)
+
+  // This one does finish in 20.000, so its step back is all that's wrong with it.
+  var backward = List.filled_by(2001, tick => finish_line * tick * tick / 4_000_000)
+  backward[700] = 0
+  tab = open_with_book(
+    each(`{"best_milliseconds":20000}`, book_of(20_000, backward), book_of(20_000, smooth_run()))
+  )
+  expect text_of(tab, ".best") == "Your best is 20.000 seconds."
+  tab.click("Go to the start")
+  set_off(tab)
+  for (from, to, expected) in [
+    (0, 10, "21.3 yd down"), (10, 15, "7.3 yd down"), (15, 18, "4.0 yd up"),
+  ] {
+    lead_on(tab, from, to)
+    expect gap(tab) == "{expected} on your best" and label(tab) == "Best 20.000"
+  }
+
+  expect_line_ahead(tab, 100.0 * in_meters(18 * 11 * yard - smooth_run()[1800]))
+}
+
+test "the line changes no runner, time, place or points" {
+  set_time_limit(3m)
+  results = [`{}`, smooth_book()].map(book => {
+    tab = open_after([])
+    tab.store(:local, "record-book", book)
+    tab.click("Continue")
+    set_off(tab)
+    lead(tab, 240)
+    wait(28s)
+    tab.click("Result")
+    seen = (text_of(tab, "tbody tr"), tab.stored(:local, "championship"))
+    tab.close()
+    seen
+  })
+
+  expect results[0] == results[1] and results[0].0.contains("24.879")
+}
+
+test "on a phone, either way up, the gap is whole, under the clock and clear of every panel" {
+  set_time_limit(3m)
+
+  // A dawdle against this best has the longest gap, along with the stewards' count.
+  tab = start_with(`{"best_milliseconds":40000}`)
+  lead(tab, 0)
+  wait(36s)
+  for (width, height) in phones {
+    tab.resize(width, height)
+    expect text_of(tab, ".time-left, .to-best") == "9 seconds left | 198.0 yd down on your best"
+    (clock, box) = (tab.bounding_box(css(".clock")), tab.bounding_box(css(".to-best")))
+    expect box.x == clock.x and box.y > clock.y and box.x + box.width <= F64(width)
+    expect not tab.bounding_boxes(css(".panel")).any(panel => panel.overlaps(box))
+    expect not tab.overflows_horizontally(css(".to-best"))
+    expect tab.bounding_box(css(".to-best strong")).height >= 16.0
+  }
 }
 
 test "the line crosses all four lanes and lies under the runners, but not behind the title card" {
@@ -119,7 +243,7 @@ test "the line crosses all four lanes and lies under the runners, but not behind
   tab.press("p")
   tab.click("Title card")
   wait(250ms)
-  expect_no_line(tab)
+  expect_neither(tab)
 }
 
 test "the replay of a new best shows the line that it beat, and the next race has the new one" {
@@ -127,11 +251,16 @@ test "the replay of a new best shows the line that it beat, and the next race ha
   tab = start_with(`{"best_milliseconds":20000}`)
   lead_smoothly(tab, 17)
   seen = line_ahead(tab) else panic("she's about to pass it")
+  said = gap(tab)
   lead_on(tab, 17, 23)
   expect tab.stored(:local, "record-book") == smooth_book()
   wind_to(tab, 1700)
-  expect label(tab) == "Best 20.000"
+  expect label(tab) == "Best 20.000" and gap(tab) == said
   expect_line_ahead(tab, seen)
+
+  // She has finished, and the line hasn't.
+  wind_to(tab, 1930)
+  expect label(tab) == "Best 20.000" and gap(tab) == ""
   tab.click("Race again")
   expect label(tab) == "Best 19.214"
 }

@@ -7,7 +7,7 @@ import ./chalk
 import ./lure_figure { point_of }
 import ./plane { Point }
 import ./screen { Screen }
-import ./shots { ScreenNumber, extremities, is_plain_to_see, record_wandering, screens }
+import ./shots { ScreenNumber, extremities, is_plain_to_see, record_wandering, screens, with_gap }
 
 const snatch = Highlight { kind: :snatch, tick: 300, analysis: "" }
 const drop = Highlight { kind: :drop, tick: 340, analysis: "" }
@@ -79,6 +79,10 @@ test "every shot shows the pair, the trail, its ring and its marks, whenever the
   screen: ScreenNumber,
 ) {
   expect_nothing_hidden_in_any_shot(record_jump(jump), screens[screen])
+}
+
+test "so it does with the gap under the clock" (jump: Jump, screen: ScreenNumber) {
+  expect_nothing_hidden_in_any_shot(record_jump(jump), with_gap(screens[screen]))
 }
 
 test "so it does on soft ground and a short rope, and the patch can be called up" (

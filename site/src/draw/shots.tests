@@ -46,6 +46,13 @@ pub const screens: List<Screen> = [
   },
 ]
 
+// In a race with a record line, the gap hangs under the clock. It's just over half as tall.
+pub fn with_gap(screen: Screen) -> Screen {
+  var taller = copy screen
+  taller.graphics[1].bottom += 0.55 * (screen.graphics[1].bottom - screen.graphics[1].top)
+  taller
+}
+
 pub type ScreenNumber = Int where 0 <= it < 6
 
 pub fn is_plain_to_see(screen: Screen, center: Point, radius: F64) -> Bool {

@@ -42,6 +42,21 @@ pub fn finish_time(milliseconds: Int) -> Text {
 
 pub fn best_label(best: BestRun) -> Text { "Best {finish_time(best.milliseconds)}" }
 
+// How far her nose is ahead of the record line, to the nearest tenth of a yard.
+pub fn tenths_up(race: Race, best: BestRun) -> Int? {
+  if race.is_decided() { return none }
+  gap = race.player().goat.nose.along - (try best.line_at(race.tick))
+  tenths = (10 * gap.abs() + yard / 2) / yard
+  if gap < 0 { -tenths } else { tenths }
+}
+
+// The gap comes in two parts, so that its figure can be shown larger.
+pub fn against_best(tenths: Int) -> (Text, Text) {
+  if tenths == 0 { return ("Level", "with your best") }
+  way = if tenths > 0 { "up" } else { "down" }
+  ("{tenths.abs() / 10}.{tenths.abs() % 10} yd {way}", "on your best")
+}
+
 // The clock stops when the player finishes.
 pub fn race_clock(race: Race) -> Text {
   if race.player().verdict is :finished(time) { finish_time(time) } else { clock(race.tick) }

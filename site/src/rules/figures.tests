@@ -1,3 +1,4 @@
+import ./best_run { run_on }
 import ./pointers { in_small_steps, record, record_on, smoothly }
 import ./soft_ground { Patch }
 import ./terms { Terms }
@@ -37,4 +38,16 @@ test "the count to the patch begins as her nose reaches 110 yards, and ends at 1
     else panic("she's there")
   expect [near - 1, near, wet - 1, wet].map(tick => yards_to_patch(frames[tick]) else 0)
     == [0, 40, 1, 0]
+}
+
+expect against_best(24) == ("2.4 yd up", "on your best")
+expect against_best(-9) == ("0.9 yd down", "on your best")
+expect against_best(0) == ("Level", "with your best")
+
+test "the gap goes to the nearest tenth either way, so under half of one is level" {
+  tape = record(in_small_steps)
+  (behind, tenths) = each((45_719, 0), (45_720, 1), (-45_719, 0), (-45_720, -1))
+  var run = run_on(tape)
+  run[1000] -= behind
+  expect tenths_up(tape.frames[1000], BestRun(19_214, run)) == tenths
 }
