@@ -4,6 +4,7 @@ import widgets/tooltips
 import ./broadcast
 import ./desk { Desk }
 import ./draw/chalk
+import ./draw/record_line
 import ./draw/scene
 import ./graphics { Graphics, LiveCaption, Verdict }
 import ./keys { Shortcut, commands }
@@ -11,6 +12,8 @@ import ./picture { Picture }
 import ./progress
 import ./record_book
 import ./replay
+import ./rules/best_run { BestRun }
+import ./rules/figures
 import ./rules/tape { Tape }
 import ./sound
 import ./title_card { TitleCard }
@@ -31,6 +34,13 @@ claim before chalk.draw(tape: drawn, time: instant) {
   identical(drawn, broadcast.tape) and identical(instant, broadcast.time)
 }
 
+// The record line is made only on going to the start, and only pictures and words are made of
+// it.
+claim never uses BestRun.new except [broadcast.go_to_the_start_on]
+claim never uses BestRun.meters_at except [record_line.draw]
+claim never uses BestRun.line_at except [figures.tenths_up, picture.description]
+claim before scene.draw(best: drawn) { identical(drawn, broadcast.run_to_beat) }
+
 // The replay never cuts in on a race. One that's stopped with the player still running stays on the
 // air for three seconds after the stewards' 45.
 claim before replay.begin() {
@@ -49,6 +59,15 @@ claim never uses Storage.set except [
 // A best is the time of the player's own finish, as it stands on the tape.
 claim before record_book.save(time, _) {
   broadcast.tape.latest().player().verdict == :finished(time)
+}
+
+// The run that's saved with it is her own on that same tape, from the start to that very finish.
+claim before record_book.save(time, run) {
+  best_run.is_run_of(run, time)
+    and run.size <= broadcast.tape.frames.size
+    and every tick, along in run {
+      along == broadcast.tape.frames[tick].player().goat.nose.along
+    }
 }
 
 // A race with soft ground never sets a best time.

@@ -82,7 +82,7 @@ fn go_to_the_start_on(terms: Terms) {
   claim @tape.latest().terms == terms
 
   @tape = Tape(terms, starting_mark)
-  @run_to_beat = if terms.patch is none { record_book.run_to_beat() } else { none }
+  @run_to_beat = record_book.run_to_beat(terms)
   @time = 0.0
   @commentary = Commentary {}
   take_marks()

@@ -1,9 +1,10 @@
 // The player's best time and its run, which the browser keeps.
 import json { Json }
 import storage
-import ./rules/best_run { BestRun, run_on }
+import ./rules/best_run { BestRun, is_run_of, run_on }
 import ./rules/standings
 import ./rules/tape { Tape }
+import ./rules/terms { Terms }
 
 // The two are saved as one, so that neither can be written without the other.
 data Book { best_milliseconds: Int? = none, run: List<Int> = [] }
@@ -15,7 +16,12 @@ live book = storage.slot("record-book", Book {}, from_text: from_stored)
 pub live best = @book.value.best()
 
 // What a race that went to the start now would draw its record line from.
-pub fn run_to_beat() -> BestRun? { BestRun(try @best, @book.value.run) }
+pub fn run_to_beat(terms: Terms) -> BestRun? {
+  claim result?.milliseconds == (if terms.patch is none { @best } else { none })
+
+  if terms.patch is not none { return none }
+  BestRun(try @best, @book.value.run)
+}
 
 // Only a race without soft ground can set a best time.
 pub fn enter(tape: Tape) {
@@ -27,7 +33,11 @@ pub fn enter(tape: Tape) {
 }
 
 // Another tab may have saved a better time that this one hasn't heard of yet.
-fn save(time: Int, run: [Int]) { @book.change(it => it.note(time, run)) }
+fn save(time: Int, run: [Int]) {
+  proved require is_run_of(run, time)
+
+  @book.change(it => it.note(time, run))
+}
 
 // A run that can't be read doesn't take the time with it.
 fn from_stored(text: Str) -> Book? {
@@ -48,6 +58,7 @@ fn Book.best(self) -> Int? {
 }
 
 fn Book.note(edit self, time: Int, run: [Int]) {
+  proved require is_run_of(run, time)
   claim if old @best_milliseconds is some(best) and 10_000 <= best <= min(time, 45_000) {
     @best_milliseconds == best and @run == old @run
   } else {

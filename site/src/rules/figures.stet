@@ -44,6 +44,11 @@ pub fn best_label(best: BestRun) -> Text { "Best {finish_time(best.milliseconds)
 
 // How far her nose is ahead of the record line, to the nearest tenth of a yard.
 pub fn tenths_up(race: Race, best: BestRun) -> Int? {
+  claim (result is not none) == (not race.is_decided() and 10 * race.tick < best.milliseconds)
+  claim if result is some(shown) and best.line_at(race.tick) is some(line) {
+    (10 * (race.player().goat.nose.along - line) - shown * yard).abs() <= yard / 2
+  }
+
   if race.is_decided() { return none }
   gap = race.player().goat.nose.along - (try best.line_at(race.tick))
   tenths = (10 * gap.abs() + yard / 2) / yard

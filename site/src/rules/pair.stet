@@ -68,6 +68,19 @@ pub fn Pair.is_racing(self) -> Bool {
   @verdict == :running and @rope.is_held()
 }
 
+// In the tick that starts at `tick`, she doesn't go backward, and any new time is when she crossed.
+pub spec fn runs_on(before: Pair, after: Pair, tick: Int) -> Bool {
+  opaque
+
+  (from, to) = (before.goat.nose.along, after.goat.nose.along)
+  from <= to
+    and if before.verdict != :running {
+      after.verdict == before.verdict
+    } else if after.verdict is :finished(time) {
+      time == 10 * tick + 10 * (finish_line - from) / (to - from)
+    }
+}
+
 // The pair at the end of the tick that starts at `tick`.
 pub fn Pair.next(self, lure: Lure, tick: Int, patch: Patch?) -> Pair {
   spec step = result.goat.nose.along - @goat.nose.along
@@ -85,6 +98,8 @@ pub fn Pair.next(self, lure: Lure, tick: Int, patch: Patch?) -> Pair {
     (into_tick, to_go) = (time - 10 * tick, finish_line - @goat.nose.along)
     0 <= into_tick <= 10 and into_tick * step <= 10 * to_go < (into_tick + 1) * step
   }
+
+  claim runs_on(self, result, tick)
 
   // Neither of them ever runs backward, and she moves sideways only as she runs.
   claim step >= 0 and result.jockey.fist.along >= @jockey.fist.along

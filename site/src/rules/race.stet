@@ -2,7 +2,7 @@
 import ./course { Lane, lane_count }
 import ./gait { keeps_grip }
 import ./goat { Lure, top_speed }
-import ./pair { Pair, is_on_marks }
+import ./pair { Pair, is_on_marks, runs_on }
 import ./tactics { Tactic }
 import ./terms { Terms }
 import ./units { centimeter, second }
@@ -67,6 +67,7 @@ pub fn Race.is_decided(self) -> Bool { not @player().is_racing() or @is_out_of_t
 pub fn Race.next(self, pointer: Lure, tactics: [Tactic]) -> Race {
   claim result.tick == @tick + 1 and result.pointer == pointer and result.terms == @terms
   claim identical(result.player(), @player().next(pointer, @tick, @terms.patch))
+  claim runs_on(@player(), result.player(), @tick)
 
   // A rival's tactic chooses only the lure. The rest is done by the same rules as the player's.
   claim every lane in 1..lane_count {

@@ -1,5 +1,6 @@
 // Every tick of a race, as it happened. The live picture and the replay are both drawn from it.
 import ./goat { Lure }
+import ./pair { runs_on }
 import ./race { Race, is_in_time, keeps_result }
 import ./tactics { Tactic }
 import ./terms { Terms }
@@ -12,6 +13,11 @@ pub type Tape { pub readonly frames: List<Race>, tactics: List<Tactic> }
   // Each frame is what the rules make of the one before it, and of the pointer that it shows.
   claim every tick in 1..@frames.size {
     identical(@frames[tick], @frames[tick - 1].next(@frames[tick].pointer, @tactics))
+  }
+  // The player's goat sets off from the line, and is timed by where her nose was at each tick.
+  claim @frames[0].player().goat.nose.along == 0
+  claim every tick in 1..@frames.size {
+    runs_on(@frames[tick - 1].player(), @frames[tick].player(), tick - 1)
   }
   // The player never has a time of more than 45 seconds.
   claim every frame in @frames { is_in_time(frame.player()) }
