@@ -19,6 +19,7 @@ pub fn run_on(tape: Tape) -> List<Int> {
     invariant tick == 0 or (run[0] == 0 and verdict_at(tape, tick - 1) == :running)
 
     proof verdict_stands(tape, tick, tape.frames.size - 1)
+    proof ran_on(tape, tick)
     run.push(frame.player().goat.nose.along)
     if frame.player().verdict != :running { break }
   }
@@ -29,6 +30,18 @@ pub fn run_on(tape: Tape) -> List<Int> {
 spec fn nose_at(tape: Tape, tick: Int) -> Int { tape.frames[tick].player().goat.nose.along }
 
 spec fn verdict_at(tape: Tape, tick: Int) -> Verdict { tape.frames[tick].player().verdict }
+
+proof fn ran_on(tape: Tape, tick: Int) {
+  require 0 <= tick < tape.frames.size
+  claim tick == 0 or nose_at(tape, tick - 1) <= nose_at(tape, tick)
+  claim if tick > 0
+      and verdict_at(tape, tick - 1) == :running
+      and verdict_at(tape, tick) is :finished(time) {
+    (short, past) = (nose_at(tape, tick - 1), nose_at(tape, tick))
+    short < finish_line <= past
+      and time == 10 * (tick - 1) + 10 * (finish_line - short) / (past - short)
+  }
+}
 
 proof fn verdict_stands(tape: Tape, from: Int, to: Int) {
   require 0 <= from <= to < tape.frames.size
