@@ -100,7 +100,11 @@ pub fn Race.next(self, pointer: Lure, tactics: [Tactic]) -> Race {
       and keeps_grip(@pairs[lane].hooves, result.pairs[lane].hooves)
   }
 
-  pairs = @pairs.map(pair => pair.next(@lure_for(pair, pointer, tactics), @tick, @terms.patch))
+  pairs = List.filled_by(lane_count, lane => {
+    pair = @pairs[lane]
+    pair.next(@lure_for(pair, pointer, tactics), @tick, @terms.patch)
+  })
+
   is_decided = @player().is_racing() and not pairs[player_lane].is_racing()
   last_tick = if is_decided { @tick + 1 + run_out } else { @last_tick }
   Race { terms: @terms, tick: @tick + 1, pairs, pointer, last_tick }
