@@ -112,6 +112,8 @@ The same pairs run three furlongs: the Opener, which is the single race, then th
   start, or restart.
 - The line and the gap are there on the marks, at 0.00, but not behind the title card. The replay
   isn't reframed for the line, so one that's far from her is out of the picture, as it is live.
+- The line is cyan with a dark edge. Its label is at the near end, and slides up it to stay in the
+  picture, and above the caption or the desk. The gap turns cyan while she's up.
 - A stored run also counts as none if it can't be read, doesn't begin on the starting line, or goes
   on after the hundredth of a second in which it finishes. It has to finish in the very millisecond.
 - The ring and the chalk stop 5.5 meters ahead of her nose, 5.3 behind it, 3.75 above and 2.35 below.
@@ -133,14 +135,15 @@ don't rule out a panic, and none says what a picture looks like.
 | Times and places are fair | A time falls within the tick in which her nose crossed, at the last millisecond when it wasn't past the line. Only a finish gets a place, which is one more than the number of quicker finishes, and no later finish changes it. The running order has each pair once: finishers by time, then those still racing and then the rest, each by distance. | The words and figures that show these, the gaps, and the result's table, with dead heats. |
 | The rivals run by your rules | All start from rest on the same line, each with the rope that the race's terms give it, and 6 centimeters of slack. Each tick moves a rival by the same function as moves you, and its tactic chooses only the lure. | That their tactics make a close race. Over 200 Finals, their pace and how often they run short of rope or lose it. |
 | The replay shows exactly what happened | The tape has every tick from the start, and none after the race is over. Each frame is what the rules made of the one before and of the recorded pointer, and recording never changes an earlier frame. No two highlights share a tick. | That the replay has the same figures and sampled pixels as were live at instants between ticks: in a snatch at 60 and 144 frames a second, and in a whole race with a stare, a pause and a finish. Pixels are compared only where the replay uses the live camera, as it was or shifted, and not where it's shrunk or in its other shots. That shrinking moves every point of the picture alike, and that the chalk lies where the pointer went. That each highlight can be called up, and the analyst's numbers. |
-| The replay hides none of your trail | Nothing. | That the trail is red exactly where rope slid. That the trail, its ring, its marks and your pair are on the screen and clear of the panels, and that her thought covers no runner, for generated races in six windows. That Chromium draws a low trail and a high one clear of the real panels, in five. That a smooth, level race keeps the runners' size. |
+| The replay hides none of your trail | Nothing. | That the trail is red exactly where rope slid. That the trail, its ring, its marks and your pair are on the screen and clear of the panels, and that her thought covers no runner, for generated races in six windows. That the gap under the clock hides none of the trail either. That Chromium draws a low trail and a high one clear of the real panels, in five. That a smooth, level race keeps the runners' size. |
 | No goat comes to harm | The rope's pull never exceeds 3 m/s², and she never slows by more than 5 m/s², except to stop from under 15 centimeters a second. She keeps to her lane, at least 1.2 meters from any other goat or jockey. His fist stays at least 1.3 meters behind her collar. | That your loose goat pulls up after the line, and a rival's at once. |
 | Soft ground slows only the jockey on it | His best push is 2 m/s² less exactly while his fist is within the 20 yards. In any tick, the patch makes no difference to a goat, nor to a jockey who isn't over it. There's a count to it exactly while her nose is within 40 yards of it, and it's rounded up. | That each yard from 120 to 180 is drawn. The picture, the splashes, the mark on the progress bar, the commentary and the highlight. |
 | No pair gains rope | No rope grows in any tick. A championship's race starts with 36 inches for the Opener, and then with exactly what the judge saw in the last one, made up to 12. No championship has a result with more rope than was carried into it. | That a pair who are out of time are judged at 45.00, and the inches that are shown. |
 | No race counts twice | A race counts exactly when it was run on the terms of the one that's due. It then adds one result, with each pair's own time and rope, and is no longer due. Any other race, or a single one, changes nothing. Going on leaves a championship that's under way as it was. Your titles rise by one exactly when a race that counts makes you a champion. | That a race does count at the instant that it's decided, with the outcome that its result shows later. That this survives a reload, and holds between tabs. That stored progress which breaks the rules is none. |
 | The table is what its results earned | Each race earns 5, 3, 2 or 1 by the number of quicker finishes, and 0 without a finish, and a total is their sum. One pair stands above another exactly when it has more points, or is level after the Final and beat it there. There's a champion exactly when three races have counted, and nobody has more points than a champion. | The numbers of the positions below first, against a plain model. The rows and the celebration that are shown, and that they fit a phone. |
+| The record line follows your best run | The run that's taken from a tape is where her nose was at each tick, and a real finish's run is always accepted for its time. The line follows an accepted run tick for tick, and otherwise keeps an even pace. Whatever numbers were stored, it leaves from the start, never goes backward, and reaches the finish within a tick of your best time, when it goes. There's a gap exactly while there's a line and your race is undecided, and it's right to the nearest tenth of a yard. | That a run which is a millisecond out is passed over. That the line moves smoothly between ticks, and is drawn in its place, across four lanes and under the runners. Its label, the gap's words, and that both can be seen on a phone. |
 
-Five rules are proved of the page itself, by the claims in app.stet, broadcast.stet, keys.stet,
+Seven rules are proved of the page itself, by the claims in app.stet, broadcast.stet, keys.stet,
 replay.stet and record_book.stet. These proofs also rest on Stet's model of a page's vars, which is
 experimental.
 
@@ -150,6 +153,8 @@ experimental.
 | A pause holds, and its end isn't a snatch | Pausing a countdown or an undecided race always pauses it, and moving the pointer can't undo that. The commands for P and R both take a pause to the marks, where the race waits for the pointer. Wherever the pointer moves in a countdown, her lead stays as she last had it, or the countdown stops. | That M leaves a pause alone, and a held P counts once. That the lead is right in a countdown that a key began, that a countdown does start and finish, and that she then comes gently round to the pointer. One that's left too far ahead still costs rope in the end. |
 | The replay never cuts in on a race | It begins only once the tape has ended, and if you were still racing, only when the live picture has run to 48 seconds. A race that's out of time can't be paused. | That it does then begin, and that the clock shows 45.00 meanwhile. |
 | A best time comes only from a finish that counted | The record book is only ever given the time of your own finish on the tape, in a race with no patch, and that's always from 10.000 to 45.000 seconds. A stored best counts exactly when it's in that range. Noting a time in the book keeps the quicker of it and any old best that counts. | That the time then reaches the browser's storage and is read back, even for a race that you didn't win. That another tab's better time is kept, and that full storage doesn't stop the replay. |
+| A best time and its run come from the same race | The record book is only ever given a time along with the run on that same tape, from the start to that finish. Noting them replaces both or neither, and an equal time replaces neither. | That the two reach the browser's storage as one value and are read back, even with another tab's best there. That a run which can't be read leaves the time standing. |
+| The record line is only a picture | A tape follows from its terms and your pointer alone, as above. The line is made only on going to the start, with your best time, and exactly when you have one and there's no patch. Its place is read only to draw it, to describe the picture and to work out the gap. | That the same race gives the same result and points with a line and without. That the replay has the line and the gap that were live, even after a new best. |
 | Only a decided race of the championship is counted | The page saves in four places: for a best time, to go on with a championship, to start over, and to count a race. The last is only ever given a race of the championship, once yours is decided, as its own tape plays out. Going from a single race or the title card to a single race gives 36 inches and no patch. | That a single race leaves the stored championship as it was, and that each button goes to the right race. |
 
 A browser has no lock on its storage. Two tabs that decide the same race within a few milliseconds
@@ -160,7 +165,8 @@ a race runs with it on, but nobody has yet listened to it.
 
 ## The code
 
-- site/src/rules has the race, its tape, its commentary and the championship, with no vars or views.
+- site/src/rules has the race, its tape, its commentary, the best run and the championship, with no
+  vars or views.
 - site/src/draw paints any instant of a tape, through any camera.
 - The rest of site/src is the page. broadcast.stet, replay.stet and progress.stet hold its state.
 
