@@ -154,7 +154,7 @@ experimental.
 | The replay never cuts in on a race | It begins only once the tape has ended, and if you were still racing, only when the live picture has run to 48 seconds. A race that's out of time can't be paused. | That it does then begin, and that the clock shows 45.00 meanwhile. |
 | A best time comes only from a finish that counted | The record book is only ever given the time of your own finish on the tape, in a race with no patch, and that's always from 10.000 to 45.000 seconds. A stored best counts exactly when it's in that range. Noting a time in the book keeps the quicker of it and any old best that counts. | That the time then reaches the browser's storage and is read back, even for a race that you didn't win. That another tab's better time is kept, and that full storage doesn't stop the replay. |
 | A best time and its run come from the same race | The record book is only ever given a time along with the run on that same tape, from the start to that finish. Noting them replaces both or neither, and an equal time replaces neither. | That the two reach the browser's storage as one value and are read back, even with another tab's best there. That a run which can't be read leaves the time standing. |
-| The record line is only a picture | A tape follows from its terms and your pointer alone, as above. The line is made only on going to the start, with your best time, and exactly when you have one and there's no patch. Its place is read only to draw it, to describe the picture and to work out the gap. | That the same race gives the same result and points with a line and without. That the replay has the line and the gap that were live, even after a new best. |
+| The record line is only a picture | A tape follows from its terms and your pointer alone, as above. A line is made only on going to the start. The record book gives one exactly when you have a best and the terms have no patch, and it has that time. Its place is read only to draw it, to describe the picture and to work out the gap. | That each race takes its line from the book, with the stored run. That the same race gives the same result and points with a line and without. That the replay has the line and the gap that were live, even after a new best. |
 | Only a decided race of the championship is counted | The page saves in four places: for a best time, to go on with a championship, to start over, and to count a race. The last is only ever given a race of the championship, once yours is decided, as its own tape plays out. Going from a single race or the title card to a single race gives 36 inches and no patch. | That a single race leaves the stored championship as it was, and that each button goes to the right race. |
 
 A browser has no lock on its storage. Two tabs that decide the same race within a few milliseconds
