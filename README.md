@@ -121,41 +121,166 @@ The same pairs run three furlongs: the Opener, which is the single race, then th
 
 ## The rules that it keeps
 
-The race is worked out in site/src/rules, a hundred ticks a second. Most proofs are about that code,
-and hold for all four pairs, on any rope and on soft ground. They cover calls that return, so they
-don't rule out a panic, and none says what a picture looks like.
+The race is worked out a hundred times a second, and each step is a *tick*. The *tape* is the record
+of every tick, from which both the live picture and the replay are drawn.
 
-| Rule | Proved | Only tested |
-|-|-|-|
-| Feet and hooves don't skate | One that's on the grass for two ticks running is on the same spot, and one that's off it is at least 2 centimeters up. Once it lands it stays for at least 2 ticks, and once it lifts, for at least 10. | That feet do come down, are picked well up, and stay down while the runner passes over them. That they neither slide nor skim between ticks in slow motion, and that the drawn legs reach them. |
-| You reach him only through her | Two pointers that take her to the same spot in a tick leave him, his feet and the rope the same. Neither of them ever runs backward. | That she follows the pointer, that a steady pull opens his stride, and that a dawdle makes her stare. |
-| The rope pulls only when taut | It pulls only while it's held and his fist is further from her collar, measured over the ground, than the length that's out. It never pushes, and lost rope never comes back. Without a pull, she runs as if it weren't there, and he can't gain speed beyond his own best. | That a pull does take him past his best. That the rope is drawn straight when it pulls, and sags when it's slack. |
-| A finish counts only while he holds the rope | Crossing the line is a finish exactly when he holds it at the end of that tick, and a verdict never changes. The count of inches is 0 exactly when the rope is gone. The official result keeps every verdict on the tape, and can't give you a finish after the coverage has ended. No finisher's line of it says "0 in". | That the result's inches are those at the line, and the close-up's picture. |
-| Nothing after 45.000 seconds is a finish | Neither the tape nor the official result ever gives you a later time. There's a count of the seconds left exactly while you're racing from 35.00 until 45.00, and it's rounded up. You're out of time exactly when you're still racing at 45.00. | That the rivals are all done within 30 seconds, which is what keeps them from a late finish. That the warning, the banner and the analyst's reason are shown. |
-| Times and places are fair | A time falls within the tick in which her nose crossed, at the last millisecond when it wasn't past the line. Only a finish gets a place, which is one more than the number of quicker finishes, and no later finish changes it. The running order has each pair once: finishers by time, then those still racing and then the rest, each by distance. | The words and figures that show these, the gaps, and the result's table, with dead heats. |
-| The rivals run by your rules | All start from rest on the same line, each with the rope that the race's terms give it, and 6 centimeters of slack. Each tick moves a rival by the same function as moves you, and its tactic chooses only the lure. | That their tactics make a close race. Over 200 Finals, their pace and how often they run short of rope or lose it. |
-| The replay shows exactly what happened | The tape has every tick from the start, and none after the race is over. Each frame is what the rules made of the one before and of the recorded pointer, and recording never changes an earlier frame. No two highlights share a tick. | That the replay has the same figures and sampled pixels as were live at instants between ticks: in a snatch at 60 and 144 frames a second, and in a whole race with a stare, a pause and a finish. Pixels are compared only where the replay uses the live camera, as it was or shifted, and not where it's shrunk or in its other shots. That shrinking moves every point of the picture alike, and that the chalk lies where the pointer went. That each highlight can be called up, and the analyst's numbers. |
-| The replay hides none of your trail | Nothing. | That the trail is red exactly where rope slid. That the trail, its ring, its marks and your pair are on the screen and clear of the panels, and that her thought covers no runner, for generated races in six windows. That the gap under the clock hides none of the trail either. That Chromium draws a low trail and a high one clear of the real panels, in five. That a smooth, level race keeps the runners' size. |
-| No goat comes to harm | The rope's pull never exceeds 3 m/s², and she never slows by more than 5 m/s², except to stop from under 15 centimeters a second. She keeps to her lane, at least 1.2 meters from any other goat or jockey. His fist stays at least 1.3 meters behind her collar. | That your loose goat pulls up after the line, and a rival's at once. |
-| Soft ground slows only the jockey on it | His best push is 2 m/s² less exactly while his fist is within the 20 yards. In any tick, the patch makes no difference to a goat, nor to a jockey who isn't over it. There's a count to it exactly while her nose is within 40 yards of it, and it's rounded up. | That each yard from 120 to 180 is drawn. The picture, the splashes, the mark on the progress bar, the commentary and the highlight. |
-| No pair gains rope | No rope grows in any tick. A championship's race starts with 36 inches for the Opener, and then with exactly what the judge saw in the last one, made up to 12. No championship has a result with more rope than was carried into it. | That a pair who are out of time are judged at 45.00, and the inches that are shown. |
-| No race counts twice | A race counts exactly when it was run on the terms of the one that's due. It then adds one result, with each pair's own time and rope, and is no longer due. Any other race, or a single one, changes nothing. Going on leaves a championship that's under way as it was. Your titles rise by one exactly when a race that counts makes you a champion. | That a race does count at the instant that it's decided, with the outcome that its result shows later. That this survives a reload, and holds between tabs. That stored progress which breaks the rules is none. |
-| The table is what its results earned | Each race earns 5, 3, 2 or 1 by the number of quicker finishes, and 0 without a finish, and a total is their sum. One pair stands above another exactly when it has more points, or is level after the Final and beat it there. There's a champion exactly when three races have counted, and nobody has more points than a champion. | The numbers of the positions below first, against a plain model. The rows and the celebration that are shown, and that they fit a phone. |
-| The record line follows your best run | The run that's taken from a tape is where her nose was at each tick, and a real finish's run is always accepted for its time. The line follows an accepted run tick for tick, and otherwise keeps an even pace. Whatever numbers were stored, it leaves from the start, never goes backward, and reaches the finish within a tick of your best time, when it goes. There's a gap exactly while there's a line and your race is undecided, and it's right to the nearest tenth of a yard. | That a run which is a millisecond out is passed over. That the line moves smoothly between ticks, and is drawn in its place, across four lanes and under the runners. Its label, the gap's words, and that both can be seen on a phone. |
+No proof rules out a panic, or says what appears on the screen. So wherever a figure or a position
+is proved below, it's only tested that the page shows it.
 
-Seven rules are proved of the page itself, by the claims in app.stet, broadcast.stet, keys.stet,
-replay.stet and record_book.stet. These proofs also rest on Stet's model of a page's vars, which is
-experimental.
+### The race
 
-| Rule | Proved | Only tested |
-|-|-|-|
-| A pause and the replay leave the tape alone | Whatever the handler, a tick is recorded only during the live race, and only going to the start or to the title card makes a new tape. The functions that pause, resume, play, wind and call up a highlight leave the tape as it was, and the race's clock stands still in a pause. The runners and the chalk are always drawn from that tape, at that clock's instant. | That each button and key calls the right function, that the clock keeps real time, and that the pointer's place on the screen becomes the right lure. |
-| A pause holds, and its end isn't a snatch | Pausing a countdown or an undecided race always pauses it, and moving the pointer can't undo that. The commands for P and R both take a pause to the marks, where the race waits for the pointer. Wherever the pointer moves in a countdown, her lead stays as she last had it, or the countdown stops. | That M leaves a pause alone, and a held P counts once. That the lead is right in a countdown that a key began, that a countdown does start and finish, and that she then comes gently round to the pointer. One that's left too far ahead still costs rope in the end. |
-| The replay never cuts in on a race | It begins only once the tape has ended, and if you were still racing, only when the live picture has run to 48 seconds. A race that's out of time can't be paused. | That it does then begin, and that the clock shows 45.00 meanwhile. |
-| A best time comes only from a finish that counted | The record book is only ever given the time of your own finish on the tape, in a race with no patch, and that's always from 10.000 to 45.000 seconds. A stored best counts exactly when it's in that range. Noting a time in the book keeps the quicker of it and any old best that counts. | That the time then reaches the browser's storage and is read back, even for a race that you didn't win. That another tab's better time is kept, and that full storage doesn't stop the replay. |
-| A best time and its run come from the same race | The record book is only ever given a time along with the run on that same tape, from the start to that finish. Noting them replaces both or neither, and an equal time replaces neither. | That the two reach the browser's storage as one value and are read back, even with another tab's best there. That a run which can't be read leaves the time standing. |
-| The record line is only a picture | A tape follows from its terms and your pointer alone, as above. A line is made only on going to the start. The record book gives one exactly when you have a best and the terms have no patch, and it has that time. Its place is read only to draw it, to describe the picture and to work out the gap. | That each race takes its line from the book, with the stored run. That the same race gives the same result and points with a line and without. That the replay has the line and the gap that were live, even after a new best. |
-| Only a decided race of the championship is counted | The page saves in four places: for a best time, to go on with a championship, to start over, and to count a race. The last is only ever given a race of the championship, once yours is decided, as its own tape plays out. Going from a single race or the title card to a single race gives 36 inches and no patch. | That a single race leaves the stored championship as it was, and that each button goes to the right race. |
+These proofs are about site/src/rules. They hold on any rope and on soft ground, and for all four
+pairs unless they say "you".
+
+- **Feet and hooves don't skate.**
+  - Proved: A foot stays on its spot while it's on the grass, and is otherwise at least 2 centimeters
+    up. It stays down for at least 2 ticks, and up for at least 10.
+  - Only tested: Feet do come down, are picked well up, and stay down while the runner passes over
+    them. They neither slide nor skim between ticks in slow motion, and the drawn legs reach them.
+- **You reach him only through her.**
+  - Proved: Two pointers that take her to the same spot in a tick leave him, his feet and the rope
+    the same. Neither she nor he ever runs backward.
+  - Only tested: She follows the pointer, a steady pull opens his stride, and a dawdle makes her
+    stare.
+- **The rope pulls only when taut.**
+  - Proved: It pulls only while he holds it and it has no slack, measured over the ground. It never
+    pushes. Without a pull, she runs as if it weren't there, and he can't speed up past his own best.
+  - Only tested: A pull does take him past his best. The rope is drawn straight when it pulls, and
+    sags when it's slack.
+- **A finish counts only while he holds the rope.**
+  - Proved: Crossing the line is a finish exactly when he holds the rope at the end of that tick.
+    That verdict never changes, even in the official result, and you can't finish after the tape has
+    ended. The count of inches is 0 exactly when the rope is gone, so no finisher is given "0 in".
+  - Only tested: The result's inches are those at the line.
+- **Nothing after 45.000 seconds is a finish.**
+  - Proved: You're never given a later time, and you're out of time exactly when you're still racing
+    at 45.00. The seconds left are counted, rounded up, exactly while you're racing from 35.00 until
+    then.
+  - Only tested: The rivals are all done within 30 seconds, which is what keeps them from a late
+    finish.
+- **Times and places are fair.**
+  - Proved: A time is the last millisecond at which her nose wasn't past the line. Only a finish gets
+    a place, which is one more than the number of quicker finishes, and no later finish changes it.
+    The running order has each pair once: finishers by time, then those still racing by distance,
+    and then the rest by distance.
+  - Only tested: The gaps between pairs, and the result's table.
+- **The rivals run by your rules.**
+  - Proved: All start from rest on the same line, each with its rope for that race and 6 centimeters
+    of slack. A rival moves just as you would, and its tactics choose only where its own unseen
+    pointer is.
+  - Only tested: Their tactics make a close race. Their pace, and how often they run short of rope or
+    lose it, are measured over 200 Finals.
+- **No goat comes to harm.**
+  - Proved: The rope's pull never exceeds 3 m/s². She never slows by more than 5 m/s², except to stop
+    from under 15 centimeters a second. She keeps to her lane, at least 1.2 meters from every other
+    pair, and her own jockey's fist stays at least 1.3 meters behind her collar.
+  - Only tested: Your loose goat pulls up after the line, and a rival's at once.
+- **The replay shows exactly what happened.**
+  - Proved: The tape has every tick from the start, and none after the race is over. Each follows by
+    the rules from the one before and your pointer, and is never changed. No two highlights share a
+    tick.
+  - Only tested: The replay has the figures that were live, even between ticks, at 60 and 144 frames
+    a second. Sampled pixels match too, but are compared only where the replay uses the live camera
+    at full size. Shrinking a shot moves all of it alike, the chalk lies where the pointer went, each
+    highlight can be called up, and the analyst's numbers are right.
+- **The replay hides none of your trail.**
+  - Proved: Nothing.
+  - Only tested: The trail is red exactly where rope slid. The trail, its ring, its marks and your
+    pair are on the screen, and clear of the panels and the gap, and her thought covers no runner.
+    That's tried on generated races in six windows, and on two trails in Chromium in five. A smooth,
+    level race keeps the runners' size.
+- **The record line follows your best run.**
+  - Proved: A run is where her nose was at each tick, and a real one is never taken for a broken one.
+    The gap is measured against that run, or against an even pace if there's none. Whatever was
+    stored, that pace leaves from the start, never goes backward, and reaches the finish within a
+    tick of your best time. The gap is right to the nearest tenth of a yard, and there is one exactly
+    until your race is decided or your best time is up.
+  - Only tested: All of the line that you see, since its place is worked out separately from the gap.
+    It lies on your best run, moves smoothly, goes at the finish, crosses four lanes and lies under
+    the runners. Its label and the gap can be seen on a phone. A stored run that's a millisecond out
+    is passed over.
+
+### The championship
+
+These proofs are about site/src/rules too.
+
+- **Soft ground slows only the jockey on it.**
+  - Proved: The best that he can do for himself is 2 m/s² less exactly while his fist is over the
+    patch. For the same pointer, the patch changes nothing in that tick for a goat, or for a jockey
+    who isn't over it. Her yards to it are counted, rounded up, exactly over the last 40.
+  - Only tested: That weaker push really does slow him, and costs rope. A patch can begin at any
+    yard from 120 to 180. It has its splashes, commentary and highlight.
+- **No pair gains rope.**
+  - Proved: No rope ever grows during a race. The Opener is set with 36 inches each, and a later race
+    with exactly what the judge saw in the last one, made up to 12. No result has more rope than was
+    carried into it.
+  - Only tested: A pair who are out of time are judged at 45.00.
+- **No race counts twice.**
+  - Proved: A race counts exactly when it's the one that's due, with the same ropes, patch and
+    rivals' form. It then adds one result, with each pair's own time and rope, and is no longer due.
+    Any other race changes nothing, and nor does going on with a championship that's under way. Your
+    titles rise by one exactly when a race that counts makes you a champion.
+  - Only tested: A race does count at the instant that it's decided, with the outcome that its result
+    shows later. That survives a reload, and holds between tabs. Stored progress that breaks the
+    rules counts as none.
+- **The table is what its results earned.**
+  - Proved: Each race earns 5, 3, 2 or 1 by the number of quicker finishes, and 0 without a finish,
+    and a total is their sum. One pair stands above another exactly when it has more points, or is
+    level after the Final and beat it there. There's a champion exactly when three races have
+    counted, and nobody has more points than a champion.
+  - Only tested: The numbers of the positions below first. The table fits a phone.
+
+### The page
+
+These proofs are in app.stet, broadcast.stet, keys.stet, replay.stet and record_book.stet. They also
+rest on Stet's model of a page, which is experimental.
+
+Two gaps run through them all. It's only tested that each button and key does the right thing. And
+the proofs say what may be saved, but it's only tested that it does reach the browser's storage, and
+is read back.
+
+- **A pause and the replay leave the tape alone.**
+  - Proved: A tick is recorded only during the live race, and only going to the start or the title
+    card makes a new tape. Pausing, resuming, playing, winding and calling up a highlight don't change
+    it, and the clock stands still in a pause. The code that draws the runners and the chalk is always
+    given that tape, and the clock's instant.
+  - Only tested: The clock keeps real time, and she chases the place on the screen where you point.
+- **A pause holds, and its end isn't a snatch.**
+  - Proved: Pausing a countdown or an undecided race always works, and moving the pointer can't undo
+    it. P and R both lead from a pause to the marks, where the race waits. If the pointer moves in a
+    countdown, either her lead stays as she last had it, or the countdown stops.
+  - Only tested: M leaves a pause alone, and a held P counts once. A countdown does start and finish,
+    and has the right lead if a key began it. She then comes round to the pointer gently, though one
+    that's left too far ahead still costs rope in the end.
+- **The replay never cuts in on a race.**
+  - Proved: It begins only once the tape has ended, and if you ran out of time, only after three more
+    seconds. A race that's out of time can't be paused.
+  - Only tested: It does then begin, and the clock shows 45.00 meanwhile.
+- **A best time comes only from a finish that counted.**
+  - Proved: The only time that's ever offered as a best is your own finish, in a race with no patch.
+    It's always from 10.000 to 45.000 seconds, and a stored best counts exactly when it's in that
+    range. Of the offered time and the old best, the quicker is kept.
+  - Only tested: Every quicker finish is offered, even one that didn't win. Another tab's better time
+    is kept, and full storage doesn't stop the replay.
+- **A best time and its run come from the same race.**
+  - Proved: A time is only ever offered with the run from the same tape, from the start to that
+    finish. They replace both the old time and its run, or neither. An equal time replaces neither.
+  - Only tested: The two are stored as one value, even with another tab's best there. A run that
+    can't be read leaves the time standing.
+- **The record line is only a picture.**
+  - Proved: Each tick follows from the one before, your pointer and the rivals' tactics alone. A line
+    is made only on going to the start, and its place is read only for the picture and the gap. A
+    race is offered a line, with your best time, exactly when you have one and there's no patch.
+  - Only tested: The line affects neither the pointer nor the tactics, so a race has the same result
+    and points with it and without. Each race takes the line that it's offered, with the stored run.
+    The replay has the line and the gap that were live, even after a new best.
+- **Only a decided race of the championship is counted.**
+  - Proved: The page saves only to keep a best, go on with a championship, start over or count a
+    race. It counts only a championship's race, once yours is decided, and with the outcome of that
+    very tape. A single race that you start from the title card, or after another, has 36 inches and
+    no patch.
+  - Only tested: A single race leaves the stored championship as it was. A championship's race starts
+    with the ropes and the patch that were set for it, and a rerun has the same rivals' tactics.
 
 A browser has no lock on its storage. Two tabs that decide the same race within a few milliseconds
 may each say that theirs counted, though only one result is kept.
