@@ -48,3 +48,58 @@ None of these breaks a stated rule, but each could cost a player something. The 
 7. **Should the line's label keep clear of more?** At 390 by 800, lead by 40 centimeters against a
    best of 19.214, and at 1.75 the goat cam hides the label. At 320 by 568, the chalk's "2" covers
    part of it at 10.00 in the replay of the ticket's case 3.
+
+## 2027-01-08, a second look (c4db263)
+
+**One bug found.** It's minor, and loses nothing that's saved.
+
+### The bug
+
+**Zooming in on the title card can leave a phone stuck on the marks.**
+
+- **Input.** On a touch screen of 390 by 800, spread two fingers on the left of the title card to
+  read it, until it's about 2.4 times its size. "Go to the start" is still in view. Tap it.
+- **The right answer.** The player can reach the ring, or can zoom back out. README.md says that a
+  finger works too, and the page allowed the zoom.
+- **What it did.** It stayed zoomed in on the running order, the clock and the sky. The ring, the
+  goat, the caption and all three buttons were off the screen. Pinching, dragging and a double tap
+  moved nothing, so the race could be neither started nor left. It took a reload, and then a pinch on
+  the title card. At 1.3 times the ring was in view, but the count of inches and the buttons weren't,
+  and that zoom couldn't be undone either.
+
+I saw this in Chromium's emulation of a phone, and not on a real one.
+
+### What I tried
+
+I drove the built page in headless Chromium, where the last review hadn't. Still nobody has played it
+by hand, or listened to it.
+
+- **61 championships in three long sittings,** with snatches, dawdles, a wandering hand, pauses and
+  reloads. In all 183 races, the places, points, positions, carried ropes, titles and best time
+  matched a separate calculation from the result's times and inches, and so did what was stored.
+- **The rivals,** in 9,000 races of the rules alone, against a player who stands still, starts late,
+  runs flat out or lets go. The slowest finish was 27.688, and no rival was left running.
+- **Leaving and coming back.** A tab that's really hidden, and the browser's Back button, with storage
+  that works, is full or is blocked. The race paused, and the championship went on where it was.
+- **Touch and focus.** Nine ways for a card or a button to come or go under a finger, and playing by
+  the keyboard alone. The finger and the keys always worked afterward.
+- **Layout.** No narrow font installed, larger text, and the replay with the most under the clock.
+- **Sound.** In a race at real speed it plays, doesn't clip, and stops when it's switched off.
+- **The longest trail.** After 44 seconds of scribbling at 1920 by 1080, a frame of the replay takes
+  0.27 seconds without a GPU, against 0.06 for a still pointer.
+
+### For the owner to decide
+
+These are besides the seven above. The worst are first.
+
+1. **Should R be able to skip the end of a championship?** Win the first two races, snatch in the
+   Final, and press R to try again, 0.2 seconds after the rope has gone. The next Opener comes up, as
+   README.md says. I had won the title, but nothing announced it, and the last table was gone for
+   good. Only the title card's count shows it.
+2. **Should the page work in half of a phone's screen, or with larger text?** At 412 by 380, the
+   close-up hides the clock and the gap, and the caption becomes a column that hides Madam Speaker.
+   At 568 by 320 with the browser's text at 20 pixels, the clock is hidden and the gap is cut off.
+   README.md warns only that panels may cover chalk in a small window.
+3. **Should the notice that it couldn't save keep off the buttons?** At 390 by 800 with full storage,
+   tap "Race for the title". The notice lies over Pause, Restart and Sound, and stays through the
+   race unless it's dismissed. A tap where Pause is didn't pause.
