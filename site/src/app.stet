@@ -22,6 +22,9 @@ import ./title_card { TitleCard }
 claim never uses Tape.record except [broadcast.record_pointer]
 claim before broadcast.record_pointer() { broadcast.phase == :racing }
 
+// Whatever asks for a countdown, none starts while the player is in another window.
+claim before broadcast.count_down() { not broadcast.is_away }
+
 // Only going to the start, or to the title card, puts in a new tape.
 claim never uses Tape.new except [broadcast.go_to_the_start_on, broadcast.line_up]
 

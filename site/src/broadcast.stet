@@ -1,4 +1,5 @@
 // What's on the air, and where the player is pointing.
+import browser
 import ./draw/camera { Camera }
 import ./draw/lure_figure
 import ./draw/plane { xy }
@@ -37,6 +38,9 @@ pub var time = 0.0
 // and it's made up gently once they're running.
 var excused_lead = 0
 
+// From when the player leaves the window until they come back. It may still be under their mouse.
+pub var is_away = false
+
 var seconds_to_start = 0.0
 var held_arrows = Set<Text>()
 
@@ -48,6 +52,9 @@ pub live beats_to_start = (@seconds_to_start / seconds_a_beat).ceil().to_int_cla
 
 // However a countdown was reached, it ends with the lead that she last had.
 tested claim if @phase == :countdown { @pointer.lead == @tape.latest().pointer.lead }
+
+// No countdown or undecided race runs while the player is in another window.
+tested claim if @is_away { not @can_pause }
 
 // What's shown behind the title card.
 fn line_up() -> Tape { Tape(Terms {}, starting_mark) }
@@ -144,12 +151,19 @@ pub fn hold_key(event: KeyEvent) {
 
 pub fn release_key(event: KeyEvent) { @held_arrows.swap_remove(event.key) }
 
+task watch_the_window {
+  window.on_blur(_ => leave())
+  window.on_focus(_ => @is_away = false)
+  document.on_visibilitychange(_ => pause())
+  await until false
+}
+
 // Nobody should lose a race while they're in another window, where a key's release isn't heard.
-task pause_when_away {
-  loop {
-    await Window.wait_for(["blur", "visibilitychange"])
-    pause()
-  }
+fn leave() {
+  claim @is_away and not @can_pause
+
+  @is_away = true
+  pause()
 }
 
 pub fn advance(seconds: F64) {
