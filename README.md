@@ -10,6 +10,7 @@ tried only in Chromium. The goats, jockeys and sponsors are invented.
 
     stet run --watch    # serves the page, and prints its address
     stet test           # runs the tests, some of them in Chromium
+    stet test --scripts # also runs test/, which drives the built page and needs Python
     stet prove          # proves the claims
 
 ## How to play
@@ -27,9 +28,11 @@ the faster she runs.
 A finger works too, and so do the arrow keys. P pauses and resumes, R restarts, and M turns the
 sound on or off. They work in the pause and the result too, except that P does nothing in the
 result. The race pauses if you switch to another window, and once it's resumed, waits for the
-pointer to return to where it was. The browser keeps your best time. A stored one under 10.000
-seconds or over 45.000 counts as none, and the next finish replaces it. The pause and the result
-both lead back to the title card. In the replay, the chalk is red wherever the rope was sliding.
+pointer to return to where it was. No countdown starts until you're back in the window.
+
+The browser keeps your best time. A stored one under 10.000 seconds or over 45.000 counts as none,
+and the next finish replaces it. The pause and the result both lead back to the title card. In the
+replay, the chalk is red wherever the rope was sliding.
 
 ## The record line
 
@@ -252,6 +255,10 @@ is read back.
   - Only tested: M leaves a pause alone, and a held P counts once. A countdown does start and finish,
     and has the right lead if a key began it. She then comes round to the pointer gently, though one
     that's left too far ahead still costs rope in the end.
+- **No countdown or undecided race runs while you're in another window.**
+  - Proved: Leaving pauses either one, and no countdown starts until you're back.
+  - Only tested: Nothing else sets one going meanwhile, and one can start once you're back. The page
+    hears you leave and return, which is tried with the browser's events and not a second window.
 - **The replay never cuts in on a race.**
   - Proved: It begins only once the tape has ended, and if you ran out of time, only after three more
     seconds. A race that's out of time can't be paused.

@@ -127,6 +127,17 @@ test "leaving the tab pauses the race, and lets go of the keys" {
   expect text_of(tab, ".speed") == "10.9 mph"
 }
 
+test "the marks wait while I'm away, and the ring or a key starts the countdown once I'm back" {
+  tab = open_page()
+  tab.click("Go to the start")
+  tab.hide()
+  wait(1m)
+  tab.show()
+  expect text_of(tab, "dialog, [role=timer], .count") == "0.00"
+  if each(true, false) { lead(tab, 70) } else { tab.press("right") }
+  expect tab.texts(css(".count")) == ["3"]
+}
+
 test "the arrow keys start the race and lead the goat" {
   tab = open_page()
   tab.press("enter")

@@ -46,6 +46,7 @@ var held_arrows = Set<Text>()
 
 pub live is_leading = @phase is :marks | :countdown | :racing
 pub live shown = @tape.frame_at(@time)
+live can_start = @phase == :marks and not @is_away
 pub live can_pause = (@phase is :countdown | :racing) and not @tape.latest().is_decided()
 pub live is_going_on = @tape.latest().terms.round is not none and @tape.latest().is_decided()
 pub live beats_to_start = (@seconds_to_start / seconds_a_beat).ceil().to_int_clamped(1, 3)
@@ -130,7 +131,7 @@ pub fn point(event: PointerEvent) {
   camera = Camera.tracking(xy(event.width, event.height), 0.0)
   hand = lure_figure.lure_at(camera, 0.0, xy(event.x, event.y))
   mark = @tape.latest().pointer
-  if @phase == :marks and lure_figure.is_on_mark(camera, mark, hand) { count_down() }
+  if @can_start and lure_figure.is_on_mark(camera, mark, hand) { count_down() }
   if @phase == :countdown and not lure_figure.is_level_with_mark(camera, mark, hand) {
     take_marks()
   }
@@ -143,7 +144,7 @@ pub fn hold_key(event: KeyEvent) {
   if not @is_leading or not arrows.has(event.key) or event.alt or event.meta { return }
   event.prevent_default()
   @held_arrows.add(event.key)
-  if @phase == :marks {
+  if @can_start {
     @pointer = @tape.latest().pointer
     count_down()
   }
@@ -154,7 +155,13 @@ pub fn release_key(event: KeyEvent) { @held_arrows.swap_remove(event.key) }
 task watch_the_window {
   window.on_blur(_ => leave())
   window.on_focus(_ => @is_away = false)
-  document.on_visibilitychange(_ => pause())
+  document.on_visibilitychange(_ => {
+    pause()
+
+    // A page that the browser's Back button restores can have the focus without being told.
+    if Window.is_visible() and document.has_focus() { @is_away = false }
+  })
+
   await until false
 }
 
