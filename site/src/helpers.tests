@@ -46,6 +46,9 @@ pub fn open_after(races: [[Int; 4]], inches: Int = 36) -> BrowserTab {
   tab
 }
 
+// Madam Speaker has 10 points and the others have 4 each, with the Final to come.
+pub fn open_with_two_wins() -> BrowserTab { open_after([[1, 2, 3, 4], [1, 4, 3, 2]]) }
+
 // The record book's text, as the page saves it.
 pub fn book_of(milliseconds: Int, run: List<Int>) -> Text {
   "\{\"best_milliseconds\":{milliseconds},\"run\":{json.encode(run)}}"
