@@ -41,6 +41,9 @@ var excused_lead = 0
 // From when the player leaves the window until they come back. It may still be under their mouse.
 pub var is_away = false
 
+// From when an arrow key begins a countdown until she's next on the marks.
+pub var is_led_by_keys = false
+
 var seconds_to_start = 0.0
 var held_arrows = Set<Text>()
 
@@ -98,9 +101,11 @@ fn go_to_the_start_on(terms: Terms) {
 
 pub fn take_marks() {
   claim identical(@tape, old @tape) and identical(@time, old @time) and @phase == :marks
+  claim not @is_led_by_keys
 
   @pointer = @tape.latest().pointer
   @excused_lead = 0
+  @is_led_by_keys = false
   @phase = :marks
 }
 
@@ -128,6 +133,14 @@ pub fn point(event: PointerEvent) {
   claim if old @phase is not :marks | :countdown { @phase == old @phase }
   claim if @phase == :countdown { @pointer.lead == @tape.latest().pointer.lead }
 
+  // While the keys lead her, nothing that the race goes by is changed.
+  claim if old @is_led_by_keys {
+    @is_led_by_keys
+      and (@phase, @pointer, @excused_lead) == old (@phase, @pointer, @excused_lead)
+      and identical(@seconds_to_start, old @seconds_to_start)
+      and identical(@held_arrows, old @held_arrows)
+  }
+
   camera = Camera.tracking(xy(event.width, event.height), 0.0)
   hand = lure_figure.lure_at(camera, 0.0, xy(event.x, event.y))
   mark = @tape.latest().pointer
@@ -143,9 +156,16 @@ pub fn point(event: PointerEvent) {
 pub fn hold_key(event: KeyEvent) {
   if not @is_leading or not arrows.has(event.key) or event.alt or event.meta { return }
   event.prevent_default()
-  @held_arrows.add(event.key)
+  hold_arrow(event.key)
+}
+
+fn hold_arrow(arrow: Str) {
+  claim @is_led_by_keys == (old @is_led_by_keys or (old @phase == :marks and @phase == :countdown))
+
+  @held_arrows.add(arrow)
   if @can_start {
     @pointer = @tape.latest().pointer
+    @is_led_by_keys = true
     count_down()
   }
 }

@@ -1,6 +1,6 @@
 // Which of the keys and the pointer leads her.
-import test_tabs { BrowserTab, css, wait }
-import ./helpers { lead, open_with_two_wins, picture, text_of }
+import test_tabs { BrowserTab, becomes_true, css, wait }
+import ./helpers { lead, open_page, open_with_two_wins, picture, text_of }
 
 with test_tabs
 
@@ -38,5 +38,65 @@ test "a nudge of the mouse changes nothing in a race by the keys, until I point 
   lead(tab, 280)
   wait(2.25s)
   lead(tab, 550)
-  expect test_tabs.becomes_true(10s, () => tab.is_visible("Loose goat!"))
+  expect becomes_true(10s, () => tab.is_visible("Loose goat!"))
+}
+
+type Meddling = move | click | tap | drag
+
+// Anywhere on the picture above the buttons.
+type Across = Int where 0 <= it < 1100
+type Down = Int where 0 <= it < 640
+
+fn meddle(tab: BrowserTab, how: Meddling, x: F64, y: F64) {
+  if how is :move | :click { tab.point_at(picture, x, y) } else { tab.finger_down(picture, x, y) }
+  if how is :click {
+    tab.pointer_down()
+    tab.pointer_up()
+  }
+
+  if how is :drag { tab.finger_move(picture, 1099.0 - x, y) }
+  if how is :tap | :drag { tab.finger_up() }
+}
+
+// Two of the meddlings come in the countdown, and two in the race.
+test "a race by the keys is the same whatever a mouse or a finger does on the picture" (
+  meddlings: [(Meddling, Across, Down); 4],
+) {
+  set_time_limit(2m)
+  tab = open_page()
+  tab.press("enter")
+  tab.key_down("right")
+  for (how, x, y) in meddlings {
+    meddle(tab, how, F64(x), F64(y))
+    wait(1.25s)
+  }
+
+  // These are her figures when nothing touches the picture.
+  expect how_she_stands(tab) == "2.75 | 207 yards to go | 36 inches left | 18.0 mph"
+}
+
+test "the buttons work in a race by the keys" {
+  tab = open_page()
+  tab.press("enter")
+  tab.key_down("right")
+  wait(3.25s)
+  tab.click("Pause")
+  tab.key_up("right")
+  tab.click("Resume")
+  tab.press("up")
+  expect text_of(tab, "[role=timer], .count") == "1.00 | 3"
+  tab.tap("Restart")
+  expect text_of(tab, "[role=timer], .count") == "0.00"
+}
+
+test "both lead her after a countdown that I began by pointing" {
+  tab = open_page()
+  tab.click("Go to the start")
+  lead(tab, 70)
+  tab.key_down("right")
+  wait(4.5s)
+  expect text_of(tab, ".to-go, .inches") == "211 yards to go | 36 inches left"
+  lead(tab, 550)
+  wait(500ms)
+  expect text_of(tab, ".rope-state") == "Sliding!"
 }
