@@ -25,10 +25,14 @@ the faster she runs.
 - **Dawdle,** and she looks at the camera. The stewards wait 45 seconds, and the clock counts down
   the last ten. Then the runners are held where they are, under "Out of time", for three seconds.
 
-A finger works too, and so do the arrow keys. P pauses and resumes, R restarts, and M turns the
-sound on or off. They work in the pause and the result too, except that P does nothing in the
-result. The race pauses if you switch to another window, and once it's resumed, waits for the
-pointer to return to where it was. No countdown starts until you're back in the window.
+A finger works too, and so do the arrow keys. If an arrow key begins the countdown, the keys alone
+lead her until she's next on the marks. Until then the picture ignores a mouse or a finger, and
+doesn't open the browser's menu, but the buttons still work.
+
+P pauses and resumes, R restarts, and M turns the sound on or off. They work in the pause and the
+result too, except that P does nothing in the result. The race pauses if you switch to another
+window, and once it's resumed, waits for the pointer to return to where it was. No countdown starts
+until you're back in the window.
 
 The browser keeps your best time. A stored one under 10.000 seconds or over 45.000 counts as none,
 and the next finish replaces it. The pause and the result both lead back to the title card. In the
@@ -259,6 +263,10 @@ is read back.
   - Proved: Leaving pauses either one, and no countdown starts until you're back.
   - Only tested: Nothing else sets one going meanwhile, and one can start once you're back. The page
     hears you leave and return, which is tried with the browser's events and not a second window.
+- **A race that you began by the keys is the same whatever a mouse or a finger does on the picture.**
+  - Proved: An arrow key gives the keys the lead exactly when it begins a countdown, and the marks
+    take it back. While they have it, pointing changes neither her lead, the countdown nor the tape.
+  - Only tested: They keep it for the whole race, and her figures are those of an undisturbed one.
 - **The replay never cuts in on a race.**
   - Proved: It begins only once the tape has ended, and if you ran out of time, only after three more
     seconds. A race that's out of time can't be paused.

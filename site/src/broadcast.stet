@@ -141,6 +141,7 @@ pub fn point(event: PointerEvent) {
       and identical(@held_arrows, old @held_arrows)
   }
 
+  if @is_led_by_keys { return }
   camera = Camera.tracking(xy(event.width, event.height), 0.0)
   hand = lure_figure.lure_at(camera, 0.0, xy(event.x, event.y))
   mark = @tape.latest().pointer

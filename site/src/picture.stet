@@ -34,6 +34,11 @@ pub view Picture() {
     if @leading_finger == event.id { @leading_finger = none }
   }
 
+  // The browser's menu would take the arrow keys, and their release wouldn't be heard.
+  fn keep_the_keys(event: PointerEvent) {
+    if broadcast.is_leading and broadcast.is_led_by_keys { event.prevent_default() }
+  }
+
   <canvas
     class="picture"
     role="img"
@@ -42,6 +47,7 @@ pub view Picture() {
     on.pointermove={follow(event)}
     on.pointerup={lift(event)}
     on.pointercancel={lift(event)}
+    on.contextmenu={keep_the_keys(event)}
     on.mount={await film(element)}
   ></canvas>
 }

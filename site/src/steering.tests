@@ -1,4 +1,5 @@
 // Which of the keys and the pointer leads her.
+import random
 import test_tabs { BrowserTab, becomes_true, css, wait }
 import ./helpers { lead, open_page, open_with_two_wins, picture, text_of }
 
@@ -43,10 +44,6 @@ test "a nudge of the mouse changes nothing in a race by the keys, until I point 
 
 type Meddling = move | click | tap | drag
 
-// Anywhere on the picture above the buttons.
-type Across = Int where 0 <= it < 1100
-type Down = Int where 0 <= it < 640
-
 fn meddle(tab: BrowserTab, how: Meddling, x: F64, y: F64) {
   if how is :move | :click { tab.point_at(picture, x, y) } else { tab.finger_down(picture, x, y) }
   if how is :click {
@@ -58,17 +55,21 @@ fn meddle(tab: BrowserTab, how: Meddling, x: F64, y: F64) {
   if how is :tap | :drag { tab.finger_up() }
 }
 
-// Two of the meddlings come in the countdown, and two in the race.
-test "a race by the keys is the same whatever a mouse or a finger does on the picture" (
-  meddlings: [(Meddling, Across, Down); 4],
-) {
+test "a race by the keys is the same whatever a mouse or a finger does on the picture" {
   set_time_limit(2m)
+  var rng = random.new(each(0..3))
   tab = open_page()
   tab.press("enter")
   tab.key_down("right")
-  for (how, x, y) in meddlings {
-    meddle(tab, how, F64(x), F64(y))
-    wait(1.25s)
+
+  // Each kind comes twice in the countdown and three times in the race, anywhere above the buttons.
+  for _ in 0..5 {
+    var kinds = List.filled_by(Meddling.all.size, i => Meddling.all[i])
+    rng.shuffle(edit kinds)
+    for how in kinds {
+      meddle(tab, how, 1099.0 * rng.float(), 640.0 * rng.float())
+      wait(250ms)
+    }
   }
 
   // These are her figures when nothing touches the picture.
