@@ -255,10 +255,11 @@ is read back.
 - **A pause holds, and its end isn't a snatch.**
   - Proved: Pausing a countdown or an undecided race always works, and moving the pointer can't undo
     it. P and R both lead from a pause to the marks, where the race waits. If the pointer moves in a
-    countdown, either her lead stays as she last had it, or the countdown stops.
-  - Only tested: M leaves a pause alone, and a held P counts once. A countdown does start and finish,
-    and has the right lead if a key began it. She then comes round to the pointer gently, though one
-    that's left too far ahead still costs rope in the end.
+    countdown, either her lead stays as she last had it, or the countdown stops. One that a key
+    begins has that lead too.
+  - Only tested: M leaves a pause alone, and a held P counts once. A countdown does start and finish.
+    She then comes round to the pointer gently, though one that's left too far ahead still costs rope
+    in the end.
 - **No countdown or undecided race runs while you're in another window.**
   - Proved: Leaving pauses either one, and no countdown starts until you're back.
   - Only tested: Nothing else sets one going meanwhile, and one can start once you're back. The page

@@ -131,7 +131,9 @@ fn count_down() {
 pub fn point(event: PointerEvent) {
   claim identical(@tape, old @tape) and identical(@time, old @time)
   claim if old @phase is not :marks | :countdown { @phase == old @phase }
-  claim if @phase == :countdown { @pointer.lead == @tape.latest().pointer.lead }
+  claim if @phase == :countdown and not old @is_led_by_keys {
+    @pointer.lead == @tape.latest().pointer.lead
+  }
 
   // While the keys lead her, nothing that the race goes by is changed.
   claim if old @is_led_by_keys {
@@ -162,6 +164,7 @@ pub fn hold_key(event: KeyEvent) {
 
 fn hold_arrow(arrow: Str) {
   claim @is_led_by_keys == (old @is_led_by_keys or (old @phase == :marks and @phase == :countdown))
+  claim if old @phase == :marks and @phase == :countdown { @pointer == @tape.latest().pointer }
 
   @held_arrows.add(arrow)
   if @can_start {
