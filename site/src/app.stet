@@ -14,6 +14,7 @@ import ./record_book
 import ./replay
 import ./rules/best_run { BestRun }
 import ./rules/figures
+import ./rules/season { Season }
 import ./rules/tape { Tape }
 import ./sound
 import ./title_card { TitleCard }
@@ -58,6 +59,11 @@ claim never uses Storage.set except [
   progress.start_over,
   progress.count,
 ]
+
+// A championship that's under way is erased only after a yes. Going on with one changes nothing,
+// and counting a race only adds to it.
+claim before progress.start_over() { dialog.confirm returned true }
+claim never uses Season.start_over except [progress.start_over, Season.go_on]
 
 // A best is the time of the player's own finish, as it stands on the tape.
 claim before record_book.save(time, _) {
