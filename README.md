@@ -75,6 +75,8 @@ The same pairs run three furlongs: the Opener, which is the single race, then th
   go on, and after the Final they begin a new championship. The browser keeps your progress, for
   "Continue" or "Start over". A race that another tab has counted doesn't count again. Stored
   progress that breaks these rules counts as none. Single races never touch the championship.
+- **Starting over** asks first, and keeps your titles. Enter and Escape both choose "Keep it", and
+  "Erase it" never lies where "Start over" was.
 
 ## Where the brief was silent
 
@@ -107,8 +109,7 @@ The same pairs run three furlongs: the Opener, which is the single race, then th
   race.
 - In the Final, each rival gambles over the last 90 yards, whatever you do. A rival's loose goat
   pulls up at once, where yours follows the pointer to the line.
-- Leaving an undecided race for the title card is like a reload, so it can be run again. "Start
-  over" doesn't ask first, and keeps your titles.
+- Leaving an undecided race for the title card is like a reload, so it can be run again.
 - A run that doesn't count, because another tab got there first, says so in its result. It shows the
   table as it really stands, or none if that tab has begun a new championship. R and "Next race"
   always go to whichever race is now due.
@@ -297,6 +298,11 @@ is read back.
     no patch.
   - Only tested: A single race leaves the stored championship as it was. A championship's race starts
     with the ropes and the patch that were set for it, and a rerun has the same rivals' tactics.
+- **A championship that's under way is erased only when you've confirmed it.**
+  - Proved: The page starts over only after a yes to its question. Going on with a championship
+    that's under way changes nothing, and a race that counts only adds its result.
+  - Only tested: What the question says, and that Enter and Escape answer no. "Erase it" is well to
+    the left of "Start over" in nine windows, and repeated taps erase nothing in five.
 
 A browser has no lock on its storage. Two tabs that decide the same race within a few milliseconds
 may each say that theirs counted, though only one result is kept.

@@ -132,6 +132,14 @@ dialog { border-top: 0.4em solid var(--red); background: var(--navy); color: whi
 dialog[open] { display: grid; gap: 0.9em; }
 dialog h2 { font: italic bold 1.9em var(--font-heading); text-transform: uppercase; }
 
+/* "Start over" is always to the right of the button that confirms it, which keeps to the left third
+   of a question that's in the middle of the window. So a repeated tap can't land on both. */
+dialog.confirm { padding: min(1.5rem, 5vw); }
+.confirm > * { margin: 0; }
+.confirm-buttons { display: grid; grid-template-columns: minmax(0, 1fr) minmax(0, 2fr); }
+.confirm-buttons button { height: auto; min-height: 2.5em; padding: 0.3em; white-space: normal; }
+.confirm-buttons .danger { order: -1; background: var(--red); }
+
 /* The graphics over the race. The pointer passes through them to the picture. */
 
 .graphics {

@@ -116,6 +116,7 @@ view Page() {
     }
     if broadcast.is_leading { <LiveCaption/> }
     if broadcast.phase != :replay { <Controls/> }
+    <dialog.ConfirmDialog/>
     <tooltips.Tooltips/>
   </main>
 }

@@ -98,6 +98,7 @@ test "the pause and the result lead to the title card, and a single race leaves 
 test "Start over draws a new championship, which a reload then continues" {
   tab = open_after([in_order], inches: 20)
   tab.click("Start over")
+  tab.click("Erase it")
   expect on_air(tab) == "The Opener · 1/3 | 0.00 | 36 inches left"
   tab.reload()
   expect tab.is_visible("Next up: The Opener.")

@@ -1,3 +1,4 @@
+import widgets/dialog
 import ./broadcast
 import ./progress
 import ./result_card { BestTime }
@@ -30,7 +31,17 @@ pub view TitleCard() {
 }
 
 view ChampionshipOffer() {
-  fn start_over() {
+  action ask_to_start_over() {
+    skip if running
+
+    is_confirmed = await dialog.confirm(
+      "Start over?",
+      detail: "This championship will be lost. Your titles will be kept.",
+      accept: "Erase it",
+      decline: "Keep it",
+      is_destructive: true,
+    )
+    if not is_confirmed { return }
     progress.start_over()
     broadcast.join_the_championship()
   }
@@ -41,7 +52,7 @@ view ChampionshipOffer() {
       <p>"Next up: {round.title}."</p>
       <div>
         <button class="go" on.click={broadcast.join_the_championship()}>"Continue"</button>
-        <button on.click={start_over()}>"Start over"</button>
+        <button on.click={ask_to_start_over()}>"Start over"</button>
       </div>
     } else {
       <p>"Three races on one rope."</p>
