@@ -12,6 +12,7 @@ import ./picture { Picture }
 import ./progress
 import ./record_book
 import ./replay
+import ./result_card { ResultCard }
 import ./rules/best_run { BestRun }
 import ./rules/figures
 import ./rules/season { Season }
@@ -28,6 +29,12 @@ claim before broadcast.count_down() { not broadcast.is_away }
 
 // Only going to the start, or to the title card, puts in a new tape.
 claim never uses Tape.new except [broadcast.go_to_the_start_on, broadcast.line_up]
+
+// A Final that has counted stays on the air until its result has been opened. The only other ways
+// to a new tape are on the title card, the pause and the result itself.
+claim before broadcast.go_to_the_start() { not broadcast.owes_last_result() }
+claim never uses broadcast.go_to_the_start_on except [broadcast.go_to_the_start, TitleCard]
+claim never uses broadcast.go_to_the_title_card except [Paused, ResultCard]
 
 // Live or in the replay, the runners and the chalk are drawn from that one tape.
 claim before scene.draw(tape: drawn, time: instant) {

@@ -52,6 +52,7 @@ pub live shown = @tape.frame_at(@time)
 live can_start = @phase == :marks and not @is_away
 pub live can_pause = (@phase is :countdown | :racing) and not @tape.latest().is_decided()
 pub live is_going_on = @tape.latest().terms.round is not none and @tape.latest().is_decided()
+
 pub live beats_to_start = (@seconds_to_start / seconds_a_beat).ceil().to_int_clamped(1, 3)
 
 // However a countdown was reached, it ends with the lead that she last had.
@@ -60,6 +61,19 @@ tested claim if @phase == :countdown { @pointer.lead == @tape.latest().pointer.l
 // No countdown or undecided race runs while the player is in another window.
 tested claim if @is_away { not @can_pause }
 
+// Whether the race on the air is a Final that has counted.
+fn has_ended_a_championship() -> Bool {
+  race = @tape.latest()
+  (@phase is :racing | :replay)
+    and race.terms.round == :final
+    and race.is_decided()
+    and progress.has_counted
+}
+
+pub fn owes_last_result() -> Bool {
+  has_ended_a_championship() and replay.official_result is :unseen
+}
+
 // What's shown behind the title card.
 fn line_up() -> Tape { Tape(Terms {}, starting_mark) }
 
@@ -67,6 +81,7 @@ pub fn go_to_the_title_card() {
   @tape = line_up()
   @run_to_beat = none
   @time = 0.0
+  replay.forget_result()
   @phase = :preview
 }
 
@@ -96,6 +111,7 @@ fn go_to_the_start_on(terms: Terms) {
   @run_to_beat = record_book.run_to_beat(terms)
   @time = 0.0
   @commentary = Commentary {}
+  replay.forget_result()
   take_marks()
 }
 

@@ -37,7 +37,7 @@ pub view Desk() {
       <RaceAgain/>
     </div>
   </section>
-  if replay.shows_result {
-    <ResultCard race={broadcast.tape.outcome()} on.close={replay.hide_result()}/>
+  if replay.official_result is :open(race) {
+    <ResultCard race={race} on.close={replay.hide_result()}/>
   }
 }

@@ -2,11 +2,16 @@
 import ./broadcast
 import ./draw/director
 import ./rules/highlights { Highlight }
+import ./rules/race { Race }
 import ./rules/units { second }
 
 pub var reel = List<Highlight>()
 pub var is_playing = false
-pub var shows_result = false
+
+// The official result of the tape that's in. It's worked out as it opens, which is slow.
+pub type Showing = unseen | open(Race) | seen
+pub var official_result = Showing.unseen
+pub live shows_result = @official_result is :open(_)
 
 live featured = director.featured(@reel, broadcast.time)?.kind
 pub live discussed = director.discussed(@reel, broadcast.time)
@@ -16,7 +21,6 @@ pub fn begin() {
   claim identical(broadcast.tape, old broadcast.tape)
 
   @reel = highlights.find(broadcast.tape)
-  @shows_result = false
   play_from(0)
 }
 
@@ -54,11 +58,13 @@ pub fn show_result() {
   claim identical(broadcast.tape, old broadcast.tape)
 
   @is_playing = false
-  @shows_result = true
+  @official_result = :open(broadcast.tape.outcome())
 }
 
 pub fn hide_result() {
   claim identical(broadcast.tape, old broadcast.tape)
 
-  @shows_result = false
+  @official_result = :seen
 }
+
+pub fn forget_result() { @official_result = :unseen }
