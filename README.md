@@ -30,9 +30,9 @@ lead her until she's next on the marks. Until then the picture ignores a mouse o
 doesn't open the browser's menu, but the buttons still work.
 
 P pauses and resumes, R restarts, and M turns the sound on or off. They work in the pause and the
-result too, except that P does nothing in the result. The race pauses if you switch to another
-window, and once it's resumed, waits for the pointer to return to where it was. No countdown starts
-until you're back in the window.
+result too, except that P does nothing in the result. A held P or R counts once. The race pauses if
+you switch to another window, and once it's resumed, waits for the pointer to return to where it
+was. No countdown starts until you're back in the window.
 
 The browser keeps your best time. A stored one under 10.000 seconds or over 45.000 counts as none,
 and the next finish replaces it. The pause and the result both lead back to the title card. In the
@@ -72,9 +72,12 @@ The same pairs run three furlongs: the Opener, which is the single race, then th
   the title card counts yours, shared ones too.
 - **Counting.** Until your race is decided, R or a reload runs it again, with the same ropes, patch
   and rivals' form. From that instant it counts, with every rival's outcome. R and "Next race" then
-  go on, and after the Final they begin a new championship. The browser keeps your progress, for
-  "Continue" or "Start over". A race that another tab has counted doesn't count again. Stored
-  progress that breaks these rules counts as none. Single races never touch the championship.
+  go on. The browser keeps your progress, for "Continue" or "Start over". A race that another tab
+  has counted doesn't count again. Stored progress that breaks these rules counts as none. Single
+  races never touch the championship.
+- **The last result.** Once the Final has counted, R and "Next race" first open its official result,
+  live or in the replay, unless you've already seen it. From then on they begin a new championship,
+  and the button says "New championship".
 - **Starting over** asks first, and keeps your titles. Enter and Escape both choose "Keep it", and
   "Erase it" never lies where "Start over" was.
 
@@ -111,8 +114,10 @@ The same pairs run three furlongs: the Opener, which is the single race, then th
   pulls up at once, where yours follows the pointer to the line.
 - Leaving an undecided race for the title card is like a reload, so it can be run again.
 - A run that doesn't count, because another tab got there first, says so in its result. It shows the
-  table as it really stands, or none if that tab has begun a new championship. R and "Next race"
-  always go to whichever race is now due.
+  table as it really stands, or none if that tab has begun a new championship. Going on always
+  leads to whichever race is now due, so "New championship" joins one that another tab has begun.
+- If the last result is opened live, the runners pull up behind it, and the replay waits until it's
+  closed. An Enter that's still held doesn't press its buttons.
 - Broken progress doesn't take your titles with it. If the browser can't save, a championship lasts
   until the page is closed or reloaded.
 - A race keeps the record line that it went to the start with. So the replay of a new best shows the
@@ -303,6 +308,12 @@ is read back.
     that's under way changes nothing, and a race that counts only adds its result.
   - Only tested: What the question says, and that Enter and Escape answer no. "Erase it" is well to
     the left of "Start over" in nine windows, and repeated taps erase nothing in five.
+- **You see how a championship ended.**
+  - Proved: While the page holds that a counted Final's result is unseen, only a button on the title
+    card, the pause or the result can put in a new tape.
+  - Only tested: It does hold that from the instant that the Final counts until the result opens,
+    and none of those cards is there meanwhile. R and "Next race" open it, with the outcome that was
+    counted, and a held R counts once.
 
 A browser has no lock on its storage. Two tabs that decide the same race within a few milliseconds
 may each say that theirs counted, though only one result is kept.

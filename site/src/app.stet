@@ -123,6 +123,9 @@ view Page() {
     }
     if broadcast.is_leading { <LiveCaption/> }
     if broadcast.phase != :replay { <Controls/> }
+    if replay.official_result is :open(race) {
+      <ResultCard race={race} on.close={replay.hide_result()}/>
+    }
     <dialog.ConfirmDialog/>
     <tooltips.Tooltips/>
   </main>
@@ -160,7 +163,11 @@ view Controls() {
 view Control(shortcut: Shortcut, children: view(), ...button) {
   command =
     commands.first_where(listed => listed.id == shortcut) else panic("every shortcut is listed")
-  label = if shortcut == :restart and broadcast.is_going_on { "Next race" } else { command.label }
+  label = if shortcut == :restart and broadcast.way_on() is some(words) {
+    words
+  } else {
+    command.label
+  }
 
   <button
     class="icon"

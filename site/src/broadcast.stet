@@ -62,7 +62,7 @@ tested claim if @phase == :countdown { @pointer.lead == @tape.latest().pointer.l
 tested claim if @is_away { not @can_pause }
 
 // Whether the race on the air is a Final that has counted.
-fn has_ended_a_championship() -> Bool {
+pub fn has_ended_a_championship() -> Bool {
   race = @tape.latest()
   (@phase is :racing | :replay)
     and race.terms.round == :final
@@ -85,8 +85,23 @@ pub fn go_to_the_title_card() {
   @phase = :preview
 }
 
+// What R and the buttons for another race do.
+pub fn move_on() {
+  if owes_last_result() { replay.show_result() } else { go_to_the_start() }
+}
+
+// What those buttons are called, once a race of the championship is decided.
+pub fn way_on() -> Text? {
+  if not @is_going_on { return none }
+  if has_ended_a_championship() and not owes_last_result() {
+    "New championship"
+  } else {
+    "Next race"
+  }
+}
+
 // This goes to another single race, unless a championship is on the air.
-pub fn go_to_the_start() {
+fn go_to_the_start() {
   claim @tape.frames.size == 1 and @time == 0.0 and @phase == :marks
 
   // A single race has a whole rope and no patch, wherever the championship stands.
@@ -236,7 +251,9 @@ fn run_race(seconds: F64) {
   while is_tick_due() { run_tick() }
 
   record_book.enter(@tape)
-  if is_replay_due() {
+
+  // A result that was opened live keeps the replay waiting.
+  if is_replay_due() and not replay.shows_result {
     @phase = :replay
     replay.begin()
   }

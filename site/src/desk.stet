@@ -2,7 +2,7 @@
 import icons { Icon }
 import ./broadcast
 import ./replay
-import ./result_card { RaceAgain, ResultCard }
+import ./result_card { RaceAgain }
 
 pub view Desk() {
   <section class="desk panel" aria-label="Replay">
@@ -37,7 +37,4 @@ pub view Desk() {
       <RaceAgain/>
     </div>
   </section>
-  if replay.official_result is :open(race) {
-    <ResultCard race={race} on.close={replay.hide_result()}/>
-  }
 }

@@ -17,7 +17,7 @@ var listener = shortcuts.Listener()
 // A key never leaves a dialog, so each card has to call this, as well as the page.
 pub fn press(event: KeyEvent) {
   shortcut = @listener.press(event, commands) else return
-  if shortcut == :pause and event.repeat { return }
+  if shortcut != :sound and event.repeat { return }
   run(shortcut)
 }
 
@@ -28,7 +28,7 @@ pub fn run(shortcut: Shortcut) {
   claim if shortcut != :sound and old broadcast.phase == :paused { broadcast.phase == :marks }
 
   match shortcut {
-    :restart => broadcast.go_to_the_start()
+    :restart => broadcast.move_on()
     :pause if broadcast.phase == :paused => broadcast.take_marks()
     :pause if broadcast.phase == :replay => if not replay.shows_result { replay.play_or_pause() }
     :pause => broadcast.pause()

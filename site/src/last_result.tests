@@ -1,6 +1,9 @@
 // The end of a championship is always seen before the next one begins.
 import test_tabs { BrowserTab, becomes_true, css, wait }
-import ./helpers { lead, open_with_two_wins, set_off, text_of }
+import ./helpers { lead, open_with_two_wins, phones, set_off, text_of }
+import ./rules/figures
+import ./rules/placings { stored }
+import ./rules/season
 
 with test_tabs
 
@@ -60,4 +63,96 @@ test "so does the desk's Next race, and after any other race R goes on at once" 
   snatch(tab)
   tab.press("r")
   expect on_air(tab) == "The Wet · 2/3 | 0.00 | 12 inches left"
+}
+
+test "the result has the outcome that was counted, whether it's opened live or after the replay" {
+  set_time_limit(2m)
+  tab = lose_the_final()
+  counted = season.from_stored(tab.stored(:local, "championship") else "")?.championship
+    else panic("it's saved")
+  times =
+    counted.results[2].filter_map(run => run.time).sorted().map(time => figures.finish_time(time))
+  tab.click("Next race")
+  expect times.size > 0 and tab.texts(css(".placings td:nth-child(3)"))[..times.size] == times
+  live_result = text_of(tab, "dialog")
+
+  // The replay waits for the result to be closed, and then plays from its start.
+  wait(5s)
+  expect text_of(tab, ".bug") == "Live"
+  tab.click("Back to the replay")
+  wait(1s)
+  expect text_of(tab, "dialog, .bug, [role=timer]") == "Replay | 0.25"
+  tab.click("Result")
+  expect text_of(tab, "dialog") == live_result
+}
+
+test "however the last result has been seen, R then begins a new championship" {
+  set_time_limit(3m)
+  tab = lose_the_final()
+  way = each("R, live", "R, in the replay", "Result", "the replay's end")
+  if way != "R, live" { wait(3.5s) }
+  match way {
+    "Result" => tab.click("Result")
+    "the replay's end" => {
+      tab.type("Time", "500")
+      tab.click("Play")
+      wait(2s)
+    }
+    else => tab.press("r")
+  }
+
+  expect_the_last_result(tab)
+  tab.press("escape")
+  expect tab.is_visible("New championship") and not tab.is_visible("Next race")
+  tab.press("r")
+  expect on_air(tab) == new_opener
+}
+
+test "an Enter that's held on Next race doesn't run on through the last result" {
+  tab = lose_the_final()
+  tab.focus("Next race")
+  tab.key_down("enter")
+  for _ in 0..3 { tab.key_repeat("enter") }
+  tab.key_up("enter")
+  expect_the_last_result(tab)
+  tab.press("enter")
+  expect on_air(tab) == new_opener
+}
+
+test "a Final that runs out of time has its result opened too" {
+  set_time_limit(3m)
+  tab = open_with_two_wins()
+  tab.click("Continue")
+  set_off(tab)
+  wait(45.25s)
+  expect text_of(tab, ".bug, .banner") == "Live | Out of time"
+  tab.press("r")
+  wait(4s)
+  expect_the_last_result(tab)
+}
+
+test "after a Final that didn't count, R goes straight to the race that's due" {
+  tab = open_with_two_wins()
+  tab.click("Continue")
+  tab.store(:local, "championship", "\{\"championship\":{stored([[1, 2, 3, 4]])}}")
+  snatch(tab)
+  expect tab.is_visible("Next race")
+  tab.press("r")
+  expect on_air(tab) == "The Wet · 2/3 | 0.00 | 12 inches left"
+}
+
+test "New championship fits on the desk of a phone" {
+  set_time_limit(2m)
+  tab = lose_the_final()
+  wait(3.5s)
+  tab.press("r")
+  tab.press("escape")
+  for (width, height) in phones {
+    tab.resize(width, height)
+    (desk, button) = (tab.bounding_box(css(".desk")), tab.bounding_box("New championship"))
+    expect button.x + button.width <= desk.x + desk.width <= F64(width)
+    expect not tab.overflows_horizontally(css(".desk, .next .go"))
+    expect not tab.bounding_boxes(css(".order, .timing, .close-up"))
+      .any(panel => panel.overlaps(desk))
+  }
 }

@@ -16,7 +16,7 @@ fn snatch(tab: BrowserTab) {
   expect tab.is_visible("Loose goat!")
 }
 
-test "R and Next race go on once a race is decided, and after the Final they begin again" {
+test "R and Next race go on once a race is decided, and after the Final's result they begin again" {
   set_time_limit(2m)
   tab = open_page()
   tab.click("Race for the title")
@@ -30,6 +30,7 @@ test "R and Next race go on once a race is decided, and after the Final they beg
   snatch(tab)
   wait(3s)
   tab.click("Next race")
+  tab.click(css("dialog .go", text: "New championship"))
   expect on_air(tab) == "The Opener · 1/3 | 0.00 | 36 inches left"
 }
 

@@ -21,12 +21,21 @@ pub view ResultCard(race: Race, on.close) {
   live table = data_table.table(result.lines(race), line => "{line.lane}", @columns)
   live championship = if race.terms.round is none { none } else { progress.after_the_race }
 
+  // The Enter that opened a championship's last result may still be held.
+  fn press(event: KeyEvent) {
+    if event.key == "Enter" and event.repeat and broadcast.has_ended_a_championship() {
+      event.prevent_default()
+    }
+
+    keys.press(event)
+  }
+
   <dialog.Dialog
     aria-label="Official result"
     class="result"
     class.with-points={@championship is not none}
     on.close={on.close()}
-    on.keydown={keys.press(event)}
+    on.keydown={press(event)}
   >
     <hgroup>
       <p class="eyebrow">"Official result · {race.terms.round?.title else "One furlong"}"</p>
@@ -59,8 +68,8 @@ pub view ResultCard(race: Race, on.close) {
 }
 
 pub view RaceAgain(...button) {
-  <button class="go" on.click={broadcast.go_to_the_start()} ...>
-    if broadcast.is_going_on { "Next race" } else { "Race again" }
+  <button class="go" on.click={broadcast.move_on()} ...>
+    {broadcast.way_on() else "Race again"}
   </button>
 }
 

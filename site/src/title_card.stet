@@ -19,9 +19,7 @@ pub view TitleCard() {
       <section aria-label="Single race">
         <h2>"Single race"</h2>
         <p>"One furlong, flat out."</p>
-        <button class="go" autofocus on.click={broadcast.go_to_the_start()}>
-          "Go to the start"
-        </button>
+        <button class="go" autofocus on.click={broadcast.move_on()}>"Go to the start"</button>
         <BestTime/>
       </section>
       <ChampionshipOffer/>
