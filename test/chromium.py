@@ -1,6 +1,6 @@
 """Drives the built page in Chromium, in real time, for the scripts beside this file.
 
-They try what a page test can't, such as leaving a window that stays on the screen.
+They try what a page test can't, such as leaving a window that stays on the screen, or keeping a zoom.
 """
 import contextlib
 import functools
@@ -58,6 +58,9 @@ class Tab:
         self.send("Page.reload")
         self.wait_for(".title-card")
 
+    def zoom(self):
+        return self.run("visualViewport.scale")
+
     def has(self, selector):
         return self.run(f"document.querySelector({selector!r}) !== null")
 
@@ -67,6 +70,12 @@ class Tab:
     def point(self, x, y):
         self.send("Input.dispatchMouseEvent", type="mouseMoved", x=x, y=y)
         self.settle()
+
+    def touch(self, kind, *points):
+        """Each point is where one of the fingers now is, in pixels of the screen."""
+        zoom = self.zoom()
+        fingers = [{"id": number, "x": x / zoom, "y": y / zoom} for number, (x, y) in enumerate(points)]
+        self.send("Input.dispatchTouchEvent", type=kind, touchPoints=fingers)
 
     def press(self, key):
         self.send("Input.dispatchKeyEvent", type="keyDown", key=key, text="\r" if key == "Enter" else "")
@@ -84,7 +93,7 @@ class QuietHandler(http.server.SimpleHTTPRequestHandler):
 
 
 @contextlib.contextmanager
-def open_page(width, height):
+def open_page(width, height, is_phone=False):
     handler = functools.partial(QuietHandler, directory=os.environ["SITE"])
     server = http.server.ThreadingHTTPServer(("127.0.0.1", 0), handler)
     threading.Thread(target=server.serve_forever, daemon=True).start()
@@ -102,7 +111,8 @@ def open_page(width, height):
         )
         try:
             tab = Tab(browser)
-            tab.send("Emulation.setDeviceMetricsOverride", width=width, height=height, deviceScaleFactor=1, mobile=False)
+            tab.send("Emulation.setDeviceMetricsOverride", width=width, height=height, deviceScaleFactor=1, mobile=is_phone)
+            tab.send("Emulation.setTouchEmulationEnabled", enabled=is_phone, maxTouchPoints=5)
             tab.send("Page.navigate", url=f"http://127.0.0.1:{server.server_port}/")
             tab.wait_for(".title-card")
             yield tab
