@@ -36,6 +36,40 @@ def pinch_out(tab):
     pinch(tab, [(300, 60), (300, 700)], [(300, 330), (300, 430)])
 
 
+def zoom_to(tab, scale):
+    tab.send("Emulation.setPageScaleFactor", pageScaleFactor=scale)
+    tab.settle()
+    tab.settle()
+
+
+def what_is_showing(tab):
+    return (tab.run("document.querySelector('main').className.match(/phase-(\\w+)/)[1]"), tab.text("dialog h2"))
+
+
+def expect_a_way_out(tab):
+    """Wherever the fingers land, even on the ring, a pinch zooms out and does nothing else."""
+    showing = what_is_showing(tab)
+    for pair in [[(300, 40), (300, 770)], [(20, 700), (380, 760)], [RING, (60, 60)], [(60, 60), RING]]:
+        zoom_to(tab, 1.3)
+        start = [on_screen(tab, point) if point == RING else point for point in pair]
+        (x, y), (other_x, other_y) = start
+        pinch(tab, start, [(x + (other_x - x) * part, y + (other_y - y) * part) for part in [0.35, 0.65]])
+        expect((pair, tab.zoom(), what_is_showing(tab)), (pair, 1, showing))
+
+
+def expect_no_zoom_while_leading(tab, scale):
+    """A second finger, on the grass or on a button, neither zooms nor leads her."""
+    for phase in ["countdown", "racing"]:
+        for second in [(380, 300), (30, 780)]:
+            tab.press("r")
+            zoom_to(tab, scale)
+            zoom, first = tab.zoom(), on_screen(tab, RING)
+            tab.touch("touchStart", first)
+            tab.wait_for(f".phase-{phase}")
+            pinch(tab, [first, second], [first, (380, 20)])
+            expect((tab.zoom(), tab.has(".phase-marks, .close-up.sliding")), (zoom, False))
+
+
 with open_page(WIDTH, HEIGHT, is_phone=True) as tab:
     pinch(tab, [(30, 190), (30, 330)], [(30, 70), (30, 450)])
     assert 2.0 < tab.zoom() < 2.4, tab.zoom()
@@ -45,3 +79,26 @@ with open_page(WIDTH, HEIGHT, is_phone=True) as tab:
     expect((tab.zoom(), tab.has(".phase-marks")), (1, True))
     tab.touch("touchStart", RING)
     tab.wait_for(".phase-racing")
+    tab.touch("touchEnd")
+
+    tab.press("p")
+    expect_a_way_out(tab)
+    tab.press("p")
+    expect_a_way_out(tab)
+    tab.press("r")
+    expect_a_way_out(tab)
+
+    tab.point(*RING)
+    tab.wait_for(".phase-racing")
+    tab.point(389, 512)
+    tab.wait_for(".phase-replay")
+    tab.press("p")
+    expect_a_way_out(tab)
+    tap(tab, ".next > :first-child")
+    tab.wait_for("dialog")
+    expect_a_way_out(tab)
+    tab.reload()
+    expect_a_way_out(tab)
+
+    for scale in [1, 1.3]:
+        expect_no_zoom_while_leading(tab, scale)
