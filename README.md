@@ -34,6 +34,9 @@ result too, except that P does nothing in the result. A held P or R counts once.
 you switch to another window, and once it's resumed, waits for the pointer to return to where it
 was. No countdown starts until you're back in the window.
 
+The cards can be zoomed. While the page is zoomed in, a pinch on the picture takes it back out,
+except in a countdown or a race, where a second finger neither zooms nor leads her.
+
 The browser keeps your best time. A stored one under 10.000 seconds or over 45.000 counts as none,
 and the next finish replaces it. The pause and the result both lead back to the title card. In the
 replay, the chalk is red wherever the rope was sliding.
@@ -94,6 +97,8 @@ The same pairs run three furlongs: the Opener, which is the single race, then th
 - At the start and after a pause, she sets off with the lead of the ring's center, wherever in it you
   point. The difference is made up at 10 centimeters a second, and the ring and the chalk show what
   she's chasing. Going ahead of the ring or behind it stops the countdown.
+- On a zoomed page, a finger on the ring starts the countdown up to 0.3 seconds late, in case it's
+  the first of a pinch.
 - The rivals run by the same rules as you do, but try harder when they're behind you and coast when
   they're well ahead. So a place is partly a matter of tactics, while your time is all your own.
 - The chalk trail is measured from the goat, so it has the shape that your hand drew on the screen.
@@ -314,6 +319,10 @@ is read back.
   - Only tested: It does hold that from the instant that the Final counts until the result opens,
     and none of those cards is there meanwhile. R and "Next race" open it, with the outcome that was
     counted, and a held R counts once.
+- **A zoomed phone is never stuck.**
+  - Proved: Nothing.
+  - Only tested: One pinch zooms out of the title card, the marks, the pause, the replay and the
+    result, even from the ring. That's in Chromium's emulation of a phone, and not on a real one.
 
 A browser has no lock on its storage. Two tabs that decide the same race within a few milliseconds
 may each say that theirs counted, though only one result is kept.
@@ -327,6 +336,7 @@ a race runs with it on, but nobody has yet listened to it.
   vars or views.
 - site/src/draw paints any instant of a tape, through any camera.
 - The rest of site/src is the page. broadcast.stet, replay.stet and progress.stet hold its state.
+- test/ has scripts for what a page test can't do, such as leaving the window or keeping a zoom.
 
 It uses Stet's look, icons, dialog, tooltips and shortcuts, and extra/data_table for the result and
 the points. The live running order is a plain list and not a data table, since it has no headings

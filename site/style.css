@@ -35,7 +35,10 @@ main :is(ol, ul) { padding: 0; list-style: none; }
   touch-action: none;
 }
 
+.picture.pinchable { touch-action: pinch-zoom; }
+
 :is(.phase-countdown, .phase-racing) .picture { cursor: crosshair; }
+:is(.phase-countdown, .phase-racing) .controls { touch-action: none; }
 
 .panel {
   border-radius: 0.4em;

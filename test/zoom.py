@@ -7,11 +7,11 @@ RING = (216, 512)
 
 
 def pinch(tab, start, end):
-    """Two fingers come down one after the other, and slide from one pair of points to the other."""
+    """Two fingers come down, and slide from one pair of points to the other."""
     tab.touch("touchStart", *start)
-    for step in range(1, 11):
+    for step in range(1, 7):
         tab.touch("touchMove", *[
-            (x + (to_x - x) * step / 10, y + (to_y - y) * step / 10)
+            (x + (to_x - x) * step / 6, y + (to_y - y) * step / 6)
             for (x, y), (to_x, to_y) in zip(start, end)
         ])
         tab.settle()
