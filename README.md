@@ -106,6 +106,8 @@ The same pairs run three furlongs: the Opener, which is the single race, then th
   marks, Madam Speaker and Kerwin between the graphics and the desk. So if she runs off without him,
   the camera pulls back. This needs a window of at least 568 by 320 pixels, or 320 by 568 upright. In
   a smaller one, the panels may cover chalk.
+- In a window smaller than that, or in a small one with larger text, the panels may hide the clock,
+  the ring or the goat.
 - Her thought bubble moves out of the way of every runner and panel. It's left out while they leave
   it no room, and lies under the trail if it can't avoid that.
 - A slide under a pointer that's standing still is chalked as a red blot. Red lies on top of yellow,
