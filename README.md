@@ -8,10 +8,10 @@ single race, or the Easter Championship, which is three races on one rope.
 It's a web page in Stet, drawn on a 2D canvas. Stet's pages are experimental, and this one has been
 tried only in Chromium. The goats, jockeys and sponsors are invented.
 
-    stet run --watch    # serves the page, and prints its address
-    stet test           # runs the tests, some of them in Chromium
-    stet test --scripts # also runs test/, which drives the built page and needs Python
-    stet prove          # proves the claims
+    stet run --watch       # serves the page, and prints its address
+    stet test              # runs the tests, some of them in Chromium
+    stet test --scripts    # also runs test/, which drives the built page and needs Python
+    stet prove             # proves the claims
 
 ## How to play
 

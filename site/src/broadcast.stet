@@ -52,7 +52,6 @@ pub live shown = @tape.frame_at(@time)
 live can_start = @phase == :marks and not @is_away
 pub live can_pause = (@phase is :countdown | :racing) and not @tape.latest().is_decided()
 pub live is_going_on = @tape.latest().terms.round is not none and @tape.latest().is_decided()
-
 pub live beats_to_start = (@seconds_to_start / seconds_a_beat).ceil().to_int_clamped(1, 3)
 
 // However a countdown was reached, it ends with the lead that she last had.
@@ -85,7 +84,7 @@ pub fn go_to_the_title_card() {
   @phase = :preview
 }
 
-// What R and the buttons for another race do.
+// What R does, as do the buttons that stand for it.
 pub fn move_on() {
   if owes_last_result() { replay.show_result() } else { go_to_the_start() }
 }

@@ -8,7 +8,7 @@ import ./rules/units { second }
 pub var reel = List<Highlight>()
 pub var is_playing = false
 
-// The official result of the tape that's in. It's worked out as it opens, which is slow.
+// The official result is played out once, as it opens, since a live tape changes with every frame.
 pub type Showing = unseen | open(Race) | seen
 pub var official_result = Showing.unseen
 pub live shows_result = @official_result is :open(_)
