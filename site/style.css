@@ -85,6 +85,7 @@ button.go:hover { background: #ffe070; }
   display: grid;
   gap: 1em;
   width: 29em;
+  max-width: calc(100% - 1.5em);
   max-height: calc(100% - 1.5em);
   padding: 1.6em 1.5em;
   border-top: 0.4em solid var(--red);
@@ -304,7 +305,7 @@ dialog.with-points { width: 58rem; max-width: calc(100% - 0.8rem); max-height: c
 /* A narrow window has two rows of graphics, and a taller desk. */
 
 @media (orientation: portrait) {
-  .title-card { top: 1em; right: 50%; gap: 0.8em; max-width: calc(100% - 1.5em); padding: 1em; font-size: min(1.2em, 3.6vw); translate: 50% 0; }
+  .title-card { top: 1em; right: 50%; gap: 0.8em; padding: 1em; font-size: min(1.2em, 3.6vw); translate: 50% 0; }
   .graphics { grid-template-columns: minmax(0, 15.5em) minmax(0, 21em); justify-content: space-between; }
   .order, .clock, .close-up { width: 100%; }
   .close-up { grid-area: 1 / 2 / 3; }
