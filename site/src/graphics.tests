@@ -38,6 +38,14 @@ test "a lead of one meter settles at 3.5 meters a second, and falls behind" {
   expect text_of(tab, ".speed") == "7.8 mph" and text_of(tab, ".order li:last-child .cloth") == "1"
 }
 
+test "the caption asks for more when there's hardly any strain on the rope" {
+  tab = start_race()
+  lead(tab, 150)
+  wait(6s)
+  expect text_of(tab, "[role=timer], .caption")
+    == "6.00 | Hardly any strain on that rope. Draw her further ahead, he has more to give!"
+}
+
 test "drawing ahead smoothly opens his stride and keeps every inch" {
   set_time_limit(2m)
   tab = start_race()

@@ -141,6 +141,28 @@ test "after a Final that didn't count, R goes straight to the race that's due" {
   expect on_air(tab) == "The Wet · 2/3 | 0.00 | 12 inches left"
 }
 
+test "New championship joins one that another tab has begun, whether or not this tab has heard" {
+  set_time_limit(2m)
+  tab = open_with_two_wins()
+  two_wins = stored([[1, 2, 3, 4], [1, 4, 3, 2]])
+  tab.store(:local, "championship", "\{\"titles\":1,\"championship\":{two_wins}}")
+  tab.click("Continue")
+  snatch(tab)
+  tab.press("r")
+  expect_the_last_result(tab)
+  begun = stored([[1, 2, 3, 4]]).replace(`"seed":7`, `"seed":8`)
+  tab.store(
+    :local,
+    "championship",
+    "\{\"titles\":2,\"championship\":{begun}}",
+    is_heard: each(true, false),
+  )
+  tab.click(css("dialog .go", text: "New championship"))
+  expect on_air(tab) == "The Wet · 2/3 | 0.00 | 12 inches left"
+  tab.reload()
+  expect tab.is_visible("Next up: The Wet.") and text_of(tab, ".titles") == "You have 2 titles."
+}
+
 test "New championship fits on the desk of a phone" {
   set_time_limit(2m)
   tab = lose_the_final()

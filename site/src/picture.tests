@@ -3,7 +3,9 @@
 import test_tabs { BrowserTab, css, wait }
 import ./draw/plane { xy }
 import ./draw/shots { extremities, is_plain_to_see }
-import ./helpers { lead_smoothly, on_the_way_to, open_with_book, picture, set_off, text_of }
+import ./helpers {
+  lead_smoothly, on_the_way_to, open_with_book, picture, set_off, start_race, text_of,
+}
 import ./rules/highlights
 import ./rules/pointers { in_small_steps, record_with_height }
 import ./rules/tape { Tape }
@@ -60,5 +62,16 @@ test "a low trail and a high one are clear of the panels in every highlight, as 
       expect_a_clear_shot(tab, tape, F64(highlight.tick))
       expect text_of(tab, ".inches") == "36 inches left"
     }
+  }
+}
+
+test "frames that come a whole second apart each add only a quarter of a second to the clock" {
+  tab = start_race()
+  wait(250ms)
+  tab.set_frame_rate(1)
+  expect text_of(tab, "[role=timer]") == "0.25"
+  for clock in ["0.50", "0.75", "1.00", "1.25"] {
+    wait(1s)
+    expect text_of(tab, "[role=timer]") == clock
   }
 }

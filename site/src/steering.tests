@@ -1,7 +1,7 @@
 // Which of the keys and the pointer leads her.
 import random
-import test_tabs { BrowserTab, becomes_true, css, wait }
-import ./helpers { lead, open_page, open_with_two_wins, picture, text_of }
+import test_tabs { BrowserTab, TestColor, becomes_true, css, wait }
+import ./helpers { lead, open_page, open_with_two_wins, picture, start_race, text_of }
 
 with test_tabs
 
@@ -100,4 +100,52 @@ test "both lead her after a countdown that I began by pointing" {
   lead(tab, 550)
   wait(500ms)
   expect text_of(tab, ".rope-state") == "Sliding!"
+}
+
+// The ring has a white dot in its middle, which is just under nine pixels across.
+fn expect_the_ring_at(tab: BrowserTab, x: Int, y: Int) {
+  white = TestColor { r: 255, g: 255, b: 255, a: 255 }
+  for (across, down) in [(-3, 0), (2, 0), (0, -3), (0, 2)] {
+    expect tab.color_at(picture, F64(x + across) + 0.5, F64(y + down) + 0.5) == white
+  }
+
+  for (across, down) in [(-6, 0), (5, 0), (0, -6), (0, 5)] {
+    expect tab.color_at(picture, F64(x + across) + 0.5, F64(y + down) + 0.5) != white
+  }
+}
+
+test "the up and down arrows move the ring 150 centimeters a second, as far as its limit" {
+  tab = open_page()
+  tab.click("Go to the start")
+  tab.press("up")
+  wait(2.25s)
+  expect text_of(tab, "[role=timer], .count") == "0.00"
+  tab.key_down("up")
+  wait(1s)
+  expect_the_ring_at(tab, 610, 292)
+  tab.key_up("up")
+  tab.key_down("down")
+  wait(2s)
+  expect_the_ring_at(tab, 610, 592)
+  wait(2s)
+  expect_the_ring_at(tab, 610, 677)
+}
+
+test "the ring stops at its limits when I point at a corner of the window" {
+  tab = start_race()
+  tab.point_at(picture, 0.0, 0.0)
+  wait(250ms)
+  expect_the_ring_at(tab, 10, 67)
+  tab.point_at(picture, 1099.0, 699.0)
+  wait(250ms)
+  expect_the_ring_at(tab, 1090, 677)
+}
+
+test "an arrow with Alt or Meta starts no countdown, and the arrow alone then does" {
+  tab = open_page()
+  tab.click("Go to the start")
+  tab.press(each("alt+right", "meta+right"))
+  expect tab.count(css(".count")) == 0
+  tab.press("right")
+  expect tab.texts(css(".count")) == ["3"]
 }

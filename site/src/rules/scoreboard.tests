@@ -32,3 +32,8 @@ test "whoever wins the title is celebrated, and nobody is before the Final" {
   expect celebration(placed([[1, 2, 3, 4], [2, 1, 3, 4], [1, 1, 3, 4]]))
     == "Madam Speaker and Just Now are joint Easter champions, on 13 points!"
 }
+
+test "three who dead-heat for first in every race are all named as joint champions" {
+  expect celebration(placed([[1, 1, 1, 4], [1, 1, 1, 4], [1, 1, 1, 4]]))
+    == "Madam Speaker, Just Now and No Behaviour are joint Easter champions, on 15 points!"
+}
