@@ -8,6 +8,7 @@ import ./draw/record_line
 import ./draw/scene
 import ./graphics { Graphics, LiveCaption, Verdict }
 import ./keys { Shortcut, commands }
+import ./official_result
 import ./picture { Picture }
 import ./progress
 import ./record_book
@@ -32,9 +33,14 @@ claim never uses Tape.new except [broadcast.go_to_the_start_on, broadcast.line_u
 
 // A Final that has counted stays on the air until its result has been opened. The only other ways
 // to a new tape are on the title card, the pause and the result itself.
-claim before broadcast.go_to_the_start() { not broadcast.owes_last_result() }
+claim before broadcast.go_to_the_start() { not official_result.is_owed() }
 claim never uses broadcast.go_to_the_start_on except [broadcast.go_to_the_start, TitleCard]
 claim never uses broadcast.go_to_the_title_card except [Paused, ResultCard]
+
+claim never uses official_result.forget except [
+  broadcast.go_to_the_start_on,
+  broadcast.go_to_the_title_card,
+]
 
 // Live or in the replay, the runners and the chalk are drawn from that one tape.
 claim before scene.draw(tape: drawn, time: instant) {
@@ -123,8 +129,8 @@ view Page() {
     }
     if broadcast.is_leading { <LiveCaption/> }
     if broadcast.phase != :replay { <Controls/> }
-    if replay.official_result is :open(race) {
-      <ResultCard race={race} on.close={replay.hide_result()}/>
+    if official_result.showing is :open(race) {
+      <ResultCard race={race} on.close={official_result.close()}/>
     }
     <dialog.ConfirmDialog/>
     <tooltips.Tooltips/>

@@ -3,6 +3,7 @@ import browser
 import ./draw/camera { Camera }
 import ./draw/lure_figure
 import ./draw/plane { xy }
+import ./official_result
 import ./progress
 import ./record_book
 import ./replay
@@ -51,7 +52,6 @@ pub live is_leading = @phase is :marks | :countdown | :racing
 pub live shown = @tape.frame_at(@time)
 live can_start = @phase == :marks and not @is_away
 pub live can_pause = (@phase is :countdown | :racing) and not @tape.latest().is_decided()
-pub live is_going_on = @tape.latest().terms.round is not none and @tape.latest().is_decided()
 pub live beats_to_start = (@seconds_to_start / seconds_a_beat).ceil().to_int_clamped(1, 3)
 
 // However a countdown was reached, it ends with the lead that she last had.
@@ -60,19 +60,6 @@ tested claim if @phase == :countdown { @pointer.lead == @tape.latest().pointer.l
 // No countdown or undecided race runs while the player is in another window.
 tested claim if @is_away { not @can_pause }
 
-// Whether the race on the air is a Final that has counted.
-pub fn has_ended_a_championship() -> Bool {
-  race = @tape.latest()
-  (@phase is :racing | :replay)
-    and race.terms.round == :final
-    and race.is_decided()
-    and progress.has_counted
-}
-
-pub fn owes_last_result() -> Bool {
-  has_ended_a_championship() and replay.official_result is :unseen
-}
-
 // What's shown behind the title card.
 fn line_up() -> Tape { Tape(Terms {}, starting_mark) }
 
@@ -80,19 +67,19 @@ pub fn go_to_the_title_card() {
   @tape = line_up()
   @run_to_beat = none
   @time = 0.0
-  replay.forget_result()
+  official_result.forget()
   @phase = :preview
 }
 
 // What R does, as do the buttons that stand for it.
 pub fn move_on() {
-  if owes_last_result() { replay.show_result() } else { go_to_the_start() }
+  if official_result.is_owed() { official_result.open() } else { go_to_the_start() }
 }
 
 // What those buttons are called, once a race of the championship is decided.
 pub fn way_on() -> Text? {
-  if not @is_going_on { return none }
-  if has_ended_a_championship() and not owes_last_result() {
+  if official_result.ruling is none { return none }
+  if official_result.ends_a_championship() and not official_result.is_owed() {
     "New championship"
   } else {
     "Next race"
@@ -125,7 +112,7 @@ fn go_to_the_start_on(terms: Terms) {
   @run_to_beat = record_book.run_to_beat(terms)
   @time = 0.0
   @commentary = Commentary {}
-  replay.forget_result()
+  official_result.forget()
   take_marks()
 }
 
@@ -252,7 +239,7 @@ fn run_race(seconds: F64) {
   record_book.enter(@tape)
 
   // A result that was opened live keeps the replay waiting.
-  if is_replay_due() and not replay.shows_result {
+  if is_replay_due() and not official_result.is_open {
     @phase = :replay
     replay.begin()
   }
@@ -272,7 +259,10 @@ fn is_tick_due() -> Bool {
 fn run_tick() {
   tick = @tape.latest().tick
   record_pointer()
-  if @is_going_on and not @tape.frames[tick].is_decided() { progress.count(@tape.outcome()) }
+  if @tape.latest().is_decided() and not @tape.frames[tick].is_decided() {
+    official_result.declare()
+  }
+
   @commentary.watch(@tape.latest())
   sound.follow(@tape.frames[tick].player(), @tape.latest().player())
 }

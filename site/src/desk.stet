@@ -1,6 +1,7 @@
 // The analyst's desk, under the replay.
 import icons { Icon }
 import ./broadcast
+import ./official_result
 import ./replay
 import ./result_card { RaceAgain }
 
@@ -33,7 +34,7 @@ pub view Desk() {
       </div>
     </div>
     <div class="next">
-      <button on.click={replay.show_result()}>"Result"</button>
+      <button on.click={official_result.open()}>"Result"</button>
       <RaceAgain/>
     </div>
   </section>

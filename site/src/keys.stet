@@ -1,6 +1,7 @@
 // What P, R and M do.
 import widgets/shortcuts { Command }
 import ./broadcast
+import ./official_result
 import ./replay
 import ./sound
 
@@ -30,7 +31,9 @@ pub fn run(shortcut: Shortcut) {
   match shortcut {
     :restart => broadcast.move_on()
     :pause if broadcast.phase == :paused => broadcast.take_marks()
-    :pause if broadcast.phase == :replay => if not replay.shows_result { replay.play_or_pause() }
+    :pause if broadcast.phase == :replay => if not official_result.is_open {
+      replay.play_or_pause()
+    }
     :pause => broadcast.pause()
     :sound => sound.toggle()
   }

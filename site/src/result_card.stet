@@ -3,8 +3,8 @@ import widgets/dialog
 import ./broadcast
 import ./graphics { NumberCloth }
 import ./keys
+import ./official_result
 import ./points_table { Champions, PointsTable }
-import ./progress
 import ./record_book
 import ./rules/figures
 import ./rules/race { Race }
@@ -19,11 +19,11 @@ pub view ResultCard(race: Race, on.close) {
     column("rope", "Rope", sortable: false, numeric: true),
   ]
   live table = data_table.table(result.lines(race), line => "{line.lane}", @columns)
-  live championship = if race.terms.round is none { none } else { progress.after_the_race }
+  live championship = official_result.ruling?.championship
 
   // The Enter that opened a championship's last result may still be held.
   fn press(event: KeyEvent) {
-    if event.key == "Enter" and event.repeat and broadcast.has_ended_a_championship() {
+    if event.key == "Enter" and event.repeat and official_result.ends_a_championship() {
       event.prevent_default()
     }
 
@@ -52,7 +52,7 @@ pub view ResultCard(race: Race, on.close) {
       }
     </data_table.Table>
     if @championship is some(standing) { <PointsTable championship={standing}/> }
-    if race.terms.round is not none and not progress.has_counted {
+    if official_result.ruling is some(ruling) and not ruling.has_counted {
       <p class="uncounted">
         "This run doesn’t count, since the championship has moved on in another tab."
       </p>
