@@ -8,6 +8,7 @@ import ./draw/record_line
 import ./draw/scene
 import ./graphics { Graphics, LiveCaption, Verdict }
 import ./keys { Shortcut, commands }
+import ./next_race
 import ./official_result
 import ./picture { Picture }
 import ./progress
@@ -29,16 +30,16 @@ claim before broadcast.record_pointer() { broadcast.phase == :racing }
 claim before broadcast.count_down() { not broadcast.is_away }
 
 // Only going to the start, or to the title card, puts in a new tape.
-claim never uses Tape.new except [broadcast.go_to_the_start_on, broadcast.line_up]
+claim never uses Tape.new except [broadcast.go_to_the_start, broadcast.line_up]
 
 // A Final that has counted stays on the air until its result has been opened. The only other ways
 // to a new tape are on the title card, the pause and the result itself.
-claim before broadcast.go_to_the_start() { not official_result.is_owed() }
-claim never uses broadcast.go_to_the_start_on except [broadcast.go_to_the_start, TitleCard]
+claim before next_race.start_same_kind() { not official_result.is_owed() }
+claim never uses broadcast.go_to_the_start except [next_race.start_same_kind, TitleCard]
 claim never uses broadcast.go_to_the_title_card except [Paused, ResultCard]
 
 claim never uses official_result.forget except [
-  broadcast.go_to_the_start_on,
+  broadcast.go_to_the_start,
   broadcast.go_to_the_title_card,
 ]
 
@@ -53,7 +54,7 @@ claim before chalk.draw(tape: drawn, time: instant) {
 
 // The record line is made only on going to the start, and only pictures and words are made of
 // it.
-claim never uses BestRun.new except [broadcast.go_to_the_start_on]
+claim never uses BestRun.new except [broadcast.go_to_the_start]
 claim never uses BestRun.meters_at except [record_line.draw]
 claim never uses BestRun.line_at except [figures.tenths_up, picture.description]
 claim before scene.draw(best: drawn) { identical(drawn, broadcast.run_to_beat) }
@@ -169,7 +170,7 @@ view Controls() {
 view Control(shortcut: Shortcut, children: view(), ...button) {
   command =
     commands.first_where(listed => listed.id == shortcut) else panic("every shortcut is listed")
-  label = if shortcut == :restart and broadcast.way_on() is some(words) {
+  label = if shortcut == :restart and next_race.label() is some(words) {
     words
   } else {
     command.label

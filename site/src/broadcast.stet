@@ -4,7 +4,6 @@ import ./draw/camera { Camera }
 import ./draw/lure_figure
 import ./draw/plane { xy }
 import ./official_result
-import ./progress
 import ./record_book
 import ./replay
 import ./rules/best_run { BestRun }
@@ -13,7 +12,7 @@ import ./rules/goat { Lure }
 import ./rules/race { run_out, time_limit }
 import ./rules/tape { Tape, continues }
 import ./rules/terms { Terms }
-import ./rules/units { centimeter, from_meters, inch, second }
+import ./rules/units { centimeter, from_meters, second }
 import ./sound
 
 // On the `marks`, the race waits for the pointer to be brought to where the goat last saw it. That
@@ -71,40 +70,7 @@ pub fn go_to_the_title_card() {
   @phase = :preview
 }
 
-// What R does, as do the buttons that stand for it.
-pub fn move_on() {
-  if official_result.is_owed() { official_result.open() } else { go_to_the_start() }
-}
-
-// What those buttons are called, once a race of the championship is decided.
-pub fn way_on() -> Text? {
-  if official_result.ruling is none { return none }
-  if official_result.ends_a_championship() and not official_result.is_owed() {
-    "New championship"
-  } else {
-    "Next race"
-  }
-}
-
-// This goes to another single race, unless a championship is on the air.
-fn go_to_the_start() {
-  claim @tape.frames.size == 1 and @time == 0.0 and @phase == :marks
-
-  // A single race has a whole rope and no patch, wherever the championship stands.
-  claim if (old @tape).latest().terms.round is none {
-    @tape.latest().terms.round is none
-      and @tape.latest().terms.patch is none
-      and @tape.latest().terms.tails == [36 * inch; 4]
-  }
-
-  if @tape.latest().terms.round is not none { return join_the_championship() }
-  go_to_the_start_on(Terms { form: Random.below(1_000_000) })
-}
-
-// The championship's next race stays the same until one has counted.
-pub fn join_the_championship() { go_to_the_start_on(progress.go_on()) }
-
-fn go_to_the_start_on(terms: Terms) {
+pub fn go_to_the_start(terms: Terms) {
   claim @tape.frames.size == 1 and @time == 0.0 and @phase == :marks
   claim @tape.latest().terms == terms
 

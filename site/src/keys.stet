@@ -1,6 +1,7 @@
 // What P, R and M do.
 import widgets/shortcuts { Command }
 import ./broadcast
+import ./next_race
 import ./official_result
 import ./replay
 import ./sound
@@ -29,7 +30,7 @@ pub fn run(shortcut: Shortcut) {
   claim if shortcut != :sound and old broadcast.phase == :paused { broadcast.phase == :marks }
 
   match shortcut {
-    :restart => broadcast.move_on()
+    :restart => next_race.request()
     :pause if broadcast.phase == :paused => broadcast.take_marks()
     :pause if broadcast.phase == :replay => if not official_result.is_open {
       replay.play_or_pause()

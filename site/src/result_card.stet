@@ -3,6 +3,7 @@ import widgets/dialog
 import ./broadcast
 import ./graphics { NumberCloth }
 import ./keys
+import ./next_race
 import ./official_result
 import ./points_table { Champions, PointsTable }
 import ./record_book
@@ -68,8 +69,8 @@ pub view ResultCard(race: Race, on.close) {
 }
 
 pub view RaceAgain(...button) {
-  <button class="go" on.click={broadcast.move_on()} ...>
-    {broadcast.way_on() else "Race again"}
+  <button class="go" on.click={next_race.request()} ...>
+    {next_race.label() else "Race again"}
   </button>
 }
 

@@ -1,5 +1,5 @@
 import widgets/dialog
-import ./broadcast
+import ./next_race
 import ./progress
 import ./result_card { BestTime }
 
@@ -19,7 +19,7 @@ pub view TitleCard() {
       <section aria-label="Single race">
         <h2>"Single race"</h2>
         <p>"One furlong, flat out."</p>
-        <button class="go" autofocus on.click={broadcast.move_on()}>"Go to the start"</button>
+        <button class="go" autofocus on.click={next_race.start_single()}>"Go to the start"</button>
         <BestTime/>
       </section>
       <ChampionshipOffer/>
@@ -41,7 +41,7 @@ view ChampionshipOffer() {
     )
     if not is_confirmed { return }
     progress.start_over()
-    broadcast.join_the_championship()
+    next_race.join_championship()
   }
 
   <section class="championship" aria-label="Easter Championship">
@@ -49,12 +49,12 @@ view ChampionshipOffer() {
     if progress.next_round is some(round) {
       <p>"Next up: {round.title}."</p>
       <div>
-        <button class="go" on.click={broadcast.join_the_championship()}>"Continue"</button>
+        <button class="go" on.click={next_race.join_championship()}>"Continue"</button>
         <button on.click={ask_to_start_over()}>"Start over"</button>
       </div>
     } else {
       <p>"Three races on one rope."</p>
-      <button class="go" on.click={broadcast.join_the_championship()}>"Race for the title"</button>
+      <button class="go" on.click={next_race.join_championship()}>"Race for the title"</button>
     }
     <span class="titles">
       if progress.titles == 0 {
