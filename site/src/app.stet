@@ -112,9 +112,9 @@ view Page() {
     class.resuming={broadcast.phase == :marks and broadcast.shown.tick > 0}
     on.keydown={
       keys.press(event)
-      broadcast.hold_key(event)
+      keys.hold_arrow(event)
     }
-    on.keyup={broadcast.release_key(event)}
+    on.keyup={keys.release_arrow(event)}
   >
     <Picture/>
     if broadcast.phase != :preview { <Graphics race={broadcast.shown}/> }
@@ -128,7 +128,7 @@ view Page() {
       :replay => <Desk/>
       :marks => {}
     }
-    if broadcast.is_leading { <LiveCaption/> }
+    if broadcast.can_steer { <LiveCaption/> }
     if broadcast.phase != :replay { <Controls/> }
     if official_result.showing is :open(race) {
       <ResultCard race={race} on.close={official_result.close()}/>
@@ -155,7 +155,7 @@ view Paused() {
 
 view Controls() {
   <div class="controls">
-    if broadcast.is_leading {
+    if broadcast.can_steer {
       <Control shortcut={:pause} disabled={not broadcast.can_pause}>
         <Icon name={icons.pause}/>
       </Control>

@@ -1,10 +1,11 @@
-// What P, R and M do.
+// What each key does: P, R and M are shortcuts, and the arrows steer her.
 import widgets/shortcuts { Command }
 import ./broadcast
 import ./next_race
 import ./official_result
 import ./replay
 import ./sound
+import ./steering { Arrow }
 
 pub type Shortcut = restart | pause | sound
 
@@ -38,4 +39,29 @@ pub fn run(shortcut: Shortcut) {
     :pause => broadcast.pause()
     :sound => sound.toggle()
   }
+}
+
+// The arrows aren't shortcuts, since that widget doesn't hear a release.
+table arrow_for(key: Str) -> Arrow? {
+  "ArrowLeft"  => :left
+  "ArrowRight" => :right
+  "ArrowUp"    => :up
+  "ArrowDown"  => :down
+  else         => none
+}
+
+pub fn hold_arrow(event: KeyEvent) {
+  arrow = arrow_for(event.key) else return
+  if not broadcast.can_steer or event.alt or event.meta { return }
+  event.prevent_default()
+  steering.hold(arrow)
+}
+
+pub fn release_arrow(event: KeyEvent) {
+  if arrow_for(event.key) is some(arrow) { steering.release(arrow) }
+}
+
+// The browser's menu would take the arrow keys, and their release wouldn't be heard.
+pub fn keep_the_menu_shut(event: PointerEvent) {
+  if broadcast.can_steer and steering.is_led_by_keys { event.prevent_default() }
 }

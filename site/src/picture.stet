@@ -13,10 +13,12 @@ import ./draw/plane { Point }
 import ./draw/pose { Pose }
 import ./draw/scene
 import ./draw/screen { Screen }
+import ./keys
 import ./replay
 import ./rules/figures
 import ./rules/race { player_lane }
 import ./rules/units { second }
+import ./steering
 
 // After a longer gap between frames than this, the race carries on as if it had been this long.
 const longest_frame_ms = 250.0
@@ -45,14 +47,14 @@ pub view Picture() {
   }
 
   fn follow(event: PointerEvent) {
-    if not event.touch { return broadcast.point(event) }
+    if not event.touch { return steering.point(event) }
     @fingers.add(event.id)
     if @leading_finger is none { @leading_finger = event.id }
     if @can_pinch {
       @lone_touch = if @fingers.size == 1 { event } else { none }
       point_unless_pinching()
     } else if @leading_finger == event.id {
-      broadcast.point(event)
+      steering.point(event)
     }
   }
 
@@ -61,17 +63,12 @@ pub view Picture() {
     skip if running
 
     await sleep(pinch_gap)
-    if @lone_touch is some(touch) { broadcast.point(touch) }
+    if @lone_touch is some(touch) { steering.point(touch) }
   }
 
   fn lift(event: PointerEvent) {
     @fingers.swap_remove(event.id)
     if @leading_finger == event.id { @leading_finger = none }
-  }
-
-  // The browser's menu would take the arrow keys, and their release wouldn't be heard.
-  fn keep_the_keys(event: PointerEvent) {
-    if broadcast.is_leading and broadcast.is_led_by_keys { event.prevent_default() }
   }
 
   <canvas
@@ -86,7 +83,7 @@ pub view Picture() {
       @lone_touch = none
       lift(event)
     }
-    on.contextmenu={keep_the_keys(event)}
+    on.contextmenu={keys.keep_the_menu_shut(event)}
     on.mount={await film(element)}
   ></canvas>
 }
@@ -139,7 +136,7 @@ fn draw_live(pen: Pen, size: Point, seconds: F64) {
     mark = lure_figure.point_of(camera, nose, broadcast.tape.latest().pointer)
     lure_figure.draw_mark(pen, camera, mark, seconds)
   } else if player.verdict == :running {
-    center = lure_figure.point_of(camera, nose, broadcast.pointer)
+    center = lure_figure.point_of(camera, nose, steering.pointer)
     lure_figure.draw(pen, camera, center, player.rope)
   }
 }
