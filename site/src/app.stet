@@ -11,6 +11,7 @@ import ./keys { Shortcut, commands }
 import ./next_race
 import ./official_result
 import ./picture { Picture }
+import ./presence
 import ./progress
 import ./record_book
 import ./replay
@@ -27,7 +28,7 @@ claim never uses Tape.record except [broadcast.record_pointer]
 claim before broadcast.record_pointer() { broadcast.phase == :racing }
 
 // Whatever asks for a countdown, none starts while the player is in another window.
-claim before broadcast.count_down() { not broadcast.is_away }
+claim before broadcast.count_down() { not presence.is_away }
 
 // Only going to the start, or to the title card, puts in a new tape.
 claim never uses Tape.new except [broadcast.go_to_the_start, broadcast.line_up]

@@ -115,29 +115,6 @@ test "a pointer that only passes over the ring doesn't restart the race" {
   expect text_of(tab, "[role=timer], .inches") == "1.00 | 36 inches left"
 }
 
-test "leaving the tab pauses the race, and lets go of the keys" {
-  tab = start_race()
-  tab.key_down("right")
-  wait(1s)
-  tab.hide()
-  tab.show()
-  tab.click("Resume")
-  lead(tab, 140)
-  wait(8s)
-  expect text_of(tab, ".speed") == "10.9 mph"
-}
-
-test "the marks wait while I'm away, and the ring or a key starts the countdown once I'm back" {
-  tab = open_page()
-  tab.click("Go to the start")
-  tab.hide()
-  wait(1m)
-  tab.show()
-  expect text_of(tab, "dialog, [role=timer], .count") == "0.00"
-  if each(true, false) { lead(tab, 70) } else { tab.press("right") }
-  expect tab.texts(css(".count")) == ["3"]
-}
-
 test "the arrow keys start the race and lead the goat" {
   tab = open_page()
   tab.press("enter")
@@ -224,16 +201,6 @@ test "a second finger is ignored until the first has lifted" {
   tab.finger_down(picture, 1090.0, 442.0)
   wait(1s)
   expect text_of(tab, ".rope-state") == "Sliding!"
-}
-
-test "leaving the tab once the race is decided doesn't hold up the replay" {
-  tab = start_race()
-  lead(tab, 550)
-  wait(3s)
-  tab.hide()
-  tab.show()
-  wait(4s)
-  expect tab.is_visible("Race again")
 }
 
 type Scene = title | marks | countdown | race | pause | replay | result

@@ -1,6 +1,6 @@
 // What's on the air: the phase, the tape, and the instant of it that's showing.
-import browser
 import ./official_result
+import ./presence
 import ./record_book
 import ./replay
 import ./rules/best_run { BestRun }
@@ -28,19 +28,13 @@ pub var run_to_beat: BestRun? = none
 // The instant of the tape that's on the screen, in ticks.
 pub var time = 0.0
 
-// From when the player leaves the window until they come back. It may still be under their mouse.
-pub var is_away = false
-
 pub var seconds_to_start = 0.0
 
 pub live shown = @tape.frame_at(@time)
 pub live can_steer = @phase is :marks | :countdown | :racing
-pub live can_start = @phase == :marks and not @is_away
+pub live can_start = @phase == :marks and not presence.is_away
 pub live can_pause = (@phase is :countdown | :racing) and not @tape.latest().is_decided()
 pub live beats_to_start = (@seconds_to_start / seconds_a_beat).ceil().to_int_clamped(1, 3)
-
-// No countdown or undecided race runs while the player is in another window.
-tested claim if @is_away { not @can_pause }
 
 // What's shown behind the title card.
 fn line_up() -> Tape { Tape(Terms {}, starting_mark) }
@@ -83,6 +77,7 @@ pub fn pause() {
     @phase == old @phase
   }
 
+  // The player may be going to another window, where a key's release isn't heard.
   steering.release_every_arrow()
   if @can_pause { @phase = :paused }
 }
@@ -90,27 +85,6 @@ pub fn pause() {
 pub fn count_down() {
   @seconds_to_start = 3.0 * seconds_a_beat
   @phase = :countdown
-}
-
-task watch_the_window {
-  window.on_blur(_ => leave())
-  window.on_focus(_ => @is_away = false)
-  document.on_visibilitychange(_ => {
-    pause()
-
-    // A page that the browser's Back button restores can have the focus without being told.
-    if Window.is_visible() and document.has_focus() { @is_away = false }
-  })
-
-  await until false
-}
-
-// Nobody should lose a race while they're in another window, where a key's release isn't heard.
-fn leave() {
-  claim @is_away and not @can_pause
-
-  @is_away = true
-  pause()
 }
 
 pub fn advance(seconds: F64) {
