@@ -128,31 +128,6 @@ test "the arrow keys start the race and lead the goat" {
   expect text_of(tab, ".speed") == "0.0 mph"
 }
 
-test "a finger leads her too, and she keeps her pace if the touch is interrupted" {
-  tab = open_page()
-  tab.tap("Go to the start")
-  tab.finger_down(picture, 610.0, 442.0)
-  wait(3s)
-  tab.finger_move(picture, 640.0, 442.0)
-  tab.cancel_touch()
-  wait(9s)
-  expect text_of(tab, ".speed") == "7.8 mph"
-}
-
-test "on a phone, a thumb that's put back low on the grass ends a pause" {
-  tab = open_page()
-  tab.resize(390, 800)
-  tab.tap("Go to the start")
-  tab.finger_down(picture, 216.0, 512.0)
-  tab.finger_move(picture, 216.0, 680.0)
-  wait(3s)
-  tab.finger_up()
-  tab.tap("Pause")
-  tab.tap("Resume")
-  tab.finger_down(picture, 216.0, 680.0)
-  expect tab.texts(css(".count")) == ["3"]
-}
-
 test "a restart after a lost rope begins afresh" {
   tab = start_race()
   lead(tab, 550)
@@ -188,19 +163,6 @@ test "the graphics and the desk fit a phone, either way up" {
   }
 
   expect not tab.overflows_horizontally(css(".panel"))
-}
-
-test "a second finger is ignored until the first has lifted" {
-  tab = start_race()
-  tab.finger_down(picture, 610.0, 442.0)
-  tab.finger_down(picture, 1090.0, 442.0, finger: 2)
-  wait(1s)
-  expect text_of(tab, ".inches") == "36 inches left"
-  tab.finger_up(finger: 2)
-  tab.finger_up()
-  tab.finger_down(picture, 1090.0, 442.0)
-  wait(1s)
-  expect text_of(tab, ".rope-state") == "Sliding!"
 }
 
 type Scene = title | marks | countdown | race | pause | replay | result

@@ -19,73 +19,28 @@ import ./rules/figures
 import ./rules/race { player_lane }
 import ./rules/units { second }
 import ./steering
+import ./touch
 
 // After a longer gap between frames than this, the race carries on as if it had been this long.
 const longest_frame_ms = 250.0
 
-// The second finger of a pinch lands within this long of the first.
-const pinch_gap = 300ms
-
 pub view Picture() {
-  // The first finger down leads the goat, so that a stray second one isn't a snatch.
-  var leading_finger: Int? = none
-  var fingers = Set<Int>()
-
-  // The cards can be zoomed, so the picture has to offer a way back.
-  var is_zoomed = false
-  live can_pinch = @is_zoomed and broadcast.phase is not :countdown | :racing
-
-  // While it can be pinched, this is the latest news of a finger that's down by itself.
-  var lone_touch: PointerEvent? = none
-
-  task watch_the_zoom {
-    viewport = window.visual_viewport else return
-    loop {
-      @is_zoomed = viewport.scale > 1.001
-      _ = await viewport.next_resize()
-    }
-  }
-
-  fn follow(event: PointerEvent) {
-    if not event.touch { return steering.point(event) }
-    @fingers.add(event.id)
-    if @leading_finger is none { @leading_finger = event.id }
-    if @can_pinch {
-      @lone_touch = if @fingers.size == 1 { event } else { none }
-      point_unless_pinching()
-    } else if @leading_finger == event.id {
-      steering.point(event)
-    }
-  }
-
-  // A pinch may begin on the ring, and a countdown would put a stop to it.
-  action point_unless_pinching() {
-    skip if running
-
-    await sleep(pinch_gap)
-    if @lone_touch is some(touch) { steering.point(touch) }
-  }
-
-  fn lift(event: PointerEvent) {
-    @fingers.swap_remove(event.id)
-    if @leading_finger == event.id { @leading_finger = none }
-  }
-
   <canvas
     class="picture"
-    class.pinchable={@can_pinch}
+    class.pinchable={touch.can_pinch}
     role="img"
     aria-label={description()}
     on.pointerdown={follow(event)}
     on.pointermove={follow(event)}
-    on.pointerup={lift(event)}
-    on.pointercancel={
-      @lone_touch = none
-      lift(event)
-    }
+    on.pointerup={touch.lift(event)}
+    on.pointercancel={touch.cancel(event)}
     on.contextmenu={keys.keep_the_menu_shut(event)}
     on.mount={await film(element)}
   ></canvas>
+}
+
+fn follow(event: PointerEvent) {
+  if event.touch { touch.follow(event) } else { steering.point(event) }
 }
 
 fn description() -> Text {
