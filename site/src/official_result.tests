@@ -70,8 +70,10 @@ test "the result has the outcome that was counted, whether it's opened live or a
   tab = lose_the_final()
   counted = season.from_stored(tab.stored(:local, "championship") else "")?.championship
     else panic("it's saved")
-  times =
-    counted.results[2].filter_map(run => run.time).sorted().map(time => figures.finish_time(time))
+  times = counted.results[2]
+    .filter_map(ending => ending.time)
+    .sorted()
+    .map(time => figures.finish_time(time))
   tab.click("Next race")
   expect times.size > 0 and tab.texts(css(".placings td:nth-child(3)"))[..times.size] == times
   live_result = text_of(tab, "dialog")

@@ -2,6 +2,7 @@
 import json { Json }
 import storage
 import ./rules/best_run { BestRun, is_run_of, run_on }
+import ./rules/race { FinishTime }
 import ./rules/standings
 import ./rules/tape { Tape }
 import ./rules/terms { Terms }
@@ -28,8 +29,10 @@ pub fn enter(tape: Tape) {
   race = tape.latest()
   if race.terms.patch is not none { return }
   time = standings.time_of(race.player()) else return
-  if @best is some(best) and best <= time { return }
-  save(time, run_on(tape))
+
+  // This runs at every frame after the finish. Asking here, as well as in `Book.note`, keeps each
+  // of those from copying out the run and going to storage.
+  if @book.value.is_beaten_by(time) { save(time, run_on(tape)) }
 }
 
 // Another tab may have saved a better time that this one hasn't heard of yet.
@@ -46,15 +49,18 @@ fn from_stored(text: Str) -> Book? {
 }
 
 // Anything can be written into storage by hand, and a time that no race could give doesn't count.
-fn Book.best(self) -> Int? {
+fn Book.best(self) -> FinishTime? {
   claim if @best_milliseconds is some(time) and 10_000 <= time <= 45_000 {
     result == time
   } else {
     result is none
   }
 
-  stored = try @best_milliseconds
-  if 10_000 <= stored <= 45_000 { stored } else { none }
+  FinishTime.of(try @best_milliseconds)
+}
+
+fn Book.is_beaten_by(self, time: Int) -> Bool {
+  if @best() is some(best) { time < best } else { true }
 }
 
 fn Book.note(edit self, time: Int, run: [Int]) {
@@ -65,6 +71,5 @@ fn Book.note(edit self, time: Int, run: [Int]) {
     @best_milliseconds == time and @run == run
   }
 
-  if @best() is some(best) and best <= time { return }
-  self = Book { best_milliseconds: time, run }
+  if @is_beaten_by(time) { self = Book { best_milliseconds: time, run } }
 }

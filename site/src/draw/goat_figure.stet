@@ -66,14 +66,14 @@ fn body(pen: Pen, pose: Pose, coat: Coat) {
   (back, front) = (haunch(pose), shoulder(pose))
   turned(pen, back.toward(front, 0.5) + xy(0.0, 0.09), (front - back).angle(), () => {
     tail_tip = xy(-0.52, 0.32) + polar(0.05 * wave(2.0 * pose.goat.phase), 0.7)
-    blob(pen, coat.patch, [xy(-0.3, 0.1), xy(-0.47, 0.1), tail_tip, tail_tip + xy(0.03, 0.0)])
+    blob(pen, coat.marking, [xy(-0.3, 0.1), xy(-0.47, 0.1), tail_tip, tail_tip + xy(0.03, 0.0)])
     outline = [
       xy(-0.46, 0.19), xy(-0.02, 0.14), xy(0.41, 0.22), xy(0.45, -0.14), xy(0.05, -0.22),
       xy(-0.42, -0.12),
     ]
     blob(pen, coat.fur, outline)
     inside_that(pen, () => {
-      oval(pen, coat.patch, xy(-0.36, 0.13), 0.15, 0.12)
+      oval(pen, coat.marking, xy(-0.36, 0.13), 0.15, 0.12)
       number_cloth(pen, roster.in_lane(pose.pair.lane))
     })
   })

@@ -4,11 +4,11 @@ import ./paint { Pen, blob, disc, limb, line, oval }
 import ./plane { Point, mix, wave, xy }
 
 // In the order of the lanes.
-pub table Coat | fur: Str  | shade: Str | patch: Str | muzzle: Str {
-  cream        | "#fbf4e4" | "#d3c3a5"  | "#b9692f"  | "#fffaf0"
-  black        | "#3a3438" | "#221e22"  | "#2b2629"  | "#b9b0aa"
-  chestnut     | "#a65a2b" | "#763c1b"  | "#63321a"  | "#e8c9a0"
-  grey         | "#c9c6c2" | "#96928f"  | "#5d5a5c"  | "#efece6"
+pub table Coat | fur: Str  | shade: Str | marking: Str | muzzle: Str {
+  cream        | "#fbf4e4" | "#d3c3a5"  | "#b9692f"    | "#fffaf0"
+  black        | "#3a3438" | "#221e22"  | "#2b2629"    | "#b9b0aa"
+  chestnut     | "#a65a2b" | "#763c1b"  | "#63321a"    | "#e8c9a0"
+  grey         | "#c9c6c2" | "#96928f"  | "#5d5a5c"    | "#efece6"
 }
 
 // `turn` goes from 0 in profile to 1 in full face, and `wind` from 0 at rest to 1 at a gallop.
@@ -24,9 +24,9 @@ fn Head.at(self, forward: F64, up: F64, side: F64) -> Point {
 pub fn Head.draw(self, pen: Pen) {
   for side in [-1.0, 1.0] { @horn(pen, side) }
   @ear(pen, -1.0)
-  disc(pen, @coat.patch, xy(0.0, 0.0), 0.098)
+  disc(pen, @coat.marking, xy(0.0, 0.0), 0.098)
   @jaw(pen)
-  limb(pen, @coat.patch, @at(0.0, -0.01, 0.0), 0.088, @at(0.16, -0.075, 0.0), 0.05)
+  limb(pen, @coat.marking, @at(0.0, -0.01, 0.0), 0.088, @at(0.16, -0.075, 0.0), 0.05)
   limb(pen, @coat.fur, @at(0.035, 0.062, 0.0), 0.034, @at(0.165, -0.06, 0.0), 0.036)
   @muzzle(pen)
   if @turn > 0.45 { @eye(pen, -1.0) }
@@ -47,7 +47,7 @@ fn Head.ear(self, pen: Pen, side: F64) {
   root = @at(-0.045, 0.045, 0.075 * side)
   tip = @at(mix(-0.17, -0.25, @wind), mix(-0.06 + twitch, 0.06 + 0.08 * @flap, @wind), 0.24 * side)
   (middle, length, tilt) = (root.toward(tip, 0.5), (tip - root).length(), (tip - root).angle())
-  oval(pen, @coat.patch, middle, length / 2.0, 0.04, tilt: tilt)
+  oval(pen, @coat.marking, middle, length / 2.0, 0.04, tilt: tilt)
   oval(pen, "#eaa79a", middle, length / 3.2, 0.017, tilt: tilt)
 }
 
@@ -56,7 +56,7 @@ fn Head.jaw(self, pen: Pen) {
   chew = xy(0.012 * wave(@seconds * 1.4), 0.005 * wave(@seconds * 1.4 + 0.25)) * @turn
   chin = @at(0.14, -0.122, 0.0) + chew
   tip = chin + xy(-0.12 * @wind, -0.19 + 0.05 * @wind)
-  blob(pen, @coat.patch, [chin + xy(-0.04, 0.0), chin + xy(0.04, 0.0), tip])
+  blob(pen, @coat.marking, [chin + xy(-0.04, 0.0), chin + xy(0.04, 0.0), tip])
   limb(pen, @coat.shade, @at(0.02, -0.06, 0.0), 0.045, chin, 0.032)
 }
 

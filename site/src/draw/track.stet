@@ -27,7 +27,7 @@ pub fn draw(pen: Pen, camera: Camera, soft_ground: Patch?) {
     camera.size.y,
   )
   for i in camera.in_view(6.0, far_rail) {
-    patch(
+    rectangle(
       pen,
       camera,
       "#eaff9a1c",
@@ -55,7 +55,7 @@ pub fn draw(pen: Pen, camera: Camera, soft_ground: Patch?) {
     )
   }
 
-  patch(pen, camera, whitewash, Place { along: 0.0, across: 0.0 }, 0.12, far_rail)
+  rectangle(pen, camera, whitewash, Place { along: 0.0, across: 0.0 }, 0.12, far_rail)
   yards_to_go(pen, camera)
   if (camera.along - finish).abs() < longest_view {
     checkers(pen, camera)
@@ -63,7 +63,8 @@ pub fn draw(pen: Pen, camera: Camera, soft_ground: Patch?) {
   }
 }
 
-fn patch(pen: Pen, camera: Camera, color: Str, corner: Place, length: F64, width: F64) {
+// Paints a rectangle that lies flat on the grass.
+fn rectangle(pen: Pen, camera: Camera, color: Str, corner: Place, length: F64, width: F64) {
   corners = [xy(0.0, 0.0), xy(length, 0.0), xy(length, width), xy(0.0, width)]
   polygon(pen, color, corners.map(to => camera.on_grass(corner.along + to.x, corner.across + to.y)))
 }
@@ -91,7 +92,7 @@ fn yards_to_go(pen: Pen, camera: Camera) {
   for yards in 20..220 by 20 {
     along = in_meters(finish_line - yards * yard)
     if (along - camera.along).abs() > longest_view { continue }
-    patch(pen, camera, "#f4f7e855", Place { along, across: 0.0 }, 0.06, far_rail)
+    rectangle(pen, camera, "#f4f7e855", Place { along, across: 0.0 }, 0.06, far_rail)
     in_meters_at(pen, camera.on_grass(along, -0.4), camera.scale, () => {
       pen.scale(1.3, 0.6)
       sign(pen, "#f4f7e8b0", "{yards}", xy(0.0, 0.0), 0.6)
@@ -104,7 +105,7 @@ fn checkers(pen: Pen, camera: Camera) {
   for row in 0..24 {
     for column in 0..3 {
       corner = Place { along: finish + F64(column) * side, across: F64(row) * side }
-      patch(
+      rectangle(
         pen,
         camera,
         if (row + column) % 2 == 0 { whitewash } else { "#1b2a22" },

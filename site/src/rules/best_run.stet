@@ -1,6 +1,7 @@
 // The player's best run, which the record line follows. Nothing in a race reads it.
 import ./course { finish_line }
 import ./pair { Verdict }
+import ./race { FinishTime }
 import ./tape { Tape }
 import ./units { in_meters }
 
@@ -64,10 +65,7 @@ pub fn is_run_of(run: [Int], milliseconds: Int) -> Bool {
     and milliseconds == 10 * (run.size - 2) + 10 * (finish_line - short) / (past - short)
 }
 
-// No race could give a time outside these.
-pub type BestTime = Int where 10_000 <= it <= 45_000
-
-pub type BestRun { pub readonly milliseconds: BestTime, run: List<Int> }
+pub type BestRun { pub readonly milliseconds: FinishTime, run: List<Int> }
   // Whatever was stored, the line sets off from the start, and never goes backward.
   claim @run.size > 0 and @run[0] == 0
   claim every tick in 1..@run.size { @run[tick - 1] <= @run[tick] }
@@ -76,7 +74,7 @@ pub type BestRun { pub readonly milliseconds: BestTime, run: List<Int> }
   claim @run[@run.size - 2] < finish_line <= @run[@run.size - 1]
 
 // A best whose run is missing, or can't be its own, is run at an even pace.
-pub fn BestRun.new(milliseconds: BestTime, run: [Int]) -> BestRun {
+pub fn BestRun.new(milliseconds: FinishTime, run: [Int]) -> BestRun {
   claim never panics
   claim result.milliseconds == milliseconds
   claim if is_run_of(run, milliseconds) {

@@ -44,7 +44,7 @@ test "with no run, a best of 20 seconds goes at 11 yards a second" {
     == [some(0), some(11 * yard), some(110 * yard), none]
 }
 
-test "an even pace arrives on time, whatever the best" (time: BestTime) {
+test "an even pace arrives on time, whatever the best" (time: FinishTime) {
   best = BestRun(time, [])
   expect best.meters_at(F64(time) / 20.0) is some(half) and half.is_near(100.584, 0.001)
   expect best.meters_at(F64(time) / 10.0 - 0.001) is some(end) and end.is_near(201.168, 0.001)

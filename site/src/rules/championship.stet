@@ -4,35 +4,32 @@ import json { Json }
 import random
 import ./course { Lane, lane_count }
 import ./pair { Pair }
-import ./race { Race }
+import ./race { FinishTime, Race }
 import ./rope { Tail, shortest_tail, whole_tail }
 import ./soft_ground { FirstYard, Patch }
 import ./standings { time_of }
 import ./terms { Round, Terms }
 import ./units { inch }
 
-// In milliseconds.
-pub type FinishTime = Int where 10_000 <= it <= 45_000
-
-// How a pair's race ended: their time if they finished, and the rope that they had
-// at the line, or when time ran out.
-pub data Run { time: FinishTime?, tail: Int }
-pub Run is Json
+// How a pair's race ended: their time if they finished, and the rope that they had at the line, or
+// when time ran out.
+pub data Ending { time: FinishTime?, tail: Int }
+pub Ending is Json
 
 pub type Championship {
   pub readonly seed: u32,
   pub readonly wet_patch: FirstYard,
   pub readonly final_patch: FirstYard,
-  // Each lane's run, in each race that has counted.
-  pub readonly results: List<[Run; lane_count]>,
+  // Each lane's ending, in each race that has counted.
+  pub readonly results: List<[Ending; lane_count]>,
 }
   claim @results.size <= 3
   // Nobody ends a race with more rope than he carried into it, or finishes with none.
   claim every race in 0..@results.size {
     every lane in 0..lane_count {
-      run = @results[race][lane]
+      ending = @results[race][lane]
       carried = if race == 0 { 36 * inch } else { max(@results[race - 1][lane].tail, 12 * inch) }
-      0 <= run.tail <= min(carried, 36 * inch) and (run.time is none or run.tail > 0)
+      0 <= ending.tail <= min(carried, 36 * inch) and (ending.time is none or ending.tail > 0)
     }
   }
 
@@ -66,7 +63,11 @@ pub fn Championship.next_terms(self) -> Terms? {
   claim if result is some(terms) {
     every lane in 0..lane_count {
       terms.tails[lane]
-        == if @results.last() is some(runs) { max(runs[lane].tail, 12 * inch) } else { 36 * inch }
+        == if @results.last() is some(endings) {
+          max(endings[lane].tail, 12 * inch)
+        } else {
+          36 * inch
+        }
     }
   }
 
@@ -82,8 +83,8 @@ pub fn Championship.next_terms(self) -> Terms? {
 }
 
 fn Championship.tail_for(self, lane: Lane) -> Tail {
-  runs = @results.last() else return whole_tail
-  max(runs[lane].tail, shortest_tail)
+  endings = @results.last() else return whole_tail
+  max(endings[lane].tail, shortest_tail)
 }
 
 // Whether `now` is `was` with one more result, which gives each pair just what the judge did.
@@ -93,9 +94,9 @@ pub spec fn adds(was: Championship, race: Race, now: Championship) -> Bool {
     and now.results.size == counted + 1
     and now.results[..counted] == was.results
     and every lane in 0..lane_count {
-      (run, pair) = (now.results[counted][lane], race.pairs[lane])
-      run.tail == pair.judged_rope.tail
-        and if pair.verdict is :finished(time) { run.time == time } else { run.time is none }
+      (ending, pair) = (now.results[counted][lane], race.pairs[lane])
+      ending.tail == pair.judged_rope.tail
+        and if pair.verdict is :finished(time) { ending.time == time } else { ending.time is none }
     }
 }
 
@@ -106,8 +107,13 @@ pub fn Championship.count(edit self, race: Race) -> Bool {
 
   if @next_terms() != race.terms { return false }
   pairs = race.pairs
-  @results.push([run_of(pairs[0]), run_of(pairs[1]), run_of(pairs[2]), run_of(pairs[3])])
+  @results.push([
+    ending_of(pairs[0]),
+    ending_of(pairs[1]),
+    ending_of(pairs[2]),
+    ending_of(pairs[3]),
+  ])
   true
 }
 
-fn run_of(pair: Pair) -> Run { Run { time: time_of(pair), tail: pair.judged_rope.tail } }
+fn ending_of(pair: Pair) -> Ending { Ending { time: time_of(pair), tail: pair.judged_rope.tail } }

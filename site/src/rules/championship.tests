@@ -32,7 +32,7 @@ test "the stewards make a short rope up to 12 inches, and a lost one too" {
   expect ending(championship.run(_ => 340)) == (:finished(19_078), 7)
   wet = championship.run(_ => 340)
   expect starting_tail(wet) == 12 * inch and not wet.frames[199].player().rope.is_held()
-  expect championship.results[1][0] == Run { time: none, tail: 0 }
+  expect championship.results[1][0] == Ending { time: none, tail: 0 }
   expect starting_tail(championship.run(_ => 340)) == 12 * inch
 }
 

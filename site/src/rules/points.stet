@@ -1,5 +1,5 @@
 // What a championship's results earn, and who stands where.
-import ./championship { Championship, Run }
+import ./championship { Championship, Ending }
 import ./course { Lane, lane_count }
 
 table for_place(place: Int) -> Int {
@@ -10,36 +10,36 @@ table for_place(place: Int) -> Int {
 }
 
 // Pairs who share a place each get its points.
-pub fn earned(runs: [Run; lane_count], lane: Lane) -> Int {
-  claim result == due(runs, lane)
+pub fn earned(endings: [Ending; lane_count], lane: Lane) -> Int {
+  claim result == due(endings, lane)
 
-  time = runs[lane].time else return 0
-  for_place(1 + runs.count(other => other.time is some(theirs) and theirs < time))
+  time = endings[lane].time else return 0
+  for_place(1 + endings.count(other => other.time is some(theirs) and theirs < time))
 }
 
 // The points are written out, so that they don't follow a change to the table.
-spec fn due(runs: [Run; lane_count], lane: Lane) -> Int {
-  if runs[lane].time is none { return 0 }
-  quicker = lead(runs[0], runs[lane])
-    + lead(runs[1], runs[lane])
-    + lead(runs[2], runs[lane])
-    + lead(runs[3], runs[lane])
+spec fn due(endings: [Ending; lane_count], lane: Lane) -> Int {
+  if endings[lane].time is none { return 0 }
+  quicker = lead(endings[0], endings[lane])
+    + lead(endings[1], endings[lane])
+    + lead(endings[2], endings[lane])
+    + lead(endings[3], endings[lane])
   if quicker == 0 { 5 } else if quicker == 1 { 3 } else if quicker == 2 { 2 } else { 1 }
 }
 
 // The better place beats the worse, and a finish beats none.
-spec fn beats(one: Run, other: Run) -> Bool {
+spec fn beats(one: Ending, other: Ending) -> Bool {
   one.time is some(time) and if other.time is some(theirs) { time < theirs }
 }
 
-spec fn lead(one: Run, other: Run) -> Int {
+spec fn lead(one: Ending, other: Ending) -> Int {
   if beats(one, other) { 1 } else { 0 }
 }
 
 pub fn total(championship: Championship, lane: Lane) -> Int {
-  claim result == championship.results.sum(runs => due(runs, lane))
+  claim result == championship.results.sum(endings => due(endings, lane))
 
-  championship.results.sum(runs => earned(runs, lane))
+  championship.results.sum(endings => earned(endings, lane))
 }
 
 // Level totals share a position until the Final, which then settles them if it can.
@@ -81,9 +81,9 @@ pub proof fn positions_follow_points(championship: Championship, one: Lane, othe
 }
 
 // Nobody earns less than a pair whom they beat, or anything for a race that they didn't finish.
-pub proof fn a_better_run_earns_more(runs: [Run; lane_count], one: Lane, other: Lane) {
-  claim (earned(runs, one) > earned(runs, other)) == beats(runs[one], runs[other])
-  claim (earned(runs, one) == 0) == (runs[one].time is none)
+pub proof fn a_better_ending_earns_more(endings: [Ending; lane_count], one: Lane, other: Lane) {
+  claim (earned(endings, one) > earned(endings, other)) == beats(endings[one], endings[other])
+  claim (earned(endings, one) == 0) == (endings[one].time is none)
 }
 
 // The title is never given early, never withheld, and never given to a pair who were outscored.

@@ -10,6 +10,9 @@ import ./units { centimeter, second }
 // The stewards won't wait any longer than this.
 pub const time_limit = 45 * second
 
+// A time in milliseconds. No race could give one outside these.
+pub type FinishTime = Int where 10_000 <= it <= 45_000
+
 // The cameras stay on the player for this long once their race is decided.
 pub const run_out = 3 * second
 

@@ -38,7 +38,7 @@ fn row(championship: Championship, lane: Lane) -> Row {
 }
 
 fn points_in(championship: Championship, round: Round, lane: Lane) -> Text {
-  championship.results.get(Int(round)).map(runs => "{earned(runs, lane)}") else "–"
+  championship.results.get(Int(round)).map(endings => "{earned(endings, lane)}") else "–"
 }
 
 // Nobody is celebrated until the Final has counted.

@@ -24,7 +24,8 @@ test "in 200 Finals the rivals run hard, often finish short of rope, and sometim
   for seed in 0..200 {
     (championship, final) = play(seed, terms => record_easing(terms))
     finishers = final.pairs[1..].filter(rival => rival.verdict is :finished(_))
-    quickest_times += championship.results[2][1..].filter_map(run => run.time).min() else 45_000
+    quickest_times += championship.results[2][1..].filter_map(ending => ending.time).min()
+      else 45_000
     if finishers.any(rival => inches_left(rival.judged_rope) < 12) { close_shaves += 1 }
     if finishers.size < 3 { losses += 1 }
     for line in result.lines(final) {
