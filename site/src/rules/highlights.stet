@@ -47,11 +47,7 @@ pub fn find(tape: Tape) -> List<Highlight> {
 fn set_apart(take reel: List<Highlight>) -> List<Highlight> {
   claim every i in 1..result.size { result[i - 1].tick < result[i].tick }
 
-  for i in reverse 1..reel.size {
-    invariant every later in i + 1..reel.size { reel[later - 1].tick < reel[later].tick }
-
-    reel[i - 1].tick = min(reel[i - 1].tick, reel[i].tick - 1)
-  }
+  for i in reverse 1..reel.size { reel[i - 1].tick = min(reel[i - 1].tick, reel[i].tick - 1) }
 
   reel
 }

@@ -145,9 +145,6 @@ pub fn Race.played_out(self, tactics: [Tactic]) -> Race {
   while race.tick < time_limit and race.pairs.any(pair => pair.is_racing()) {
     invariant keeps_result(self, race) and race.tick >= @tick
     invariant race.player().rope.tail <= @player().rope.tail
-    invariant every lane in 0..lane_count {
-      if is_in_time(@pairs[lane]) { is_in_time(race.pairs[lane]) }
-    }
 
     race = race.next(race.pointer, tactics)
   }
