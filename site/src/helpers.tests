@@ -1,8 +1,8 @@
 import json
 import test_tabs { BrowserTab, css, open_blank_tab, wait }
 import ./rules/best_run { run_on }
-import ./rules/placings { stored }
-import ./rules/pointers { in_small_steps, record }
+import ./rules/championship_helpers { stored }
+import ./rules/tape_helpers { in_small_steps, record }
 
 pub const picture = css(".picture")
 

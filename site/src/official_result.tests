@@ -2,7 +2,7 @@
 import test_tabs { BrowserTab, becomes_true, css, wait }
 import ./helpers { lead, open_with_two_wins, phones, set_off, text_of }
 import ./rules/figures
-import ./rules/placings { stored }
+import ./rules/championship_helpers { stored }
 import ./rules/season
 
 with test_tabs

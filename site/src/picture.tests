@@ -2,12 +2,12 @@
 // the page's real panels are clear of it.
 import test_tabs { BrowserTab, css, wait }
 import ./draw/plane { xy }
-import ./draw/shots { extremities, is_plain_to_see }
+import ./draw/shot_helpers { extremities, is_plain_to_see }
 import ./helpers {
   lead_smoothly, on_the_way_to, open_with_book, picture, set_off, start_race, text_of,
 }
 import ./rules/highlights
-import ./rules/pointers { in_small_steps, record_with_height }
+import ./rules/tape_helpers { in_small_steps, record_with_height }
 import ./rules/tape { Tape }
 
 with test_tabs

@@ -1,6 +1,6 @@
 import test_tabs { BrowserTab, css, wait }
 import ./helpers { lead, lead_smoothly, open_after, open_page, set_off, text_of }
-import ./rules/placings { stored }
+import ./rules/championship_helpers { stored }
 
 with test_tabs
 

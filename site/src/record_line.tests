@@ -5,7 +5,7 @@ import ./helpers {
   smooth_run, text_of,
 }
 import ./rules/course { finish_line }
-import ./rules/pointers { in_small_steps }
+import ./rules/tape_helpers { in_small_steps }
 import ./rules/units { in_meters, yard }
 
 with test_tabs

@@ -6,7 +6,7 @@ import ./helpers {
   text_of,
 }
 import ./rules/figures
-import ./rules/pointers { in_small_steps, record }
+import ./rules/tape_helpers { in_small_steps, record }
 
 with test_tabs
 

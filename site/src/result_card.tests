@@ -1,6 +1,6 @@
 import test_tabs { BrowserTab, TestColor, becomes_true, css, wait }
 import ./helpers { lead, lead_smoothly, lose_the_rope, picture, start_race, text_of }
-import ./rules/pointers { in_small_steps, record }
+import ./rules/tape_helpers { in_small_steps, record }
 
 with test_tabs
 

@@ -1,11 +1,11 @@
 import ../rules/course { lane_count }
 import ../rules/highlights
-import ../rules/pointers { Jump, Move, Outing, record_jump, record_outing }
+import ../rules/tape_helpers { Jump, Move, Outing, record_jump, record_outing }
 import ../rules/tape { Tape }
 import ./chalk
 import ./director
 import ./lure_figure
-import ./shots { ScreenNumber, extremities, record_wandering, screens }
+import ./shot_helpers { ScreenNumber, extremities, record_wandering, screens }
 
 fn expect_it_to_cover_no_runner(tape: Tape, screen: Screen) {
   reel = highlights.find(tape)

@@ -1,4 +1,4 @@
-import ../rules/pointers { Outing, record_outing }
+import ../rules/tape_helpers { Outing, record_outing }
 
 // A trail whose x is the tick.
 fn ticks_of(tape: Tape) -> List<Point> {

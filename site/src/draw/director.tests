@@ -1,5 +1,5 @@
 import ../rules/highlights
-import ../rules/pointers {
+import ../rules/tape_helpers {
   Jump, Move, Outing, record, record_jump, record_outing, record_with_height, smoothly,
 }
 import ../rules/tape { Tape }
@@ -7,7 +7,9 @@ import ./chalk
 import ./lure_figure { point_of }
 import ./plane { Point }
 import ./screen { Screen }
-import ./shots { ScreenNumber, extremities, is_plain_to_see, record_wandering, screens, with_gap }
+import ./shot_helpers {
+  ScreenNumber, extremities, is_plain_to_see, record_wandering, screens, with_gap,
+}
 
 const snatch = Highlight { kind: :snatch, tick: 300, analysis: "" }
 const drop = Highlight { kind: :drop, tick: 340, analysis: "" }

@@ -1,6 +1,6 @@
-import ../rules/pointers { Outing, record_outing }
+import ../rules/tape_helpers { Outing, record_outing }
 import ./pose { Pose }
-import ./shots { ScreenNumber, screens }
+import ./shot_helpers { ScreenNumber, screens }
 
 test "the goat cam is never on a runner or under the graphics" (
   outing: Outing,

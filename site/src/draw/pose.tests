@@ -1,5 +1,5 @@
 import ../rules/goat { Lure }
-import ../rules/pointers { Move, Outing, record, record_moves, record_outing, smoothly }
+import ../rules/tape_helpers { Move, Outing, record, record_moves, record_outing, smoothly }
 import ../rules/terms { Terms }
 import ../rules/units { meter }
 

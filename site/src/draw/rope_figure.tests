@@ -1,4 +1,4 @@
-import ../rules/pointers { record, smoothly }
+import ../rules/tape_helpers { record, smoothly }
 import ./plane { xy }
 
 test "the rope is drawn straight while it pulls, and hangs while it's slack" {

@@ -1,4 +1,4 @@
-import ./pointers { Jump, in_small_steps, record, record_jump }
+import ./tape_helpers { Jump, in_small_steps, record, record_jump }
 import ./standings { time_of }
 import ./units { centimeter, yard }
 

@@ -1,6 +1,6 @@
 import ./figures { inches_left }
 import ./pair { Verdict }
-import ./pointers { in_small_steps, record_on }
+import ./tape_helpers { in_small_steps, record_on }
 import ./tape { Tape }
 
 // Runs the next race, and counts it.

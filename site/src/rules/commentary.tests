@@ -1,4 +1,4 @@
-import ./pointers { record, record_easing, record_on, smoothly }
+import ./tape_helpers { record, record_easing, record_on, smoothly }
 import ./soft_ground { FirstYard, Patch }
 import ./tape { Tape }
 import ./terms { Terms }

@@ -1,4 +1,4 @@
-import ./pointers { record, smoothly }
+import ./tape_helpers { record, smoothly }
 import ./tape { Tape }
 
 // How often a lost inch, a bleat and a finish are heard.

@@ -1,5 +1,5 @@
 import ./best_run { run_on }
-import ./pointers { in_small_steps, record, record_on, smoothly }
+import ./tape_helpers { in_small_steps, record, record_on, smoothly }
 import ./soft_ground { Patch }
 import ./terms { Terms }
 import ./units { meter_per_second }

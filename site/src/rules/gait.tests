@@ -1,4 +1,4 @@
-import ./pointers { Move, Outing, record, record_moves, record_outing, smoothly }
+import ./tape_helpers { Move, Outing, record, record_moves, record_outing, smoothly }
 import ./tape { Tape }
 import ./units { second }
 

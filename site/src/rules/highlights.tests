@@ -1,4 +1,4 @@
-import ./pointers { in_small_steps, record, record_on, smoothly }
+import ./tape_helpers { in_small_steps, record, record_on, smoothly }
 import ./soft_ground { Patch }
 import ./terms { Terms }
 import ./units { yard }

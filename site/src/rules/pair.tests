@@ -1,4 +1,4 @@
-import ./pointers { smoothly }
+import ./tape_helpers { smoothly }
 import ./units { full, inch, meter, meter_per_second }
 
 // Runs a pair for some ticks, with the lure as many centimeters ahead as `lead` gives for each.

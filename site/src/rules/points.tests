@@ -1,4 +1,4 @@
-import ./placings { placed }
+import ./championship_helpers { placed }
 
 // Each lane's position and total, in the table's order. A champion has a star.
 fn summary(races: [[Int; 4]]) -> Text {

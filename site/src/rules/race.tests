@@ -1,4 +1,4 @@
-import ./pointers { Outing, record_outing, smoothly }
+import ./tape_helpers { Outing, record_outing, smoothly }
 import ./standings { place, running_order, time_of }
 import ./result
 

@@ -1,4 +1,4 @@
-import ./pointers { Jump, record, record_jump, smoothly }
+import ./tape_helpers { Jump, record, record_jump, smoothly }
 
 test "the winner's line comes first, with the time and the rope that was left" {
   race = record(smoothly).outcome()

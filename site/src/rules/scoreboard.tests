@@ -1,4 +1,4 @@
-import ./placings { placed }
+import ./championship_helpers { placed }
 
 fn printed(races: [[Int; 4]]) -> List<Text> {
   rows(placed(races)).map(row => {

@@ -1,5 +1,5 @@
-import ./placings { stored }
-import ./pointers { Outing, record_on, record_outing }
+import ./championship_helpers { stored }
+import ./tape_helpers { Outing, record_on, record_outing }
 import ./race { with_handicaps }
 import ./result
 import ./tape { Tape }

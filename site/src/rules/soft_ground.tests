@@ -1,6 +1,6 @@
 import ./figures { inches_left }
 import ./pair { Verdict }
-import ./pointers { in_small_steps, record_easing, record_on }
+import ./tape_helpers { in_small_steps, record_easing, record_on }
 import ./tape { Tape }
 import ./terms { Terms }
 import ./units { inch }

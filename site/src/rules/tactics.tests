@@ -1,7 +1,7 @@
 import ./championship { Championship }
 import ./course { Lane }
 import ./figures { inches_left }
-import ./pointers { record_easing, record_on }
+import ./tape_helpers { record_easing, record_on }
 import ./points
 import ./race { Race }
 import ./result

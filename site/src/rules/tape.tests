@@ -1,5 +1,5 @@
 import ./pair { Verdict }
-import ./pointers { record, smoothly }
+import ./tape_helpers { record, smoothly }
 
 test "the tape has each tick with its pointer, and stops when the coverage does" {
   var tape = record(smoothly)

@@ -1,5 +1,5 @@
 import ./figures { inches_left }
-import ./pointers { record_on }
+import ./tape_helpers { record_on }
 import ./units { centimeter, foot, inch }
 
 test "each jockey starts with his own tail, and stands back to leave the usual slack" (

@@ -1,6 +1,6 @@
 // What the tests of the replay's shots share.
 import ../rules/goat { Lure }
-import ../rules/pointers { Move }
+import ../rules/tape_helpers { Move }
 import ../rules/tape { Tape }
 import ../rules/terms { Terms }
 import ./area { Area }
