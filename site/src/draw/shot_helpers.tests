@@ -1,6 +1,5 @@
 // What the tests of the replay's shots share.
-import ../rules/goat { Lure }
-import ../rules/tape_helpers { Move }
+import ../rules/tape_helpers { Move, record_pointers, tick_by_tick }
 import ../rules/tape { Tape }
 import ../rules/terms { Terms }
 import ./area { Area }
@@ -79,10 +78,5 @@ fn seen(camera: Camera, spot: Place, point: Point) -> Point {
 
 // The page never gives the race a pointer that's beyond the ring's limits.
 pub fn record_wandering(moves: [Move]) -> Tape {
-  var tape = Tape(Terms { form: 1 }, Lure {})
-  for move in moves {
-    for _ in 0..Int(move.ticks) { tape.record(kept_in_view(move.pointer())) }
-  }
-
-  tape
+  record_pointers(Terms { form: 1 }, tick_by_tick(moves).map(kept_in_view))
 }

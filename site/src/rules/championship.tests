@@ -1,6 +1,5 @@
 import ./figures { inches_left }
-import ./pair { Verdict }
-import ./tape_helpers { in_small_steps, record_on }
+import ./tape_helpers { ending, in_small_steps, record_on }
 import ./tape { Tape }
 
 // Runs the next race, and counts it.
@@ -8,11 +7,6 @@ fn Championship.run(edit self, lead: fn(Int) -> Int) -> Tape {
   tape = record_on(@next_terms() else panic("it's over"), race => lead(race.tick))
   expect @count(tape.outcome())
   tape
-}
-
-fn ending(tape: Tape) -> (Verdict, Int) {
-  pair = tape.outcome().player()
-  (pair.verdict, inches_left(pair.judged_rope))
 }
 
 fn starting_tail(tape: Tape) -> Int { tape.frames[0].player().rope.tail }

@@ -1,15 +1,9 @@
-import ./tape_helpers { Outing, record_outing, smoothly }
+import ./tape_helpers { Outing, record_on, record_outing, smoothly }
 import ./standings { place, running_order, time_of }
 import ./result
 
 fn run(seed: Int, lead: fn(Int) -> Int) -> Race {
-  rivals = tactics.draw(Terms { form: seed })
-  var race = Race(Terms { form: seed }, Lure {})
-  while not race.is_over() {
-    race = race.next(Lure { lead: lead(race.tick) * centimeter }, rivals)
-  }
-
-  race
+  record_on(Terms { form: seed }, race => lead(race.tick)).latest()
 }
 
 test "a smooth and brave race wins, but not by much" {

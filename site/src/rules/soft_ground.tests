@@ -1,14 +1,7 @@
-import ./figures { inches_left }
 import ./pair { Verdict }
-import ./tape_helpers { in_small_steps, record_easing, record_on }
-import ./tape { Tape }
+import ./tape_helpers { ending, in_small_steps, record_easing, record_on }
 import ./terms { Terms }
 import ./units { inch }
-
-fn ending(tape: Tape) -> (Verdict, Int) {
-  pair = tape.outcome().player()
-  (pair.verdict, inches_left(pair.judged_rope))
-}
 
 fn without_easing(inches: Int, first_yard: FirstYard) -> (Verdict, Int) {
   terms = Terms { tails: [inches * inch; 4], patch: Patch { first_yard } }

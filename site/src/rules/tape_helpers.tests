@@ -1,4 +1,7 @@
+// Tapes for tests, recorded by the rules alone with a pointer that follows a script.
+import ./figures { inches_left }
 import ./goat { Lure }
+import ./pair { Verdict }
 import ./race { Race }
 import ./rope { Tail }
 import ./soft_ground { FirstYard, Patch }
@@ -6,25 +9,40 @@ import ./tape { Tape }
 import ./terms { Terms }
 import ./units { centimeter }
 
-// Records a whole race. For each tick, `lead` says how many centimeters ahead the pointer is.
-pub fn record(lead: fn(Int) -> Int) -> Tape { record_with_height(lead, _ => 0) }
-
-pub fn record_with_height(lead: fn(Int) -> Int, height: fn(Int) -> Int) -> Tape {
-  var tape = Tape(Terms { form: 1 }, Lure {})
+// Records until the race is over, or `hand` gives none. It sees the latest frame, as a player does.
+fn record_hand(terms: Terms, hand: fn(Race) -> Lure?) -> Tape {
+  var tape = Tape(terms, Lure {})
   while not tape.latest().is_over() {
-    tick = tape.latest().tick
-    tape.record(Lure { lead: lead(tick) * centimeter, height: height(tick) * centimeter })
+    pointer = hand(tape.latest()) else break
+    tape.record(pointer)
   }
 
   tape
 }
 
-// Records a race on these terms. `lead` sees the latest frame, as a player does.
-pub fn record_on(terms: Terms, lead: fn(Race) -> Int) -> Tape {
-  var tape = Tape(terms, Lure {})
-  while not tape.latest().is_over() { tape.record(Lure { lead: lead(tape.latest()) * centimeter }) }
+// Records a whole race. For each tick, `lead` says how many centimeters ahead the pointer is.
+pub fn record(lead: fn(Int) -> Int) -> Tape { record_with_height(lead, _ => 0) }
 
-  tape
+pub fn record_with_height(lead: fn(Int) -> Int, height: fn(Int) -> Int) -> Tape {
+  record_hand(Terms { form: 1 }, race => Lure {
+    lead: lead(race.tick) * centimeter,
+    height: height(race.tick) * centimeter,
+  })
+}
+
+pub fn record_on(terms: Terms, lead: fn(Race) -> Int) -> Tape {
+  record_hand(terms, race => Lure { lead: lead(race) * centimeter })
+}
+
+// Records a tick for each of these pointers, so the tape may stop in the middle of the race.
+pub fn record_pointers(terms: Terms, pointers: [Lure]) -> Tape {
+  record_hand(terms, race => pointers.get(race.tick))
+}
+
+// The player's verdict, and the inches that the result gives them.
+pub fn ending(tape: Tape) -> (Verdict, Int) {
+  pair = tape.outcome().player()
+  (pair.verdict, inches_left(pair.judged_rope))
 }
 
 // A hand that moves twice a second at most. It finishes in 19.214 seconds with the whole tail.
@@ -35,17 +53,15 @@ pub fn in_small_steps(tick: Int) -> Int {
 // Leads in small steps, but 50 centimeters less from when her nose reaches the patch until his fist
 // leaves it, and then makes that up at 20 centimeters a second.
 pub fn record_easing(terms: Terms) -> Tape {
-  var tape = Tape(terms, Lure {}), eased = 0
-  while not tape.latest().is_over() {
-    pair = tape.latest().player()
+  var eased = 0
+  record_hand(terms, race => {
+    pair = race.player()
     is_crossing = terms.patch is some(patch)
       and pair.goat.nose.along >= patch.start()
       and pair.jockey.fist.along < patch.end()
     eased = if is_crossing { 50 * centimeter } else { max(eased - centimeter / 5, 0) }
-    tape.record(Lure { lead: in_small_steps(tape.latest().tick) * centimeter - eased })
-  }
-
-  tape
+    Lure { lead: in_small_steps(race.tick) * centimeter - eased }
+  })
 }
 
 // This finishes in 18.506 seconds with the whole tail.
@@ -58,14 +74,15 @@ pub fn Move.pointer(self) -> Lure {
   Lure { lead: @lead * centimeter, height: @height * centimeter }
 }
 
-pub fn record_moves(moves: [Move]) -> Tape {
-  // Other moves meet other rivals.
-  var tape = Tape(Terms { form: moves.sum(move => Int(move.ticks)) }, Lure {})
-  for move in moves {
-    for _ in 0..Int(move.ticks) { tape.record(move.pointer()) }
-  }
+pub fn tick_by_tick(moves: [Move]) -> List<Lure> {
+  moves.flat_map(move => List.filled(Int(move.ticks), move.pointer()))
+}
 
-  tape
+pub fn record_moves(moves: [Move]) -> Tape {
+  pointers = tick_by_tick(moves)
+
+  // Other moves meet other rivals.
+  record_pointers(Terms { form: pointers.size }, pointers)
 }
 
 // Moves alone seldom reach top speed or the line. So this is a smooth race, until the pointer jumps
