@@ -1,7 +1,7 @@
 import json
 import test_tabs { BrowserTab, css, open_blank_tab, wait }
 import ./rules/best_run { run_on }
-import ./rules/championship_helpers { stored }
+import ./rules/championship_helpers { in_order, stored, stored_season }
 import ./rules/tape_helpers { in_small_steps, record }
 
 pub const picture = css(".picture")
@@ -38,16 +38,17 @@ pub fn set_off(tab: BrowserTab) {
 
 // Opens the page with a championship under way, in which these were the places so far. Both patches
 // are at 150 yards, and everyone has `inches` of rope.
-pub fn open_after(races: [[Int; 4]], inches: Int = 36) -> BrowserTab {
+pub fn open_after(races: [[Int; 4]], inches: Int = 36, titles: Int? = none) -> BrowserTab {
   tab = open_page()
-  progress = stored(races).replace("304800", "{inches * 25_400}")
-  tab.store(:local, "championship", "\{\"championship\":{progress}}")
+  tab.store(:local, "championship", stored_season(stored(races, inches: inches), titles: titles))
   tab.reload()
   tab
 }
 
 // Madam Speaker has 10 points and the others have 4 each, with the Final to come.
-pub fn open_with_two_wins() -> BrowserTab { open_after([[1, 2, 3, 4], [1, 4, 3, 2]]) }
+pub fn open_with_two_wins(titles: Int? = none) -> BrowserTab {
+  open_after([in_order, [1, 4, 3, 2]], titles: titles)
+}
 
 // The record book's text, as the page saves it.
 pub fn book_of(milliseconds: Int, run: List<Int>) -> Text {

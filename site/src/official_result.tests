@@ -2,7 +2,7 @@
 import test_tabs { BrowserTab, becomes_true, css, wait }
 import ./helpers { lead, open_with_two_wins, phones, set_off, text_of }
 import ./rules/figures
-import ./rules/championship_helpers { stored }
+import ./rules/championship_helpers { in_order, stored, stored_season }
 import ./rules/season
 
 with test_tabs
@@ -136,7 +136,7 @@ test "a Final that runs out of time has its result opened too" {
 test "after a Final that didn't count, R goes straight to the race that's due" {
   tab = open_with_two_wins()
   tab.click("Continue")
-  tab.store(:local, "championship", "\{\"championship\":{stored([[1, 2, 3, 4]])}}")
+  tab.store(:local, "championship", stored_season(stored([in_order])))
   snatch(tab)
   expect tab.is_visible("Next race")
   tab.press("r")
@@ -145,20 +145,13 @@ test "after a Final that didn't count, R goes straight to the race that's due" {
 
 test "New championship joins one that another tab has begun, whether or not this tab has heard" {
   set_time_limit(2m)
-  tab = open_with_two_wins()
-  two_wins = stored([[1, 2, 3, 4], [1, 4, 3, 2]])
-  tab.store(:local, "championship", "\{\"titles\":1,\"championship\":{two_wins}}")
+  tab = open_with_two_wins(titles: 1)
   tab.click("Continue")
   snatch(tab)
   tab.press("r")
   expect_the_last_result(tab)
-  begun = stored([[1, 2, 3, 4]]).replace(`"seed":7`, `"seed":8`)
-  tab.store(
-    :local,
-    "championship",
-    "\{\"titles\":2,\"championship\":{begun}}",
-    is_heard: each(true, false),
-  )
+  begun = stored_season(stored([in_order], seed: 8), titles: 2)
+  tab.store(:local, "championship", begun, is_heard: each(true, false))
   tab.click(css("dialog .go", text: "New championship"))
   expect on_air(tab) == "The Wet · 2/3 | 0.00 | 12 inches left"
   tab.reload()

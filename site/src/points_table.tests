@@ -1,9 +1,8 @@
 import test_tabs { BrowserTab, css, wait }
 import ./helpers { lead, lead_smoothly, open_after, open_page, phones, set_off, text_of }
+import ./rules/championship_helpers { in_order, stored, stored_season }
 
 with test_tabs
-
-const in_order = [1, 2, 3, 4]
 
 fn table_of(tab: BrowserTab) -> List<Text> { tab.texts(css(".points tbody tr")) }
 
@@ -99,9 +98,7 @@ test "two tabs that decide one Final at the same moment win one title between th
 test "a race from a championship that was started over elsewhere doesn't count in the new one" {
   tab = open_after([])
   tab.click("Continue")
-  other =
-    (tab.stored(:local, "championship") else panic("it's saved")).replace(`"seed":7`, `"seed":8`)
-  tab.store(:local, "championship", other, is_heard: false)
+  tab.store(:local, "championship", stored_season(stored([], seed: 8)), is_heard: false)
   lose_and_see_the_result(tab)
   expect tab.is_visible(css(".uncounted")) and tab.count(css(".points")) == 0
   tab.click(css("dialog .go"))

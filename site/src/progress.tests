@@ -1,10 +1,8 @@
 import test_tabs { BrowserTab, css, wait }
 import ./helpers { lead, lead_smoothly, open_after, open_page, set_off, text_of }
-import ./rules/championship_helpers { stored }
+import ./rules/championship_helpers { in_order, stored, stored_season }
 
 with test_tabs
-
-const in_order = [1, 2, 3, 4]
 
 fn on_air(tab: BrowserTab) -> Text { text_of(tab, ".order h2, [role=timer], .inches") }
 
@@ -113,10 +111,10 @@ test "an old best is shown with no titles, and with progress that breaks the rul
   for (progress, is_fair) in [
     (stored([in_order]), true),
     (stored([in_order, in_order, in_order, in_order]), false),
-    (stored([in_order]).replace("304800", "1016000"), false),
+    (stored([in_order], inches: 40), false),
     (stored([in_order], wet_patch: 300), false),
   ] {
-    tab.store(:local, "championship", "\{\"championship\":{progress}}")
+    tab.store(:local, "championship", stored_season(progress))
     tab.reload()
     expect tab.is_visible("Continue") == is_fair and tab.is_visible("Race for the title") != is_fair
     expect text_of(tab, ".best") == "Your best is 19.214 seconds."

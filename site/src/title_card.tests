@@ -64,9 +64,7 @@ test "in any window, the button that confirms is on the screen, and a finger's w
 
 test "Start over asks first, Enter and Escape keep the championship, and a yes keeps my title" {
   set_time_limit(2m)
-  tab = open_with_two_wins()
-  two_wins = tab.stored(:local, "championship") else panic("it's saved")
-  tab.store(:local, "championship", `{"titles":1,` + two_wins[1..])
+  tab = open_with_two_wins(titles: 1)
   before = tab.stored(:local, "championship")
   for key in ["enter", "escape"] {
     tab.click("Start over")

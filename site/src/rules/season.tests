@@ -1,14 +1,12 @@
-import ./championship_helpers { stored }
+import ./championship_helpers { in_order, stored, stored_season }
 import ./tape_helpers { Outing, record_on, record_outing }
 import ./race { with_handicaps }
 import ./result
 import ./tape { Tape }
 
 fn with_two_titles(progress: Str) -> Season {
-  from_stored("\{\"titles\":2,\"championship\":{progress}}") else panic("any text can be read")
+  from_stored(stored_season(progress, titles: 2)) else panic("any text can be read")
 }
-
-const in_order = [1, 2, 3, 4]
 
 test "progress that breaks the rules counts as none, and the titles are kept" {
   fair = stored([in_order, in_order])
@@ -18,7 +16,7 @@ test "progress that breaks the rules counts as none, and the titles are kept" {
     stored([], wet_patch: 119),
     stored([], final_patch: 181),
     // A rope of 40 inches, one that grew in the Wet, one below nothing, and a finish without one.
-    stored([in_order]).replace("304800", "1016000"),
+    stored([in_order], inches: 40),
     fair.replace("304800}]]", "304801}]]"),
     stored([[0, 1, 2, 3]]).replace(`"tail":0`, `"tail":-1`),
     fair.replace("304800}]]", "0}]]"),
