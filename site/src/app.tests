@@ -1,5 +1,8 @@
 import test_tabs { BrowserTab, becomes_true, css, wait }
-import ./helpers { lead, lead_smoothly, open_page, picture, ring_color, start_race, text_of }
+import ./helpers {
+  lead, lead_in_small_steps, lose_the_rope, open_page, picture, ring_color, set_off, start_race,
+  text_of,
+}
 
 with test_tabs
 
@@ -91,7 +94,7 @@ test "a pause in the countdown holds, though the hand on the mouse twitches" {
 test "holding still inside the ring after a pause costs no rope, even off its center" {
   set_time_limit(2m)
   tab = start_race()
-  lead_smoothly(tab, 8)
+  lead_in_small_steps(tab, 0, 8)
   wait(1s)
   tab.press("p")
   tab.click("Resume")
@@ -130,13 +133,11 @@ test "the arrow keys start the race and lead the goat" {
 
 test "a restart after a lost rope begins afresh" {
   tab = start_race()
-  lead(tab, 550)
-  wait(3s)
-  expect tab.is_visible("Loose goat!")
+  lose_the_rope(tab)
   tab.click("Restart")
   tab.press("r")
-  lead(tab, 70)
-  wait(2.5s)
+  set_off(tab)
+  wait(250ms)
   expect not tab.is_visible("Loose goat!") and tab.has_text(css(".caption"), "And they’re off!")
   expect text_of(tab, "[role=timer], .inches") == "0.25 | 36 inches left"
 }
@@ -146,7 +147,7 @@ test "the sound is off until it's asked for, and a race runs with it on" {
   expect tab.attribute("Sound", "aria-pressed") == "false"
   tab.press("m")
   expect tab.attribute("Sound", "aria-pressed") == "true"
-  helpers.lose_the_rope(tab)
+  lose_the_rope(tab, until: :replay)
 }
 
 test "the graphics and the desk fit a phone, either way up" {
@@ -177,7 +178,7 @@ fn go_to(place: Scene) -> BrowserTab {
   }
 
   if place is :pause { tab.click("Pause") }
-  if place is :replay | :result { helpers.lose_the_rope(tab) }
+  if place is :replay | :result { lose_the_rope(tab, until: :replay) }
   if place is :result { tab.click("Result") }
   tab
 }
@@ -231,6 +232,6 @@ test "however a pause is ended, a pointer that's far ahead doesn't snatch" {
 test "nothing that someone presses breaks the page" {
   set_time_limit(2m)
   tab = start_race()
-  helpers.lose_the_rope(tab)
+  lose_the_rope(tab, until: :replay)
   tab.run_random_steps(30)
 }

@@ -3,20 +3,22 @@ import ./helpers { lead, start_race, text_of }
 
 with test_tabs
 
-fn on_air(tab: BrowserTab) -> Text { text_of(tab, ".bug, [role=timer], .time-left, .banner") }
+fn clock_and_verdict(tab: BrowserTab) -> Text {
+  text_of(tab, ".bug, [role=timer], .time-left, .banner")
+}
 
 test "the stewards' last ten seconds are counted, and then Out of time is shown for three" {
   set_time_limit(3m)
   tab = start_race()
   wait(34.5s)
-  expect on_air(tab) == "Live | 34.50"
+  expect clock_and_verdict(tab) == "Live | 34.50"
   wait(1s)
-  expect on_air(tab) == "Live | 35.50 | 10 seconds left"
+  expect clock_and_verdict(tab) == "Live | 35.50 | 10 seconds left"
   expect tab.has_text(css(".caption"), "has found the camera")
   wait(9s)
-  expect on_air(tab) == "Live | 44.50 | 1 second left"
+  expect clock_and_verdict(tab) == "Live | 44.50 | 1 second left"
   wait(500ms)
-  expect on_air(tab) == "Live | 45.00 | Out of time"
+  expect clock_and_verdict(tab) == "Live | 45.00 | Out of time"
   expect tab.has_text(css(".caption"), "The stewards have called time")
 
   // Nothing can pause these seconds.
@@ -24,13 +26,13 @@ test "the stewards' last ten seconds are counted, and then Out of time is shown 
   tab.press("p")
   tab.hide()
   tab.show()
-  expect on_air(tab) == "Live | 45.00 | Out of time" and tab.is_disabled("Pause")
+  expect clock_and_verdict(tab) == "Live | 45.00 | Out of time" and tab.is_disabled("Pause")
   wait(1.75s)
-  expect on_air(tab) == "Live | 45.00 | Out of time"
+  expect clock_and_verdict(tab) == "Live | 45.00 | Out of time"
   wait(250ms)
-  expect on_air(tab) == "Replay | 0.00"
+  expect clock_and_verdict(tab) == "Replay | 0.00"
   wait(1s)
-  expect on_air(tab) == "Replay | 0.25"
+  expect clock_and_verdict(tab) == "Replay | 0.25"
 
   tab.click("The stewards")
   expect tab.has_text(css(".analysis"), "The stewards’ 45 seconds are up")
@@ -42,7 +44,8 @@ test "a pair who are just short at 45.00 get no place and no best time" {
   tab = start_race()
   lead(tab, 130)
   wait(47.75s)
-  expect on_air(tab) == "Live | 45.00 | Out of time" and text_of(tab, ".player .gap") == "+0.6 yd"
+  expect clock_and_verdict(tab) == "Live | 45.00 | Out of time"
+    and text_of(tab, ".player .gap") == "+0.6 yd"
   wait(250ms)
   tab.click("Result")
   expect text_of(tab, "dialog h2, tbody tr:last-child, .best")
@@ -55,10 +58,10 @@ test "a pair who are just in time lose the warning at the line, and are never ou
   tab = start_race()
   lead(tab, 131)
   wait(44.75s)
-  expect on_air(tab) == "Live | 44.75 | 1 second left"
+  expect clock_and_verdict(tab) == "Live | 44.75 | 1 second left"
   for _ in 0..12 {
     wait(250ms)
-    expect on_air(tab) == "Live | 44.776 | Fourth place"
+    expect clock_and_verdict(tab) == "Live | 44.776 | Fourth place"
   }
 
   wait(250ms)

@@ -1,26 +1,20 @@
 import test_tabs { BrowserTab, TestColor, css, wait }
 import ./helpers {
-  lead, lead_smoothly, lose_the_rope, picture, room_for_the_ring, start_race, text_of,
+  lead, lead_in_small_steps, lose_the_rope, picture, room_for_the_ring, sample, set_off, start_race,
+  text_of,
 }
 
 with test_tabs
-
-// A row of pixels through the jockey's legs and the goat's, and one through the crowd. Both are
-// clear of the chalk.
-fn sample(tab: BrowserTab, shift: F64 = 0.0) -> List<TestColor> {
-  legs = List.filled_by(30, i => tab.color_at(picture, 110.5 + 13.0 * F64(i) - shift, 490.0))
-  legs + List.filled_by(10, i => tab.color_at(picture, 30.5 + 30.0 * F64(i) - shift, 260.0))
-}
 
 test "the replay shows the same figures and the same picture as were live" {
   tab = start_race()
   lead(tab, 550)
   wait(1.25s)
   (figures, pixels) = (text_of(tab, ".graphics"), sample(tab))
-  lose_the_rope(tab)
+  lose_the_rope(tab, until: :replay)
   tab.type("Time", "120")
   wait(250ms)
-  expect sample(tab, shift: room_for_the_ring) != pixels
+  expect sample(tab, shift: room_for_the_ring).feet != pixels.feet
   tab.type("Time", "125")
   wait(250ms)
   expect text_of(tab, ".graphics") == figures.replace("Live", "Replay")
@@ -29,7 +23,7 @@ test "the replay shows the same figures and the same picture as were live" {
 
 test "it plays at a quarter speed through a highlight, and at half speed elsewhere" {
   tab = start_race()
-  lose_the_rope(tab)
+  lose_the_rope(tab, until: :replay)
   tab.click("The break")
   wait(2s)
   tab.click("Pause")
@@ -45,15 +39,14 @@ test "each highlight can be called up, and the next race has its own" {
   tab = start_race()
   lead(tab, -50)
   wait(1s)
-  lose_the_rope(tab)
+  lose_the_rope(tab, until: :replay)
   expect text_of(tab, ".highlights button")
     == "The break | The look | The snatch | The tow | The parting"
   tab.click("The snatch")
   expect tab.has_text(css(".analysis"), "it costs Baptiste 36 inches")
   tab.click("Race again")
-  lead(tab, 70)
-  wait(2.25s)
-  lose_the_rope(tab)
+  set_off(tab)
+  lose_the_rope(tab, until: :replay)
   expect text_of(tab, ".highlights button") == "The break | The snatch | The tow | The parting"
 }
 
@@ -75,7 +68,7 @@ test "the chalk goes where the pointer went, and no further than it had gone by 
   }
 
   expect not is_chalked(tab, 900.0, 600.0)
-  lose_the_rope(tab)
+  lose_the_rope(tab, until: :replay)
 
   // To fit between the panels, the picture shrinks to 68% about x = 550, and y = 200 moves to 228.
   // The rope is sliding at both of these moves.
@@ -91,8 +84,8 @@ test "the chalk goes where the pointer went, and no further than it had gone by 
 test "at full flight, the chalk ends inside the picture" {
   set_time_limit(2m)
   tab = start_race()
-  lead_smoothly(tab, 10)
-  lose_the_rope(tab)
+  lead_in_small_steps(tab, 0, 10)
+  lose_the_rope(tab, until: :replay)
   tab.click("Full flight")
   wait(1s)
 
@@ -106,7 +99,7 @@ test "a low trail doesn't run under the desk, nor a high one under the close-up"
   set_time_limit(3m)
   height = each(-150, 300)
   tab = start_race()
-  lead_smoothly(tab, 20, height: height)
+  lead_in_small_steps(tab, 0, 20, height: height)
   wait(2.5s)
   tab.click("Full flight")
   wait(2s)
@@ -120,7 +113,7 @@ test "a low trail doesn't run under the desk, nor a high one under the close-up"
 test "in the break, her thought leaves number 4's orange cloth showing" {
   tab = start_race()
   wait(1s)
-  lose_the_rope(tab)
+  lose_the_rope(tab, until: :replay)
   tab.type("Time", "33")
   wait(250ms)
   row = List.filled_by(20, i => tab.color_at(picture, 530.0 + 3.0 * F64(i), 226.0))

@@ -4,7 +4,7 @@ import ./draw/camera { Camera }
 import ./draw/goat_cam
 import ./draw/plane { xy }
 import ./helpers {
-  lead, lead_smoothly, open_after, open_page, phones, picture, set_off, start_race, text_of,
+  lead, lead_in_small_steps, open_after, open_page, phones, picture, set_off, start_race, text_of,
 }
 
 with test_tabs
@@ -49,7 +49,7 @@ test "the caption asks for more when there's hardly any strain on the rope" {
 test "drawing ahead smoothly opens his stride and keeps every inch" {
   set_time_limit(2m)
   tab = start_race()
-  lead_smoothly(tab, 17)
+  lead_in_small_steps(tab, 0, 17)
   expect text_of(tab, ".inches, .rope-state, .stride") == "36 inches left | Taut | 100% open"
   expect text_of(tab, ".flying .speed") == "30.2 mph"
 
@@ -127,7 +127,7 @@ test "her yards to the patch are counted down, and the graphics still fit a phon
   tab = open_after([[1, 2, 3, 4]])
   tab.click("Continue")
   set_off(tab)
-  lead_smoothly(tab, 11)
+  lead_in_small_steps(tab, 0, 11)
   expect text_of(tab, ".to-go, .to-patch") == "119 yards to go"
   lead(tab, 380)
   wait(1s)

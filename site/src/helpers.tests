@@ -1,5 +1,6 @@
 import json
-import test_tabs { BrowserTab, css, open_blank_tab, wait }
+import test_tabs { BrowserTab, TestColor, becomes_true, css, open_blank_tab, wait }
+import ./draw/plane { Point, xy }
 import ./rules/best_run { run_on }
 import ./rules/championship_helpers { in_order, stored, stored_season }
 import ./rules/tape_helpers { in_small_steps, record }
@@ -29,10 +30,11 @@ pub fn start_race() -> BrowserTab {
   tab
 }
 
-// Takes the marks, and waits out the countdown.
-pub fn set_off(tab: BrowserTab) {
+// Takes the marks, where the ring is this many centimeters ahead of her, and waits out the
+// countdown.
+pub fn set_off(tab: BrowserTab, ring: Int = 70) {
   wait(500ms)
-  lead(tab, 70)
+  lead(tab, ring)
   wait(2.25s)
 }
 
@@ -72,15 +74,22 @@ pub fn ring_color(tab: BrowserTab, centimeters: Int) -> (Int, Int, Int) {
 
 pub fn text_of(tab: BrowserTab, selector: Str) -> Text { tab.texts(css(selector)).join(" | ") }
 
-// The height that `lead_smoothly` gives at each tick, which reaches `height` after four seconds.
+// Which race is on the air, with its clock, my inches and the heading of any card that's over it.
+pub fn on_air(tab: BrowserTab) -> Text {
+  text_of(tab, "dialog h2, .order h2, [role=timer], .inches")
+}
+
+// The height that `lead_in_small_steps` gives at each tick, which reaches `height` after four
+// seconds.
 pub fn on_the_way_to(height: Int, tick: Int) -> Int { height * min(tick / 50, 8) / 8 }
 
-// Draws the pointer ahead from the start of a race.
-pub fn lead_smoothly(tab: BrowserTab, seconds: Int, height: Int = 0) {
-  var tick = 0
-  while tick < 100 * seconds {
+// Leads her as `in_small_steps` does, or some centimeters `less`, between two times on the clock in
+// seconds.
+pub fn lead_in_small_steps(tab: BrowserTab, from: Int, to: Int, less: Int = 0, height: Int = 0) {
+  var tick = 100 * from
+  while tick < 100 * to {
     ticks = if tick < 400 { 50 } else { 100 }
-    lead(tab, in_small_steps(tick), height: on_the_way_to(height, tick))
+    lead(tab, in_small_steps(tick) - less, height: on_the_way_to(height, tick))
     wait(10ms * ticks)
     tick += ticks
   }
@@ -91,9 +100,35 @@ pub fn lead_smoothly(tab: BrowserTab, seconds: Int, height: Int = 0) {
 // pixels, so the two can still be compared exactly.
 pub const room_for_the_ring = 16.0
 
-// Loses the rope straight from the start, and waits for the replay to begin.
-pub fn lose_the_rope(tab: BrowserTab) {
+pub type Aftermath = loose_goat | replay | result
+
+// Snatches, and carries on until that's on the screen. "Loose goat!" is caught within a quarter of
+// a second.
+pub fn lose_the_rope(tab: BrowserTab, until: Aftermath = :loose_goat) {
   lead(tab, 550)
-  wait(6s)
-  expect tab.is_visible("Race again")
+  expect becomes_true(2.5s, () => tab.is_visible("Loose goat!"))
+  if until == :loose_goat { return }
+  wait(3.5s)
+  expect tab.is_visible(css(".desk"))
+  if until == :result { tab.click("Result") }
+}
+
+// Pixels from the pair's feet, and from their legs, her face, the rivals' lanes and the crowd. All
+// are clear of the chalk.
+pub data Sample { feet: List<TestColor>, rest: List<TestColor> }
+
+pub fn sample(tab: BrowserTab, shift: F64 = 0.0) -> Sample {
+  feet = colors_from(tab, xy(70.5 - shift, 500.0), xy(7.0, 0.0), 60)
+  legs = colors_from(tab, xy(110.5 - shift, 490.0), xy(13.0, 0.0), 30)
+  face = colors_from(tab, xy(493.5 - shift, 436.0), xy(3.0, 0.0), 10)
+  lanes = colors_from(tab, xy(20.5 - shift, 230.0), xy(10.0, 5.0), 30)
+  crowd = colors_from(tab, xy(30.5 - shift, 260.0), xy(30.0, 0.0), 10)
+  Sample { feet, rest: legs + face + lanes + crowd }
+}
+
+fn colors_from(tab: BrowserTab, first: Point, step: Point, count: Int) -> List<TestColor> {
+  List.filled_by(
+    count,
+    i => tab.color_at(picture, first.x + step.x * F64(i), first.y + step.y * F64(i)),
+  )
 }

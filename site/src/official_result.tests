@@ -1,6 +1,6 @@
 // The end of a championship is always seen before the next one begins.
-import test_tabs { BrowserTab, becomes_true, css, wait }
-import ./helpers { lead, open_with_two_wins, phones, set_off, text_of }
+import test_tabs { BrowserTab, css, wait }
+import ./helpers { lose_the_rope, on_air, open_with_two_wins, phones, set_off, text_of }
 import ./rules/figures
 import ./rules/championship_helpers { in_order, stored, stored_season }
 import ./rules/season
@@ -9,19 +9,11 @@ with test_tabs
 
 const new_opener = "The Opener · 1/3 | 0.00 | 36 inches left"
 
-fn on_air(tab: BrowserTab) -> Text { text_of(tab, "dialog h2, .order h2, [role=timer], .inches") }
-
-// This stops within a quarter of a second of the rope's going.
-fn snatch(tab: BrowserTab) {
-  set_off(tab)
-  lead(tab, 550)
-  expect becomes_true(5s, () => tab.is_visible("Loose goat!"))
-}
-
 fn lose_the_final() -> BrowserTab {
   tab = open_with_two_wins()
   tab.click("Continue")
-  snatch(tab)
+  set_off(tab)
+  lose_the_rope(tab)
   tab
 }
 
@@ -60,7 +52,8 @@ test "so does the desk's Next race, and after any other race R goes on at once" 
   tab.click("Back to the replay")
   tab.click(css(".desk .go", text: "New championship"))
   expect on_air(tab) == new_opener
-  snatch(tab)
+  set_off(tab)
+  lose_the_rope(tab)
   tab.press("r")
   expect on_air(tab) == "The Wet · 2/3 | 0.00 | 12 inches left"
 }
@@ -137,7 +130,8 @@ test "after a Final that didn't count, R goes straight to the race that's due" {
   tab = open_with_two_wins()
   tab.click("Continue")
   tab.store(:local, "championship", stored_season(stored([in_order])))
-  snatch(tab)
+  set_off(tab)
+  lose_the_rope(tab)
   expect tab.is_visible("Next race")
   tab.press("r")
   expect on_air(tab) == "The Wet · 2/3 | 0.00 | 12 inches left"
@@ -147,7 +141,8 @@ test "New championship joins one that another tab has begun, whether or not this
   set_time_limit(2m)
   tab = open_with_two_wins(titles: 1)
   tab.click("Continue")
-  snatch(tab)
+  set_off(tab)
+  lose_the_rope(tab)
   tab.press("r")
   expect_the_last_result(tab)
   begun = stored_season(stored([in_order], seed: 8), titles: 2)

@@ -4,7 +4,7 @@ import test_tabs { BrowserTab, css, wait }
 import ./draw/plane { xy }
 import ./draw/shot_helpers { extremities, is_plain_to_see }
 import ./helpers {
-  lead_smoothly, on_the_way_to, open_with_book, picture, set_off, start_race, text_of,
+  lead_in_small_steps, on_the_way_to, open_with_book, picture, set_off, start_race, text_of,
 }
 import ./rules/highlights
 import ./rules/tape_helpers { in_small_steps, record_with_height }
@@ -52,7 +52,7 @@ test "a low trail and a high one are clear of the panels in every highlight, as 
   tab = open_with_book(book)
   tab.click("Go to the start")
   set_off(tab)
-  lead_smoothly(tab, 20, height: height)
+  lead_in_small_steps(tab, 0, 20, height: height)
   wait(2.5s)
   for (width, tall) in [(1100, 700), (844, 390), (390, 800), (568, 320), (320, 568)] {
     tab.resize(width, tall)

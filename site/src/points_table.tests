@@ -1,5 +1,7 @@
 import test_tabs { BrowserTab, css, wait }
-import ./helpers { lead, lead_smoothly, open_after, open_page, phones, set_off, text_of }
+import ./helpers {
+  lead, lead_in_small_steps, lose_the_rope, open_after, open_page, phones, set_off, text_of,
+}
 import ./rules/championship_helpers { in_order, stored, stored_season }
 
 with test_tabs
@@ -8,16 +10,9 @@ fn table_of(tab: BrowserTab) -> List<Text> { tab.texts(css(".points tbody tr")) 
 
 fn my_row(tab: BrowserTab) -> Text { text_of(tab, ".points tr:has(.player) td:nth-child(n + 3)") }
 
-fn lose_and_see_the_result(tab: BrowserTab) {
-  set_off(tab)
-  lead(tab, 550)
-  wait(6s)
-  tab.click("Result")
-}
-
 fn lead_and_see_the_result(tab: BrowserTab) {
   set_off(tab)
-  lead_smoothly(tab, 20)
+  lead_in_small_steps(tab, 0, 20)
   expect not tab.screen().lower_ascii().contains("champions")
   wait(3s)
   tab.click("Result")
@@ -26,7 +21,8 @@ fn lead_and_see_the_result(tab: BrowserTab) {
 test "a result shows the points by race, the totals and everyone's next rope" {
   tab = open_after([in_order], inches: 20)
   tab.click("Continue")
-  lose_and_see_the_result(tab)
+  set_off(tab)
+  lose_the_rope(tab, until: :result)
   expect text_of(tab, ".points th") == "Pos | Goat | Opener | Wet | Final | Total | Next rope"
   expect text_of(tab, ".placings tbody strong")
     == "Ate the Evidence | No Behaviour | Just Now | Madam Speaker"
@@ -47,7 +43,8 @@ test "the last result celebrates the champions, and only my own title is counted
   )
   tab = open_after([earlier, earlier])
   tab.click("Continue")
-  lose_and_see_the_result(tab)
+  set_off(tab)
+  lose_the_rope(tab, until: :result)
   expect tab.has_text(css(".champions"), "{champions} are Easter champions")
   tab.click("Title card")
   expect text_of(tab, ".titles") == titles
@@ -62,8 +59,7 @@ test "a race that's decided counts through a reload, and not again in a tab that
   second.click("Continue")
   first.click("Continue")
   set_off(first)
-  lead(first, 550)
-  wait(2.5s)
+  lose_the_rope(first)
   expect text_of(first, ".bug, .banner") == "Live | Loose goat!"
   first.reload()
 
@@ -73,7 +69,8 @@ test "a race that's decided counts through a reload, and not again in a tab that
   second.close()
 
   first.click("Continue")
-  lose_and_see_the_result(first)
+  set_off(first)
+  lose_the_rope(first, until: :result)
   expect first.has_text(css("dialog .eyebrow"), "The Final") and first.count(css(".uncounted")) == 0
   expect my_row(first) == "5 | 0 | 0 | 5"
   expect first.texts(css(".points td:nth-child(4)")).sorted() == ["0", "2", "3", "5"]
@@ -99,7 +96,8 @@ test "a race from a championship that was started over elsewhere doesn't count i
   tab = open_after([])
   tab.click("Continue")
   tab.store(:local, "championship", stored_season(stored([], seed: 8)), is_heard: false)
-  lose_and_see_the_result(tab)
+  set_off(tab)
+  lose_the_rope(tab, until: :result)
   expect tab.is_visible(css(".uncounted")) and tab.count(css(".points")) == 0
   tab.click(css("dialog .go"))
   expect text_of(tab, ".order h2") == "The Opener · 1/3"
@@ -128,14 +126,16 @@ test "the title card and both tables fit a phone without scrolling, either way u
   tab.store(:local, "record-book", `{"best_milliseconds":19214}`)
   expect_to_fit(tab, ".title-card")
   tab.click("Continue")
-  lose_and_see_the_result(tab)
+  set_off(tab)
+  lose_the_rope(tab, until: :result)
   expect_to_fit(tab, "dialog")
 }
 
 test "so does a single race's result, with its way back to the title card" {
   tab = open_page()
   tab.click("Go to the start")
-  lose_and_see_the_result(tab)
+  set_off(tab)
+  lose_the_rope(tab, until: :result)
   expect tab.count(css(".points, .champions, .uncounted")) == 0
   expect_to_fit(tab, "dialog")
 }

@@ -1,5 +1,5 @@
 import test_tabs { css, wait }
-import ./helpers { lead, open_page, start_race, text_of }
+import ./helpers { lead, lose_the_rope, open_page, start_race, text_of }
 
 with test_tabs
 
@@ -28,8 +28,7 @@ test "the marks wait while I'm away, and the ring or a key starts the countdown 
 
 test "leaving the tab once the race is decided doesn't hold up the replay" {
   tab = start_race()
-  lead(tab, 550)
-  wait(3s)
+  lose_the_rope(tab)
   tab.hide()
   tab.show()
   wait(4s)

@@ -1,32 +1,26 @@
 import test_tabs { BrowserTab, css, wait }
-import ./helpers { lead, lead_smoothly, open_after, open_page, set_off, text_of }
+import ./helpers {
+  lead, lead_in_small_steps, lose_the_rope, on_air, open_after, open_page, set_off, text_of,
+}
 import ./rules/championship_helpers { in_order, stored, stored_season }
 
 with test_tabs
-
-fn on_air(tab: BrowserTab) -> Text { text_of(tab, ".order h2, [role=timer], .inches") }
-
-// This stops once the rope has gone, and before the replay begins.
-fn snatch(tab: BrowserTab) {
-  set_off(tab)
-  lead(tab, 550)
-  wait(2.5s)
-  expect tab.is_visible("Loose goat!")
-}
 
 test "R and Next race go on once a race is decided, and after the Final's result they begin again" {
   set_time_limit(2m)
   tab = open_page()
   tab.click("Race for the title")
   expect on_air(tab) == "The Opener · 1/3 | 0.00 | 36 inches left"
-  snatch(tab)
+  set_off(tab)
+  lose_the_rope(tab)
   tab.press("r")
   expect on_air(tab) == "The Wet · 2/3 | 0.00 | 12 inches left"
-  snatch(tab)
+  set_off(tab)
+  lose_the_rope(tab)
   tab.click("Next race")
   expect on_air(tab) == "The Final · 3/3 | 0.00 | 12 inches left"
-  snatch(tab)
-  wait(3s)
+  set_off(tab)
+  lose_the_rope(tab, until: :replay)
   tab.click("Next race")
   tab.click(css("dialog .go", text: "New championship"))
   expect on_air(tab) == "The Opener · 1/3 | 0.00 | 36 inches left"
@@ -37,9 +31,11 @@ test "a championship goes on from race to race though nothing can be saved" {
   tab = open_page()
   tab.set_storage_full(true)
   tab.click("Race for the title")
-  snatch(tab)
+  set_off(tab)
+  lose_the_rope(tab)
   tab.press("r")
-  snatch(tab)
+  set_off(tab)
+  lose_the_rope(tab)
   tab.press("r")
   expect on_air(tab) == "The Final · 3/3 | 0.00 | 12 inches left"
   expect tab.stored(:local, "championship") is none
@@ -65,7 +61,8 @@ test "until it's decided, R or a reload runs the same race again, and then it co
   expect first_five_seconds(tab) == seen
 
   tab.press("r")
-  snatch(tab)
+  set_off(tab)
+  lose_the_rope(tab)
   tab.reload()
   expect tab.is_visible("Next up: The Final.")
   tab.click("Continue")
@@ -85,9 +82,8 @@ test "the pause and the result lead to the title card, and a single race leaves 
   // On the title card, R and Enter both go to a single race.
   tab.press(each("r", "enter"))
   expect on_air(tab) == "Buccoo · The Final | 0.00 | 36 inches left"
-  snatch(tab)
-  wait(3s)
-  tab.click("Result")
+  set_off(tab)
+  lose_the_rope(tab, until: :result)
   tab.click("Title card")
   expect tab.stored(:local, "championship") == before
   tab.click("Continue")
@@ -128,7 +124,7 @@ test "the Opener can set a best time, and a race with soft ground can't" {
   tab.store(:local, "record-book", `{"best_milliseconds":30000}`)
   tab.click("Continue")
   set_off(tab)
-  lead_smoothly(tab, 20)
+  lead_in_small_steps(tab, 0, 20)
   expect text_of(tab, "[role=timer]") == time
   tab.reload()
   expect text_of(tab, ".best") == "Your best is {best} seconds."

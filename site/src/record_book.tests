@@ -1,6 +1,6 @@
 import test_tabs { BrowserTab, wait }
 import ./helpers {
-  book_of, lead, lead_smoothly, open_with_book, set_off, smooth_run, start_race, text_of,
+  book_of, lead_in_small_steps, open_with_book, set_off, smooth_run, start_race, text_of,
 }
 
 with test_tabs
@@ -22,10 +22,8 @@ test "a stored best counts only from 10 to 45 seconds, and otherwise the next fi
   tab = open_with_best(stored)
   expect text_of(tab, ".best") == before
   tab.click("Go to the start")
-  wait(500ms)
-  lead(tab, 70)
-  wait(2.25s)
-  lead_smoothly(tab, 20)
+  set_off(tab)
+  lead_in_small_steps(tab, 0, 20)
   wait(2.5s)
   tab.click("Result")
   expect text_of(tab, ".best") == "Your best is {after} seconds."
@@ -44,7 +42,7 @@ test "a new best is saved with its own run, and an equal time leaves the earlier
 
   // It's another tab's best, and this one finds out only as it saves.
   tab.store(:local, "record-book", book_of(old_best, earlier), is_heard: false)
-  lead_smoothly(tab, 20)
+  lead_in_small_steps(tab, 0, 20)
   expect tab.stored(:local, "record-book") == book_of(19_214, kept)
 }
 
@@ -59,6 +57,6 @@ test "a best whose run can't be read is still the best, and a slower finish does
   expect text_of(tab, ".best") == "Your best is 18.000 seconds."
   tab.click("Go to the start")
   set_off(tab)
-  lead_smoothly(tab, 20)
+  lead_in_small_steps(tab, 0, 20)
   expect text_of(tab, "[role=timer]") == "19.214" and tab.stored(:local, "record-book") == stored
 }

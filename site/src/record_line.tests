@@ -1,8 +1,8 @@
 // The record line on the page. The numbered cases are those of its ticket.
 import test_tabs { BrowserTab, TestColor, css, wait }
 import ./helpers {
-  book_of, lead, lead_smoothly, open_after, open_page, open_with_book, phones, picture, set_off,
-  smooth_run, text_of,
+  book_of, lead, lead_in_small_steps, lose_the_rope, open_after, open_page, open_with_book, phones,
+  picture, set_off, smooth_run, text_of,
 }
 import ./rules/course { finish_line }
 import ./rules/tape_helpers { in_small_steps }
@@ -46,14 +46,6 @@ fn start_with(book: Str, button: Str = "Go to the start") -> BrowserTab {
 
 fn smooth_book() -> Text { book_of(19_214, smooth_run()) }
 
-// Gives the smooth lead between two times on the clock, in seconds, or some centimeters `less`.
-fn lead_on(tab: BrowserTab, from: Int, to: Int, less: Int = 0) {
-  for tick in 100 * from..100 * to by 50 {
-    lead(tab, in_small_steps(tick) - less)
-    wait(500ms)
-  }
-}
-
 fn wind_to(tab: BrowserTab, tick: Int) {
   tab.type("Time", "{tick}")
   wait(250ms)
@@ -65,11 +57,11 @@ test "1: a first race has no line, even in its replay, and the same race again i
   tab.click("Go to the start")
   set_off(tab)
   for (from, to) in [(0, 5), (5, 15)] {
-    lead_on(tab, from, to)
+    lead_in_small_steps(tab, from, to)
     expect_neither(tab)
   }
 
-  lead_on(tab, 15, 23)
+  lead_in_small_steps(tab, 15, 23)
   wind_to(tab, 1000)
   expect_neither(tab)
   expect tab.stored(:local, "record-book") == smooth_book()
@@ -78,7 +70,7 @@ test "1: a first race has no line, even in its replay, and the same race again i
   tab.click("Go to the start")
   set_off(tab)
   for (from, to) in [(0, 5), (5, 10), (10, 19)] {
-    lead_on(tab, from, to)
+    lead_in_small_steps(tab, from, to)
     expect label(tab) == "Best 19.214" and gap(tab) == "Level with your best"
     expect_line_ahead(tab, 0.0)
   }
@@ -119,19 +111,18 @@ test "2: a lead of 240 is up and then down, and leaves the best and its run as t
 test "3: a shorter lead has the line ahead of her, and it stands still in a pause" {
   set_time_limit(3m)
   tab = start_with(smooth_book())
-  lead_on(tab, 0, 3, less: 10)
+  lead_in_small_steps(tab, 0, 3, less: 10)
   expect_line_ahead(tab, 85.0)
   tab.press("p")
   wait(5s)
   expect_line_ahead(tab, 85.0)
   expect gap(tab) == "0.9 yd down on your best"
   tab.click("Resume")
-  lead(tab, in_small_steps(299) - 10)
-  wait(2.25s)
-  lead_on(tab, 3, 10, less: 10)
+  set_off(tab, ring: in_small_steps(299) - 10)
+  lead_in_small_steps(tab, 3, 10, less: 10)
   expect_line_ahead(tab, 281.0)
   expect gap(tab) == "3.1 yd down on your best"
-  lead_on(tab, 10, 20, less: 10)
+  lead_in_small_steps(tab, 10, 20, less: 10)
   expect text_of(tab, "[role=timer]") == "19.643"
   wait(3s)
   wind_to(tab, 1000)
@@ -165,8 +156,7 @@ test "5: the Opener has the line and the gap, and the Wet and the Final have nei
     wait(500ms)
     expect text_of(tab, ".order h2") == title
     expect_neither(tab)
-    lead(tab, 550)
-    wait(3s)
+    lose_the_rope(tab)
   }
 }
 
@@ -185,7 +175,7 @@ test "6 and 7: a best with no run, a backward one or another race's has a line a
   for (from, to, expected) in [
     (0, 10, "21.3 yd down"), (10, 15, "7.3 yd down"), (15, 18, "4.0 yd up"),
   ] {
-    lead_on(tab, from, to)
+    lead_in_small_steps(tab, from, to)
     expect gap(tab) == "{expected} on your best" and label(tab) == "Best 20.000"
   }
 
@@ -249,10 +239,10 @@ test "the line crosses all four lanes and lies under the runners, but not behind
 test "the replay of a new best shows the line that it beat, and the next race has the new one" {
   set_time_limit(3m)
   tab = start_with(`{"best_milliseconds":20000}`)
-  lead_smoothly(tab, 17)
+  lead_in_small_steps(tab, 0, 17)
   seen = line_ahead(tab) else panic("she's about to pass it")
   said = gap(tab)
-  lead_on(tab, 17, 23)
+  lead_in_small_steps(tab, 17, 23)
   expect tab.stored(:local, "record-book") == smooth_book()
   wind_to(tab, 1700)
   expect label(tab) == "Best 20.000" and gap(tab) == said
@@ -268,7 +258,7 @@ test "the replay of a new best shows the line that it beat, and the next race ha
 test "another tab's best waits for the next start" {
   tab = start_with(smooth_book())
   tab.store(:local, "record-book", `{"best_milliseconds":18000}`)
-  lead_on(tab, 0, 1)
+  lead_in_small_steps(tab, 0, 1)
   expect label(tab) == "Best 19.214"
   expect_line_ahead(tab, 0.0)
   tab.press("r")
@@ -294,7 +284,7 @@ test "on a phone on its side, the label is clear of the caption and of the desk"
   expect_label_above(tab, ".caption")
   tab.resize(1100, 700)
   set_off(tab)
-  lead_on(tab, 0, 23)
+  lead_in_small_steps(tab, 0, 23)
   for (width, height) in [(844, 390), (568, 320)] {
     tab.resize(width, height)
     wind_to(tab, 1000)

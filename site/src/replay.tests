@@ -2,28 +2,17 @@
 // screen does. A wait always ends with a frame, so they stop at odd numbers of milliseconds.
 import test_tabs { BrowserTab, TestColor, css, wait }
 import ./helpers {
-  lead, lead_smoothly, lose_the_rope, open_after, set_off, picture, room_for_the_ring, start_race,
-  text_of,
+  Sample, lead, lead_in_small_steps, lose_the_rope, open_after, picture, room_for_the_ring, sample,
+  set_off, start_race, text_of,
 }
 import ./rules/figures
 import ./rules/tape_helpers { in_small_steps, record }
 
 with test_tabs
 
-// Pixels from their legs, her face, the rivals' lanes and the crowd, all clear of the chalk.
-fn sample(tab: BrowserTab, shift: F64 = 0.0) -> List<TestColor> {
-  legs = List.filled_by(60, i => tab.color_at(picture, 70.5 + 7.0 * F64(i) - shift, 500.0))
-  face = List.filled_by(10, i => tab.color_at(picture, 493.5 + 3.0 * F64(i) - shift, 436.0))
-  beyond = List.filled_by(
-    30,
-    i => tab.color_at(picture, 20.5 + 10.0 * F64(i) - shift, 230.0 + 5.0 * F64(i)),
-  )
-  legs + face + beyond
-}
-
 // What was on the screen this long into the race. The pixels are kept only for an instant at which
 // the replay uses the live camera.
-data Glimpse { milliseconds: Int, graphics: Text, pixels: List<TestColor>? }
+data Glimpse { milliseconds: Int, graphics: Text, pixels: Sample? }
 
 fn glimpse(tab: BrowserTab, milliseconds: Int, is_pictured: Bool) -> Glimpse {
   pixels = if is_pictured { some(sample(tab)) } else { none }
@@ -39,7 +28,7 @@ fn expect_replayed(tab: BrowserTab, seen: Glimpse, slowness: Int = 2, shift: F64
 
   // The whole tick has their legs elsewhere, so the tape has to be played on from it.
   wait(1ms)
-  expect sample(tab, shift: shift)[..60] != pixels[..60]
+  expect sample(tab, shift: shift).feet != pixels.feet
   tab.click("Play")
   wait(1ms * slowness * (seen.milliseconds % 10))
   expect sample(tab, shift: shift) == pixels
@@ -68,7 +57,7 @@ test "at a real screen's rate, the page shows the race as the rules ran it, and 
   }
 
   tab.set_frame_rate(4)
-  lose_the_rope(tab)
+  lose_the_rope(tab, until: :replay)
   for seen in glimpses {
     expect_replayed(tab, seen, slowness: 4, shift: room_for_the_ring)
   }
@@ -122,7 +111,7 @@ test "soft ground looks wet and splashes, and is replayed as it was seen" {
   tab = open_after([[1, 2, 3, 4]])
   tab.click("Continue")
   set_off(tab)
-  lead_smoothly(tab, 15)
+  lead_in_small_steps(tab, 0, 15)
   wait(254ms)
   (seen, splashes) = (glimpse(tab, 15_254, true), spray(tab))
   (mud, ripple) =

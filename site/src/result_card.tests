@@ -1,5 +1,5 @@
 import test_tabs { BrowserTab, TestColor, becomes_true, css, wait }
-import ./helpers { lead, lead_smoothly, lose_the_rope, picture, start_race, text_of }
+import ./helpers { lead, lead_in_small_steps, lose_the_rope, picture, set_off, start_race, text_of }
 import ./rules/tape_helpers { in_small_steps, record }
 
 with test_tabs
@@ -24,7 +24,7 @@ test "a win is announced, placed first, and kept as a best time only if it is on
   old_best = each(17_001, 25_000)
   tab = start_race()
   tab.store(:local, "record-book", "\{\"best_milliseconds\":{old_best}}")
-  lead_smoothly(tab, 20)
+  lead_in_small_steps(tab, 0, 20)
   time = text_of(tab, "[role=timer]")
   expect tab.is_visible("Champions!")
   expect time == figures.race_clock(record(in_small_steps).latest())
@@ -39,7 +39,7 @@ test "a win is announced, placed first, and kept as a best time only if it is on
 
 test "a lost rope has no place and no best time, and the result follows the replay" {
   tab = start_race()
-  lose_the_rope(tab)
+  lose_the_rope(tab, until: :replay)
   tab.type("Time", "500")
   tab.click("Play")
   wait(2s)
@@ -57,19 +57,16 @@ test "a lost rope has no place and no best time, and the result follows the repl
 
 test "racing again from the result doesn't bring it back over the next replay" {
   tab = start_race()
-  lose_the_rope(tab)
-  tab.click("Result")
+  lose_the_rope(tab, until: :result)
   tab.click(css("dialog .go"))
-  lead(tab, 70)
-  wait(2.25s)
-  lose_the_rope(tab)
+  set_off(tab)
+  lose_the_rope(tab, until: :replay)
   expect tab.count(css("dialog")) == 0
 }
 
 test "R still works after a click on the result's table" {
   tab = start_race()
-  lose_the_rope(tab)
-  tab.click("Result")
+  lose_the_rope(tab, until: :result)
   tab.click(css("td", text: "Loose"))
   tab.press("r")
   expect text_of(tab, "dialog, .bug, [role=timer]") == "Live | 0.00"
@@ -79,7 +76,7 @@ test "a better time from another tab is kept, even if this one hasn't heard of i
   set_time_limit(2m)
   tab = start_race()
   tab.store(:local, "record-book", `{"best_milliseconds":17001}`, is_heard: false)
-  lead_smoothly(tab, 20)
+  lead_in_small_steps(tab, 0, 20)
   expect tab.is_visible("Champions!")
   tab.reload()
   expect text_of(tab, ".best") == "Your best is 17.001 seconds."
@@ -88,7 +85,7 @@ test "a better time from another tab is kept, even if this one hasn't heard of i
 test "a goat who crosses the line without her jockey saves nothing" {
   set_time_limit(2m)
   tab = start_race()
-  lead_smoothly(tab, 15)
+  lead_in_small_steps(tab, 0, 15)
   lead(tab, 550)
   expect becomes_true(6s, () => tab.has_text(css(".caption"), "it doesn’t count"))
   wait(3s)
@@ -100,7 +97,7 @@ test "a finish that can't be saved still gets its replay and its result" {
   set_time_limit(2m)
   tab = start_race()
   tab.set_storage_full(true)
-  lead_smoothly(tab, 22)
+  lead_in_small_steps(tab, 0, 22)
   tab.click("Result")
   expect text_of(tab, "dialog h2") == "Champions!" and tab.stored(:local, "record-book") is none
 }

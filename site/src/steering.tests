@@ -1,7 +1,9 @@
 // Which of the keys and the pointer leads her.
 import random
-import test_tabs { BrowserTab, TestColor, becomes_true, css, wait }
-import ./helpers { lead, open_page, open_with_two_wins, picture, start_race, text_of }
+import test_tabs { BrowserTab, TestColor, css, wait }
+import ./helpers {
+  lead, lose_the_rope, open_page, open_with_two_wins, picture, set_off, start_race, text_of,
+}
 
 with test_tabs
 
@@ -36,10 +38,8 @@ test "a nudge of the mouse changes nothing in a race by the keys, until I point 
   // Three seconds of the right arrow have drawn the ring 210 centimeters further ahead.
   tab.press("p")
   tab.click("Resume")
-  lead(tab, 280)
-  wait(2.25s)
-  lead(tab, 550)
-  expect becomes_true(10s, () => tab.is_visible("Loose goat!"))
+  set_off(tab, ring: 280)
+  lose_the_rope(tab)
 }
 
 type Meddling = move | click | tap | drag
