@@ -1,7 +1,21 @@
 import test_tabs { BrowserTab, css, wait }
-import ./helpers { lead, start_race, text_of }
+import ./helpers { lead, open_page, start_race, text_of }
 
 with test_tabs
+
+test "the countdown waits for the pointer to reach its mark" {
+  tab = open_page()
+  tab.click("Go to the start")
+  lead(tab, 400)
+  wait(3s)
+  expect tab.count(css(".count")) == 0
+  lead(tab, 70)
+  expect tab.texts(css(".count")) == ["3"]
+  wait(1s)
+  expect tab.texts(css(".count")) == ["2"]
+  wait(1.25s)
+  expect tab.count(css(".count")) == 0
+}
 
 fn clock_and_verdict(tab: BrowserTab) -> Text {
   text_of(tab, ".bug, [role=timer], .time-left, .banner")

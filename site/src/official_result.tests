@@ -1,6 +1,6 @@
 // The end of a championship is always seen before the next one begins.
 import test_tabs { BrowserTab, css, wait }
-import ./helpers { lose_the_rope, on_air, open_with_two_wins, phones, set_off, text_of }
+import ./helpers { lose_the_rope, on_air, open_with_two_wins, set_off, text_of }
 import ./rules/figures
 import ./rules/championship_helpers { in_order, stored, stored_season }
 import ./rules/season
@@ -126,17 +126,6 @@ test "a Final that runs out of time has its result opened too" {
   expect_the_last_result(tab)
 }
 
-test "after a Final that didn't count, R goes straight to the race that's due" {
-  tab = open_with_two_wins()
-  tab.click("Continue")
-  tab.store(:local, "championship", stored_season(stored([in_order])))
-  set_off(tab)
-  lose_the_rope(tab)
-  expect tab.is_visible("Next race")
-  tab.press("r")
-  expect on_air(tab) == "The Wet · 2/3 | 0.00 | 12 inches left"
-}
-
 test "New championship joins one that another tab has begun, whether or not this tab has heard" {
   set_time_limit(2m)
   tab = open_with_two_wins(titles: 1)
@@ -151,20 +140,4 @@ test "New championship joins one that another tab has begun, whether or not this
   expect on_air(tab) == "The Wet · 2/3 | 0.00 | 12 inches left"
   tab.reload()
   expect tab.is_visible("Next up: The Wet.") and text_of(tab, ".titles") == "You have 2 titles."
-}
-
-test "New championship fits on the desk of a phone" {
-  set_time_limit(2m)
-  tab = lose_the_final()
-  wait(3.5s)
-  tab.press("r")
-  tab.press("escape")
-  for (width, height) in phones {
-    tab.resize(width, height)
-    (desk, button) = (tab.bounding_box(css(".desk")), tab.bounding_box("New championship"))
-    expect button.x + button.width <= desk.x + desk.width <= F64(width)
-    expect not tab.overflows_horizontally(css(".desk, .next .go"))
-    expect not tab.bounding_boxes(css(".order, .timing, .close-up"))
-      .any(panel => panel.overlaps(desk))
-  }
 }

@@ -1,10 +1,9 @@
-// These work out where each shot should have its chalk, find it there on the canvas, and check that
-// the page's real panels are clear of it.
 import test_tabs { BrowserTab, css, wait }
 import ./draw/plane { xy }
 import ./draw/shot_helpers { extremities, is_plain_to_see }
 import ./helpers {
-  lead_in_small_steps, on_the_way_to, open_with_book, picture, set_off, start_race, text_of,
+  lead, lead_in_small_steps, on_the_way_to, open_page, open_with_book, picture, ring_color, set_off,
+  start_race, text_of,
 }
 import ./rules/highlights
 import ./rules/tape_helpers { in_small_steps, record_with_height }
@@ -28,6 +27,8 @@ fn is_chalked(tab: BrowserTab, point: Point) -> Bool {
   })
 }
 
+// This works out where a shot should have its chalk, finds it there on the canvas, and checks that
+// the page's real panels are clear of it.
 fn expect_a_clear_shot(tab: BrowserTab, tape: Tape, time: F64) {
   (screen, reel, pose) = (measure(tab), highlights.find(tape), Pose.at(tape, player_lane, time))
   camera = director.shot(tape, reel, screen, time)
@@ -74,4 +75,24 @@ test "frames that come a whole second apart each add only a quarter of a second 
     wait(1s)
     expect text_of(tab, "[role=timer]") == clock
   }
+}
+
+test "the picture has sky at the top and grass at the bottom" {
+  tab = open_page()
+  tab.click("Go to the start")
+  wait(1s)
+  (sky, grass) = (tab.color_at(picture, 560.0, 2.0), tab.color_at(picture, 900.0, 690.0))
+  expect sky.b > sky.g > sky.r and grass.g > grass.r > grass.b
+}
+
+test "the ring round the pointer is gold under strain, white at ease, and red once the rope slides" {
+  tab = start_race()
+  lead(tab, 100)
+  wait(500ms)
+  expect ring_color(tab, 100) == (255, 207, 31)
+  wait(2s)
+  expect ring_color(tab, 100) == (255, 255, 255)
+  lead(tab, 500)
+  wait(500ms)
+  expect ring_color(tab, 500) == (255, 75, 62)
 }

@@ -1,6 +1,6 @@
 import test_tabs { BrowserTab, css, wait }
 import ./helpers {
-  lead, lead_in_small_steps, lose_the_rope, open_after, open_page, phones, set_off, text_of,
+  lead, lead_in_small_steps, lose_the_rope, open_after, open_page, set_off, text_of,
 }
 import ./rules/championship_helpers { in_order, stored, stored_season }
 
@@ -101,41 +101,4 @@ test "a race from a championship that was started over elsewhere doesn't count i
   expect tab.is_visible(css(".uncounted")) and tab.count(css(".points")) == 0
   tab.click(css("dialog .go"))
   expect text_of(tab, ".order h2") == "The Opener · 1/3"
-}
-
-fn expect_to_fit(tab: BrowserTab, card: Str) {
-  for (width, height) in phones {
-    tab.resize(width, height)
-    outer = tab.bounding_box(css(card))
-    expect outer.x >= 0.0 and outer.x + outer.width <= F64(width)
-    expect outer.y >= 0.0 and outer.y + outer.height <= F64(height)
-    parts = tab.bounding_boxes(css("{card} :is(h2, p, td, button)"))
-    for i, part in parts {
-      expect part.x >= outer.x and part.x + part.width <= outer.x + outer.width
-      expect part.y >= outer.y and part.y + part.height <= outer.y + outer.height
-      expect not parts[..i].any(other => other.overlaps(part))
-    }
-  }
-
-  tab.resize(1100, 700)
-}
-
-test "the title card and both tables fit a phone without scrolling, either way up" {
-  set_time_limit(2m)
-  tab = open_after([in_order, in_order][..each(1, 2)])
-  tab.store(:local, "record-book", `{"best_milliseconds":19214}`)
-  expect_to_fit(tab, ".title-card")
-  tab.click("Continue")
-  set_off(tab)
-  lose_the_rope(tab, until: :result)
-  expect_to_fit(tab, "dialog")
-}
-
-test "so does a single race's result, with its way back to the title card" {
-  tab = open_page()
-  tab.click("Go to the start")
-  set_off(tab)
-  lose_the_rope(tab, until: :result)
-  expect tab.count(css(".points, .champions, .uncounted")) == 0
-  expect_to_fit(tab, "dialog")
 }

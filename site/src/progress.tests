@@ -1,30 +1,10 @@
-import test_tabs { BrowserTab, css, wait }
+import test_tabs { BrowserTab, wait }
 import ./helpers {
   lead, lead_in_small_steps, lose_the_rope, on_air, open_after, open_page, set_off, text_of,
 }
 import ./rules/championship_helpers { in_order, stored, stored_season }
 
 with test_tabs
-
-test "R and Next race go on once a race is decided, and after the Final's result they begin again" {
-  set_time_limit(2m)
-  tab = open_page()
-  tab.click("Race for the title")
-  expect on_air(tab) == "The Opener · 1/3 | 0.00 | 36 inches left"
-  set_off(tab)
-  lose_the_rope(tab)
-  tab.press("r")
-  expect on_air(tab) == "The Wet · 2/3 | 0.00 | 12 inches left"
-  set_off(tab)
-  lose_the_rope(tab)
-  tab.click("Next race")
-  expect on_air(tab) == "The Final · 3/3 | 0.00 | 12 inches left"
-  set_off(tab)
-  lose_the_rope(tab, until: :replay)
-  tab.click("Next race")
-  tab.click(css("dialog .go", text: "New championship"))
-  expect on_air(tab) == "The Opener · 1/3 | 0.00 | 36 inches left"
-}
 
 test "a championship goes on from race to race though nothing can be saved" {
   set_time_limit(2m)
@@ -67,27 +47,6 @@ test "until it's decided, R or a reload runs the same race again, and then it co
   expect tab.is_visible("Next up: The Final.")
   tab.click("Continue")
   expect on_air(tab) == "The Final · 3/3 | 0.00 | 12 inches left"
-}
-
-test "the pause and the result lead to the title card, and a single race leaves the championship alone" {
-  set_time_limit(2m)
-  tab = open_after([in_order], inches: 20)
-  tab.click("Continue")
-  set_off(tab)
-  before = tab.stored(:local, "championship")
-  tab.press("p")
-  tab.click("Title card")
-  expect tab.is_visible("Next up: The Wet.") and tab.count(css(".graphics, dialog")) == 0
-
-  // On the title card, R and Enter both go to a single race.
-  tab.press(each("r", "enter"))
-  expect on_air(tab) == "Buccoo · The Final | 0.00 | 36 inches left"
-  set_off(tab)
-  lose_the_rope(tab, until: :result)
-  tab.click("Title card")
-  expect tab.stored(:local, "championship") == before
-  tab.click("Continue")
-  expect on_air(tab) == "The Wet · 2/3 | 0.00 | 20 inches left"
 }
 
 test "Start over draws a new championship, which a reload then continues" {

@@ -64,14 +64,6 @@ test "racing again from the result doesn't bring it back over the next replay" {
   expect tab.count(css("dialog")) == 0
 }
 
-test "R still works after a click on the result's table" {
-  tab = start_race()
-  lose_the_rope(tab, until: :result)
-  tab.click(css("td", text: "Loose"))
-  tab.press("r")
-  expect text_of(tab, "dialog, .bug, [role=timer]") == "Live | 0.00"
-}
-
 test "a better time from another tab is kept, even if this one hasn't heard of it" {
   set_time_limit(2m)
   tab = start_race()

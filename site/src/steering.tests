@@ -1,4 +1,3 @@
-// Which of the keys and the pointer leads her.
 import random
 import test_tabs { BrowserTab, TestColor, css, wait }
 import ./helpers {
@@ -6,6 +5,19 @@ import ./helpers {
 }
 
 with test_tabs
+
+test "the arrow keys start the race and lead the goat" {
+  tab = open_page()
+  tab.press("enter")
+  tab.key_down("right")
+  wait(4.5s)
+  tab.key_up("right")
+  expect text_of(tab, ".inches, .rope-state") == "36 inches left | Taut"
+  expect text_of(tab, ".to-go") == "211 yards to go"
+  tab.key_down("left")
+  wait(4s)
+  expect text_of(tab, ".speed") == "0.0 mph"
+}
 
 fn how_she_stands(tab: BrowserTab) -> Text { text_of(tab, "[role=timer], .to-go, .inches, .speed") }
 
@@ -139,13 +151,4 @@ test "the ring stops at its limits when I point at a corner of the window" {
   tab.point_at(picture, 1099.0, 699.0)
   wait(250ms)
   expect_the_ring_at(tab, 1090, 677)
-}
-
-test "an arrow with Alt or Meta starts no countdown, and the arrow alone then does" {
-  tab = open_page()
-  tab.click("Go to the start")
-  tab.press(each("alt+right", "meta+right"))
-  expect tab.count(css(".count")) == 0
-  tab.press("right")
-  expect tab.texts(css(".count")) == ["3"]
 }

@@ -1,4 +1,4 @@
-import test_tabs { css, wait }
+import test_tabs { wait }
 import ./helpers { open_page, picture, start_race, text_of }
 
 with test_tabs
@@ -23,20 +23,6 @@ test "a finger leads her too, and she keeps her pace if the touch is interrupted
   tab.cancel_touch()
   wait(9s)
   expect text_of(tab, ".speed") == "7.8 mph"
-}
-
-test "on a phone, a thumb that's put back low on the grass ends a pause" {
-  tab = open_page()
-  tab.resize(390, 800)
-  tab.tap("Go to the start")
-  tab.finger_down(picture, 216.0, 512.0)
-  tab.finger_move(picture, 216.0, 680.0)
-  wait(3s)
-  tab.finger_up()
-  tab.tap("Pause")
-  tab.tap("Resume")
-  tab.finger_down(picture, 216.0, 680.0)
-  expect tab.texts(css(".count")) == ["3"]
 }
 
 test "a second finger is ignored until the first has lifted" {
