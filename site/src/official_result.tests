@@ -1,6 +1,5 @@
-// The end of a championship is always seen before the next one begins.
 import test_tabs { BrowserTab, css, wait }
-import ./helpers { lose_the_rope, on_air, open_with_two_wins, set_off, text_of }
+import ./helpers { lose_the_rope, on_air, open_with_two_wins, set_off, start_race, text_of }
 import ./rules/figures
 import ./rules/championship_helpers { in_order, stored, stored_season }
 import ./rules/season
@@ -140,4 +139,13 @@ test "New championship joins one that another tab has begun, whether or not this
   expect on_air(tab) == "The Wet · 2/3 | 0.00 | 12 inches left"
   tab.reload()
   expect tab.is_visible("Next up: The Wet.") and text_of(tab, ".titles") == "You have 2 titles."
+}
+
+test "racing again from the result doesn't bring it back over the next replay" {
+  tab = start_race()
+  lose_the_rope(tab, until: :result)
+  tab.click(css("dialog .go"))
+  set_off(tab)
+  lose_the_rope(tab, until: :replay)
+  expect tab.count(css("dialog")) == 0
 }

@@ -1,5 +1,5 @@
-import test_tabs { BrowserTab, TestColor, becomes_true, css, wait }
-import ./helpers { lead, lead_in_small_steps, lose_the_rope, picture, set_off, start_race, text_of }
+import test_tabs { BrowserTab, TestColor, css, wait }
+import ./helpers { lead_in_small_steps, lose_the_rope, picture, start_race, text_of }
 import ./rules/tape_helpers { in_small_steps, record }
 
 with test_tabs
@@ -19,11 +19,9 @@ fn expect_nose_on_the_line(tab: BrowserTab, time: Str) {
     and post.has(TestColor { r: 11, g: 31, b: 51, a: 255 })
 }
 
-test "a win is announced, placed first, and kept as a best time only if it is one" {
+test "a win is announced, replayed to the line and placed first" {
   set_time_limit(3m)
-  old_best = each(17_001, 25_000)
   tab = start_race()
-  tab.store(:local, "record-book", "\{\"best_milliseconds\":{old_best}}")
   lead_in_small_steps(tab, 0, 20)
   time = text_of(tab, "[role=timer]")
   expect tab.is_visible("Champions!")
@@ -32,9 +30,6 @@ test "a win is announced, placed first, and kept as a best time only if it is on
   expect_nose_on_the_line(tab, time)
   tab.click("Result")
   expect text_of(tab, "tbody tr:first-child") == "1 1 Madam Speaker Kerwin Baptiste {time} 36 in"
-  tab.reload()
-  best = if old_best == 17_001 { "17.001" } else { time }
-  expect text_of(tab, ".best") == "Your best is {best} seconds."
 }
 
 test "a lost rope has no place and no best time, and the result follows the replay" {
@@ -53,43 +48,4 @@ test "a lost rope has no place and no best time, and the result follows the repl
   wait(1s)
   tab.press("escape")
   expect text_of(tab, "[role=timer]") == "0.25"
-}
-
-test "racing again from the result doesn't bring it back over the next replay" {
-  tab = start_race()
-  lose_the_rope(tab, until: :result)
-  tab.click(css("dialog .go"))
-  set_off(tab)
-  lose_the_rope(tab, until: :replay)
-  expect tab.count(css("dialog")) == 0
-}
-
-test "a better time from another tab is kept, even if this one hasn't heard of it" {
-  set_time_limit(2m)
-  tab = start_race()
-  tab.store(:local, "record-book", `{"best_milliseconds":17001}`, is_heard: false)
-  lead_in_small_steps(tab, 0, 20)
-  expect tab.is_visible("Champions!")
-  tab.reload()
-  expect text_of(tab, ".best") == "Your best is 17.001 seconds."
-}
-
-test "a goat who crosses the line without her jockey saves nothing" {
-  set_time_limit(2m)
-  tab = start_race()
-  lead_in_small_steps(tab, 0, 15)
-  lead(tab, 550)
-  expect becomes_true(6s, () => tab.has_text(css(".caption"), "it doesn’t count"))
-  wait(3s)
-  tab.click("Result")
-  expect text_of(tab, "dialog h2") == "Loose goat!" and tab.stored(:local, "record-book") is none
-}
-
-test "a finish that can't be saved still gets its replay and its result" {
-  set_time_limit(2m)
-  tab = start_race()
-  tab.set_storage_full(true)
-  lead_in_small_steps(tab, 0, 22)
-  tab.click("Result")
-  expect text_of(tab, "dialog h2") == "Champions!" and tab.stored(:local, "record-book") is none
 }

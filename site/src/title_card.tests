@@ -1,5 +1,6 @@
 import test_tabs { BrowserTab, css, wait }
-import ./helpers { open_with_two_wins, phones, text_of }
+import ./helpers { on_air, open_after, open_with_two_wins, phones, text_of }
+import ./rules/championship_helpers { in_order }
 
 with test_tabs
 
@@ -83,4 +84,13 @@ test "Start over asks first, Enter and Escape keep the championship, and a yes k
   expect tab.texts(css(".count")) == ["3"]
   tab.reload()
   expect tab.is_visible("Next up: The Opener.") and text_of(tab, ".titles") == "You have 1 title."
+}
+
+test "Start over draws a new championship, which a reload then continues" {
+  tab = open_after([in_order], inches: 20)
+  tab.click("Start over")
+  tab.click("Erase it")
+  expect on_air(tab) == "The Opener · 1/3 | 0.00 | 36 inches left"
+  tab.reload()
+  expect tab.is_visible("Next up: The Opener.")
 }
