@@ -21,7 +21,7 @@ test "the replay shows the same figures and the same picture as were live" {
   expect sample(tab, shift: room_for_the_ring) == pixels
 }
 
-test "it plays at a quarter speed through a highlight, and at half speed elsewhere" {
+test "the replay plays at a quarter speed through a highlight, and at half speed elsewhere" {
   tab = start_race()
   lose_the_rope(tab, until: :replay)
   tab.click("The break")

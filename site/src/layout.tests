@@ -67,7 +67,7 @@ test "the title card and both tables fit a phone without scrolling, either way u
   expect_to_fit(tab, "dialog")
 }
 
-test "so does a single race's result, with its way back to the title card" {
+test "a single race's result fits a phone, with its way back to the title card" {
   tab = open_page()
   tab.click("Go to the start")
   set_off(tab)

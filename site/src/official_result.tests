@@ -42,7 +42,7 @@ test "an R that's held just after the Final opens its result, and the next one b
   expect text_of(tab, ".titles") == "You have 1 title."
 }
 
-test "so does the desk's Next race, and after any other race R goes on at once" {
+test "the desk's Next race opens the Final's result, and after any other race R goes on at once" {
   set_time_limit(2m)
   tab = lose_the_final()
   wait(3.5s)

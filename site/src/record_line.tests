@@ -1,4 +1,4 @@
-// The record line on the page. The numbered cases are those of its ticket.
+// The record line on the page.
 import test_tabs { BrowserTab, TestColor, css, wait }
 import ./helpers {
   book_of, lead, lead_in_small_steps, lose_the_rope, open_after, open_page, open_with_book, phones,
@@ -51,7 +51,7 @@ fn wind_to(tab: BrowserTab, tick: Int) {
   wait(250ms)
 }
 
-test "1: a first race has no line, even in its replay, and the same race again is level with it" {
+test "a first race has no line, even in its replay, and the same race again is level with it" {
   set_time_limit(4m)
   tab = open_page()
   tab.click("Go to the start")
@@ -101,14 +101,14 @@ fn expect_the_gaps_of_a_lead_of_240(tab: BrowserTab) {
   expect text_of(tab, "[role=timer]") == "24.879"
 }
 
-test "2: a lead of 240 is up and then down, and leaves the best and its run as they were" {
+test "a lead of 240 is up and then down, and leaves the best and its run as they were" {
   set_time_limit(2m)
   tab = start_with(smooth_book())
   expect_the_gaps_of_a_lead_of_240(tab)
   expect tab.stored(:local, "record-book") == smooth_book()
 }
 
-test "3: a shorter lead has the line ahead of her, and it stands still in a pause" {
+test "a shorter lead has the line ahead of her, and it stands still in a pause" {
   set_time_limit(3m)
   tab = start_with(smooth_book())
   lead_in_small_steps(tab, 0, 3, less: 10)
@@ -130,7 +130,7 @@ test "3: a shorter lead has the line ahead of her, and it stands still in a paus
   expect gap(tab) == "3.1 yd down on your best"
 }
 
-test "4: the gap goes when the rope does, the line runs on, and nothing is saved" {
+test "the gap goes when the rope does, the line runs on, and nothing is saved" {
   set_time_limit(2m)
   tab = start_with(smooth_book())
   lead(tab, 550)
@@ -145,7 +145,7 @@ test "4: the gap goes when the rope does, the line runs on, and nothing is saved
   expect tab.is_visible("Race again") and tab.stored(:local, "record-book") == smooth_book()
 }
 
-test "5: the Opener has the line and the gap, and the Wet and the Final have neither" {
+test "the Opener has the line and the gap, and the Wet and the Final have neither" {
   set_time_limit(3m)
   tab = start_with(smooth_book(), button: "Race for the title")
   expect_the_gaps_of_a_lead_of_240(tab)
@@ -160,7 +160,7 @@ test "5: the Opener has the line and the gap, and the Wet and the Final have nei
   }
 }
 
-test "6 and 7: a best with no run, a backward one or another race's has a line at an even pace" {
+test "a best with no run, a backward one or another race's has a line at an even pace" {
   set_time_limit(4m)
 
   // This one does finish in 20.000, so its step back is all that's wrong with it.
@@ -255,7 +255,7 @@ test "the replay of a new best shows the line that it beat, and the next race ha
   expect label(tab) == "Best 19.214"
 }
 
-test "another tab's best waits for the next start" {
+test "the line of another tab's best waits for the next start" {
   tab = start_with(smooth_book())
   tab.store(:local, "record-book", `{"best_milliseconds":18000}`)
   lead_in_small_steps(tab, 0, 1)
@@ -275,7 +275,7 @@ fn expect_label_above(tab: BrowserTab, panel: Str) {
   expect rows.size >= 2 and rows.all(y => F64(y) < floor)
 }
 
-test "on a phone on its side, the label is clear of the caption and of the desk" {
+test "on a phone on its side, the line's label is clear of the caption and of the desk" {
   set_time_limit(3m)
   tab = open_with_book(smooth_book())
   tab.click("Go to the start")

@@ -102,7 +102,7 @@ test "the buttons work in a race by the keys" {
   expect text_of(tab, "[role=timer], .count") == "0.00"
 }
 
-test "both lead her after a countdown that I began by pointing" {
+test "the pointer and the keys both lead her after a countdown that I began by pointing" {
   tab = open_page()
   tab.click("Go to the start")
   lead(tab, 70)

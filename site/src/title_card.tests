@@ -31,7 +31,7 @@ test "tapping on where the pause's Title card was doesn't erase the championship
   expect tab.is_visible("Next up: The Final.") and tab.is_visible("Continue")
 }
 
-test "nor do six taps on any part of Start over" {
+test "six taps on any part of Start over don't erase the championship" {
   set_time_limit(3m)
   tab = open_with_two_wins()
   (width, height) = each((375, 553), (390, 800), (320, 568), (568, 320), (1100, 700))

@@ -14,7 +14,7 @@ test "the first finger leads until it lifts, and then the next one to move does"
   expect hand.leading == 9 and hand.down.size == 1
 }
 
-test "a finger leads her too, and she keeps her pace if the touch is interrupted" {
+test "a finger leads her, and she keeps her pace if the touch is interrupted" {
   tab = open_page()
   tab.tap("Go to the start")
   tab.finger_down(picture, 610.0, 442.0)

@@ -37,10 +37,16 @@ test "her thought covers no runner, and no panel covers it, whenever the pointer
   expect_it_to_cover_no_runner(record_jump(jump), screens[screen])
 }
 
-test "so it is however the pointer wanders" (moves: List<Move>, screen: ScreenNumber) {
+test "her thought is clear of the runners and the panels, however the pointer wanders" (
+  moves: List<Move>,
+  screen: ScreenNumber,
+) {
   expect_it_to_cover_no_runner(record_wandering(moves), screens[screen])
 }
 
-test "so it is on soft ground and a short rope" (outing: Outing, screen: ScreenNumber) {
+test "her thought is clear of the runners and the panels on soft ground and a short rope" (
+  outing: Outing,
+  screen: ScreenNumber,
+) {
   expect_it_to_cover_no_runner(record_outing(outing), screens[screen])
 }

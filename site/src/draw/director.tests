@@ -31,7 +31,7 @@ test "the tow can be called up when it comes in the very middle of a snatch" {
   expect_each_to_be_called_up(record_jump(Jump { tick: 200, lead: 450 }))
 }
 
-test "so can every highlight, whenever the pointer jumps" (jump: Jump) {
+test "every highlight can be called up, whenever the pointer jumps" (jump: Jump) {
   expect_each_to_be_called_up(record_jump(jump))
 }
 
@@ -83,11 +83,14 @@ test "every shot shows the pair, the trail, its ring and its marks, whenever the
   expect_nothing_hidden_in_any_shot(record_jump(jump), screens[screen])
 }
 
-test "so it does with the gap under the clock" (jump: Jump, screen: ScreenNumber) {
+test "no shot hides the pair or the chalk when the gap is under the clock" (
+  jump: Jump,
+  screen: ScreenNumber,
+) {
   expect_nothing_hidden_in_any_shot(record_jump(jump), with_gap(screens[screen]))
 }
 
-test "so it does on soft ground and a short rope, and the patch can be called up" (
+test "no shot hides the pair or the chalk on soft ground and a short rope, and the patch can be called up" (
   outing: Outing,
   screen: ScreenNumber,
 ) {
@@ -96,11 +99,13 @@ test "so it does on soft ground and a short rope, and the patch can be called up
   expect_each_to_be_called_up(tape)
 }
 
-test "so it does however the pointer wanders over the picture" (moves: List<Move>) {
+test "no shot hides the pair or the chalk, however the pointer wanders over the picture" (
+  moves: List<Move>,
+) {
   expect_nothing_hidden_in_any_shot(record_wandering(moves), screens[each(0..screens.size)])
 }
 
-test "so it does when the pointer has been to every limit, and she then runs off at top speed" {
+test "no shot hides the pair or the chalk when the pointer has been to every limit, and she bolts" {
   corners = [(-530, -235), (-530, 375), (550, 375), (550, -235)]
   tape = record_with_height(
     tick => if tick < 1500 and tick >= 80 {

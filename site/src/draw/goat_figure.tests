@@ -17,10 +17,13 @@ test "her legs reach her hooves through a whole race" {
   expect_legs_reach(record(smoothly), each(0..4))
 }
 
-test "they do however the pointer moves" (moves: List<Move>) {
+test "her legs reach her hooves however the pointer moves" (moves: List<Move>) {
   expect_legs_reach(record_moves(moves), each(0..4))
 }
 
-test "they do on soft ground, and when a rival pulls up" (outing: Outing, lane: Lane) {
+test "her legs reach her hooves on soft ground, and when a rival pulls up" (
+  outing: Outing,
+  lane: Lane,
+) {
   expect_legs_reach(record_outing(outing), lane)
 }

@@ -25,11 +25,11 @@ test "in slow motion, a foot moves only while it's off the grass" {
   expect_no_skating(record(smoothly), each(0..4))
 }
 
-test "that's so however the pointer moves" (moves: List<Move>) {
+test "no foot skates in slow motion, however the pointer moves" (moves: List<Move>) {
   expect_no_skating(record_moves(moves), each(0..4))
 }
 
-test "it's so on soft ground, with any rope" (outing: Outing, lane: Lane) {
+test "no foot skates in slow motion on soft ground, with any rope" (outing: Outing, lane: Lane) {
   expect_no_skating(record_outing(outing), lane)
 }
 

@@ -20,10 +20,15 @@ test "his body reaches each planted foot and the rope, through a whole race" {
   expect_feet_and_fist_in_place(record(smoothly), each(0..4))
 }
 
-test "it does however the pointer moves" (moves: List<Move>) {
+test "his body reaches each planted foot and the rope, however the pointer moves" (
+  moves: List<Move>,
+) {
   expect_feet_and_fist_in_place(record_moves(moves), each(0..4))
 }
 
-test "it does on soft ground, with any rope" (outing: Outing, lane: Lane) {
+test "his body reaches each planted foot and the rope on soft ground, with any rope" (
+  outing: Outing,
+  lane: Lane,
+) {
   expect_feet_and_fist_in_place(record_outing(outing), lane)
 }

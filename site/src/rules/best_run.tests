@@ -17,17 +17,17 @@ test "the line is where her nose was at each tick, until her time is up" {
   expect_the_line_at_her_nose(tape)
 }
 
-test "so it is for a finish in the stewards' last second" {
+test "the line is where her nose was, for a finish in the stewards' last second" {
   tape = record(_ => 131)
   expect time_of(tape.latest().player()) == 44_776
   expect_the_line_at_her_nose(tape)
 }
 
-test "so it is for any finish, whenever the pointer jumps" (jump: Jump) {
+test "the line is where her nose was, for any finish, whenever the pointer jumps" (jump: Jump) {
   expect_the_line_at_her_nose(record_jump(jump))
 }
 
-test "between ticks it moves smoothly, and it goes in the millisecond that it finishes" {
+test "between ticks the line moves smoothly, and it goes in the millisecond that it finishes" {
   run = run_on(record(in_small_steps))
   best = BestRun(19_214, run)
   expect best.meters_at(0.0) == 0.0

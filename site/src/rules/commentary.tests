@@ -29,7 +29,7 @@ test "a rope that's dropped just short of the line is no finish" {
 
 expect topics(record(_ => 0)) == [:off, :staring, :out_of_time]
 
-test "it says to ease back for the last 40 yards to the patch, and all the way across" (
+test "the commentary says to ease back for the last 40 yards to the patch, and all the way across" (
   first_yard: FirstYard,
 ) {
   var commentary = Commentary {}
@@ -50,7 +50,7 @@ test "a win in the championship makes nobody champions" {
     == "The Opener goes to Baptiste and Madam Speaker! Five points, and a mango."
 }
 
-test "in the Final it notices a gamble, and a rival's lost rope, even from a dawdle or after the line" {
+test "in the Final a gamble and a rival's lost rope are called, even from a dawdle or after the line" {
   is_dawdling = each(false, true)
   var losses = 0
   for form in 0..61 {

@@ -42,20 +42,20 @@ test "all eight runners take real steps through a whole race" {
   expect_all_to_step(record(smoothly))
 }
 
-test "they do at any pace, from a creep to a bolt" {
+test "all eight runners take real steps at any pace, from a creep to a bolt" {
   lead = each(1, 10, 40, 100, 200, 550)
   expect_all_to_step(record(_ => lead))
 }
 
-test "they do however the pointer moves" (moves: List<Move>) {
+test "all eight runners take real steps however the pointer moves" (moves: List<Move>) {
   expect_all_to_step(record_moves(moves))
 }
 
-test "they do on soft ground, with any rope" (outing: Outing) {
+test "all eight runners take real steps on soft ground, with any rope" (outing: Outing) {
   expect_all_to_step(record_outing(outing))
 }
 
-test "a rival who loses his rope just short of the line does, as his goat stops ahead of him" {
+test "a rival who loses his rope just short of the line takes real steps as his goat stops" {
   tape = record_outing(Outing {
     is_final: true,
     form: 0,

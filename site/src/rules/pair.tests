@@ -78,13 +78,13 @@ fn ticks_on_the_grass(take pair: Pair, lead: Int) -> (Int, Int) {
   (his, hers)
 }
 
-test "they always touch the grass at a walk, and at full stride he barely does" {
+test "goat and jockey always touch the grass at a walk, and at full stride he barely does" {
   expect ticks_on_the_grass(run(second, _ => 20), 20) == (200, 200)
   (his, hers) = ticks_on_the_grass(run(14 * second, smoothly), 410)
   expect 20 <= his <= 32 and 70 <= hers <= 90
 }
 
-test "whenever they stop, every foot comes down and stays there" (ticks: u8) {
+test "whenever a pair stop, every foot comes down and stays there" (ticks: u8) {
   stopped = run(8 * second, tick => if tick < ticks { 150 } else { 0 })
   expect (stopped.feet.feet + stopped.hooves.feet).all(foot => foot.is_down())
   later = stopped.next(Lure {}, 8 * second, none)

@@ -38,7 +38,7 @@ test "however slowly the player goes, the rivals are done within 30 seconds" (se
   expect race.pairs[1..].all(rival => not rival.is_racing() and (time_of(rival) else 0) < 30_000)
 }
 
-test "so they are on soft ground, and in the Final" (outing: Outing) {
+test "the rivals are done within 30 seconds on soft ground, and in the Final" (outing: Outing) {
   race = record_outing(outing).outcome()
   expect race.pairs[1..].all(rival => not rival.is_racing() and (time_of(rival) else 0) < 30_000)
 }

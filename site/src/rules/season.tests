@@ -57,7 +57,7 @@ test "a title that's shared counts as one of the player's" {
 fn by_lane(race: Race) -> List<result.Line> { result.lines(race).sorted_by(line => line.lane) }
 
 // A race counts at the instant that it's decided, three seconds before its tape ends.
-test "what's counted then is what the result shows later" (outing: Outing) {
+test "what's counted as a race is decided is what the result shows later" (outing: Outing) {
   tape = record_outing(outing)
   var early = Tape(tape.frames[0].terms, tape.frames[0].pointer)
   while not early.latest().is_decided() { early.record(tape.frames[early.frames.size].pointer) }

@@ -11,7 +11,6 @@ fn without_easing(inches: Int, first_yard: FirstYard) -> (Verdict, Int) {
 expect without_easing(36, 150) == (:finished(19_401), 20)
 expect without_easing(20, 120) is (:running | :alone, 0)
 
-// The owner made it 19.644, and allows 0.02 seconds either way.
 test "easing back for the patch costs time, and saves the rope" {
   expect ending(record_easing(Terms { patch: Patch { first_yard: 150 } }))
     == (:finished(19_642), 35)
