@@ -39,6 +39,7 @@ claim before next_race.start_same_kind() { not official_result.is_owed() }
 claim never uses broadcast.go_to_the_start except [next_race.start_same_kind, TitleCard]
 claim never uses broadcast.go_to_the_title_card except [Paused, ResultCard]
 
+// Nothing but a new tape clears a result that's owed.
 claim never uses official_result.forget except [
   broadcast.go_to_the_start,
   broadcast.go_to_the_title_card,
