@@ -142,9 +142,9 @@ The stewards wait 45 seconds. Then the runners are held where they are, under "O
 three more.
 
 - **Proved.**
-  - A crossing is judged exactly so. The verdict never changes, even in the official result, and you
-    can't finish after the tape has ended. The count of inches is 0 exactly when the rope is gone,
-    so no finisher is given "0 in".
+  - The judge follows that rule exactly. A verdict never changes, even in the official result, and
+    you can't finish after the tape has ended. The count of inches is 0 exactly when the rope is
+    gone, so no finisher is given "0 in".
   - A time is the last millisecond at which her nose wasn't past the line. Only a finish gets a
     place, and no later finish changes it. It's one more than the number of quicker finishes, so
     pairs with one time share a place, and the next place is skipped.
@@ -312,9 +312,9 @@ it really stands, or none if that tab has begun a new championship.
 - **Proved.** A race counts exactly when it's the one that's due, with the same ropes, patch and
   rivals' form. It then only adds one result, with each pair's own time and rope, and is no longer
   due. Any other race changes nothing, and nor does going on with a championship that's under way.
-- **Proved of the page.** It saves only to keep a best, go on with a championship, start over or
-  count a race. It counts only a championship's race, once yours is decided, and with the outcome of
-  that very tape.
+- **Proved of the page.** The page saves only to keep a best, go on with a championship, start over
+  or count a race. It counts only a championship's race, once yours is decided, and with the outcome
+  of that very tape.
 - **Only tested.** A race does count at that instant, with the outcome that its result shows later.
   That survives a reload, and holds between tabs. A rerun has the same rivals' tactics, a single
   race leaves the stored championship as it was, and stored progress that breaks the championship's
@@ -327,8 +327,8 @@ unless you've already seen it. If it's opened live, the runners pull up behind i
 waits until it's closed. An Enter that's still held doesn't press its buttons. From then on the
 button says "New championship", and it and R begin one, or join one that another tab has begun.
 
-- **Proved of the page.** While it holds that a counted Final's result is unseen, only a button on
-  the title card, the pause or the result can put in a new tape.
+- **Proved of the page.** While the page holds that a counted Final's result is unseen, only a button
+  on the title card, the pause or the result can put in a new tape.
 - **Only tested.** It does hold that from the instant that the Final counts until the result opens,
   and none of those cards is there meanwhile. R and "Next race" open it, with the outcome that was
   counted.
@@ -338,7 +338,7 @@ button says "New championship", and it and R begin one, or join one that another
 "Start over" asks before it erases a championship, and keeps your titles. "Erase it" never lies
 where "Start over" was.
 
-- **Proved of the page.** It starts over only after a yes to its question.
+- **Proved of the page.** The page starts over only after a yes to its question.
 - **Only tested.** The question has the right words, and Enter and Escape both choose "Keep it".
   "Erase it" is well to the left of "Start over" in nine windows, and repeated taps erase nothing in
   five.
